@@ -1,0 +1,78 @@
+// What it takes to be current. The index and the plain scan each find a pilot's Standing in their
+// own way, and this module judges it.
+import time { Date }
+
+// Days since 1970-01-01, as Date.day_number counts them.
+pub type Day = i32 where -719_528 <= it <= 2_932_896
+
+const landing_days = 90
+const check_months = 6
+
+pub fn day_of(date: Date) -> Day { i32(date.day_number()) }
+
+// The days that count toward being current on one date. It takes some calendar arithmetic, so it's
+// worked out once for the date and shared by all the pilots.
+pub data Window { landings_from: i32, checks_from: Day, last_day: Day }
+  where landings_from <= last_day
+
+pub fn Window.ending(date: Date) -> Window {
+  claim result.last_day == date.day_number()
+  claim result.last_day - result.landings_from + 1 == 90
+
+  // Early in the year 0, the window begins where the calendar does.
+  first_month = date.plus_months(-check_months) else Date { year: 0, month: 1, day: 1 }
+  Window {
+    landings_from: day_of(date) - (landing_days - 1),
+    checks_from: day_of(Date { ..first_month, day: 1 }),
+    last_day: day_of(date),
+  }
+}
+
+// What a pilot's logbook shows for one window. `last_check` is the latest instrument check up to
+// the window's last day, even if it has expired.
+pub data Standing { landings: Int, night_landings: Int, last_check: Day? }
+
+pub data Minimums { landings: Size, night_landings: Size }
+
+pub fn Window.has_check(self, check: Day) -> Bool { @checks_from <= check <= @last_day }
+
+pub fn is_current(standing: Standing, window: Window, minimums: Minimums) -> Bool {
+  standing.landings >= minimums.landings
+    and standing.night_landings >= minimums.night_landings
+    and standing.last_check is some(check)
+    and window.has_check(check)
+}
+
+// The last date on which a check counts, or none if that's after the year 9999.
+pub fn check_expiry(check: Date) -> Date? {
+  claim (result is none) == (check.year == 9999 and check.month > 6)
+  claim if result is some(last) {
+    month_number(last) == month_number(check) + 6
+      and last.day == month_length(last.year, last.month)
+  }
+
+  later = try check.plus_months(check_months)
+  Date { ..later, day: time.days_in_month(later.year, later.month) }
+}
+
+spec fn month_number(date: Date) -> Int { date.year * 12 + date.month }
+
+spec fn month_length(year: Int, month: Int) -> Int {
+  is_leap = year % 4 == 0 and (year % 100 != 0 or year % 400 == 0)
+  match month {
+    2 => if is_leap { 29 } else { 28 }
+    4 | 6 | 9 | 11 => 30
+    else => 31
+  }
+}
+
+// A window looks back from a date, and an expiry looks forward from a check. They always agree.
+pub proof fn check_counts_through_its_expiry(check: Date, date: Date) {
+  claim Window.ending(date).has_check(day_of(check))
+    == (check <= date and (if check_expiry(check) is some(last) { date <= last } else { true }))
+
+  time.epoch_day_is_monotonic(date, check)
+  if date.plus_months(-6) is some(first) {
+    time.epoch_day_is_monotonic(check, Date { ..first, day: 1 })
+  }
+}
