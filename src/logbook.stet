@@ -1,0 +1,101 @@
+// Reads a logbook: a CSV file with a header, and a row for each flight in any order.
+import csv
+import time { Date }
+import ./currency { Day }
+
+// `landings` includes the night landings.
+pub data Entry { day: Day, landings: u32, night_landings: u32, is_check: Bool }
+
+// The entries are in the logbook's order.
+pub data Pilot { name: Text, entries: List<Entry> }
+
+pub table Problem   | message: Str {
+  bad_pilot         | "the pilot's name is blank or has a control character"
+  bad_date          | "the date isn't a real one in the form YYYY-MM-DD"
+  bad_landings      | "a count of landings isn't a whole number from 0 to 4,294,967,295"
+  too_many_landings | "the flight has more than 4,294,967,295 landings"
+  bad_check         | "instrument_check isn't yes or no"
+}
+
+pub type Invalid = missing_column(Text) | bad_row(line: Size, problem: Problem)
+
+pub Invalid is Shown {
+  fn text(self) -> Text {
+    match self {
+      :missing_column(name) => "the header has no column named {name}"
+      :bad_row(line, problem) => "line {line}: {problem.message}"
+    }
+  }
+}
+
+// The position of each column in a row.
+data Columns { pilot: Size, date: Size, day_landings: Size, night_landings: Size, check: Size }
+
+// Returns the pilots in order of name.
+pub fn parse(text: Str) -> List<Pilot> {
+  var rows = csv.named_reader(text, ',')
+  rows.rename_columns(name => name.trim().lower_ascii())
+  columns = find_columns(rows.names)
+
+  var entries_by_name = Map<Text, List<Entry>>()
+  while rows.next() {
+    name = rows.row[columns.pilot].trim()
+    if not is_name(name) { fail Invalid.bad_row(rows.line, :bad_pilot) }
+    entry = parse_entry(rows.row, columns) catch problem {
+      fail Invalid.bad_row(rows.line, problem)
+    }
+
+    entries_by_name.get_or_insert(name, []).push(entry)
+  }
+
+  var pilots = List<Pilot>()
+  for name, entries in take entries_by_name { pilots.push(Pilot { name, entries }) }
+  pilots.sort_by(pilot => pilot.name[..])
+  pilots
+}
+
+// Names are printed, so one mustn't be able to start a line or move the terminal's cursor.
+pub fn is_name(text: Str) -> Bool {
+  not text.is_empty() and not text.chars.any(c => c.is_unsafe_to_print())
+}
+
+fn find_columns(names: [Text]) -> Columns {
+  Columns {
+    pilot: find_column(names, "pilot"),
+    date: find_column(names, "date"),
+    day_landings: find_column(names, "day_landings"),
+    night_landings: find_column(names, "night_landings"),
+    check: find_column(names, "instrument_check"),
+  }
+}
+
+fn find_column(names: [Text], name: Str) -> Size {
+  names.find_where(each_name => each_name == name) else fail Invalid.missing_column(name)
+}
+
+fn parse_entry(row: [Text], columns: Columns) -> Entry {
+  date = Date.parse(row[columns.date].trim()) else fail Problem.bad_date
+  day_landings = parse_landings(row[columns.day_landings].trim())
+  night_landings = parse_landings(row[columns.night_landings].trim())
+  Entry {
+    day: currency.day_of(date),
+    landings: day_landings.checked_add(night_landings) else fail Problem.too_many_landings,
+    night_landings,
+    is_check: parse_yes_or_no(row[columns.check].trim()),
+  }
+}
+
+fn parse_landings(cell: Str) -> u32 {
+  if cell.is_empty() { return 0 }
+  number = cell.parse_digits(10) else fail Problem.bad_landings
+  u32.of(number) else fail Problem.bad_landings
+}
+
+fn parse_yes_or_no(cell: Str) -> Bool {
+  if cell.is_empty() { return false }
+  match cell.lower_ascii() {
+    "yes" | "true" | "1" => true
+    "no" | "false" | "0" => false
+    else => fail Problem.bad_check
+  }
+}
