@@ -1,0 +1,126 @@
+// One pilot's index. It keeps running totals for each day that they flew, so the landings in any
+// window are the difference of two totals, however long the logbook is.
+import ./currency { Day, Standing, Window }
+import ./day_set { DaySet, is_ascending, is_count_through }
+import ./logbook { Entry }
+import ./scan { is_last_check, is_standing, landings_in, night_landings_in }
+
+// What the logbook adds up to by the end of a day.
+data Totals { landings: u32 = 0, night_landings: u32 = 0, last_check: Day? = none }
+
+// `totals[n]` covers the first n days that were flown. `entries` is the logbook that it stands for.
+pub type History {
+  flown: DaySet,
+  totals: List<Totals>,
+  pub readonly entries: ProofOnly<List<Entry>>,
+}
+  claim adds_up(@entries, @flown.days, @totals)
+
+pub data TooManyLandings {}
+
+// The entries may be in any order.
+pub fn History.of(entries: [Entry]) -> History {
+  claim if succeeds { result.entries == entries }
+  claim fails
+    == (entries.sum(entry => Int(entry.landings)) > u32.max_value()
+      or entries.sum(entry => Int(entry.night_landings)) > u32.max_value())
+
+  var by_day = copy entries
+  by_day.sort_by_int(entry => entry.day)
+  (days, totals) = add_up(by_day)
+  proof order_is_ignored(by_day, entries, days, totals)
+  History { flown: DaySet.of(days), totals, entries: proof_only(entries) }
+}
+
+fn add_up(by_day: [Entry]) -> (List<Day>, List<Totals>) {
+  proved require by_day.sorted((a, b) => a.day < b.day)
+  claim if succeeds {
+    is_ascending(result.0) and adds_up(by_day, result.0, result.1)
+  }
+
+  claim fails
+    == (by_day.sum(entry => Int(entry.landings)) > u32.max_value()
+      or by_day.sum(entry => Int(entry.night_landings)) > u32.max_value())
+
+  var days = List<Day>(), totals: List<Totals> = [Totals {}]
+  for at, entry in by_day {
+    invariant is_ascending(days) and adds_up(by_day[..at], days, totals)
+    invariant if at == 0 {
+      days.size == 0
+    } else {
+      days.size > 0 and days[days.size - 1] == by_day[at - 1].day
+    }
+
+    invariant totals[days.size].landings == by_day[..at].sum(done => Int(done.landings))
+    invariant totals[days.size].night_landings == by_day[..at].sum(done => Int(done.night_landings))
+
+    next = totals[days.size].plus(entry)
+    if days.last() == entry.day {
+      totals[days.size] = next
+    } else {
+      days.push(entry.day)
+      totals.push(next)
+    }
+  }
+
+  (days, totals)
+}
+
+fn Totals.plus(self, entry: Entry) -> Totals {
+  Totals {
+    landings: @landings.checked_add(entry.landings) else fail TooManyLandings {},
+    night_landings: @night_landings.checked_add(entry.night_landings) else fail TooManyLandings {},
+    last_check: if entry.is_check { entry.day } else { @last_check },
+  }
+}
+
+pub fn History.standing(self, window: Window) -> Standing {
+  claim is_standing(@entries, window, result)
+
+  before = @totals_through(Int(window.landings_from) - 1)
+  through = @totals_through(window.last_day)
+  proof window_is_a_difference(@entries, window.landings_from, window.last_day)
+  Standing {
+    landings: Int(through.landings) - before.landings,
+    night_landings: Int(through.night_landings) - before.night_landings,
+    last_check: through.last_check,
+  }
+}
+
+inline fn History.totals_through(self, day: Int) -> Totals {
+  require -1 << 32 <= day <= 1 << 32
+  claim are_totals(@entries, day, result)
+
+  @totals[@flown.count_through(day)]
+}
+
+const earliest_day = -719_528
+
+spec fn are_totals(entries: [Entry], day: Int, totals: Totals) -> Bool {
+  totals.landings == landings_in(entries, earliest_day, day)
+    and totals.night_landings == night_landings_in(entries, earliest_day, day)
+    and is_last_check(entries, day, totals.last_check)
+}
+
+// Whether every day, flown or not, has the right totals.
+spec fn adds_up(entries: [Entry], days: [Day], totals: [Totals]) -> Bool {
+  totals.size == days.size + 1 and every day: Int {
+    every count in 0..totals.size {
+      if is_count_through(days, day, count) { are_totals(entries, day, totals[count]) }
+    }
+  }
+}
+
+proof fn order_is_ignored(sorted: [Entry], entries: [Entry], days: [Day], totals: [Totals]) {
+  require is_permutation(sorted, entries), adds_up(sorted, days, totals)
+  claim adds_up(entries, days, totals)
+}
+
+proof fn window_is_a_difference(entries: [Entry], first: Int, last: Int) {
+  require first <= last
+  claim landings_in(entries, first, last)
+    == landings_in(entries, earliest_day, last) - landings_in(entries, earliest_day, first - 1)
+  claim night_landings_in(entries, first, last)
+    == night_landings_in(entries, earliest_day, last)
+      - night_landings_in(entries, earliest_day, first - 1)
+}
