@@ -6,7 +6,7 @@
 // and a count is a binary search. So memory always grows with the flights, and not with the span.
 import ./currency { Day }
 
-data Block { flown: u64, days_before: Size }
+data Block { flown: u64, days_before: u32 }
 
 pub type DaySet { pub readonly days: List<Day>, first_day: Day, blocks: List<Block> }
   claim is_ascending(@days)
@@ -58,19 +58,20 @@ fn make_block(days: [Day], start: Int, days_before: Size) -> (Block, Size) {
     next += 1
   }
 
-  (Block { flown, days_before }, next)
+  (Block { flown, days_before: u32(days_before) }, next)
 }
 
 // The number of days in the set that are on or before this one.
 pub inline fn DaySet.count_through(self, day: Int) -> Size {
   require -1 << 32 <= day <= 1 << 32
+  claim never panics
   claim is_count_through(@days, day, result)
 
   if @blocks.is_empty() { return @days.partition_point(flown => flown <= day) }
   offset = day - @first_day
   if offset < 0 { return 0 }
   block = @blocks.get(offset / 64) else return @days.size
-  block.days_before + ones_through(block.flown, offset % 64)
+  Int(block.days_before) + ones_through(block.flown, offset % 64)
 }
 
 inline fn ones_through(word: u64, bit: Int) -> Int {

@@ -77,18 +77,44 @@ fn Totals.plus(self, entry: Entry) -> Totals {
 pub fn History.standing(self, window: Window) -> Standing {
   claim is_standing(@entries, window, result)
 
-  before = @totals_through(Int(window.landings_from) - 1)
-  through = @totals_through(window.last_day)
+  (landings, night_landings) = @jump(window)
   proof window_is_a_difference(@entries, window.landings_from, window.last_day)
-  Standing {
-    landings: Int(through.landings) - before.landings,
-    night_landings: Int(through.night_landings) - before.night_landings,
-    last_check: through.last_check,
+  Standing { landings, night_landings, last_check: @totals_through(window.last_day).last_check }
+}
+
+// Returns the window's landings and night landings, from the totals at its two ends.
+inline fn History.jump(self, window: Window) -> (Int, Int) {
+  claim same as History.walk
+
+  first = Int(window.landings_from)
+  before = @totals_through(first - 1)
+  through = @totals_through(window.last_day)
+
+  // Each day of the walk ends where a jump to that day would.
+  prove every i in 0..window.last_day - first + 2 {
+    History.walk.after(i).landings == @totals_through(first + i - 1).landings - before.landings
+      and History.walk.after(i).night_landings
+        == @totals_through(first + i - 1).night_landings - before.night_landings
   }
+
+  (Int(through.landings) - before.landings, Int(through.night_landings) - before.night_landings)
+}
+
+// The plain version of `jump`, which counts the window's days one by one.
+fn History.walk(self, window: Window) -> (Int, Int) {
+  var landings = 0, night_landings = 0
+  for day in Int(window.landings_from)..window.last_day + 1 {
+    at = @flown.days.find_where(flown => flown == day) else continue
+    landings += Int(@totals[at + 1].landings) - @totals[at].landings
+    night_landings += Int(@totals[at + 1].night_landings) - @totals[at].night_landings
+  }
+
+  (landings, night_landings)
 }
 
 inline fn History.totals_through(self, day: Int) -> Totals {
   require -1 << 32 <= day <= 1 << 32
+  claim never panics
   claim are_totals(@entries, day, result)
 
   @totals[@flown.count_through(day)]

@@ -48,3 +48,16 @@ test "a total that doesn't fit is refused" {
   expect_same_as_scan(History.of([most]), [most], 0)
   expect History.of([most, Entry { ..most, day: 500, landings: 1 }]) fails TooManyLandings {}
 }
+
+test "walking a window's days adds up its flights" {
+  flights = [9, 10, 50, 50, 99, 100].map(day => Flight {
+    day: u8(day),
+    landings: 2,
+    night_landings: 1,
+    is_check: false,
+  })
+
+  history = History.of(entries_of(flights, 1))
+  window = Window { landings_from: 10, checks_from: 0, last_day: 99 }
+  expect history.walk(window) == (12, 4) and history.jump(window) == (12, 4)
+}
