@@ -74,6 +74,16 @@ fn Totals.plus(self, entry: Entry) -> Totals {
   }
 }
 
+// Returns the shortest logbook that has this history: one entry for each day flown, in order.
+pub fn History.daily_entries(self) -> List<Entry> {
+  List.filled_by(@flown.days.size, at => Entry {
+    day: @flown.days[at],
+    landings: @totals[at + 1].landings - @totals[at].landings,
+    night_landings: @totals[at + 1].night_landings - @totals[at].night_landings,
+    is_check: @totals[at + 1].last_check == @flown.days[at],
+  })
+}
+
 pub fn History.standing(self, window: Window) -> Standing {
   claim is_standing(@entries, window, result)
 
