@@ -2,19 +2,34 @@
 import cli
 import io
 import system
+import time { Date }
+import ./currency { Minimums }
+import ./date_list
 import ./fleet
 import ./index_file
 import ./logbook
+import ./report
 
 // Says whether pilots were current on any date, from an index of their logbook.
 type Command =
   | build(logbook: cli.File, Build)  // index a logbook
+  // list the pilots who were current on each date
+  | current(index: cli.File, dates: List<Date>, Current)
 
 data Build {
   out: cli.File,  // where to write the index
 }
 
+data Current {
+  dates_file: cli.File?,                 // more dates, one on each line
+  landings: Size = usual_minimum,        // landings needed in the ninety days
+  night_landings: Size = usual_minimum,  // night landings needed in the ninety days
+}
+
+const usual_minimum = 3
+
 Command is cli.Cli
+Current is cli.Cli { dates_file as "--dates FILE" }
 Build is cli.Cli { out as "-o --out INDEX" }
 
 table Fault    | exit_code: u8 {
@@ -42,6 +57,18 @@ fn read_logbook(file: cli.File) -> List<logbook.Pilot> {
   logbook.parse(text) catch e { fail bad_data(file, "{e}") }
 }
 
+fn read_index(file: cli.File) -> List<fleet.Pilot> {
+  contents = read_file(file)
+  index_file.decode(contents) catch e { fail bad_data(file, "{e}") }
+}
+
+fn read_dates(file: cli.File) -> List<Date> {
+  text = read_text(file)
+  date_list.parse(text) catch e { fail bad_data(file, "{e}") }
+}
+
+fn output_lost(e: io.Error) -> Failure { Failure { fault: :output_lost, message: "{e}" } }
+
 fn encode_index(file: cli.File, pilots: [logbook.Pilot]) -> List<u8> {
   indexed = fleet.index(pilots) catch e { fail bad_data(file, "{e}") }
   index_file.encode(indexed)
@@ -49,7 +76,7 @@ fn encode_index(file: cli.File, pilots: [logbook.Pilot]) -> List<u8> {
 
 fn build(file: cli.File, out: cli.File) {
   save_index(encode_index(file, read_logbook(file)), out.path(), file.path()) catch io.Error(e) {
-    fail Failure { fault: :output_lost, message: "{e}" }
+    fail output_lost(e)
   }
 }
 
@@ -67,9 +94,26 @@ fn save_index(index: [u8], out: Path, source: Path) {
 // Nothing else changes a file.
 claim never uses files except [files.read, save_index]
 
+fn list_current(file: cli.File, take dates: List<Date>, options: Current) {
+  if options.dates_file is some(dates_file) {
+    dates.append(read_dates(dates_file))
+  } else if dates.is_empty() {
+    fail Failure { fault: :cannot_start, message: "give a date, or a file of them with --dates" }
+  }
+
+  pilots = read_index(file)
+  minimums = Minimums { landings: options.landings, night_landings: options.night_landings }
+  io.with_stdout(
+    print => report.each_roster(pilots, dates, minimums, line => print(line))
+  ) catch e {
+    fail output_lost(e)
+  }
+}
+
 fn run(command: Command) {
   match command {
     :build(file, options) => build(file, options.out)
+    :current(file, dates, options) => list_current(file, dates, options)
   }
 }
 

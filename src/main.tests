@@ -68,3 +68,113 @@ test "whatever fails, the index is the old one or the new one" with scenarios {
 test "two builds at once act as if one ran after the other" with scenarios {
   with_tool(() => check_concurrent("build log -o index", "build other -o index"))
 }
+
+// Runs the scene once the sample's index is built.
+fn with_index(scene: fn()) {
+  with_tool(() => {
+    expect run_command("build log -o index") == CommandResult {}
+    scene()
+  })
+}
+
+test "current lists the pilots for each date, in the order asked" with scenarios {
+  // Bob's landings lapse, and Ann's check expires, as February ends.
+  expected = """
+    2024-03-01,"Díaz, Eva"
+    2024-02-29,Ann,Bob,"Díaz, Eva"
+    2024-01-14,Bob
+    2024-01-15,Ann,Bob
+    2023-12-01
+
+    """
+
+  with_index(() => {
+    write_file("dates", "\u{feff}2024-01-14\r\n\r\n 2024-01-15 \n2023-12-01")
+    expect run_command("current index 2024-03-01 2024-02-29 --dates dates")
+      == CommandResult { stdout: expected }
+  })
+}
+
+test "the minimums can be changed without building again" with scenarios {
+  with_index(() => {
+    expect run_command("current index 2024-02-29 --landings 6").stdout == "2024-02-29,Ann\n"
+    expect run_command("current index 2024-01-14 --night-landings 1").stdout
+      == "2024-01-14,Ann,Bob\n"
+    expect run_command("current index 2024-02-29 --landings -1").exit_code == 2
+  })
+}
+
+test "current gives no answer if a date or the index is bad" with scenarios {
+  with_index(() => {
+    expect run_command("current index") == refusal(2, "give a date, or a file of them with --dates")
+    expect run_command("current index 2023-02-29").exit_code == 2
+
+    write_file("dates", "2024-01-01\n\n2024-13-01\n")
+    expect run_command("current index --dates dates")
+      == refusal(1, "dates: line 3: the date isn't a real one in the form YYYY-MM-DD")
+    expect run_command("current log 2024-01-01")
+      == refusal(1, "log: this isn't an index. Make one from a logbook with the build command")
+
+    index = read_file_bytes("index") else panic("it was built")
+    write_file("index", index[..index.size - 1])
+    expect run_command("current index 2024-01-01")
+      == refusal(1, "index: the index is damaged. Build it again from the logbook")
+  })
+}
+
+test "a question during a build is answered from the old index or the new one" with scenarios {
+  with_index(() => check_concurrent("build other -o index", "current index 2024-02-29"))
+}
+
+// The model below is written from the spec's words, and calls none of the program's code.
+type Name = ann | bob
+
+// Flights fall within 400 days, which include a leap day.
+type DayOffset = Int where 0 <= it < 400
+type Few = Int where 0 <= it <= 3
+
+data Flight { pilot: Name, offset: DayOffset, by_day: Few, by_night: Few, is_check: Bool }
+
+fn date_at(offset: Int) -> Date {
+  Date { year: 2023, month: 7, day: 1 }.plus_days(offset) else panic("it's in the calendar")
+}
+
+fn model_is_current(flights: [Flight], offset: Int) -> Bool {
+  date = date_at(offset)
+  recent = flights.filter(flight => 0 <= offset - flight.offset < 90)
+  has_check = flights.any(flight => {
+    flown = date_at(flight.offset)
+    months_ago = 12 * (date.year - flown.year) + date.month - flown.month
+    flight.is_check and flight.offset <= offset and months_ago <= 6
+  })
+
+  has_check
+    and recent.sum(flight => flight.by_day + flight.by_night) >= 3
+    and recent.sum(flight => flight.by_night) >= 3
+}
+
+test "every date's answer matches a plain model" (flights: List<Flight>) with scenarios {
+  var text = copy header, dates = "", expected = ""
+  for flight in flights {
+    text.add("{flight.pilot.name},{date_at(flight.offset)},{flight.by_day},{flight.by_night},")
+    text.add("{flight.is_check}\n")
+  }
+
+  for offset in -1..500 {
+    dates.add("{date_at(offset)}\n")
+    expected.add("{date_at(offset)}")
+    for pilot in Name.all {
+      own = flights.filter(flight => flight.pilot == pilot)
+      if model_is_current(own, offset) { expected.add(",{pilot.name}") }
+    }
+
+    expected.add("\n")
+  }
+
+  with_tool(() => {
+    write_file("log", text)
+    write_file("dates", dates)
+    expect run_command("build log -o index") == CommandResult {}
+    expect run_command("current index --dates dates") == CommandResult { stdout: expected }
+  })
+}

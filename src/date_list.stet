@@ -1,0 +1,20 @@
+// Reads the dates that an auditor asks about, one on each line.
+import time { Date }
+
+pub data BadDate { line: Size }
+
+pub BadDate is Shown {
+  fn text(self) -> Text {
+    "line {@line}: the date isn't a real one in the form YYYY-MM-DD"
+  }
+}
+
+pub fn parse(text: Str) -> List<Date> {
+  var dates = List<Date>()
+  for at, line in text.trim_prefix("\u{feff}").lines() {
+    if line.is_blank() { continue }
+    dates.push(Date.parse(line.trim()) else fail BadDate { line: at + 1 })
+  }
+
+  dates
+}
