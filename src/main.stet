@@ -15,6 +15,8 @@ type Command =
   | build(logbook: cli.File, Build)  // index a logbook
   // list the pilots who were current on each date
   | current(index: cli.File, dates: List<Date>, Current)
+  // show each pilot's counts and last check on a date
+  | status(index: cli.File, date: Date, Status)
 
 data Build {
   out: cli.File,  // where to write the index
@@ -22,6 +24,11 @@ data Build {
 
 data Current {
   dates_file: cli.File?,                 // more dates, one on each line
+  landings: Size = usual_minimum,        // landings needed in the ninety days
+  night_landings: Size = usual_minimum,  // night landings needed in the ninety days
+}
+
+data Status {
   landings: Size = usual_minimum,        // landings needed in the ninety days
   night_landings: Size = usual_minimum,  // night landings needed in the ninety days
 }
@@ -110,10 +117,17 @@ fn list_current(file: cli.File, take dates: List<Date>, options: Current) {
   }
 }
 
+fn show_status(file: cli.File, date: Date, options: Status) {
+  minimums = Minimums { landings: options.landings, night_landings: options.night_landings }
+  text = report.status(read_index(file), date, minimums)
+  io.with_stdout(print => print(text)) catch e { fail output_lost(e) }
+}
+
 fn run(command: Command) {
   match command {
     :build(file, options) => build(file, options.out)
     :current(file, dates, options) => list_current(file, dates, options)
+    :status(file, date, options) => show_status(file, date, options)
   }
 }
 

@@ -122,6 +122,33 @@ test "current gives no answer if a date or the index is bad" with scenarios {
   })
 }
 
+const status_header = "pilot,current,landings,night_landings,last_check,check_expiry\n"
+
+test "status shows the figures behind each answer" with scenarios {
+  rows = """
+    Ann,no,7,3,2023-08-03,2024-02-29
+    Bob,no,0,0,2023-11-30,2024-05-31
+    Cy,no,9,0,,
+    "Díaz, Eva",yes,3,3,2024-02-10,2024-08-31
+
+    """
+
+  with_index(() => {
+    expect run_command("status index 2024-03-01") == CommandResult { stdout: status_header + rows }
+    expect run_command("status index 2024-03-01 --landings 4").stdout.contains("Eva\",no,3,3")
+    expect run_command("status index 2024-01-14 --night-landings 1").stdout.contains("Ann,yes,5,1")
+  })
+}
+
+test "a check whose expiry is past the calendar's end still counts" with scenarios {
+  with_tool(() => {
+    write_file("log", header + "Ann,9999-12-31,0,3,yes\n")
+    expect run_command("build log -o index") == CommandResult {}
+    expect run_command("status index 9999-12-31").stdout
+      == status_header + "Ann,yes,3,3,9999-12-31,after 9999\n"
+  })
+}
+
 test "a question during a build is answered from the old index or the new one" with scenarios {
   with_index(() => check_concurrent("build other -o index", "current index 2024-02-29"))
 }

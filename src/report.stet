@@ -1,7 +1,7 @@
 // The answers, as CSV.
 import csv
 import time { Date }
-import ./currency { Minimums }
+import ./currency { Day, Minimums, Window }
 import ./fleet { Pilot }
 
 // Passes on a line for each date, which has the date and then each pilot who was current.
@@ -19,6 +19,26 @@ pub fn each_roster<E>(pilots: [Pilot], dates: [Date], minimums: Minimums, add: f
     line.push('\n')
     add(line)
   }
+}
+
+// A row for each pilot, with the figures that decide whether they were current.
+pub fn status(pilots: [Pilot], date: Date, minimums: Minimums) -> Text {
+  window = Window.ending(date)
+  var text = "pilot,current,landings,night_landings,last_check,check_expiry\n"
+  for pilot in pilots {
+    standing = pilot.history.standing(window)
+    verdict = if currency.is_current(standing, window, minimums) { "yes" } else { "no" }
+    text.add("{as_cell(pilot.name)},{verdict},{standing.landings},{standing.night_landings},")
+    text.add("{check_cells(standing.last_check)}\n")
+  }
+
+  text
+}
+
+fn check_cells(last_check: Day?) -> Text {
+  check = Date.from_day_number(last_check else return ",")
+  expiry = currency.check_expiry(check) else return "{check},after 9999"
+  "{check},{expiry}"
 }
 
 fn as_cell(name: Str) -> Text {
