@@ -3,6 +3,7 @@ import cli
 import io
 import system
 import time { Date }
+import ./comparison
 import ./currency { Minimums }
 import ./date_list
 import ./fleet
@@ -17,6 +18,8 @@ type Command =
   | current(index: cli.File, dates: List<Date>, Current)
   // show each pilot's counts and last check on a date
   | status(index: cli.File, date: Date, Status)
+  // check the index against a plain scan of the logbook, and time both
+  | time(logbook: cli.File, Timing)
 
 data Build {
   out: cli.File,  // where to write the index
@@ -33,6 +36,10 @@ data Status {
   night_landings: Size = usual_minimum,  // night landings needed in the ninety days
 }
 
+data Timing {
+  samples: comparison.DateCount = 100,  // how many dates to try
+}
+
 const usual_minimum = 3
 
 Command is cli.Cli
@@ -43,6 +50,7 @@ table Fault    | exit_code: u8 {
   bad_data     | 1
   cannot_start | 2
   output_lost  | 3
+  wrong_answer | 4
 }
 
 data Failure { fault: Fault, message: Text }
@@ -75,6 +83,10 @@ fn read_dates(file: cli.File) -> List<Date> {
 }
 
 fn output_lost(e: io.Error) -> Failure { Failure { fault: :output_lost, message: "{e}" } }
+
+fn print_text(text: Str) {
+  io.with_stdout(print => print(text)) catch e { fail output_lost(e) }
+}
 
 fn encode_index(file: cli.File, pilots: [logbook.Pilot]) -> List<u8> {
   indexed = fleet.index(pilots) catch e { fail bad_data(file, "{e}") }
@@ -119,8 +131,34 @@ fn list_current(file: cli.File, take dates: List<Date>, options: Current) {
 
 fn show_status(file: cli.File, date: Date, options: Status) {
   minimums = Minimums { landings: options.landings, night_landings: options.night_landings }
-  text = report.status(read_index(file), date, minimums)
-  io.with_stdout(print => print(text)) catch e { fail output_lost(e) }
+  print_text(report.status(read_index(file), date, minimums))
+}
+
+fn time_index(file: cli.File, options: Timing) {
+  pilots = read_logbook(file)
+  dates = comparison.sample_dates(pilots, options.samples)
+  if dates.is_empty() { fail bad_data(file, "there are no flights to time") }
+
+  // The index goes through its file format, so that this checks what `current` would use.
+  started = Clock.monotonic()
+  encoded = encode_index(file, pilots)
+  built = Clock.monotonic()
+  index = index_file.decode(encoded) catch _ { panic("an index that was just built reads back") }
+  loaded = Clock.monotonic()
+
+  entry_count = pilots.sum(pilot => pilot.entries.size)
+  print_text("Logbook: {entry_count.with_noun("entry", "entries")}, ")
+  print_text("{pilots.size.with_noun("pilot", "pilots")}\n")
+  print_text("Index: {encoded.size.with_commas()} bytes, ")
+  print_text("built in {(built - started).ms()} ms, loaded in {(loaded - built).ms()} ms\n")
+
+  if comparison.find_difference(pilots, index, dates) is some(date) {
+    fail Failure { fault: :wrong_answer, message: "the index and the scan disagree on {date}" }
+  }
+
+  print_text("The index and the scan agree on {dates.size.with_noun("date", "dates")}.\n\n")
+  print_text("Each call answers one date for every pilot.\n")
+  print_text(comparison.time_both(pilots, index, dates))
 }
 
 fn run(command: Command) {
@@ -128,6 +166,7 @@ fn run(command: Command) {
     :build(file, options) => build(file, options.out)
     :current(file, dates, options) => list_current(file, dates, options)
     :status(file, date, options) => show_status(file, date, options)
+    :time(file, options) => time_index(file, options)
   }
 }
 

@@ -149,6 +149,15 @@ test "a check whose expiry is past the calendar's end still counts" with scenari
   })
 }
 
+// Time is simulated here, so test/run.sh tries the timing itself.
+test "time needs some flights and some dates" with scenarios {
+  with_tool(() => {
+    write_file("empty", header)
+    expect run_command("time empty") == refusal(1, "empty: there are no flights to time")
+    expect run_command("time log --samples 0").exit_code == 2
+  })
+}
+
 test "a question during a build is answered from the old index or the new one" with scenarios {
   with_index(() => check_concurrent("build other -o index", "current index 2024-02-29"))
 }

@@ -35,6 +35,14 @@ for name in log.csv hard_link soft_link; do
 done
 cmp log.csv original.csv
 
+expect_exit 0 "$PROGRAM" current log.index 2024-02-29 2024-03-01
+printf '2024-02-29,Ann\n2024-03-01\n' | diff - out
+
+expect_exit 0 "$PROGRAM" time log.csv --samples 1000
+expect_text out 'Logbook: 2 entries, 1 pilot'
+expect_text out 'The index and the scan agree on 166 dates.'
+expect_text out 'against scan'
+
 expect_exit 2 "$PROGRAM" build missing -o log.index
 expect_text err 'no such file or folder'
 
