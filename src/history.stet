@@ -43,6 +43,8 @@ fn add_up(by_day: [Entry]) -> (List<Day>, List<Totals>) {
       or by_day.sum(entry => Int(entry.night_landings)) > u32.max_value())
 
   var days = List<Day>(), totals: List<Totals> = [Totals {}]
+  days.reserve(by_day.size)
+  totals.reserve(by_day.size)
   for at, entry in by_day {
     invariant is_ascending(days) and adds_up(by_day[..at], days, totals)
     invariant if at == 0 {
