@@ -38,6 +38,11 @@ cmp log.csv original.csv
 expect_exit 0 "$PROGRAM" current log.index 2024-02-29 2024-03-01
 printf '2024-02-29,Ann\n2024-03-01\n' | diff - out
 
+# An answer that can't be written is a failure.
+if [ -w /dev/full ]; then
+  expect_exit 3 sh -c '"$PROGRAM" current log.index 2024-02-29 > /dev/full'
+fi
+
 expect_exit 0 "$PROGRAM" time log.csv --samples 1000
 expect_text out 'Logbook: 2 entries, 1 pilot'
 expect_text out 'The index and the scan agree on 166 dates.'

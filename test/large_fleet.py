@@ -1,0 +1,90 @@
+#!/usr/bin/env python3
+# Runs forty years of a fleet's flights through the built program, and compares the answers for
+# every date with ones that are worked out from Python's calendar.
+import calendar
+import os
+import random
+import subprocess
+from collections import Counter
+from datetime import date, timedelta
+
+PILOTS = 100
+DATES = [date(1986, 1, 1) + timedelta(n) for n in range(40 * 366)]
+HEADER = "pilot,date,day_landings,night_landings,instrument_check\n"
+
+
+def run(*arguments):
+    command = [os.environ["PROGRAM"], *arguments]
+    return subprocess.run(command, check=True, stdout=subprocess.PIPE, text=True).stdout
+
+
+def make_flights(rng):
+    # Some pilots fly most days, and some less than once in two months.
+    busyness = rng.choice([0.01, 0.1, 0.5, 0.9])
+    return [
+        (day, rng.randrange(3), rng.choice([0, 0, 0, 0, 0, 0, 1, 3]), rng.random() < 0.005 / busyness)
+        for day in DATES
+        if rng.random() < busyness
+        for _ in range(rng.randint(1, 3))
+    ]
+
+
+def current_dates(flights):
+    added, added_at_night, checked = Counter(), Counter(), set()
+    for day, by_day, by_night, is_check in flights:
+        for when, sign in ((day, 1), (day + timedelta(90), -1)):
+            added[when] += sign * (by_day + by_night)
+            added_at_night[when] += sign * by_night
+        if is_check:
+            year, month = divmod(day.year * 12 + day.month - 1 + 6, 12)
+            expiry = date(year, month + 1, calendar.monthrange(year, month + 1)[1])
+            checked.update(day + timedelta(n) for n in range((expiry - day).days + 1))
+
+    landings = night_landings = 0
+    for day in DATES:
+        landings += added[day]
+        night_landings += added_at_night[day]
+        if landings >= 3 and night_landings >= 3 and day in checked:
+            yield day
+
+
+def check_fleet():
+    rng = random.Random(1)
+    rows, rosters = [], {day: [str(day)] for day in DATES}
+    for number in range(PILOTS):
+        name, flights = f"pilot{number:03}", make_flights(rng)
+        rows += ["%s,%s,%d,%d,%d\n" % (name, *flight) for flight in flights]
+        for day in current_dates(flights):
+            rosters[day].append(name)
+
+    rng.shuffle(rows)
+    with open("fleet.csv", "w") as file:
+        file.write(HEADER + "".join(rows))
+    with open("dates", "w") as file:
+        file.writelines(f"{day}\n" for day in DATES)
+
+    run("build", "fleet.csv", "-o", "fleet.index")
+    assert os.path.getsize("fleet.index") * 10 < os.path.getsize("fleet.csv")
+
+    lines = run("current", "fleet.index", "--dates", "dates").splitlines()
+    assert len(lines) == len(DATES)
+    for line, day in zip(lines, DATES):
+        assert line == ",".join(rosters[day]), day
+
+    report = run("time", "fleet.csv")
+    assert "agree on 100 dates" in report and "x faster" in report, report
+
+
+# With a bit for every day of each pilot's span, this would take 90 GB.
+def check_wide_spans():
+    with open("wide.csv", "w") as file:
+        file.write(HEADER)
+        file.writelines(f"p{n},0000-01-01,1,0,no\np{n},9999-12-31,0,3,yes\n" for n in range(100_000))
+
+    run("build", "wide.csv", "-o", "wide.index")
+    lines = run("current", "wide.index", "9999-12-30", "9999-12-31").splitlines()
+    assert [line.count(",") for line in lines] == [0, 100_000]
+
+
+check_fleet()
+check_wide_spans()
