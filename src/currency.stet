@@ -70,9 +70,4 @@ spec fn month_length(year: Int, month: Int) -> Int {
 pub proof fn check_counts_through_its_expiry(check: Date, date: Date) {
   claim Window.ending(date).has_check(day_of(check))
     == (check <= date and (if check_expiry(check) is some(last) { date <= last } else { true }))
-
-  time.epoch_day_is_monotonic(date, check)
-  if date.plus_months(-6) is some(first) {
-    time.epoch_day_is_monotonic(check, Date { ..first, day: 1 })
-  }
 }

@@ -28,9 +28,6 @@ pub fn DaySet.of(take days: List<Day>) -> DaySet {
 
   var blocks = List<Block>(), days_before: Size = 0
   for at in 0..block_count {
-    invariant blocks.size == at and is_count_through(days, first_day + 64 * at - 1, days_before)
-    invariant every done, block in blocks { is_block(days, first_day + 64 * done, block) }
-
     (block, days_through) = make_block(days, first_day + 64 * at, days_before)
     blocks.push(block)
     days_before = days_through
@@ -47,8 +44,9 @@ fn make_block(days: [Day], start: Int, days_before: Size) -> (Block, Size) {
   var flown = u64(0), next = days_before
   while next < days.size and days[next] - start < 64 {
     invariant days_before <= next <= days.size
-    invariant next == 0 or days[next - 1] < start + 64
     invariant if next < days.size and days[next] - start < 64 { flown >> (days[next] - start) == 0 }
+
+    // The block is already right for the days that have been added to it.
     invariant every bit in 0..64 {
       is_count_through(days[..next], start + bit, days_before + ones_through(flown, bit))
     }

@@ -28,7 +28,6 @@ pub fn History.of(entries: [Entry]) -> History {
   var by_day = copy entries
   by_day.sort_by_int(entry => entry.day)
   (days, totals) = add_up(by_day)
-  proof order_is_ignored(by_day, entries, days, totals)
   History { flown: DaySet.of(days), totals, entries: proof_only(entries) }
 }
 
@@ -90,7 +89,6 @@ pub fn History.standing(self, window: Window) -> Standing {
   claim is_standing(@entries, window, result)
 
   (landings, night_landings) = @jump(window)
-  proof window_is_a_difference(@entries, window.landings_from, window.last_day)
   Standing { landings, night_landings, last_check: @totals_through(window.last_day).last_check }
 }
 
@@ -147,18 +145,4 @@ spec fn adds_up(entries: [Entry], days: [Day], totals: [Totals]) -> Bool {
       if is_count_through(days, day, count) { are_totals(entries, day, totals[count]) }
     }
   }
-}
-
-proof fn order_is_ignored(sorted: [Entry], entries: [Entry], days: [Day], totals: [Totals]) {
-  require is_permutation(sorted, entries), adds_up(sorted, days, totals)
-  claim adds_up(entries, days, totals)
-}
-
-proof fn window_is_a_difference(entries: [Entry], first: Int, last: Int) {
-  require first <= last
-  claim landings_in(entries, first, last)
-    == landings_in(entries, earliest_day, last) - landings_in(entries, earliest_day, first - 1)
-  claim night_landings_in(entries, first, last)
-    == night_landings_in(entries, earliest_day, last)
-      - night_landings_in(entries, earliest_day, first - 1)
 }

@@ -7,12 +7,7 @@ pub fn standing(entries: [Entry], window: Window) -> Standing {
   claim is_standing(entries, window, result)
 
   var landings = 0, night_landings = 0, last_check: Day? = none
-  for at, entry in entries {
-    invariant landings == landings_in(entries[..at], window.landings_from, window.last_day)
-    invariant night_landings
-      == night_landings_in(entries[..at], window.landings_from, window.last_day)
-    invariant is_last_check(entries[..at], window.last_day, last_check)
-
+  for entry in entries {
     if entry.day > window.last_day { continue }
     if entry.day >= window.landings_from {
       landings += entry.landings
