@@ -8,7 +8,11 @@ pub type Day = i32 where -719_528 <= it <= 2_932_896
 const landing_days = 90
 const check_months = 6
 
-pub fn day_of(date: Date) -> Day { i32(date.day_number()) }
+pub fn day_of(date: Date) -> Day {
+  claim result == date.day_number()
+
+  i32(date.day_number())
+}
 
 // The days that count toward being current on one date. It takes some calendar arithmetic, so it's
 // worked out once for the date and shared by all the pilots.

@@ -1,7 +1,7 @@
 // The index of a whole logbook: a History for each pilot.
 import time { Date }
 import ./currency { Minimums, Window }
-import ./history { History }
+import ./history { History, has_too_many_landings }
 import ./logbook { Entry }
 import ./scan { landings_in, night_landings_in }
 
@@ -14,6 +14,7 @@ pub TooManyLandings is Shown {
 }
 
 pub fn index(pilots: [logbook.Pilot]) -> List<Pilot> {
+  claim fails == any pilot in pilots { has_too_many_landings(pilot.entries) }
   claim if succeeds {
     result.size == pilots.size and every at, pilot in pilots {
       result[at].name == pilot.name and result[at].history.entries == pilot.entries

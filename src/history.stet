@@ -21,9 +21,7 @@ pub data TooManyLandings {}
 // The entries may be in any order.
 pub fn History.of(entries: [Entry]) -> History {
   claim if succeeds { result.entries == entries }
-  claim fails
-    == (entries.sum(entry => Int(entry.landings)) > u32.max_value()
-      or entries.sum(entry => Int(entry.night_landings)) > u32.max_value())
+  claim fails == has_too_many_landings(entries)
 
   var by_day = copy entries
   by_day.sort_by_int(entry => entry.day)
@@ -37,9 +35,7 @@ fn add_up(by_day: [Entry]) -> (List<Day>, List<Totals>) {
     is_ascending(result.0) and adds_up(by_day, result.0, result.1)
   }
 
-  claim fails
-    == (by_day.sum(entry => Int(entry.landings)) > u32.max_value()
-      or by_day.sum(entry => Int(entry.night_landings)) > u32.max_value())
+  claim fails == has_too_many_landings(by_day)
 
   var days = List<Day>(), totals: List<Totals> = [Totals {}]
   days.reserve(by_day.size)
@@ -128,6 +124,11 @@ inline fn History.totals_through(self, day: Int) -> Totals {
   claim are_totals(@entries, day, result)
 
   @totals[@flown.count_through(day)]
+}
+
+pub spec fn has_too_many_landings(entries: [Entry]) -> Bool {
+  entries.sum(entry => Int(entry.landings)) > u32.max_value()
+    or entries.sum(entry => Int(entry.night_landings)) > u32.max_value()
 }
 
 const earliest_day = -719_528
