@@ -158,7 +158,7 @@ fn time_index(file: cli.File, options: Timing) {
 
   print_text("The index and the scan agree on {dates.size.with_noun("date", "dates")}.\n\n")
   print_text("Each call answers one date for every pilot.\n")
-  print_text(comparison.time_both(pilots, index, dates))
+  print_text("{comparison.time_both(pilots, index, dates)}\n")
 }
 
 fn run(command: Command) {
