@@ -20,3 +20,18 @@ SPEC.md leaves these open. Each has the answer that the program gives today.
 4. Nothing that was flown after a date makes a pilot current on it.
 5. Building the index never changes the logbook's order or contents.
 6. A logbook with a bad row, or a damaged index, is refused. It never gives an answer from a part.
+
+## Other rules
+- A pilot is known by the exact spelling of their name, so "ann" and "Ann" are two pilots. A name
+  can't be blank or have a control character.
+- Spaces around a cell are ignored, and so is the case of a column's name. The file is UTF-8.
+- A date is YYYY-MM-DD, in the years 0 to 9999, with no time zone.
+- A blank count is 0. `instrument_check` is yes, true or 1, or else no, false, 0 or blank, in any case.
+- Two rows that are the same are two flights.
+- Pilots are listed in byte order of their names. Dates are answered in the order given, with those
+  on the command line first, and a repeated date is answered again.
+- A minimum of 0 waives that requirement. The instrument check can't be waived.
+- `status` shows the last check even after it has expired, and shows an expiry past the end of the
+  calendar as "after 9999".
+- `build` replaces whatever file `--out` names, unless it's the logbook.
+- `time` spreads its dates evenly from the first flight to the last, and refuses a logbook with none.
