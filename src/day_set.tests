@@ -9,6 +9,7 @@ fn expect_right_counts(days: [Day]) {
 }
 
 test "counts match a plain count" (first: i16, gaps: List<u8>, is_dense: Bool) {
+  set_time_limit(120s)  // The plain count is quadratic, and a thorough run draws long lists.
   var days = List<Day>(), day = i32(first)
   for gap in gaps {
     days.push(day)
