@@ -35,28 +35,84 @@ fn flying_span(pilots: [logbook.Pilot]) -> (Day, Day)? {
   span
 }
 
-// Returns a date on which some pilot's counts or last check differ, if there is one.
-pub fn find_difference(pilots: [logbook.Pilot], index: [fleet.Pilot], dates: [Date]) -> Date? {
-  for date in dates {
-    if by_index(index, date) != by_scan(pilots, date) { return date }
-  }
+// Some pilot's counts or last check differ on this date.
+pub data Disagreement { date: Date }
 
-  none
-}
+// However slow a case is, extra/timing gives it six rounds, so no round's dates are left out.
+const rounds_in_run = 6
+const usual_runs = 3
+const max_dates_in_round = 64  // A round holds all of its answers.
+const time_per_run = 1ms       // A case that's quicker than this repeats its dates.
 
-// Returns a table of how long each takes to answer one date for the whole fleet.
-pub fn time_both(pilots: [logbook.Pilot], index: [fleet.Pilot], dates: [Date]) -> Text {
+// Answers every date both ways, and returns a table of how long each way takes for one date.
+//
+// A scan of a large logbook is slow, so the dates are shared out among the rounds, and the answers
+// that are timed are also the ones that are compared.
+pub fn check_and_time(pilots: [logbook.Pilot], index: [fleet.Pilot], dates: [Date]) -> Text {
   require dates.size >= 1
 
-  inputs = timing.inputs(dates)
+  rounds = share_out(dates)
+  var cases = run_rounds(pilots, index, rounds[..rounds_in_run])
+  for later in rounds[rounds_in_run..].chunks(rounds_in_run) {
+    for at, case in run_rounds(pilots, index, later) {
+      cases[at].samples_ns.extend(case.samples_ns)
+    }
+  }
 
-  // A round scans the logbook once for every date, so there are fewer rounds than usual.
-  report = timing.run(timing.Options { rounds: 20 }, (edit bench) => {
-    bench.time("scan", inputs, date => by_scan(pilots, date))
-    bench.time("index", inputs, date => by_index(index, date))
+  timing.Report { cases }.comparison_text("scan")
+}
+
+// Returns each round's dates. One is repeated only if there are fewer dates than rounds.
+fn share_out(dates: [Date]) -> List<[Date]> {
+  require dates.size >= 1
+
+  count = rounds_in_run * max(usual_runs, dates.size.ceil_div(rounds_in_run * max_dates_in_round))
+  List.filled_by(count, round => {
+    first = dates.size * round / count
+    dates[first..max(dates.size * (round + 1) / count, first + 1)]
+  })
+}
+
+fn run_rounds(
+  pilots: [logbook.Pilot],
+  index: [fleet.Pilot],
+  rounds: [[Date]],
+) -> List<timing.Case> {
+  var calls = 0
+  options = timing.Options { rounds: rounds_in_run, time_per_case: time_per_run }
+  report = timing.run(options, (edit bench) => {
+    // The first call only warms up, and one date is enough for that.
+    run_round(
+      edit bench,
+      pilots,
+      index,
+      if calls == 0 { rounds[0][..1] } else { rounds[calls - 1] },
+    )
+    calls += 1
   })
 
-  report.comparison_text("scan")
+  // A clock that doesn't advance ends the run early, but every date still has to be checked.
+  for date in rounds[calls - 1..].flat_map(round => round.list()) {
+    if by_scan(pilots, date) != by_index(index, date) { fail Disagreement { date } }
+  }
+
+  report.cases
+}
+
+fn run_round(
+  edit bench: timing.Bench,
+  pilots: [logbook.Pilot],
+  index: [fleet.Pilot],
+  dates: [Date],
+) {
+  var scanned = dates.map(_ => List<Standing>()), looked_up = dates.map(_ => List<Standing>())
+  inputs = timing.inputs(List.filled_by(dates.size, at => at))
+  bench.time("scan", inputs, at => { scanned[at] = by_scan(pilots, dates[at]) })
+  bench.time("index", inputs, at => { looked_up[at] = by_index(index, dates[at]) })
+  for at, date in dates {
+    if scanned[at].size != pilots.size { panic("a round tries each of its dates") }
+    if scanned[at] != looked_up[at] { fail Disagreement { date } }
+  }
 }
 
 fn by_scan(pilots: [logbook.Pilot], date: Date) -> List<Standing> {

@@ -15,9 +15,35 @@ test "the dates run evenly from the first flight to the last, with no repeats" {
   expect sampled_days([], 100).is_empty()
 }
 
-test "an index that's missing a flight is caught" {
-  pilots = flying_on([0, 200])
-  dates = [Date.from_day_number(0), Date.from_day_number(200)]
-  expect find_difference(pilots, fleet.index(pilots), dates) is none
-  expect find_difference(pilots, fleet.index(flying_on([0])), dates) == dates[1]
+fn first_days(count: Size) -> List<Date> { List.filled_by(count, day => Date.from_day_number(day)) }
+
+test "every date is in a round, and in just one if there are enough to go round" {
+  dates = first_days(each(1, 7, 17, 18, 19, 100, 1153, 5000))
+  rounds = share_out(dates)
+  expect rounds.size >= 18 and rounds.size % rounds_in_run == 0
+  expect rounds.all(round => 1 <= round.size <= max_dates_in_round)
+
+  var tried = rounds.flat_map(round => round.list())
+  if dates.size < 18 { tried.dedup() }
+  expect tried == dates
+}
+
+test "an index that's missing a flight is caught, whichever date it shows on" {
+  dates = first_days(each(2, 45))
+  missing = each(1..dates.size)
+  pilots = flying_on([0, i32(missing)])
+  expect check_and_time(pilots, fleet.index(pilots), dates).contains("against scan")
+
+  expected = Disagreement { date: dates[missing] }
+  expect check_and_time(pilots, fleet.index(flying_on([0])), dates) fails expected
+}
+
+// Time is simulated here, so the test above gets no further than the warm-up's round.
+test "a timed round catches a missing flight too" {
+  pilots = flying_on([0, 3])
+  index = fleet.index(flying_on([0]))
+  expected = Disagreement { date: Date.from_day_number(3) }
+  expect timing.run(
+    (edit bench) => run_round(edit bench, pilots, index, first_days(5))
+  ) fails expected
 }

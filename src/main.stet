@@ -152,13 +152,13 @@ fn time_index(file: cli.File, options: Timing) {
   print_text("Index: {encoded.size.with_commas()} bytes, ")
   print_text("built in {(built - started).ms()} ms, loaded in {(loaded - built).ms()} ms\n")
 
-  if comparison.find_difference(pilots, index, dates) is some(date) {
-    fail Failure { fault: :wrong_answer, message: "the index and the scan disagree on {date}" }
+  times = comparison.check_and_time(pilots, index, dates) catch e {
+    fail Failure { fault: :wrong_answer, message: "the index and the scan disagree on {e.date}" }
   }
 
   print_text("The index and the scan agree on {dates.size.with_noun("date", "dates")}.\n\n")
   print_text("Each call answers one date for every pilot.\n")
-  print_text("{comparison.time_both(pilots, index, dates)}\n")
+  print_text("{times}\n")
 }
 
 fn run(command: Command) {
