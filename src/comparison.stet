@@ -2,17 +2,17 @@
 import random
 import time { Date }
 import extra/timing
-import ./currency { Day, Standing, Window }
+import ./currency { Standing, Window }
 import ./fleet
-import ./logbook
-import ./scan
+import ./fleet_scan
+import ./flights { Flights }
 
 pub type DateCount = Int where 1 <= it <= 3_652_425  // The calendar has no more days than this.
 
 // Returns `count` dates spread evenly from the first flight to the last, or every one of those days
 // if there are fewer. They're shuffled, so that one lookup doesn't warm the cache for the next.
-pub fn sample_dates(pilots: [logbook.Pilot], count: DateCount) -> List<Date> {
-  (first, last) = flying_span(pilots) else return []
+pub fn sample_dates(logbook: Flights, count: DateCount) -> List<Date> {
+  (first, last) = logbook.span() else return []
   steps = min(count - 1, Int(last) - first)
   var dates = List.filled_by(steps + 1, step => {
     Date.from_day_number(last - (Int(last) - first) * step / max(steps, 1))
@@ -21,18 +21,6 @@ pub fn sample_dates(pilots: [logbook.Pilot], count: DateCount) -> List<Date> {
   var rng = random.new(1)
   rng.shuffle(edit dates)
   dates
-}
-
-fn flying_span(pilots: [logbook.Pilot]) -> (Day, Day)? {
-  var span: (Day, Day)? = none
-  for pilot in pilots {
-    for entry in pilot.entries {
-      (first, last) = span else (entry.day, entry.day)
-      span = (min(first, entry.day), max(last, entry.day))
-    }
-  }
-
-  span
 }
 
 // Some pilot's counts or last check differ on this date.
@@ -48,13 +36,13 @@ const time_per_run = 1ms       // A case that's quicker than this repeats its da
 //
 // A scan of a large logbook is slow, so the dates are shared out among the rounds, and the answers
 // that are timed are also the ones that are compared.
-pub fn check_and_time(pilots: [logbook.Pilot], index: [fleet.Pilot], dates: [Date]) -> Text {
+pub fn check_and_time(logbook: Flights, index: [fleet.Pilot], dates: [Date]) -> Text {
   require dates.size >= 1
 
   rounds = share_out(dates)
-  var cases = run_rounds(pilots, index, rounds[..rounds_in_run])
+  var cases = run_rounds(logbook, index, rounds[..rounds_in_run])
   for later in rounds[rounds_in_run..].chunks(rounds_in_run) {
-    for at, case in run_rounds(pilots, index, later) {
+    for at, case in run_rounds(logbook, index, later) {
       cases[at].samples_ns.extend(case.samples_ns)
     }
   }
@@ -73,18 +61,14 @@ fn share_out(dates: [Date]) -> List<[Date]> {
   })
 }
 
-fn run_rounds(
-  pilots: [logbook.Pilot],
-  index: [fleet.Pilot],
-  rounds: [[Date]],
-) -> List<timing.Case> {
+fn run_rounds(logbook: Flights, index: [fleet.Pilot], rounds: [[Date]]) -> List<timing.Case> {
   var calls = 0
   options = timing.Options { rounds: rounds_in_run, time_per_case: time_per_run }
   report = timing.run(options, (edit bench) => {
     // The first call only warms up, and one date is enough for that.
     run_round(
       edit bench,
-      pilots,
+      logbook,
       index,
       if calls == 0 { rounds[0][..1] } else { rounds[calls - 1] },
     )
@@ -93,31 +77,25 @@ fn run_rounds(
 
   // A clock that doesn't advance ends the run early, but every date still has to be checked.
   for date in rounds[calls - 1..].flat_map(round => round.list()) {
-    if by_scan(pilots, date) != by_index(index, date) { fail Disagreement { date } }
+    if by_scan(logbook, date) != by_index(index, date) { fail Disagreement { date } }
   }
 
   report.cases
 }
 
-fn run_round(
-  edit bench: timing.Bench,
-  pilots: [logbook.Pilot],
-  index: [fleet.Pilot],
-  dates: [Date],
-) {
+fn run_round(edit bench: timing.Bench, logbook: Flights, index: [fleet.Pilot], dates: [Date]) {
   var scanned = dates.map(_ => List<Standing>()), looked_up = dates.map(_ => List<Standing>())
   inputs = timing.inputs(List.filled_by(dates.size, at => at))
-  bench.time("scan", inputs, at => { scanned[at] = by_scan(pilots, dates[at]) })
+  bench.time("scan", inputs, at => { scanned[at] = by_scan(logbook, dates[at]) })
   bench.time("index", inputs, at => { looked_up[at] = by_index(index, dates[at]) })
   for at, date in dates {
-    if scanned[at].size != pilots.size { panic("a round tries each of its dates") }
+    if scanned[at].size != logbook.pilots.size { panic("a round tries each of its dates") }
     if scanned[at] != looked_up[at] { fail Disagreement { date } }
   }
 }
 
-fn by_scan(pilots: [logbook.Pilot], date: Date) -> List<Standing> {
-  window = Window.ending(date)
-  pilots.map(pilot => scan.standing(pilot.entries, window))
+fn by_scan(logbook: Flights, date: Date) -> List<Standing> {
+  fleet_scan.standings(logbook, Window.ending(date))
 }
 
 fn by_index(index: [fleet.Pilot], date: Date) -> List<Standing> {

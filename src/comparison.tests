@@ -1,10 +1,13 @@
+import ./currency { Day }
+import ./logbook
+
 fn flying_on(days: [Day]) -> List<logbook.Pilot> {
   entries = days.map(day => logbook.Entry { day, landings: 1, night_landings: 0, is_check: false })
   [logbook.Pilot { name: "Ann", entries }]
 }
 
 fn sampled_days(days: [Day], count: DateCount) -> List<Int> {
-  sample_dates(flying_on(days), count).map(date => Int(date.day_number())).sorted()
+  sample_dates(Flights.of(flying_on(days)), count).map(date => Int(date.day_number())).sorted()
 }
 
 test "the dates run evenly from the first flight to the last, with no repeats" {
@@ -32,10 +35,10 @@ test "an index that's missing a flight is caught, whichever date it shows on" {
   dates = first_days(each(2, 45))
   missing = each(1..dates.size)
   pilots = flying_on([0, i32(missing)])
-  expect check_and_time(pilots, fleet.index(pilots), dates).contains("against scan")
+  expect check_and_time(Flights.of(pilots), fleet.index(pilots), dates).contains("against scan")
 
   expected = Disagreement { date: dates[missing] }
-  expect check_and_time(pilots, fleet.index(flying_on([0])), dates) fails expected
+  expect check_and_time(Flights.of(pilots), fleet.index(flying_on([0])), dates) fails expected
 }
 
 // Time is simulated here, so the test above gets no further than the warm-up's round.
@@ -44,6 +47,6 @@ test "a timed round catches a missing flight too" {
   index = fleet.index(flying_on([0]))
   expected = Disagreement { date: Date.from_day_number(3) }
   expect timing.run(
-    (edit bench) => run_round(edit bench, pilots, index, first_days(5))
+    (edit bench) => run_round(edit bench, Flights.of(pilots), index, first_days(5))
   ) fails expected
 }

@@ -7,6 +7,7 @@ import ./comparison
 import ./currency { Minimums }
 import ./date_list
 import ./fleet
+import ./flights { Flights }
 import ./index_file
 import ./logbook
 import ./report
@@ -136,7 +137,8 @@ fn show_status(file: cli.File, date: Date, options: Status) {
 
 fn time_index(file: cli.File, options: Timing) {
   pilots = read_logbook(file)
-  dates = comparison.sample_dates(pilots, options.samples)
+  flights = Flights.of(pilots)
+  dates = comparison.sample_dates(flights, options.samples)
   if dates.is_empty() { fail bad_data(file, "there are no flights to time") }
 
   // The index goes through its file format, so that this checks what `current` would use.
@@ -146,13 +148,12 @@ fn time_index(file: cli.File, options: Timing) {
   index = index_file.decode(encoded) catch _ { panic("an index that was just built reads back") }
   loaded = Clock.monotonic()
 
-  entry_count = pilots.sum(pilot => pilot.entries.size)
-  print_text("Logbook: {entry_count.with_noun("entry", "entries")}, ")
+  print_text("Logbook: {flights.entry_count().with_noun("entry", "entries")}, ")
   print_text("{pilots.size.with_noun("pilot", "pilots")}\n")
   print_text("Index: {encoded.size.with_commas()} bytes, ")
   print_text("built in {(built - started).ms()} ms, loaded in {(loaded - built).ms()} ms\n")
 
-  times = comparison.check_and_time(pilots, index, dates) catch e {
+  times = comparison.check_and_time(flights, index, dates) catch e {
     fail Failure { fault: :wrong_answer, message: "the index and the scan disagree on {e.date}" }
   }
 

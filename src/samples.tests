@@ -1,0 +1,68 @@
+// Generates logbooks for the tests, favoring the values at which the fast code changes its method.
+import sim
+import time { Date }
+import ./currency { Day, Window }
+import ./flights { Flights, Section, first_packed_day }
+import ./logbook { Entry, Pilot }
+
+const earliest_day = -719_528
+const latest_day = 2_932_896
+
+// The ends of the calendar, the ends of the days that can be packed, and a leap day.
+const centers = [earliest_day, latest_day, first_packed_day, first_packed_day + 65_535, 19_782]
+
+fn day_near(center: Int, reach: Int) -> Day {
+  i32((center - reach + Sim.below(2 * reach + 1)).clamp(earliest_day, latest_day))
+}
+
+fn any_count() -> u32 {
+  u32(if Sim.below(8) == 0 { sim.one_of([7, 8, 15, 16, 255, 70_000]) } else { Sim.below(3) })
+}
+
+fn any_entry(center: Int, reach: Int) -> Entry {
+  night_landings = any_count()
+  Entry {
+    day: day_near(if Sim.below(50) == 0 { sim.one_of(centers) } else { center }, reach),
+    landings: any_count() + night_landings,
+    night_landings,
+    is_check: Sim.below(10) == 0,
+  }
+}
+
+// Returns pilots in order of name, who each have a flight or more.
+pub fn any_pilots(count: Size, max_flights: Size) -> List<Pilot> {
+  center = if Sim.below(2) == 0 { 19_782 } else { sim.one_of(centers) }
+  List.filled_by(count, number => {
+    reach = sim.one_of([2, 100, 400, 20_000])
+    entries = List.filled_by(1 + Sim.below(max_flights), _ => any_entry(center, reach))
+    Pilot { name: "pilot {number.zero_pad(3)}", entries }
+  })
+}
+
+// Deals each pilot's entries out among some sections.
+pub fn in_sections(pilots: [Pilot], count: Size) -> Flights {
+  Flights.join(List.filled_by(count, at => {
+    var section = Section.new()
+    for pilot in reverse pilots {
+      size = pilot.entries.size
+      entries = pilot.entries[size * at / count..size * (at + 1) / count]
+      if entries.is_empty() { continue }
+      number = section.add_pilot(pilot.name)
+      for entry in entries { section.add(number, entry) }
+    }
+
+    section
+  }))
+}
+
+// Returns the dates on which some flights enter the window and leave it, and those just before.
+pub fn telling_dates(pilots: [Pilot], flights: Size) -> List<Date> {
+  entries = pilots.flat_map(pilot => copy pilot.entries)
+  var dates = centers.map(day => Date.from_day_number(day))
+  for _ in 0..min(flights, entries.size) {
+    flown = Date.from_day_number(entries[Sim.below(entries.size)].day)
+    dates.append([-1, 0, 89, 90].filter_map(later => flown.plus_days(later)))
+  }
+
+  dates
+}
