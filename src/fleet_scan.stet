@@ -48,7 +48,8 @@ simd fn scan_section(section: Section, window: Window) -> List<Standing> {
 inline fn scan_share(share: Share, window: Window) -> Standing {
   var standing = scan.standing(share.loose, window), latest = i32.min_value()
   for check in share.checks {
-    latest = max(latest, if check <= window.last_day { check } else { i32.min_value() })
+    day = flights.unpack_day(check)
+    latest = max(latest, if day <= window.last_day { day } else { i32.min_value() })
   }
 
   if Day.of(latest) is some(check) { add_check(edit standing, check) }

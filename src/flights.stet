@@ -38,7 +38,7 @@ pub const block_size = 64
 pub data Share {
   name: Text,
   blocks: List<u32> = [],
-  checks: List<Day> = [],
+  checks: List<u16> = [],
   loose: List<Entry> = [],
 }
 
@@ -84,7 +84,7 @@ pub inline fn Section.add_packed(edit self, pilot: u32, day: u16, counts: Counts
   @counts[slot] = counts
   @next_slots[pilot] = slot + 1
   @entry_count += 1
-  if is_check { @shares[pilot].checks.push(unpack_day(day)) }
+  if is_check { @shares[pilot].checks.push(day) }
 }
 
 // Returns the block's first slot.
@@ -148,7 +148,7 @@ pub fn Flights.span(self) -> (Day, Day)? {
   (try ends.min(), try ends.max())
 }
 
-pub simd fn packed_span(days: [u16]) -> (u16, u16) {
+simd fn packed_span(days: [u16]) -> (u16, u16) {
   var first = u16.max_value(), last = u16(0)
   for day in days {
     first = min(first, day)

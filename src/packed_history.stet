@@ -1,0 +1,170 @@
+// One pilot's index of their packed flights, which is read in place from the index file's bytes.
+//
+// There's a bit for each day, set if the pilot landed, and a byte of Counts for each bit that's
+// set. Running totals for every 64 of each are added up on loading, so the totals through any day
+// take constant time, and no file can hold totals that disagree with its days.
+import masks
+import ./currency { Day, Standing, Window }
+import ./flights { Counts, landings_of, night_landings_of, unpack_day }
+import ./logbook { Entry }
+
+pub const days_in_word = 64
+pub const counts_in_group = 64
+const max_words = 1024
+
+// `landed` has the bits, in words of eight bytes from word `first_word` of the packed days.
+// `counts` is padded to a whole group, and `checks` has two bytes for each day with a check.
+pub data Columns { first_word: u16, landed: [u8], counts: [Counts], checks: [u8] }
+
+data Totals { landings: u32 = 0, night_landings: u32 = 0 }
+
+pub type PackedHistory {
+  first_day: Day,
+  landed: [u8],
+  counts: [Counts],
+  days_before: List<u32>,  // for each word, and then for the end
+  totals: List<Totals>,    // before each group of counts, and then for the end
+  pub readonly checks: List<Day>,
+}
+  tested claim @landed.size % 8 == 0 and @landed.size <= 8 * max_words
+  tested claim @days_before == count_days(@landed) and @totals == add_up_groups(@counts)
+  tested claim @counts.size == Int(@days_before[@landed.size / 8]).round_up(counts_in_group)
+
+// Returns none unless the columns fit together.
+pub fn PackedHistory.of(columns: Columns) -> PackedHistory? {
+  Columns { first_word, landed, counts, checks } = columns
+  if landed.size % 8 != 0 or checks.size % 2 != 0 { return none }
+  if first_word + max(landed.size / 8, 1) > max_words { return none }
+
+  days_before = count_days(landed)
+  check_days = checks.load_le16s(day => unpack_day(day))
+  if counts.size != Int(days_before[landed.size / 8]).round_up(counts_in_group) { return none }
+  if not check_days.is_sorted() { return none }
+
+  PackedHistory {
+    first_day: unpack_day(first_word * days_in_word),
+    landed,
+    counts,
+    days_before,
+    totals: add_up_groups(counts),
+    checks: check_days,
+  }
+}
+
+simd fn count_days(landed: [u8]) -> List<u32> {
+  require landed.size <= 8 * max_words
+
+  var days_before = List.filled(landed.size / 8 + 1, u32(0)), days = 0
+  for word in 0..landed.size / 8 {
+    days += landed.load_le64(8 * word).count_ones()
+    days_before[word + 1] = u32(days)
+  }
+
+  days_before
+}
+
+simd fn add_up_groups(counts: [Counts]) -> List<Totals> {
+  var totals = List.filled(counts.size / counts_in_group + 1, Totals {}), so_far = Totals {}
+  for group in 0..counts.size / counts_in_group {
+    so_far = so_far.plus(counts.chunk(group, counts_in_group), counts_in_group)
+    totals[group + 1] = so_far
+  }
+
+  totals
+}
+
+// Adds the first `days` of a group.
+inline fn Totals.plus(self, group: [Counts], days: u8) -> Totals {
+  require group.size == counts_in_group
+
+  var by_day = u32(0), by_night = u32(0)
+  for k in 0..counts_in_group {
+    counted = if u8(k) < days { group[k] } else { 0 }
+    by_day += counted & 15
+    by_night += counted >> 4
+  }
+
+  Totals { landings: @landings + by_day + by_night, night_landings: @night_landings + by_night }
+}
+
+pub fn PackedHistory.standing(self, window: Window) -> Standing {
+  (landings, night_landings) = @jump(window)
+  checks = @checks[..@checks.partition_point(check => check <= window.last_day)]
+  Standing { landings, night_landings, last_check: checks.last() }
+}
+
+// Returns the window's landings and night landings, from the totals at its two ends.
+simd fn PackedHistory.jump(self, window: Window) -> (Int, Int) {
+  tested claim same as PackedHistory.walk
+
+  before = @totals_through(Int(window.landings_from) - 1)
+  through = @totals_through(window.last_day)
+  (Int(through.landings) - before.landings, Int(through.night_landings) - before.night_landings)
+}
+
+// The plain version of `jump`, which counts the window's days one by one.
+fn PackedHistory.walk(self, window: Window) -> (Int, Int) {
+  var landings = 0, night_landings = 0, days = 0
+  for offset in 0..8 * @landed.size {
+    if (@landed[offset / 8] >> (offset % 8)) & 1 == 0 { continue }
+    if window.landings_from <= @first_day + offset <= window.last_day {
+      landings += landings_of(@counts[days])
+      night_landings += night_landings_of(@counts[days])
+    }
+
+    days += 1
+  }
+
+  (landings, night_landings)
+}
+
+// Returns all the landings and night landings.
+pub fn PackedHistory.total(self) -> (Int, Int) {
+  all = @totals_through(@first_day + 8 * @landed.size)
+  (all.landings, all.night_landings)
+}
+
+inline fn PackedHistory.totals_through(self, day: Int) -> Totals {
+  days = @count_through(day)
+  (group, more) = (days / counts_in_group, days % counts_in_group)
+  if more == 0 { return @totals[group] }
+  @totals[group].plus(@counts.chunk(group, counts_in_group), u8(more))
+}
+
+// The number of days with a landing that are on or before this one.
+inline fn PackedHistory.count_through(self, day: Int) -> Size {
+  offset = day - @first_day
+  if offset < 0 { return 0 }
+  word = offset / days_in_word
+  bits = @landed.le64(8 * word) else return @days_before[@days_before.size - 1]
+  Int(@days_before[word]) + (bits <<% (63 - offset % days_in_word)).count_ones()
+}
+
+// Passes on each day with a landing from `first` through `last`, in order.
+pub inline fn PackedHistory.each_day(self, first: Int, last: Int, visit: fn(Int, Counts)) {
+  (low, high) = (max(first - @first_day, 0), min(last - @first_day, 8 * @landed.size - 1))
+  if low > high { return }
+
+  var next = @count_through(first - 1)
+  for word in low / days_in_word..=high / days_in_word {
+    start = word * days_in_word
+    var bits = @landed.load_le64(8 * word)
+    if low > start { bits &= u64.max_value() <<% (low - start) }
+    if high < start + 63 { bits &= u64.max_value() >> (start + 63 - high) }
+    while bits != 0 {
+      visit(@first_day + start + masks.first_set_bit(bits), @counts[next])
+      bits = masks.clear_first_set_bit(bits)
+      next += 1
+    }
+  }
+}
+
+// Returns a logbook that has this history.
+pub fn PackedHistory.entries(self) -> List<Entry> {
+  var entries = @checks.map(day => Entry { day, landings: 0, night_landings: 0, is_check: true })
+  @each_day(@first_day, @first_day + 8 * @landed.size, (day, counts) => {
+    entries.push(flights.unpack(u16(day - flights.first_packed_day), counts))
+  })
+
+  entries
+}

@@ -1,0 +1,28 @@
+fn zeros(size: Size) -> List<u8> { List.filled(size, u8(0)) }
+
+const three_days: List<u8> = [0b1000_0011, 0, 0, 0, 0, 0, 0, 0]
+
+test "the columns are read as days, landings and checks" {
+  counts = concat([[u8(0x01), 0x20, 0x43], zeros(61)])
+  columns = Columns { first_word: 1, landed: three_days, counts, checks: [65, 0, 0, 1] }
+  history = PackedHistory.of(columns) else panic("its columns fit together")
+  window = Window { landings_from: unpack_day(65), checks_from: 0, last_day: unpack_day(154) }
+  expect history.standing(window)
+    == Standing { landings: 9, night_landings: 6, last_check: unpack_day(65) }
+  expect history.walk(window) == (9, 6) and history.total() == (10, 6)
+
+  var days = List<Int>()
+  history.each_day(unpack_day(65), unpack_day(70), (day, _) => days.push(day))
+  expect days == [Int(unpack_day(65))]
+}
+
+test "columns that don't fit together are refused" {
+  room = zeros(128)
+  good = Columns { first_word: 1023, landed: three_days, counts: room[..64], checks: [] }
+  expect PackedHistory.of(good) is not none
+  expect PackedHistory.of(Columns { ..good, first_word: 1024 }) is none
+  expect PackedHistory.of(Columns { ..good, landed: three_days[..7] }) is none
+  expect PackedHistory.of(Columns { ..good, counts: room[..each(0, 3, 128)] }) is none
+  expect PackedHistory.of(Columns { ..good, checks: [1] }) is none
+  expect PackedHistory.of(Columns { ..good, checks: [2, 0, 1, 0] }) is none
+}

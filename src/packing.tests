@@ -1,0 +1,49 @@
+import ./currency { Day, Window }
+import ./logbook
+import ./packed_history { PackedHistory }
+import ./samples
+import ./scan
+
+fn pack(entries: [Entry]) -> Packer {
+  joined = Flights.of([logbook.Pilot { name: "Ann", entries }])
+  var packer = Packer.new()
+  packer.pack(joined, joined.pilots[0])
+  packer
+}
+
+fn flight(day: Day, landings: u32, night_landings: u32 = 0) -> Entry {
+  Entry { day, landings, night_landings, is_check: false }
+}
+
+test "each flight is in the columns or loose, and never both" (count: u8) {
+  pilots = samples.any_pilots(1 + count % 3, 300)
+  joined = samples.in_sections(pilots, 1 + count % 4)
+  var packer = Packer.new()
+  for at, pilot in pilots {
+    packer.pack(joined, joined.pilots[at])
+    packed = PackedHistory.of(packer.columns()) else panic("its columns fit together")
+    entries = packed.entries()
+    for date in samples.telling_dates([pilot], 5) {
+      window = Window.ending(date)
+      expect packed.standing(window) == scan.standing(entries, window)
+      expect scan.standing(entries + packer.loose, window) == scan.standing(pilot.entries, window)
+    }
+  }
+}
+
+test "a day holds 15 landings by day and 15 by night, and the next flight is loose" {
+  one_more = each(flight(5, 1), flight(5, 1, 1))
+  expect pack(List.filled(15, flight(5, 2, 1)) + [one_more]).loose == [one_more]
+}
+
+test "flights that are far apart take no words" {
+  packer = pack(List.filled_by(20, year => flight(i32(365 * year), 1)))
+  expect packer.landed.is_empty() and packer.loose.size == 20
+}
+
+test "every day that can be packed is full" {
+  days = List.filled_by(packed_days, day => flights.unpack(u16(day), 255))
+  packer = pack(days)
+  packed = PackedHistory.of(packer.columns()) else panic("its columns fit together")
+  expect packer.loose.is_empty() and packed.total() == (30 * packed_days, 15 * packed_days)
+}
