@@ -100,5 +100,5 @@ fn by_scan(logbook: Flights, date: Date) -> List<Standing> {
 
 fn by_index(index: [fleet.Pilot], date: Date) -> List<Standing> {
   window = Window.ending(date)
-  index.map(pilot => pilot.history.standing(window))
+  index.map(pilot => pilot.standing(window))
 }

@@ -1,13 +1,14 @@
 import ./currency { Day }
+import ./index_file { Index }
 import ./logbook
 
-fn flying_on(days: [Day]) -> List<logbook.Pilot> {
+fn flying_on(days: [Day]) -> Flights {
   entries = days.map(day => logbook.Entry { day, landings: 1, night_landings: 0, is_check: false })
-  [logbook.Pilot { name: "Ann", entries }]
+  Flights.of([logbook.Pilot { name: "Ann", entries }])
 }
 
 fn sampled_days(days: [Day], count: DateCount) -> List<Int> {
-  sample_dates(Flights.of(flying_on(days)), count).map(date => Int(date.day_number())).sorted()
+  sample_dates(flying_on(days), count).map(date => Int(date.day_number())).sorted()
 }
 
 test "the dates run evenly from the first flight to the last, with no repeats" {
@@ -35,18 +36,19 @@ test "an index that's missing a flight is caught, whichever date it shows on" {
   dates = first_days(each(2, 45))
   missing = each(1..dates.size)
   pilots = flying_on([0, i32(missing)])
-  expect check_and_time(Flights.of(pilots), fleet.index(pilots), dates).contains("against scan")
+  expect check_and_time(pilots, Index.of(pilots).pilots(), dates).contains("against scan")
 
   expected = Disagreement { date: dates[missing] }
-  expect check_and_time(Flights.of(pilots), fleet.index(flying_on([0])), dates) fails expected
+  expect check_and_time(pilots, Index.of(flying_on([0])).pilots(), dates) fails expected
 }
 
 // Time is simulated here, so the test above gets no further than the warm-up's round.
 test "a timed round catches a missing flight too" {
   pilots = flying_on([0, 3])
-  index = fleet.index(flying_on([0]))
+  encoded = Index.of(flying_on([0]))
+  index = encoded.pilots()
   expected = Disagreement { date: Date.from_day_number(3) }
   expect timing.run(
-    (edit bench) => run_round(edit bench, Flights.of(pilots), index, first_days(5))
+    (edit bench) => run_round(edit bench, pilots, index, first_days(5))
   ) fails expected
 }

@@ -36,6 +36,19 @@ pub fn Window.ending(date: Date) -> Window {
 // the window's last day, even if it has expired.
 pub data Standing { landings: Int, night_landings: Int, last_check: Day? }
 
+// The standing from two parts of a logbook together.
+pub inline fn Standing.plus(self, other: Standing) -> Standing {
+  Standing {
+    landings: @landings + other.landings,
+    night_landings: @night_landings + other.night_landings,
+    last_check: if @last_check is some(check) {
+      max(check, other.last_check else check)
+    } else {
+      other.last_check
+    },
+  }
+}
+
 pub data Minimums { landings: Size, night_landings: Size }
 
 pub fn Window.has_check(self, check: Day) -> Bool { @checks_from <= check <= @last_day }

@@ -10,19 +10,9 @@ pub fn standings(logbook: Flights, window: Window) -> List<Standing> {
   found = parallel.map(logbook.sections, section => scan_section(section, window))
   logbook.pilots.map(pilot => {
     var standing = Standing { landings: 0, night_landings: 0, last_check: none }
-    for place in pilot.places {
-      part = found[place.section][place.share]
-      standing.landings += part.landings
-      standing.night_landings += part.night_landings
-      if part.last_check is some(check) { add_check(edit standing, check) }
-    }
-
+    for place in pilot.places { standing = standing.plus(found[place.section][place.share]) }
     standing
   })
-}
-
-fn add_check(edit standing: Standing, check: Day) {
-  standing.last_check = max(check, standing.last_check else check)
 }
 
 simd fn scan_section(section: Section, window: Window) -> List<Standing> {
@@ -46,14 +36,14 @@ simd fn scan_section(section: Section, window: Window) -> List<Standing> {
 
 // Finds a pilot's standing from all but their packed landings.
 inline fn scan_share(share: Share, window: Window) -> Standing {
-  var standing = scan.standing(share.loose, window), latest = i32.min_value()
+  var latest = i32.min_value()
   for check in share.checks {
     day = flights.unpack_day(check)
     latest = max(latest, if day <= window.last_day { day } else { i32.min_value() })
   }
 
-  if Day.of(latest) is some(check) { add_check(edit standing, check) }
-  standing
+  checked = Standing { landings: 0, night_landings: 0, last_check: Day.of(latest) }
+  scan.standing(share.loose, window).plus(checked)
 }
 
 // Whether any of the days is from `first` through `first + reach`. An earlier one wraps past that.

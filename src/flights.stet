@@ -119,6 +119,7 @@ pub fn Flights.join(take sections: List<Section>) -> Flights {
   Flights { pilots, sections }
 }
 
+// The pilots stay as they're given.
 pub fn Flights.of(pilots: [logbook.Pilot]) -> Flights {
   var section = Section.new(pilots.sum(pilot => pilot.entries.size))
   for pilot in pilots {
@@ -126,7 +127,31 @@ pub fn Flights.of(pilots: [logbook.Pilot]) -> Flights {
     for entry in pilot.entries { section.add(number, entry) }
   }
 
-  Flights.join([section])
+  Flights {
+    pilots: List.filled_by(pilots.size, share => Pilot {
+      name: pilots[share].name,
+      places: [Place { section: 0, share }],
+    }),
+    sections: [section],
+  }
+}
+
+// Returns entries that add up as the pilot's do, for claims and tests to count.
+pub fn Flights.entries(self, pilot: Pilot) -> List<Entry> {
+  var entries = List<Entry>()
+  for place in pilot.places {
+    section = @sections[place.section]
+    share = section.shares[place.share]
+    entries.extend(share.loose)
+    for day in share.checks { entries.push(Entry { ..unpack(day, 0), is_check: true }) }
+    for block in share.blocks {
+      for at in Int(block) * block_size..(Int(block) + 1) * block_size {
+        entries.push(unpack(section.days[at], section.counts[at]))
+      }
+    }
+  }
+
+  entries
 }
 
 pub fn Flights.entry_count(self) -> Int { @sections.sum(section => section.entry_count) }

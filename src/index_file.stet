@@ -1,22 +1,48 @@
-// An index as a file: a signature, the pilots in Stet's binary format, and a CRC-32 of both.
+// An index as a file: a head, and then parts of a few pilots each, which cores can write and read
+// by themselves.
 //
-// The file has the differences between one flying day and the next, since those nearly always fit
-// in a byte each. Reading it adds them up again, so no file can give a History the wrong shape.
+// The head has a signature, the number of parts, each one's size and CRC-32C, and its own CRC-32C.
+// A part has its pilots' packed columns, a Directory in Stet's binary format, and where it starts.
+// Neither has a total. Reading adds those up again, so no file can give a history the wrong shape.
 import bytes { Bytes }
 import crc
+import parallel
 import ./currency { Day }
 import ./fleet
-import ./history { History }
+import ./flights { Flights }
+import ./history { History, has_too_many_landings }
 import ./logbook { Entry }
+import ./packed_history { Columns, PackedHistory }
+import ./packing { Packer }
 
-const signature = "currency index\n"
+const signature = "currency index 2\n"
+const pilots_in_part = 16
+const count_end = signature.size + 8
+const listing_size = 12
 const checksum_size = 4
 
-data SavedIndex { pilots: List<SavedPilot> }
+data Directory { pilots: List<Listing> }
+
+// `pilot` has the loose flights, and the sizes are those of the columns.
+data Listing {
+  pilot: SavedPilot,
+  first_word: u16,
+  landed_size: u32,
+  counts_size: u32,
+  checks_size: u32,
+}
+
 data SavedPilot { name: Text, days: List<SavedDay> }
 
 // A pilot's first gap is from day 0, and is the only one that may be negative.
 data SavedDay { gap: i32, landings: u32, night_landings: u32, is_check: Bool }
+
+Directory is Bytes { is_saved = true }
+
+// The first version's file is its signature, a SavedIndex and a CRC-32 of both.
+const first_signature = "currency index\n"
+
+data SavedIndex { pilots: List<SavedPilot> }
 
 SavedIndex is Bytes { is_saved = true }
 
@@ -31,40 +57,190 @@ pub Unreadable is Shown {
   }
 }
 
-pub fn encode(pilots: [fleet.Pilot]) -> List<u8> {
-  seal(SavedIndex { pilots: pilots.map(pilot => save_pilot(pilot)) })
+pub data TooManyLandings { pilot: Text }
+
+pub TooManyLandings is Shown {
+  fn text(self) -> Text { "{@pilot} has more than 4,294,967,295 landings" }
 }
 
-pub fn decode(file: [u8]) -> List<fleet.Pilot> {
-  unseal(file).pilots.map(saved => load_pilot(saved))
+pub data Part { bytes: List<u8>, checksum: u32 }
+
+// An index file's contents.
+pub data Index { parts: List<Part> }
+
+pub fn Index.of(logbook: Flights) -> Index {
+  tested claim fails
+    == any pilot in logbook.pilots { has_too_many_landings(logbook.entries(pilot)) }
+
+  groups = logbook.pilots.chunks(pilots_in_part).list()
+  Index { parts: parallel.map(groups, pilots => encode_part(logbook, pilots)) }
 }
 
-fn seal(saved: SavedIndex) -> List<u8> {
-  var file = copy signature.bytes
-  bytes.encode_to(saved, edit file)
-  file.put_le32(crc.crc32(0, file))
-  file
+fn encode_part(logbook: Flights, pilots: [flights.Pilot]) -> Part {
+  var packer = Packer.new(), columns = List<u8>(), directory = Directory { pilots: [] }
+  for pilot in pilots {
+    packer.pack(logbook, pilot)
+    Columns { first_word, landed, counts, checks } = packer.columns()
+    packed = PackedHistory.of(packer.columns()) else panic("a packer's columns fit together")
+    indexed = join(pilot.name, packed, packer.loose) else fail TooManyLandings { pilot: pilot.name }
+    columns.extend(landed)
+    columns.extend(counts)
+    columns.extend(checks)
+    directory.pilots.push(Listing {
+      pilot: SavedPilot { name: pilot.name, days: save_days(indexed.loose.daily_entries()) },
+      first_word,
+      landed_size: u32(landed.size),
+      counts_size: u32(counts.size),
+      checks_size: u32(checks.size),
+    })
+  }
+
+  seal(columns, directory)
 }
 
-fn unseal(file: [u8]) -> SavedIndex {
-  if not file.starts_with(signature) { fail Unreadable.not_an_index }
-  end = file.size - checksum_size
-  if end < signature.size or file.le32(end) != crc.crc32(0, file[..end]) { fail Unreadable.damaged }
-  bytes.try_decode<SavedIndex>(file[signature.size..end]) else fail Unreadable.damaged
+// Returns none if the pilot has too many landings.
+fn join(take name: Text, take packed: PackedHistory, loose: [Entry]) -> fleet.Pilot? {
+  from packed
+
+  (landings, night_landings) = packed.total()
+  if landings + loose.sum(entry => Int(entry.landings)) > u32.max_value() { return none }
+  if night_landings + loose.sum(entry => Int(entry.night_landings)) > u32.max_value() {
+    return none
+  }
+
+  fleet.Pilot { name, packed, loose: History.of(loose) catch _ { panic("its totals fit") } }
 }
 
-fn save_pilot(pilot: fleet.Pilot) -> SavedPilot {
+fn save_days(entries: [Entry]) -> List<SavedDay> {
   var days = List<SavedDay>(), previous: Day = 0
-  for entry in pilot.history.daily_entries() {
+  for entry in entries {
     Entry { day, landings, night_landings, is_check } = entry
     days.push(SavedDay { gap: day - previous, landings, night_landings, is_check })
     previous = day
   }
 
-  SavedPilot { name: pilot.name, days }
+  days
 }
 
-fn load_pilot(saved: SavedPilot) -> fleet.Pilot {
+fn seal(take part: List<u8>, directory: Directory) -> Part {
+  columns_size = part.size
+  bytes.encode_to(directory, edit part)
+  part.put_le_i64(columns_size)
+  checksum = crc.crc32c(0, part)
+  Part { bytes: part, checksum }
+}
+
+// Returns what goes before the parts in the file.
+pub fn Index.head(self) -> List<u8> {
+  var head = copy signature.bytes
+  head.put_le_i64(@parts.size)
+  for part in @parts {
+    head.put_le_i64(part.bytes.size)
+    head.put_le32(part.checksum)
+  }
+
+  head.put_le32(crc.crc32c(0, head))
+  head
+}
+
+pub fn Index.file_size(self) -> Int { @head().size + @parts.sum(part => part.bytes.size) }
+
+// Where a part is in its file.
+pub data Extent { at: Size, size: Size, checksum: u32 }
+
+// Reads a file's head. `read_start` returns as many of the file's first bytes as it's asked for.
+pub fn find_parts<E>(file_size: Size, read_start: fn(Size) -> List<u8> fails E) -> List<Extent> {
+  start = read_start(min(count_end, file_size))
+  if not start.starts_with(signature) { fail Unreadable.not_an_index }
+  count = start.le_i64(signature.size) else fail Unreadable.damaged
+  room = file_size - count_end - checksum_size
+  if room < 0 or not (0 <= count <= room / listing_size) { fail Unreadable.damaged }
+
+  end = count_end + count * listing_size
+  head = read_start(end + checksum_size)
+  if head.le32(end) is none or head.le32(end) != crc.crc32c(0, head[..end]) {
+    fail Unreadable.damaged
+  }
+
+  var extents = List<Extent>(), at: Size = head.size
+  for listing in head[count_end..end].chunks(listing_size) {
+    size = listing.load_le64(0)
+    if size > u64(file_size - at) { fail Unreadable.damaged }
+    extents.push(Extent { at, size: Int(size), checksum: listing.load_le32(8) })
+    at += Int(size)
+  }
+
+  if at != file_size { fail Unreadable.damaged }
+  extents
+}
+
+// Reads a file of either version. Its parts are checked by `pilots`.
+pub fn Index.parse(file: [u8]) -> Index {
+  if file.starts_with(first_signature) { return upgrade(file) }
+  extents = find_parts(file.size, size => copy file[..size])
+  Index {
+    parts: extents.map(extent => Part {
+      bytes: copy file[extent.at..extent.at + extent.size],
+      checksum: extent.checksum,
+    }),
+  }
+}
+
+fn upgrade(file: [u8]) -> Index {
+  end = file.size - checksum_size
+  if end < first_signature.size or file.le32(end) != crc.crc32(0, file[..end]) {
+    fail Unreadable.damaged
+  }
+
+  saved = bytes.try_decode<SavedIndex>(file[first_signature.size..end]) else fail Unreadable.damaged
+  groups = saved.pilots.chunks(pilots_in_part).list()
+  Index { parts: parallel.map(groups, group => upgrade_part(group)) }
+}
+
+fn upgrade_part(saved: [SavedPilot]) -> Part {
+  pilots = saved.map(pilot => logbook.Pilot { name: pilot.name, entries: load_entries(pilot) })
+  packed = Flights.of(pilots)
+  encode_part(packed, packed.pilots) catch _ { fail Unreadable.damaged }
+}
+
+// Returns the pilots in order of name.
+pub fn Index.pilots(self) -> List<fleet.Pilot> {
+  var pilots = List<fleet.Pilot>()
+  decoded = parallel.map(@parts, part => decode_part(part.bytes, part.checksum))
+  for more in take decoded { pilots.append(more) }
+  pilots
+}
+
+pub fn decode_part(part: [u8], checksum: u32) -> List<fleet.Pilot> {
+  if crc.crc32c(0, part) != checksum { fail Unreadable.damaged }
+  columns_size = part.le_i64(part.size - 8) else fail Unreadable.damaged
+  saved = part.slice(columns_size, part.size - 8) else fail Unreadable.damaged
+  directory = bytes.try_decode<Directory>(saved) else fail Unreadable.damaged
+
+  var pilots = List<fleet.Pilot>(), rest = part[..columns_size]
+  for listing in directory.pilots {
+    counts_at = Int(listing.landed_size)
+    checks_at = counts_at + listing.counts_size
+    end = checks_at + listing.checks_size
+    if end > rest.size { fail Unreadable.damaged }
+    columns = Columns {
+      first_word: listing.first_word,
+      landed: rest[..counts_at],
+      counts: rest[counts_at..checks_at],
+      checks: rest[checks_at..end],
+    }
+
+    packed = PackedHistory.of(columns) else fail Unreadable.damaged
+    loose = load_entries(listing.pilot)
+    pilots.push(join(listing.pilot.name, packed, loose) else fail Unreadable.damaged)
+    rest = rest[end..]
+  }
+
+  if not rest.is_empty() { fail Unreadable.damaged }
+  pilots
+}
+
+fn load_entries(saved: SavedPilot) -> List<Entry> {
   if not logbook.is_name(saved.name) { fail Unreadable.damaged }
 
   var entries = List<Entry>(), day: Day = 0
@@ -75,6 +251,5 @@ fn load_pilot(saved: SavedPilot) -> fleet.Pilot {
     entries.push(Entry { day, landings, night_landings, is_check })
   }
 
-  history = History.of(entries) catch _ { fail Unreadable.damaged }
-  fleet.Pilot { name: saved.name, history }
+  entries
 }

@@ -1,12 +1,27 @@
+import codec
 import time { Date }
-import ./currency { Window }
+import ./currency { Minimums, Window }
+import ./samples
 import ./scan
 
 data Flight { day: Day, landings: u16, night_landings: u16, is_check: Bool }
 
-fn file_of(entries: [Entry]) -> List<u8> {
-  encode(fleet.index([logbook.Pilot { name: "Ann", entries }]))
+fn bytes_of(index: Index) -> List<u8> {
+  index.head() + index.parts.flat_map(part => copy part.bytes)
 }
+
+fn file_of(entries: [Entry]) -> List<u8> {
+  bytes_of(Index.of(Flights.of([logbook.Pilot { name: "Ann", entries }])))
+}
+
+fn first_version_of(saved: SavedIndex) -> List<u8> {
+  var file = copy first_signature.bytes
+  bytes.encode_to(saved, edit file)
+  file.put_le32(crc.crc32(0, file))
+  file
+}
+
+fn count_pilots(file: [u8]) -> Size { Index.parse(file).pilots().size }
 
 fn weekly_flights(count: Size) -> List<Entry> {
   List.filled_by(count, week => Entry {
@@ -25,32 +40,99 @@ test "an index that's read back answers as its logbook does" (flights: List<Flig
     is_check: flight.is_check,
   })
 
-  [pilot] = decode(file_of(entries)) else panic("there was one pilot")
+  index = Index.parse(file_of(entries))
+  [pilot] = index.pilots() else panic("there was one pilot")
   expect pilot.name == "Ann"
   for entry in entries {
     for later in [-1, 0, 89, 90] {
       window = Window.ending(Date.from_day_number(entry.day).plus_days(later) else continue)
-      expect pilot.history.standing(window) == scan.standing(entries, window)
+      expect pilot.standing(window) == scan.standing(entries, window)
     }
   }
 }
 
-test "a flying day takes four bytes, however many flights it has" {
-  flights = weekly_flights(1000)
-  expect file_of(flights + flights + flights).size < 4 * 1000 + 100
+test "so does a fleet's, from a file of either version" (count: u8, is_old: Bool) {
+  pilots = if count % 4 == 0 {
+    samples.any_pilots(count % 35, 20)
+  } else {
+    samples.any_pilots(2, 200)
+  }
+
+  file = if is_old {
+    first_version_of(SavedIndex {
+      pilots: pilots.map(pilot => SavedPilot { name: pilot.name, days: save_days(pilot.entries) }),
+    })
+  } else {
+    bytes_of(Index.of(samples.in_sections(pilots, 1 + count % 3)))
+  }
+
+  index = Index.parse(file)
+  indexed = index.pilots()
+  expect indexed.map(pilot => pilot.name) == pilots.map(pilot => pilot.name)
+  for date in samples.telling_dates(pilots, 3) {
+    window = Window.ending(date)
+    expect indexed.map(pilot => pilot.standing(window))
+      == pilots.map(pilot => scan.standing(pilot.entries, window))
+  }
 }
 
-test "a file with any bit flipped, or cut short anywhere, is refused" {
-  file = file_of(weekly_flights(5))
+// The first version built this from example/logbook.csv.
+fn old_example() -> List<u8> {
+  text = "Y3VycmVuY3kgaW5kZXgKgc8PogIbJN8wogQtTNhp0r7m5QAZdEwBAQMY"
+    + "pQAFQ0FubqIELUzYadK+5uUAGetMAQADGEgAA0NCb2JnIx+0"
+  codec.from_base64(text) else panic("it's base64")
+}
+
+test "a file that the first version wrote still opens" {
+  index = Index.parse(old_example())
+  on = Date { year: 2024, month: 3, day: 1 }
+  expect index.pilots().map(pilot => (pilot.name, pilot.standing(Window.ending(on)).landings))
+    == [("Ann", 5), ("Bob", 3)]
+  expect fleet.current_on(index.pilots(), on, Minimums { landings: 3, night_landings: 3 })
+    == [false, true]
+}
+
+test "a flying day takes under three bytes, with several flights on it" {
+  flights = weekly_flights(1000)
+  expect file_of(flights + flights + flights).size < 3 * 1000
+}
+
+test "a pilot whose landings don't fit is named" {
+  most = Entry { day: 10_000, landings: u32.max_value() - 60, night_landings: 0, is_check: false }
+  one_more = each(most, Entry { ..most, landings: 1 })
+  pilots = [
+    logbook.Pilot { name: "Ann", entries: weekly_flights(20) + [most] },
+    logbook.Pilot { name: "Bob", entries: weekly_flights(20) + [most, one_more] },
+  ]
+
+  expect Index.of(Flights.of(pilots)) fails TooManyLandings { pilot: "Bob" }
+}
+
+test "a file with any bit flipped, cut short anywhere or made longer is refused" {
+  (file, start) = each(
+    (file_of(weekly_flights(5)), signature),
+    (file_of(weekly_flights(12)), signature),
+    (old_example(), first_signature),
+  )
+
+  expect count_pilots(file + [0]) fails Unreadable.damaged
   for at in 0..file.size {
-    expected = if at < signature.size { Unreadable.not_an_index } else { Unreadable.damaged }
-    expect decode(file[..at]) fails expected
+    expected = if at < start.size { Unreadable.not_an_index } else { Unreadable.damaged }
+    expect count_pilots(file[..at]) fails expected
     for bit in 0..8 {
       var flipped = copy file
       flipped[at] ^= u8(1) << bit
-      expect decode(flipped) fails expected
+      expect count_pilots(flipped) fails expected
     }
   }
+}
+
+fn listing_of(pilot: SavedPilot) -> Listing {
+  Listing { pilot, first_word: 0, landed_size: 0, counts_size: 0, checks_size: 0 }
+}
+
+fn forge(columns: [u8], directory: Directory) -> List<u8> {
+  bytes_of(Index { parts: [seal(copy columns, directory)] })
 }
 
 test "impossible contents are refused, even with the right checksum" {
@@ -61,14 +143,35 @@ test "impossible contents are refused, even with the right checksum" {
     SavedPilot { name: "Ann", days: [day, SavedDay { ..day, landings: u32.max_value() }] },
   )
 
-  expect decode(seal(SavedIndex { pilots: [pilot] })) fails Unreadable.damaged
+  expect count_pilots(forge([], Directory { pilots: [listing_of(pilot)] })) fails Unreadable.damaged
+  expect count_pilots(first_version_of(SavedIndex { pilots: [pilot] })) fails Unreadable.damaged
 }
 
-test "no contents make the reader panic" (saved: SavedIndex) {
-  pilots = decode(seal(saved)) catch problem {
-    expect problem is :damaged
-    return
-  }
+test "columns that aren't the size that's listed are refused" {
+  listing = Listing { ..listing_of(SavedPilot { name: "Ann", days: [] }), checks_size: 2 }
+  directory = Directory { pilots: [listing] }
+  expect count_pilots(forge([0, 0], directory)) == 1
+  expect count_pilots(forge(List.filled(each(1, 3), u8(0)), directory)) fails Unreadable.damaged
+}
 
-  expect pilots.size == saved.pilots.size
+test "no contents make the reader panic" (
+  saved: SavedIndex,
+  columns: List<u8>,
+  directory: Directory,
+) {
+  for (file, size) in [
+    (first_version_of(saved), saved.pilots.size),
+    (
+      forge([], Directory { pilots: saved.pilots.map(pilot => listing_of(pilot)) }),
+      saved.pilots.size,
+    ),
+    (forge(columns, directory), directory.pilots.size),
+  ] {
+    count = count_pilots(file) catch problem {
+      expect problem is :damaged
+      continue
+    }
+
+    expect count == size
+  }
 }

@@ -8,7 +8,7 @@ import ./currency { Minimums }
 import ./date_list
 import ./fleet
 import ./flights { Flights }
-import ./index_file
+import ./index_file { Index }
 import ./logbook
 import ./report
 
@@ -68,14 +68,20 @@ fn read_text(file: cli.File) -> Text {
   read_file(file).into_text() else fail bad_data(file, "this isn't UTF-8 text")
 }
 
-fn read_logbook(file: cli.File) -> List<logbook.Pilot> {
+fn read_logbook(file: cli.File) -> Flights {
   text = read_text(file)
-  logbook.parse(text) catch e { fail bad_data(file, "{e}") }
+  Flights.of(logbook.parse(text) catch e { fail bad_data(file, "{e}") })
 }
 
-fn read_index(file: cli.File) -> List<fleet.Pilot> {
+fn read_index(file: cli.File) -> Index {
   contents = read_file(file)
-  index_file.decode(contents) catch e { fail bad_data(file, "{e}") }
+  Index.parse(contents) catch e { fail bad_data(file, "{e}") }
+}
+
+fn pilots_in(index: Index, file: cli.File) -> List<fleet.Pilot> {
+  from index
+
+  index.pilots() catch e { fail bad_data(file, "{e}") }
 }
 
 fn read_dates(file: cli.File) -> List<Date> {
@@ -89,9 +95,8 @@ fn print_text(text: Str) {
   io.with_stdout(print => print(text)) catch e { fail output_lost(e) }
 }
 
-fn encode_index(file: cli.File, pilots: [logbook.Pilot]) -> List<u8> {
-  indexed = fleet.index(pilots) catch e { fail bad_data(file, "{e}") }
-  index_file.encode(indexed)
+fn encode_index(file: cli.File, flights: Flights) -> Index {
+  Index.of(flights) catch e { fail bad_data(file, "{e}") }
 }
 
 fn build(file: cli.File, out: cli.File) {
@@ -100,15 +105,18 @@ fn build(file: cli.File, out: cli.File) {
   }
 }
 
-fn save_index(index: [u8], out: Path, source: Path) {
+fn save_index(index: Index, out: Path, source: Path) {
   // The logbook is never written over, under any of its names.
-  claim before io.save(path, _) { last io.is_same_file(path, source) returned false }
+  claim before io.save_with(path, _, _) { last io.is_same_file(path, source) returned false }
 
   if io.is_same_file(out, source) {
     fail Failure { fault: :cannot_start, message: "--out is the logbook itself" }
   }
 
-  io.save(out, index)
+  io.save_with(out, add => {
+    add(index.head())
+    for part in index.parts { add(part.bytes) }
+  })
 }
 
 // Nothing else changes a file.
@@ -121,7 +129,8 @@ fn list_current(file: cli.File, take dates: List<Date>, options: Current) {
     fail Failure { fault: :cannot_start, message: "give a date, or a file of them with --dates" }
   }
 
-  pilots = read_index(file)
+  index = read_index(file)
+  pilots = pilots_in(index, file)
   minimums = Minimums { landings: options.landings, night_landings: options.night_landings }
   io.with_stdout(
     print => report.each_roster(pilots, dates, minimums, line => print(line))
@@ -132,25 +141,24 @@ fn list_current(file: cli.File, take dates: List<Date>, options: Current) {
 
 fn show_status(file: cli.File, date: Date, options: Status) {
   minimums = Minimums { landings: options.landings, night_landings: options.night_landings }
-  print_text(report.status(read_index(file), date, minimums))
+  print_text(report.status(pilots_in(read_index(file), file), date, minimums))
 }
 
 fn time_index(file: cli.File, options: Timing) {
-  pilots = read_logbook(file)
-  flights = Flights.of(pilots)
+  flights = read_logbook(file)
   dates = comparison.sample_dates(flights, options.samples)
   if dates.is_empty() { fail bad_data(file, "there are no flights to time") }
 
   // The index goes through its file format, so that this checks what `current` would use.
   started = Clock.monotonic()
-  encoded = encode_index(file, pilots)
+  encoded = encode_index(file, flights)
   built = Clock.monotonic()
-  index = index_file.decode(encoded) catch _ { panic("an index that was just built reads back") }
+  index = encoded.pilots() catch _ { panic("an index that was just built reads back") }
   loaded = Clock.monotonic()
 
   print_text("Logbook: {flights.entry_count().with_noun("entry", "entries")}, ")
-  print_text("{pilots.size.with_noun("pilot", "pilots")}\n")
-  print_text("Index: {encoded.size.with_commas()} bytes, ")
+  print_text("{flights.pilots.size.with_noun("pilot", "pilots")}\n")
+  print_text("Index: {encoded.file_size().with_commas()} bytes, ")
   print_text("built in {(built - started).ms()} ms, loaded in {(loaded - built).ms()} ms\n")
 
   times = comparison.check_and_time(flights, index, dates) catch e {

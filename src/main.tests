@@ -30,8 +30,8 @@ fn refusal(exit_code: u8, message: Str) -> CommandResult {
 test "build writes an index, and leaves the logbook as it was" with scenarios {
   with_tool(() => {
     expect run_command("build log -o index") == CommandResult {}
-    pilots = index_file.decode(read_file_bytes("index") else panic("it was built"))
-    expect pilots.map(pilot => pilot.name) == ["Ann", "Bob", "Cy", "Díaz, Eva"]
+    index = Index.parse(read_file_bytes("index") else panic("it was built"))
+    expect index.pilots().map(pilot => pilot.name) == ["Ann", "Bob", "Cy", "Díaz, Eva"]
 
     expect run_command("build log -o ./log") == refusal(2, "--out is the logbook itself")
     expect read_file_bytes("log") == copy sample.bytes

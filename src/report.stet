@@ -26,7 +26,7 @@ pub fn status(pilots: [Pilot], date: Date, minimums: Minimums) -> Text {
   window = Window.ending(date)
   var text = "pilot,current,landings,night_landings,last_check,check_expiry\n"
   for pilot in pilots {
-    standing = pilot.history.standing(window)
+    standing = pilot.standing(window)
     verdict = if currency.is_current(standing, window, minimums) { "yes" } else { "no" }
     text.add("{as_cell(pilot.name)},{verdict},{standing.landings},{standing.night_landings},")
     text.add("{check_cells(standing.last_check)}\n")
