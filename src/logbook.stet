@@ -28,20 +28,31 @@ pub Invalid is Shown {
   }
 }
 
-// The position of each column in a row.
-data Columns { pilot: Size, date: Size, day_landings: Size, night_landings: Size, check: Size }
+// The position of each column in a row, and how many there are with those that are ignored.
+pub data Columns {
+  pilot: Size,
+  date: Size,
+  day_landings: Size,
+  night_landings: Size,
+  check: Size,
+  count: Size,
+} where max(max(pilot, date), max(max(day_landings, night_landings), check)) < count
 
 // Returns the pilots in order of name.
 pub fn parse(text: Str) -> List<Pilot> {
-  var rows = csv.named_reader(text, ',')
-  rows.rename_columns(name => name.trim().lower_ascii())
+  var rows = open_rows(text)
   columns = find_columns(rows.names)
 
   var entries_by_name = Map<Text, List<Entry>>()
   while rows.next() {
     name = rows.row[columns.pilot].trim()
     if not is_name(name) { fail Invalid.bad_row(rows.line, :bad_pilot) }
-    entry = parse_entry(rows.row, columns) catch problem {
+    entry = parse_entry(
+      rows.row[columns.date].trim(),
+      rows.row[columns.day_landings].trim(),
+      rows.row[columns.night_landings].trim(),
+      rows.row[columns.check].trim(),
+    ) catch problem {
       fail Invalid.bad_row(rows.line, problem)
     }
 
@@ -52,6 +63,14 @@ pub fn parse(text: Str) -> List<Pilot> {
   for name, entries in take entries_by_name { pilots.push(Pilot { name, entries }) }
   pilots.sort_by(pilot => pilot.name[..])
   pilots
+}
+
+pub fn parse_header(text: Str) -> Columns { find_columns(open_rows(text).names) }
+
+fn open_rows(text: Str) -> csv.Reader {
+  var rows = csv.named_reader(text, ',')
+  rows.rename_columns(name => name.trim().lower_ascii())
+  rows
 }
 
 // Names are printed, so one mustn't be able to start a line or move the terminal's cursor.
@@ -66,6 +85,7 @@ fn find_columns(names: [Text]) -> Columns {
     day_landings: find_column(names, "day_landings"),
     night_landings: find_column(names, "night_landings"),
     check: find_column(names, "instrument_check"),
+    count: names.size,
   }
 }
 
@@ -73,29 +93,28 @@ fn find_column(names: [Text], name: Str) -> Size {
   names.find_where(each_name => each_name == name) else fail Invalid.missing_column(name)
 }
 
-fn parse_entry(row: [Text], columns: Columns) -> Entry {
-  date = Date.parse(row[columns.date].trim()) else fail Problem.bad_date
-  day_landings = parse_landings(row[columns.day_landings].trim())
-  night_landings = parse_landings(row[columns.night_landings].trim())
+// The cells have been trimmed.
+pub fn parse_entry(date_cell: [u8], by_day: [u8], by_night: [u8], check: [u8]) -> Entry {
+  date = Date.parse(date_cell) else fail Problem.bad_date
+  day_landings = parse_landings(by_day)
+  night_landings = parse_landings(by_night)
   Entry {
     day: currency.day_of(date),
     landings: day_landings.checked_add(night_landings) else fail Problem.too_many_landings,
     night_landings,
-    is_check: parse_yes_or_no(row[columns.check].trim()),
+    is_check: parse_yes_or_no(check),
   }
 }
 
-fn parse_landings(cell: Str) -> u32 {
+fn parse_landings(cell: [u8]) -> u32 {
   if cell.is_empty() { return 0 }
   number = cell.parse_digits(10) else fail Problem.bad_landings
   u32.of(number) else fail Problem.bad_landings
 }
 
-fn parse_yes_or_no(cell: Str) -> Bool {
+fn parse_yes_or_no(cell: [u8]) -> Bool {
   if cell.is_empty() { return false }
-  match cell.lower_ascii() {
-    "yes" | "true" | "1" => true
-    "no" | "false" | "0" => false
-    else => fail Problem.bad_check
-  }
+  if ["no", "false", "0"].any(word => cell.equals_no_case_ascii(word)) { return false }
+  if ["yes", "true", "1"].any(word => cell.equals_no_case_ascii(word)) { return true }
+  fail Problem.bad_check
 }

@@ -1,4 +1,4 @@
-// The commands. This is the only module that reads or writes files.
+// The commands. This is the only module that opens or writes files.
 import cli
 import io
 import system
@@ -10,6 +10,7 @@ import ./fleet
 import ./flights { Flights }
 import ./index_file { Index }
 import ./logbook
+import ./logbook_file
 import ./report
 
 // Says whether pilots were current on any date, from an index of their logbook.
@@ -60,16 +61,33 @@ fn bad_data(file: cli.File, reason: Str) -> Failure {
   Failure { fault: :bad_data, message: "{file.text()}: {reason}" }
 }
 
+fn cannot_read(e: io.Error) -> Failure { Failure { fault: :cannot_start, message: "{e}" } }
+
 fn read_file(file: cli.File) -> List<u8> {
-  io.read(file.path()) catch e { fail Failure { fault: :cannot_start, message: "{e}" } }
+  io.read(file.path()) catch e { fail cannot_read(e) }
 }
 
-fn read_text(file: cli.File) -> Text {
-  read_file(file).into_text() else fail bad_data(file, "this isn't UTF-8 text")
+fn as_text(contents: [u8], file: cli.File) -> Str {
+  from contents
+
+  contents.utf8() else fail bad_data(file, "this isn't UTF-8 text")
 }
 
 fn read_logbook(file: cli.File) -> Flights {
-  text = read_text(file)
+  opened = io.open(file.path()) catch e { fail cannot_read(e) }
+
+  // A pipe, or a file that changes meanwhile, has to be read whole.
+  in_place = opened.fail_if_changed(() => logbook_file.read(:file(opened), opened.size())) catch _ {
+    contents = opened.read_all() catch e { fail cannot_read(e) }
+    quickly = logbook_file.read(:memory(contents), contents.size) catch e { fail cannot_read(e) }
+    return quickly else parse_logbook(contents, file)
+  }
+
+  in_place else parse_logbook(opened.read_all() catch e { fail cannot_read(e) }, file)
+}
+
+fn parse_logbook(contents: [u8], file: cli.File) -> Flights {
+  text = as_text(contents, file)
   Flights.of(logbook.parse(text) catch e { fail bad_data(file, "{e}") })
 }
 
@@ -85,7 +103,8 @@ fn pilots_in(index: Index, file: cli.File) -> List<fleet.Pilot> {
 }
 
 fn read_dates(file: cli.File) -> List<Date> {
-  text = read_text(file)
+  contents = read_file(file)
+  text = as_text(contents, file)
   date_list.parse(text) catch e { fail bad_data(file, "{e}") }
 }
 

@@ -38,6 +38,12 @@ cmp log.csv original.csv
 expect_exit 0 "$PROGRAM" current log.index 2024-02-29 2024-03-01
 printf '2024-02-29,Ann\n2024-03-01\n' | diff - out
 
+# A pipe will do for a logbook or an index.
+cat log.csv | expect_exit 0 "$PROGRAM" build /dev/stdin -o piped.index
+cmp log.index piped.index
+cat log.index | expect_exit 0 "$PROGRAM" current /dev/stdin 2024-02-29
+expect_text out 2024-02-29,Ann
+
 # An answer that can't be written is a failure.
 if [ -w /dev/full ]; then
   expect_exit 3 sh -c '"$PROGRAM" current log.index 2024-02-29 > /dev/full'

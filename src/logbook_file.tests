@@ -1,0 +1,132 @@
+import sim
+import time { Date }
+import ./currency { Day }
+
+const header = "pilot,date,day_landings,night_landings,instrument_check\n"
+
+// What a logbook says, whichever way its entries are stored.
+fn summary(flights: Flights) -> (Int, List<(Text, List<(Day, u32, u32, Bool)>)>) {
+  pilots = flights.pilots.map(pilot => {
+    entries = flights.entries(pilot).filter(entry => entry.landings > 0 or entry.is_check)
+    rows = entries.map(entry => (entry.day, entry.landings, entry.night_landings, entry.is_check))
+    (pilot.name, rows.sorted())
+  })
+
+  (flights.entry_count(), pilots)
+}
+
+fn read_plainly(text: [u8]) -> Flights? {
+  Flights.of(logbook.parse(try text.utf8()) catch _ { return none })
+}
+
+// The quick reader has to accept a good logbook itself, and not just leave it to the plain one.
+fn expect_same_as_plain(text: [u8], sections: Size) {
+  quickly = read_in_sections(:memory(text), text.size, sections)
+  plainly = read_plainly(text)
+  expect quickly.map(flights => summary(flights)) == plainly.map(flights => summary(flights))
+  expect quickly?.span() == plainly?.span()
+}
+
+// Some of these differ only in their last byte, on each side of the sizes that can be remembered.
+const names = [
+  "Ann",
+  "Anne",
+  " Ann ",
+  `"Ann"`,
+  `"Díaz, Eva "`,
+  `"Al ""Ace"" Li"`,
+  "\u{feff}Ann",
+  "A name of thirty-two bytes: no 1",
+  "A name of thirty-two bytes: no 2",
+  "A name of thirty-three bytes no 1",
+  "A name of thirty-three bytes no 2",
+]
+
+fn any_date() -> Text {
+  if Sim.below(8) > 0 { return "{Date.from_day_number(19_775 + Sim.below(12))}" }
+  sim.one_of(["0000-01-01", "1919-12-31", "2099-06-07", " 2024-02-29", "       2024-03-01"])
+}
+
+fn any_cell(column: Str) -> Text {
+  cell = match column {
+    "pilot" => return names[Sim.below(names.size)]
+    "date" => any_date()
+    "day_landings" | "night_landings" =>
+      sim.one_of(["", "0", "1", "1", "2", " 3", "15", "16", "00000001", "000000012", "70000"])
+    "instrument_check" => sim.one_of(["no", "no", "", "yes", "TRUE", "False", "1", "0 "])
+    else => return sim.one_of([
+      "",
+      "C172",
+      "é",
+      `"a,""b"""`,
+      "\"a\r\nb\"",
+      "\"\nAnn,2024-01-01,1,1,1\n\"",
+    ])
+  }
+
+  if Sim.below(10) == 0 { "\"{cell}\"" } else { cell }
+}
+
+fn any_logbook(rows: Size) -> List<u8> {
+  var columns = header.trim().split(',').list()
+  columns.extend(["aircraft", "remarks"][..Sim.below(3)])
+  for at in 0..columns.size { columns.swap(at, Sim.below(at + 1)) }
+
+  ending = sim.one_of(["\n", "\r\n"])
+  var text = sim.one_of(["", "", "\u{feff}", "\n"]) + columns.join(",") + ending
+  for _ in 0..rows {
+    if Sim.below(20) == 0 { text.add(ending.repeat(1 + Sim.below(8))) }
+    text.add(columns.map(column => any_cell(column)).join(",") + ending)
+  }
+
+  if rows > 0 and Sim.below(2) == 0 { text.truncate(text.size - ending.size) }
+  text.into_bytes()
+}
+
+test "a good logbook is read as the plain parser reads it" (rows: u8) {
+  text = any_logbook(rows % 100)
+  trace(text.utf8_lossy())
+  expect read_plainly(text) is not none
+  expect_same_as_plain(text, 1 + rows % 4)
+}
+
+test "so is one of several pieces" { expect_same_as_plain(any_logbook(3000), each(1, 2)) }
+
+test "a logbook with a byte changed is read or refused as it is there" (rows: u8) {
+  var text = any_logbook(1 + rows % 40)
+  at = text.size - 1 - Sim.below((text.size - 80).clamp(1, 300))
+  byte = sim.one_of([u8(0), 0xff, 0xc3, '"', '\r', '\n', ',', ' ', '\t', '9', '-', 'x'])
+  match Sim.below(3) {
+    0 => text[at] = byte
+    1 => text.insert(at, byte)
+    else => text.remove(at)
+  }
+
+  trace(text.utf8_lossy())
+  expect_same_as_plain(text, 1 + rows % 3)
+}
+
+test "a bad row is refused, even if it looks like one that's been read" {
+  good = "x,Zoë,2024-01-01,1,0,no\n"
+  bad = each(
+    concat(["x\n", "Zoë,2024-01-01,1,0,no\n"]),
+    concat(["\n", "Zoë,2024-01-01,1,0,no\n"]),
+    concat(["x,Zoë,2024-01-01,1,0,no,"]),
+    concat(["x,Zoë,2024-01-01,1,0"]),
+    concat(["x,Zoë,2024-01-01,1,0,no\r"]),
+    concat(["x,Zoë,2024-01-01,1,0,\"no"]),
+    concat(["x,Zoë\u{0},2024-01-01,1,0,no\n"]),
+    concat(["x,,2024-01-01,1,0,no\n"]),
+    concat(["x,Zoë,,1,0,no\n"]),
+    concat([[u8(0xff)], good]),
+  )
+
+  text = concat(["remarks,", header, good, good, bad])
+  expect read_plainly(text) is none
+  expect_same_as_plain(text, 1)
+}
+
+test "a row that's longer than a piece is left to the plain parser" {
+  text = "remarks,{header}{"x".repeat(max_piece_size)},Ann,2024-01-01,1,0,no\n"
+  expect read(:memory(text), text.size) is none and read_plainly(text) is not none
+}
