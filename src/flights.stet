@@ -1,5 +1,6 @@
 // A logbook in memory, at three bytes for a usual flight. Every entry is kept, and none is merged
 // with another, since the plain scan has to see each one.
+import hint
 import ./currency { Day }
 import ./logbook { Entry }
 
@@ -31,6 +32,12 @@ pub fn unpack(day: u16, counts: Counts) -> Entry {
     is_check: false,
   }
 }
+
+// A flight as one number: its packed day, then its Counts, and then these two bits.
+pub type Code = u32
+
+pub const check_bit: Code = 1 << 24
+pub const loose_bit: Code = 1 << 25  // It can't be packed, and the other bits mean nothing.
 
 pub const block_size = 64
 
@@ -73,17 +80,70 @@ pub fn Section.add(edit self, pilot: u32, entry: Entry) {
     @add_packed(pilot, day, counts, entry.is_check)
   } else {
     @shares[pilot].loose.push(entry)
-    @entry_count += 1
   }
+
+  @entry_count += 1
 }
 
-pub inline fn Section.add_packed(edit self, pilot: u32, day: u16, counts: Counts, is_check: Bool) {
+// Adds a flight for each row. `loose_entry` is asked for those whose codes can't say.
+pub inline fn Section.add_coded<E>(
+  edit self,
+  pilots: [u32],
+  codes: [Code],
+  loose_entry: fn(Size) -> Entry fails E,
+) {
+  require pilots.size == codes.size
+
+  var row: Size = 0
+  loop {
+    row = fill_slots(pilots, codes, row, edit @days, edit @counts, edit @next_slots)
+    code = codes.get(row) else break
+    if code & loose_bit == 0 {
+      @add_packed(pilots[row], day_in(code), counts_in(code), code & check_bit != 0)
+    } else {
+      @shares[pilots[row]].loose.push(loose_entry(row))
+    }
+
+    row += 1
+  }
+
+  @entry_count += codes.size
+}
+
+inline fn day_in(code: Code) -> u16 { u16(code & 0xffff) }
+inline fn counts_in(code: Code) -> Counts { u8((code >> 16) & 0xff) }
+
+// Returns the first row that needs more than the next slot of a block.
+fn fill_slots(
+  pilots: [u32],
+  codes: [Code],
+  first: Size,
+  edit days: [u16],
+  edit counts: [Counts],
+  edit next_slots: [Size],
+) -> Size {
+  require pilots.size == codes.size, days.size == counts.size
+
+  hint.no_inline()
+
+  for row in first..codes.size {
+    (pilot, code) = (pilots[row], codes[row])
+    slot = next_slots[pilot]
+    if code >= check_bit or slot % block_size == 0 { return row }
+    days[slot] = day_in(code)
+    counts[slot] = counts_in(code)
+    next_slots[pilot] = slot + 1
+  }
+
+  codes.size
+}
+
+fn Section.add_packed(edit self, pilot: u32, day: u16, counts: Counts, is_check: Bool) {
   var slot = @next_slots[pilot]
   if slot % block_size == 0 { slot = @add_block(pilot, day) }
   @days[slot] = day
   @counts[slot] = counts
   @next_slots[pilot] = slot + 1
-  @entry_count += 1
   if is_check { @shares[pilot].checks.push(day) }
 }
 

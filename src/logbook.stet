@@ -47,12 +47,7 @@ pub fn parse(text: Str) -> List<Pilot> {
   while rows.next() {
     name = rows.row[columns.pilot].trim()
     if not is_name(name) { fail Invalid.bad_row(rows.line, :bad_pilot) }
-    entry = parse_entry(
-      rows.row[columns.date].trim(),
-      rows.row[columns.day_landings].trim(),
-      rows.row[columns.night_landings].trim(),
-      rows.row[columns.check].trim(),
-    ) catch problem {
+    entry = parse_entry(columns, column => rows.row[column].trim().bytes) catch problem {
       fail Invalid.bad_row(rows.line, problem)
     }
 
@@ -93,26 +88,28 @@ fn find_column(names: [Text], name: Str) -> Size {
   names.find_where(each_name => each_name == name) else fail Invalid.missing_column(name)
 }
 
-// The cells have been trimmed.
-pub fn parse_entry(date_cell: [u8], by_day: [u8], by_night: [u8], check: [u8]) -> Entry {
-  date = Date.parse(date_cell) else fail Problem.bad_date
-  day_landings = parse_landings(by_day)
-  night_landings = parse_landings(by_night)
+// `cell` returns the row's cell in a column, trimmed.
+pub fn parse_entry(columns: Columns, cell: fn(Size) -> [u8]) -> Entry {
+  day = parse_day(cell(columns.date))
+  day_landings = parse_landings(cell(columns.day_landings))
+  night_landings = parse_landings(cell(columns.night_landings))
   Entry {
-    day: currency.day_of(date),
+    day,
     landings: day_landings.checked_add(night_landings) else fail Problem.too_many_landings,
     night_landings,
-    is_check: parse_yes_or_no(check),
+    is_check: parse_yes_or_no(cell(columns.check)),
   }
 }
 
-fn parse_landings(cell: [u8]) -> u32 {
+pub fn parse_day(cell: [u8]) -> Day { currency.day_of(Date.parse(cell) else fail Problem.bad_date) }
+
+pub fn parse_landings(cell: [u8]) -> u32 {
   if cell.is_empty() { return 0 }
   number = cell.parse_digits(10) else fail Problem.bad_landings
   u32.of(number) else fail Problem.bad_landings
 }
 
-fn parse_yes_or_no(cell: [u8]) -> Bool {
+pub fn parse_yes_or_no(cell: [u8]) -> Bool {
   if cell.is_empty() { return false }
   if ["no", "false", "0"].any(word => cell.equals_no_case_ascii(word)) { return false }
   if ["yes", "true", "1"].any(word => cell.equals_no_case_ascii(word)) { return true }

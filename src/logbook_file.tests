@@ -113,6 +113,7 @@ test "a bad row is refused, even if it looks like one that's been read" {
     concat(["\n", "Zoë,2024-01-01,1,0,no\n"]),
     concat(["x,Zoë,2024-01-01,1,0,no,"]),
     concat(["x,Zoë,2024-01-01,1,0"]),
+    concat(["x,Zoë,2024-01-01,\",1\"\n0,no\n"]),
     concat(["x,Zoë,2024-01-01,1,0,no\r"]),
     concat(["x,Zoë,2024-01-01,1,0,\"no"]),
     concat(["x,Zoë\u{0},2024-01-01,1,0,no\n"]),

@@ -5,7 +5,9 @@ import masks
 pub const max_piece_size = 1 << 15
 pub const padding = 64
 
-// A piece begins at offset 1, so that its first cell comes after a separator as the others do.
+// A piece begins here, after an LF, so that its first cell follows a separator as the others do.
+pub const start = 64
+
 pub const buffer_size = (1 << 16) + padding
 pub type Buffer = [u8; buffer_size]
 pub type Offsets = [u16; max_piece_size + 2 * padding]
@@ -14,14 +16,14 @@ pub type Offsets = [u16; max_piece_size + 2 * padding]
 pub data Found { separators: Size, line_ends: Size, high_bytes: Size }
 
 // Writes the offset of each comma and LF that isn't in quotes to `offsets`, from index 1 on.
-// Returns none if a quote or a CR is where CSV doesn't allow one. The piece is `text[1..end]`,
+// Returns none if a quote or a CR is where CSV doesn't allow one. The piece is `text[start..end]`,
 // which ends with an LF and is followed by a padding of zeros.
 pub simd fn find(text: Buffer, end: Size, edit offsets: Offsets) -> Found? {
   require end <= max_piece_size
 
   var count: Size = 0, line_ends = 0, high_bytes = 0, misplaced = u64(0)
   var in_quotes = u64(0)  // all ones or all zeros
-  var at: Size = 1
+  var at: Size = start
   while at < end {
     var lfs = masks.bitmask_x64(k => text[at + k] == '\n')
     var found = lfs | masks.bitmask_x64(k => text[at + k] == ',')
@@ -62,21 +64,21 @@ inline fn running_parity(bits: u64) -> u64 {
   parity
 }
 
+const usual_separators = 14  // Few blocks have more.
+
 // Writes a few too many, since a loop that stopped at the last one would be mispredicted.
 inline fn write_offsets(found: u64, at: Size, edit offsets: [u16]) {
   require offsets.size == 64, at <= max_piece_size
 
   var rest = found
-  for k in 0..12 {
+  for k in 0..usual_separators {
     offsets[k] = u16(at + masks.first_set_bit(rest))
     rest = masks.clear_first_set_bit(rest)
   }
 
-  for group in 3..16 {
+  for k in usual_separators..64 {
     if rest == 0 { break }
-    for k in 0..4 {
-      offsets[4 * group + k] = u16(at + masks.first_set_bit(rest))
-      rest = masks.clear_first_set_bit(rest)
-    }
+    offsets[k] = u16(at + masks.first_set_bit(rest))
+    rest = masks.clear_first_set_bit(rest)
   }
 }

@@ -4,10 +4,10 @@ import sim
 // Returns the piece's separators, counted from 0, unless it's refused.
 fn separators_in(piece: Str) -> List<Int>? {
   var text = Box.of([u8(0); buffer_size]), offsets = Box.of([u16(0); max_piece_size + 2 * padding])
-  text.value[0] = '\n'
-  text.value[1..1 + piece.size].copy_from(piece)
-  found = try find(text.value, 1 + piece.size, edit offsets.value)
-  separators = offsets.value[1..1 + found.separators].map(at => Int(at) - 1)
+  text.value[start - 1] = '\n'
+  text.value[start..start + piece.size].copy_from(piece)
+  found = try find(text.value, start + piece.size, edit offsets.value)
+  separators = offsets.value[1..1 + found.separators].map(at => Int(at) - start)
   expect found.line_ends == separators.count(at => piece[at] == '\n')
   expect found.high_bytes == piece.bytes.count(byte => byte >= 0x80)
   separators
@@ -52,6 +52,6 @@ test "so are generated pieces" (size: u8) {
 }
 
 test "the largest piece may be all separators, or all in quotes" {
-  expect_same_as_csv(",".repeat(max_piece_size - 2) + "\n")
-  expect_same_as_csv("\"{",".repeat(max_piece_size - 4)}\"\n")
+  expect_same_as_csv(",".repeat(max_piece_size - start - 1) + "\n")
+  expect_same_as_csv("\"{",".repeat(max_piece_size - start - 3)}\"\n")
 }
