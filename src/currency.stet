@@ -5,7 +5,7 @@ import time { Date }
 // Days since 1970-01-01, as Date.day_number counts them.
 pub type Day = i32 where -719_528 <= it <= 2_932_896
 
-const landing_days = 90
+pub const landing_days = 90
 const check_months = 6
 
 pub fn day_of(date: Date) -> Day {

@@ -12,6 +12,7 @@ import ./index_file { Index }
 import ./logbook
 import ./logbook_file
 import ./report
+import ./rosters
 
 // Says whether pilots were current on any date, from an index of their logbook.
 type Command =
@@ -110,7 +111,7 @@ fn read_dates(file: cli.File) -> List<Date> {
 
 fn output_lost(e: io.Error) -> Failure { Failure { fault: :output_lost, message: "{e}" } }
 
-fn print_text(text: Str) {
+fn print_text(text: [u8]) {
   io.with_stdout(print => print(text)) catch e { fail output_lost(e) }
 }
 
@@ -151,11 +152,7 @@ fn list_current(file: cli.File, take dates: List<Date>, options: Current) {
   index = read_index(file)
   pilots = pilots_in(index, file)
   minimums = Minimums { landings: options.landings, night_landings: options.night_landings }
-  io.with_stdout(
-    print => report.each_roster(pilots, dates, minimums, line => print(line))
-  ) catch e {
-    fail output_lost(e)
-  }
+  rosters.write(pilots, dates, minimums, piece => print_text(piece))
 }
 
 fn show_status(file: cli.File, date: Date, options: Status) {

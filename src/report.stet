@@ -4,23 +4,6 @@ import time { Date }
 import ./currency { Day, Minimums, Window }
 import ./fleet { Pilot }
 
-// Passes on a line for each date, which has the date and then each pilot who was current.
-pub fn each_roster<E>(pilots: [Pilot], dates: [Date], minimums: Minimums, add: fn(Str) fails E) {
-  // Each name is quoted once, and not once for every date.
-  cells = pilots.map(pilot => ",{as_cell(pilot.name)}")
-  var line = ""
-  for date in dates {
-    line.clear()
-    line.add("{date}")
-    for at, is_current in fleet.current_on(pilots, date, minimums) {
-      if is_current { line.add(cells[at]) }
-    }
-
-    line.push('\n')
-    add(line)
-  }
-}
-
 // A row for each pilot, with the figures that decide whether they were current.
 pub fn status(pilots: [Pilot], date: Date, minimums: Minimums) -> Text {
   window = Window.ending(date)
@@ -41,7 +24,7 @@ fn check_cells(last_check: Day?) -> Text {
   "{check},{expiry}"
 }
 
-fn as_cell(name: Str) -> Text {
+pub fn as_cell(name: Str) -> Text {
   var writer = csv.Writer.for_programs(',', line_ending: :lf)
   writer.write_cell(name)
   writer.take_text().trim_suffix("\n")

@@ -1,0 +1,69 @@
+import sim
+import ./currency { Window }
+import ./flights { Flights }
+import ./index_file { Index }
+import ./logbook
+import ./samples
+import ./scan
+
+// Scans each pilot's entries for each date.
+fn plain_rosters(pilots: [logbook.Pilot], dates: [Date], minimums: Minimums) -> Text {
+  var text = ""
+  for date in dates {
+    text.add("{date}")
+    window = Window.ending(date)
+    for pilot in pilots {
+      if currency.is_current(scan.standing(pilot.entries, window), window, minimums) {
+        text.add(",{pilot.name}")
+      }
+    }
+
+    text.push('\n')
+  }
+
+  text
+}
+
+fn expect_same_as_plain(pilots: [logbook.Pilot], dates: [Date], minimums: Minimums) {
+  index = Index.of(Flights.of(pilots))
+  var written = List<u8>()
+  write(index.pilots(), dates, minimums, piece => written.extend(piece))
+  expect written.into_text() == plain_rosters(pilots, dates, minimums)
+}
+
+fn any_minimums() -> Minimums {
+  Minimums { landings: sim.one_of([0, 3, 20, 70_000]), night_landings: sim.one_of([0, 1, 3, 20]) }
+}
+
+test "dates that are close together, in any order, are answered as a scan does" (count: u8) {
+  pilots = samples.any_pilots(count % 4, 100)
+  near = samples.telling_dates(pilots, 2)
+  center = near[near.size - 1 - Sim.below(min(near.size, 8))]
+  dates = List.filled_by(60, _ => center.plus_days(Sim.below(400) - 200) else center)
+  expect_same_as_plain(pilots, dates, any_minimums())
+}
+
+test "so are dates that are far apart" (count: u8) {
+  pilots = samples.any_pilots(count % 4, 100)
+  expect_same_as_plain(pilots, samples.telling_dates(pilots, count % 5), any_minimums())
+}
+
+test "so is every date for several groups of pilots, in several pieces" {
+  pilots = List.filled_by(130, n => logbook.Pilot {
+    name: "pilot {n.zero_pad(3)}",
+    entries: [
+      logbook.Entry { day: i32(n * n % 41), landings: 3, night_landings: 3, is_check: true },
+    ],
+  })
+
+  dates = List.filled_by(260, day => Date.from_day_number(day - 5))
+  expect_same_as_plain(pilots, dates, Minimums { landings: each(0, 3), night_landings: 0 })
+}
+
+test "the most landings that a pilot can have are counted" {
+  most = u32.max_value()
+  entry = logbook.Entry { day: 0, landings: most, night_landings: most, is_check: true }
+  dates = List.filled_by(100, day => Date.from_day_number(day - 5))
+  minimums = Minimums { landings: Int(most) + each(0, 1), night_landings: most }
+  expect_same_as_plain([logbook.Pilot { name: "Ann", entries: [entry] }], dates, minimums)
+}
