@@ -10,6 +10,8 @@ pub const pilots_in_group = 64
 // A sweep of this many days costs about as much as one jump.
 const max_days_per_date = 16
 
+const max_check_days = 7 * 31  // A check can't count for longer.
+
 // Bit `n` of `groups[g][rows[d]]` says whether pilot `64 * g + n` was current on date `d`.
 pub data Table { groups: List<List<u64>>, rows: List<Size> }
 
@@ -79,6 +81,7 @@ fn checked_spans(checks: [Day], first: Day, last: Day) -> List<(Int, Int)> {
   var spans = List<(Int, Int)>()
   for check in checks {
     if check > last { break }
+    if first - check > max_check_days { continue }
     expiry = currency.check_expiry(Date.from_day_number(check))?.day_number() else last
     (from, to) = (Int(max(check, first)), min(expiry, last))
     if edit spans.last() is some(span) and from <= span.1 + 1 {

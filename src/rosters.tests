@@ -27,7 +27,13 @@ fn plain_rosters(pilots: [logbook.Pilot], dates: [Date], minimums: Minimums) -> 
 fn expect_same_as_plain(pilots: [logbook.Pilot], dates: [Date], minimums: Minimums) {
   index = Index.of(Flights.of(pilots))
   var written = List<u8>()
-  write(index.pilots(), dates, minimums, piece => written.extend(piece))
+  write(
+    index.pilots(),
+    dates,
+    minimums,
+    sim.one_of([1, 2000, usual_table_bits]),
+    piece => written.extend(piece),
+  )
   expect written.into_text() == plain_rosters(pilots, dates, minimums)
 }
 
@@ -48,9 +54,9 @@ test "so are dates that are far apart" (count: u8) {
   expect_same_as_plain(pilots, samples.telling_dates(pilots, count % 5), any_minimums())
 }
 
-test "so is every date for several groups of pilots, in several pieces" {
+test "so is every date for several groups of pilots, with short names and long" {
   pilots = List.filled_by(130, n => logbook.Pilot {
-    name: "pilot {n.zero_pad(3)}",
+    name: "{n.zero_pad(3)}{"x".repeat(n % 50)}",
     entries: [
       logbook.Entry { day: i32(n * n % 41), landings: 3, night_landings: 3, is_check: true },
     ],
