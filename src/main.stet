@@ -8,7 +8,8 @@ import ./currency { Minimums }
 import ./date_list
 import ./fleet
 import ./flights { Flights }
-import ./index_file { Index }
+import ./index_file { Index, Unreadable }
+import ./index_reader
 import ./logbook
 import ./logbook_file
 import ./report
@@ -92,9 +93,13 @@ fn parse_logbook(contents: [u8], file: cli.File) -> Flights {
   Flights.of(logbook.parse(text) catch e { fail bad_data(file, "{e}") })
 }
 
-fn read_index(file: cli.File) -> Index {
-  contents = read_file(file)
-  Index.parse(contents) catch e { fail bad_data(file, "{e}") }
+fn read_index<R: Owned>(file: cli.File, read: fn(io.File) -> R fails io.Error | Unreadable) -> R {
+  read(io.open(file.path())) catch e {
+    fail match e {
+      io.Error(reason) => cannot_read(reason)
+      Unreadable(reason) => bad_data(file, "{reason}")
+    }
+  }
 }
 
 fn pilots_in(index: Index, file: cli.File) -> List<fleet.Pilot> {
@@ -149,15 +154,26 @@ fn list_current(file: cli.File, take dates: List<Date>, options: Current) {
     fail Failure { fault: :cannot_start, message: "give a date, or a file of them with --dates" }
   }
 
-  index = read_index(file)
-  pilots = pilots_in(index, file)
   minimums = Minimums { landings: options.landings, night_landings: options.night_landings }
-  rosters.write(pilots, dates, minimums, piece => print_text(piece))
+  if dates is [date] {
+    roster = read_index(file, opened => {
+      index_reader.describe_all(opened, pilots => report.roster(pilots, date, minimums))
+    })
+
+    print_text("{date}{roster}\n")
+  } else {
+    index = read_index(file, opened => index_reader.load(opened))
+    rosters.write(pilots_in(index, file), dates, minimums, piece => print_text(piece))
+  }
 }
 
 fn show_status(file: cli.File, date: Date, options: Status) {
   minimums = Minimums { landings: options.landings, night_landings: options.night_landings }
-  print_text(report.status(pilots_in(read_index(file), file), date, minimums))
+  rows = read_index(file, opened => {
+    index_reader.describe_all(opened, pilots => report.status(pilots, date, minimums))
+  })
+
+  print_text(report.status_header + rows)
 }
 
 fn time_index(file: cli.File, options: Timing) {

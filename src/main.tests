@@ -122,6 +122,36 @@ test "current gives no answer if a date or the index is bad" with scenarios {
   })
 }
 
+test "damage in an index's last part stops every answer, even about its first" with scenarios {
+  rows = List.filled_by(40, n => "pilot {n},2024-01-01,0,3,yes\n")
+  question = each(
+    "current index 2024-01-01",
+    "current index 2024-01-01 2024-01-02",
+    "status index 2024-01-01",
+  )
+  with_tool(() => {
+    write_file("log", header + rows.join(""))
+    expect run_command("build log -o index") == CommandResult {}
+    expect run_command(question).stdout.contains("pilot 39")
+
+    var index = read_file_bytes("index") else panic("it was built")
+    index[index.size - 20] ^= 1
+    write_file("index", index)
+    expect run_command(question)
+      == refusal(1, "index: the index is damaged. Build it again from the logbook")
+  })
+}
+
+test "a logbook with no flights has no pilots" with scenarios {
+  with_tool(() => {
+    write_file("log", header)
+    expect run_command("build log -o index") == CommandResult {}
+    expect run_command("current index 2024-01-01").stdout == "2024-01-01\n"
+    expect run_command("current index 2024-01-01 2024-01-02").stdout == "2024-01-01\n2024-01-02\n"
+    expect run_command("status index 2024-01-01").stdout == status_header
+  })
+}
+
 const status_header = "pilot,current,landings,night_landings,last_check,check_expiry\n"
 
 test "status shows the figures behind each answer" with scenarios {

@@ -71,6 +71,9 @@ def check_fleet():
     for line, day in zip(lines, DATES):
         assert line == ",".join(rosters[day]), day
 
+    for day in DATES[::1000]:
+        assert run("current", "fleet.index", str(day)) == ",".join(rosters[day]) + "\n", day
+
     report = run("time", "fleet.csv")
     assert "agree on 100 dates" in report and "x faster" in report, report
 
@@ -84,6 +87,7 @@ def check_wide_spans():
     run("build", "wide.csv", "-o", "wide.index")
     lines = run("current", "wide.index", "9999-12-30", "9999-12-31").splitlines()
     assert [line.count(",") for line in lines] == [0, 100_000]
+    assert run("current", "wide.index", "9999-12-31").splitlines() == lines[1:]
 
 
 check_fleet()

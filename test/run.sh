@@ -44,6 +44,16 @@ cmp log.index piped.index
 cat log.index | expect_exit 0 "$PROGRAM" current /dev/stdin 2024-02-29
 expect_text out 2024-02-29,Ann
 
+# The first version built this index from example/logbook.csv.
+base64 -d > old.index <<'END'
+Y3VycmVuY3kgaW5kZXgKgc8PogIbJN8wogQtTNhp0r7m5QAZdEwBAQMY
+pQAFQ0FubqIELUzYadK+5uUAGetMAQADGEgAA0NCb2JnIx+0
+END
+expect_exit 0 "$PROGRAM" current old.index 2024-02-29 2024-03-01
+printf '2024-02-29,Ann,Bob\n2024-03-01,Bob\n' | diff - out
+expect_exit 0 "$PROGRAM" status old.index 2024-03-01
+expect_text out Ann,no,5,3,2023-08-03,2024-02-29
+
 # An answer that can't be written is a failure.
 if [ -w /dev/full ]; then
   expect_exit 3 sh -c '"$PROGRAM" current log.index 2024-02-29 > /dev/full'
