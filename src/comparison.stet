@@ -1,4 +1,5 @@
 // Checks an index against the plain scan of its logbook, and times the two.
+import parallel
 import random
 import time { Date }
 import extra/timing
@@ -98,7 +99,13 @@ fn by_scan(logbook: Flights, date: Date) -> List<Standing> {
   fleet_scan.standings(logbook, Window.ending(date))
 }
 
+const pilots_for_core = 128
+
+// The scan uses every core, and so does this, as the commands do.
 fn by_index(index: [fleet.Pilot], date: Date) -> List<Standing> {
   window = Window.ending(date)
-  index.map(pilot => pilot.standing(window))
+  if index.size <= pilots_for_core { return fleet.standings(index, window) }
+  parallel
+    .map(index.chunks(pilots_for_core).list(), pilots => fleet.standings(pilots, window))
+    .flatten()
 }

@@ -18,6 +18,23 @@ pub fn Pilot.standing(self, window: Window) -> Standing {
 // Returns a logbook that has this index.
 pub fn Pilot.entries(self) -> List<Entry> { @packed.entries() + @loose.daily_entries() }
 
+const pilots_in_batch = 16
+
+// Returns each pilot's standing.
+pub simd fn standings(pilots: [Pilot], window: Window) -> List<Standing> {
+  claim result.size == pilots.size
+
+  var found = List<Standing>()
+  found.reserve(pilots.size)
+  for batch in pilots.chunks(pilots_in_batch) {
+    for pilot in batch { pilot.packed.prefetch_days(window) }
+    for pilot in batch { pilot.packed.prefetch_counts(window) }
+    for pilot in batch { found.push(pilot.standing(window)) }
+  }
+
+  found
+}
+
 // Says for each pilot whether they were current.
 pub fn current_on(pilots: [Pilot], date: Date, minimums: Minimums) -> List<Bool> {
   claim result.size == pilots.size
@@ -26,7 +43,7 @@ pub fn current_on(pilots: [Pilot], date: Date, minimums: Minimums) -> List<Bool>
   }
 
   window = Window.ending(date)
-  pilots.map(pilot => currency.is_current(pilot.standing(window), window, minimums))
+  standings(pilots, window).map(standing => currency.is_current(standing, window, minimums))
 }
 
 // The rule in terms of the entries alone. Any check in the window will do.

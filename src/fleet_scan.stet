@@ -1,5 +1,6 @@
 // The plain scan of a whole logbook. It knows nothing of the flights' order, and looks at the date
 // of every entry on every call, but it does that with vectors, and a section on each core.
+import masks
 import parallel
 import ./currency { Day, Standing, Window }
 import ./flights { Counts, Flights, Section, Share, block_size, first_packed_day }
@@ -15,6 +16,8 @@ pub fn standings(logbook: Flights, window: Window) -> List<Standing> {
   })
 }
 
+const blocks_ahead = 32
+
 simd fn scan_section(section: Section, window: Window) -> List<Standing> {
   var found = section.shares.map(share => scan_share(share, window))
 
@@ -22,6 +25,8 @@ simd fn scan_section(section: Section, window: Window) -> List<Standing> {
   first = u16.of(max(window.landings_from - first_packed_day, 0)) else return found
   last = u16.of(min(window.last_day - first_packed_day, u16.max_value())) else return found
   for at in 0..section.owners.size {
+    section.days.prefetch((at + blocks_ahead) * block_size)
+    section.days.prefetch((at + blocks_ahead) * block_size + block_size / 2)
     days = section.days.chunk(at, block_size)
     if has_any(days, first, last - first) {
       (landings, night_landings) = add_up(days, section.counts.chunk(at, block_size), first, last)
@@ -50,9 +55,7 @@ inline fn scan_share(share: Share, window: Window) -> Standing {
 inline fn has_any(days: [u16], first: u16, reach: u16) -> Bool {
   require days.size == block_size
 
-  var nearest = u16.max_value()
-  for k in 0..block_size { nearest = min(nearest, days[k] -% first) }
-  nearest <= reach
+  masks.bitmask_x64(k => days[k] -% first <= reach) != 0
 }
 
 inline fn add_up(days: [u16], counts: [Counts], first: u16, last: u16) -> (Int, Int) {

@@ -73,17 +73,23 @@ simd fn add_up_groups(counts: [Counts]) -> List<Totals> {
   totals
 }
 
-// Adds the first `days` of a group.
-inline fn Totals.plus(self, group: [Counts], days: u8) -> Totals {
-  require group.size == counts_in_group
+// Any group of these is a mask that keeps some days from the start of a group.
+const keep_masks: List<u8> =
+  List.filled(counts_in_group, u8(0xff)) + List.filled(counts_in_group, u8(0))
 
-  var by_day = u32(0), by_night = u32(0)
+// Adds the first `days` of a group.
+inline fn Totals.plus(self, group: [Counts], days: Size) -> Totals {
+  require group.size == counts_in_group, days <= counts_in_group
+
+  // Whole bytes add up faster than their high halves do.
+  var both = u32(0), by_day = u32(0)
   for k in 0..counts_in_group {
-    counted = if u8(k) < days { group[k] } else { 0 }
+    counted = group[k] & keep_masks[counts_in_group - days + k]
+    both += counted
     by_day += counted & 15
-    by_night += counted >> 4
   }
 
+  by_night = (both - by_day) / 16
   Totals { landings: @landings + by_day + by_night, night_landings: @night_landings + by_night }
 }
 
@@ -91,6 +97,27 @@ pub fn PackedHistory.standing(self, window: Window) -> Standing {
   (landings, night_landings) = @jump(window)
   checks = @checks[..@checks.partition_point(check => check <= window.last_day)]
   Standing { landings, night_landings, last_check: checks.last() }
+}
+
+// A standing takes two rounds of reads from memory. These start each round, so that a caller can
+// wait for many pilots' at once.
+pub inline fn PackedHistory.prefetch_days(self, window: Window) {
+  for day in [Int(window.landings_from) - 1, window.last_day] {
+    word = (day - @first_day) >> 6
+    @landed.prefetch(8 * word)
+    @days_before.prefetch(word)
+  }
+
+  for at in 0..min(@checks.size, 128) by 16 { @checks.prefetch(at) }
+}
+
+pub inline fn PackedHistory.prefetch_counts(self, window: Window) {
+  for day in [Int(window.landings_from) - 1, window.last_day] {
+    group = @count_through(day) / counts_in_group
+    @totals.prefetch(group)
+    @counts.prefetch(group * counts_in_group)
+    @counts.prefetch((group + 1) * counts_in_group - 1)
+  }
 }
 
 // Returns the window's landings and night landings, from the totals at its two ends.
@@ -128,7 +155,7 @@ inline fn PackedHistory.totals_through(self, day: Int) -> Totals {
   days = @count_through(day)
   (group, more) = (days / counts_in_group, days % counts_in_group)
   if more == 0 { return @totals[group] }
-  @totals[group].plus(@counts.chunk(group, counts_in_group), u8(more))
+  @totals[group].plus(@counts.chunk(group, counts_in_group), more)
 }
 
 // The number of days with a landing that are on or before this one.
