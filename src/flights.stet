@@ -61,11 +61,11 @@ pub type Section {
   next_slots: List<Size> = [],  // for each pilot. One at the start of a block means no room.
 }
 
-pub fn Section.new(expected_entries: Size = 0) -> Section {
-  var section = Section {}
-  section.days.reserve(expected_entries)
-  section.counts.reserve(expected_entries)
-  section
+pub fn Section.new() -> Section { Section {} }
+
+pub fn Section.reserve(edit self, entries: Size) {
+  @days.reserve(entries)
+  @counts.reserve(entries)
 }
 
 // Returns the number by which this section knows the pilot.
@@ -181,7 +181,8 @@ pub fn Flights.join(take sections: List<Section>) -> Flights {
 
 // The pilots stay as they're given.
 pub fn Flights.of(pilots: [logbook.Pilot]) -> Flights {
-  var section = Section.new(pilots.sum(pilot => pilot.entries.size))
+  var section = Section.new()
+  section.reserve(pilots.sum(pilot => pilot.entries.size))
   for pilot in pilots {
     number = section.add_pilot(pilot.name)
     for entry in pilot.entries { section.add(number, entry) }

@@ -68,16 +68,14 @@ const line_endings = ascii_set("\r\n")
 
 type Outcome = read(Section) | unfinished | refused
 
-// No row is shorter than "a,2000-01-01,,,\n". Room that isn't used takes no memory.
-const min_row_size = 16
-
 fn read_section(source: Source, columns: Columns, from: Size, to: Size, is_last: Bool) -> Outcome {
-  var reader = rows.Reader.new(columns, (to - from) / min_row_size), at = from
+  var reader = rows.Reader.new(columns), at = from
   while at < to {
     size = source.read_at(at, edit reader.room().first_items(to - at))
     if size == 0 { return :refused }
     used = reader.read_piece(size, is_last and at + size == to) catch _ { return :refused }
     if used == 0 { return :unfinished }
+    if at == from { reader.expect_more((to - from) / used) }
     at += used
   }
 

@@ -19,16 +19,17 @@ pub type Reader {
   section: Section,
 }
 
-pub fn Reader.new(columns: Columns, expected_entries: Size) -> Reader {
-  var reader = Reader {
-    columns,
-    fields: fields.fields_of(columns),
-    section: Section.new(expected_entries),
-  }
-
+pub fn Reader.new(columns: Columns) -> Reader {
+  var reader = Reader { columns, fields: fields.fields_of(columns), section: Section.new() }
   reader.text.value[start - 1] = '\n'
   reader.offsets.value[0] = start - 1
   reader
+}
+
+// Makes room for about this many times the rows so far. Too little costs a copy, and too much is
+// rounded up to huge pages.
+pub fn Reader.expect_more(edit self, times: Size) {
+  @section.reserve(@section.entry_count * times * 9 / 8)
 }
 
 pub fn Reader.into_section(take self) -> Section { take @section }
