@@ -131,7 +131,7 @@ fn seal(take part: List<u8>, directory: Directory) -> Part {
 }
 
 // Returns what goes before the parts in the file.
-pub fn Index.head(self) -> List<u8> {
+fn Index.head(self) -> List<u8> {
   var head = copy signature.bytes
   head.put_le_i64(@parts.size)
   for part in @parts {
@@ -141,6 +141,13 @@ pub fn Index.head(self) -> List<u8> {
 
   head.put_le32(crc.crc32c(0, head))
   head
+}
+
+pub fn Index.bytes(self) -> List<u8> {
+  var file = @head()
+  file.reserve_exact(@file_size() - file.size)
+  for part in @parts { file.extend(part.bytes) }
+  file
 }
 
 pub fn Index.file_size(self) -> Int { @head().size + @parts.sum(part => part.bytes.size) }

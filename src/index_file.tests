@@ -6,12 +6,8 @@ import ./scan
 
 data Flight { day: Day, landings: u16, night_landings: u16, is_check: Bool }
 
-fn bytes_of(index: Index) -> List<u8> {
-  index.head() + index.parts.flat_map(part => copy part.bytes)
-}
-
 fn file_of(entries: [Entry]) -> List<u8> {
-  bytes_of(Index.of(Flights.of([logbook.Pilot { name: "Ann", entries }])))
+  Index.of(Flights.of([logbook.Pilot { name: "Ann", entries }])).bytes()
 }
 
 fn first_version_of(saved: SavedIndex) -> List<u8> {
@@ -63,7 +59,7 @@ test "so does a fleet's, from a file of either version" (count: u8, is_old: Bool
       pilots: pilots.map(pilot => SavedPilot { name: pilot.name, days: save_days(pilot.entries) }),
     })
   } else {
-    bytes_of(Index.of(samples.in_sections(pilots, 1 + count % 3)))
+    Index.of(samples.in_sections(pilots, 1 + count % 3)).bytes()
   }
 
   index = Index.parse(file)
@@ -132,7 +128,7 @@ fn listing_of(pilot: SavedPilot) -> Listing {
 }
 
 fn forge(columns: [u8], directory: Directory) -> List<u8> {
-  bytes_of(Index { parts: [seal(copy columns, directory)] })
+  Index { parts: [seal(copy columns, directory)] }.bytes()
 }
 
 test "impossible contents are refused, even with the right checksum" {

@@ -125,23 +125,22 @@ fn encode_index(file: cli.File, flights: Flights) -> Index {
 }
 
 fn build(file: cli.File, out: cli.File) {
-  save_index(encode_index(file, read_logbook(file)), out.path(), file.path()) catch io.Error(e) {
-    fail output_lost(e)
-  }
+  index = index_logbook(file)
+  save_index(index.bytes(), out.path(), file.path()) catch io.Error(e) { fail output_lost(e) }
 }
 
-fn save_index(index: Index, out: Path, source: Path) {
+// The flights are dropped when this returns, before the file's bytes need room.
+fn index_logbook(file: cli.File) -> Index { encode_index(file, read_logbook(file)) }
+
+fn save_index(index: [u8], out: Path, source: Path) {
   // The logbook is never written over, under any of its names.
-  claim before io.save_with(path, _, _) { last io.is_same_file(path, source) returned false }
+  claim before io.save(path, _) { last io.is_same_file(path, source) returned false }
 
   if io.is_same_file(out, source) {
     fail Failure { fault: :cannot_start, message: "--out is the logbook itself" }
   }
 
-  io.save_with(out, add => {
-    add(index.head())
-    for part in index.parts { add(part.bytes) }
-  })
+  io.save(out, index)
 }
 
 // Nothing else changes a file.

@@ -41,6 +41,7 @@ printf '2024-02-29,Ann\n2024-03-01\n' | diff - out
 # A pipe will do for a logbook or an index.
 cat log.csv | expect_exit 0 "$PROGRAM" build /dev/stdin -o piped.index
 cmp log.index piped.index
+"$PROGRAM" build log.csv -o /dev/stdout | cmp log.index -
 cat log.index | expect_exit 0 "$PROGRAM" current /dev/stdin 2024-02-29
 expect_text out 2024-02-29,Ann
 
