@@ -1,6 +1,5 @@
 // A logbook in memory, at three bytes for a usual flight. Every entry is kept, and none is merged
 // with another, since the plain scan has to see each one.
-import hint
 import ./currency { Day }
 import ./logbook { Entry }
 
@@ -123,8 +122,6 @@ fn fill_slots(
   edit next_slots: [Size],
 ) -> Size {
   require pilots.size == codes.size, days.size == counts.size
-
-  hint.no_inline()
 
   for row in first..codes.size {
     (pilot, code) = (pilots[row], codes[row])

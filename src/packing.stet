@@ -1,5 +1,4 @@
 // Adds up a pilot's flights by day, into the columns of a PackedHistory.
-import hint
 import masks
 import ./flights { Counts, Flights, Pilot, block_size }
 import ./logbook { Entry }
@@ -103,7 +102,6 @@ fn add_by_day(blocks: [Block], edit by_day: [Counts; packed_days], edit loose: L
       if carries == 0 {
         by_day[day] = u8(sum)
       } else {
-        hint.cold_path()
         loose.push(flights.unpack(day, block.counts[k]))
       }
     }

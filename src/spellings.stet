@@ -2,7 +2,6 @@
 // counts, so nearly every cell can be looked up, and only the plain parser ever interprets one.
 //
 // Two spellings may want the same slot, and then the later one has it. That only costs time.
-import hint
 import ./separators { Buffer }
 
 // A cell's bytes, with zeros after its end. Its length counts its separator, so it's never 0.
@@ -51,8 +50,6 @@ pub inline fn Spellings.translate<n, E>(
 // wait for the lookups of many rows at once.
 fn Spellings.translate_known<n>(self, cells: Cells, first: Size, edit rows: [u32]) -> Size {
   require first <= rows.size
-
-  hint.no_inline()
 
   var at = first * cells.step
   for row in first..rows.size {
