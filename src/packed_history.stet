@@ -26,9 +26,10 @@ pub type PackedHistory {
   totals: List<Totals>,    // before each group of counts, and then for the end
   pub readonly checks: List<Day>,
 }
-  tested claim @landed.size % 8 == 0 and @landed.size <= 8 * max_words
-  tested claim @days_before == count_days(@landed) and @totals == add_up_groups(@counts)
-  tested claim @counts.size == Int(@days_before[@landed.size / 8]).round_up(counts_in_group)
+  claim @landed.size % 8 == 0 and @landed.size <= 8 * max_words
+  claim @days_before == count_days(@landed) and @totals == add_up_groups(@counts)
+  claim @counts.size == Int(@days_before[@landed.size / 8]).round_up(counts_in_group)
+  claim @checks.is_sorted()
 
 // Returns none unless the columns fit together.
 pub fn PackedHistory.of(columns: Columns) -> PackedHistory? {
