@@ -34,4 +34,7 @@ SPEC.md leaves these open. Each has the answer that the program gives today.
 - `status` shows the last check even after it has expired, and shows an expiry past the end of the
   calendar as "after 9999".
 - `build` replaces whatever file `--out` names, unless it's the logbook.
+- An index that the first version wrote still opens, though more slowly. That version can't open a
+  new one.
 - `time` spreads its dates evenly from the first flight to the last, and refuses a logbook with none.
+- `time` shares its dates out among 18 or more rounds, and times and checks every one of them.

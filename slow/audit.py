@@ -25,7 +25,8 @@ def make_row(rng, name, day):
     by_day = rng.randrange(4) if rng.random() < 0.99 else 12
     by_night = rng.randint(1, 3) if rng.random() < 0.08 else 0
     check = "yes" if rng.random() < 0.011 else "no"
-    return f"{name},{day},N{rng.randint(100, 999)}A,{by_day},{by_night},{check},{rng.random() * 4:.1f}\n"
+    aircraft, hours = rng.randint(100, 999), rng.random() * 4
+    return f"{name},{day},N{aircraft}A,{by_day},{by_night},{check},{hours:.1f}\n"
 
 
 def write_logbook(path):

@@ -1,5 +1,5 @@
-// One pilot's index. It keeps running totals for each day that they flew, so the landings in any
-// window are the difference of two totals, however long the logbook is.
+// One pilot's index of their loose flights. It keeps running totals for each day that has one, so
+// the landings in any window are the difference of two totals, however long the logbook is.
 import ./currency { Day, Standing, Window }
 import ./day_set { DaySet, is_ascending, is_count_through }
 import ./logbook { Entry }
