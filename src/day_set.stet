@@ -72,7 +72,7 @@ pub inline fn DaySet.count_through(self, day: Int) -> Size {
   Int(block.days_before) + ones_through(block.flown, offset % 64)
 }
 
-inline fn ones_through(word: u64, bit: Int) -> Int {
+pub inline fn ones_through(word: u64, bit: Int) -> Int {
   require 0 <= bit < 64
 
   (word <<% (63 - bit)).count_ones()

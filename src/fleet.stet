@@ -16,7 +16,7 @@ pub fn Pilot.standing(self, window: Window) -> Standing {
 }
 
 // Returns a logbook that has this index.
-pub fn Pilot.entries(self) -> List<Entry> { @packed.entries() + @loose.daily_entries() }
+pub fn Pilot.entries(self) -> List<Entry> { @packed.listed() + @loose.daily_entries() }
 
 const pilots_in_batch = 16
 

@@ -2,6 +2,7 @@
 // with another, since the plain scan has to see each one.
 import ./currency { Day }
 import ./logbook { Entry }
+import ./tally { Kind }
 
 // A flight is packed if it was flown in the 65,536 days from 1 January 1920, and has at most 15
 // landings by day and 15 by night. Any other is loose, which means that it's kept as an Entry.
@@ -14,6 +15,10 @@ pub type Counts = u8
 pub inline fn landings_of(counts: Counts) -> u8 { (counts & 15) + (counts >> 4) }
 pub inline fn night_landings_of(counts: Counts) -> u8 { counts >> 4 }
 
+pub spec fn in_counts(counts: Counts, kind: Kind) -> Int {
+  if kind is :at_night { Int(counts) / 16 } else { Int(counts) / 16 + Int(counts) % 16 }
+}
+
 pub fn pack_day(day: Day) -> u16? { u16.of(day - first_packed_day) }
 pub inline fn unpack_day(day: u16) -> Day { i32(day) + first_packed_day }
 
@@ -24,12 +29,20 @@ fn pack_counts(entry: Entry) -> Counts? {
 }
 
 pub fn unpack(day: u16, counts: Counts) -> Entry {
+  claim never panics
+  claim result.day == first_packed_day + day and not result.is_check
+  claim every kind: Kind { kind.in_entry(result) == in_counts(counts, kind) }
+
   Entry {
     day: unpack_day(day),
     landings: landings_of(counts),
     night_landings: night_landings_of(counts),
     is_check: false,
   }
+}
+
+pub spec fn check_on(day: Day) -> Entry {
+  Entry { day, landings: 0, night_landings: 0, is_check: true }
 }
 
 // A flight as one number: its packed day, then its Counts, and then these two bits.

@@ -3,10 +3,15 @@
 // There's a bit for each day, set if the pilot landed, and a byte of Counts for each bit that's
 // set. Running totals for every 64 of each are added up on loading, so the totals through any day
 // take constant time, and no file can hold totals that disagree with its days.
+part proofs/packed_history
+
 import masks
 import ./currency { Day, Standing, Window }
-import ./flights { Counts, landings_of, night_landings_of, unpack_day }
+import ./day_set { ones_through }
+import ./flights { Counts, in_counts, landings_of, night_landings_of, unpack_day }
 import ./logbook { Entry }
+import ./scan { is_standing }
+import ./tally { Kind, has_check_on, tally }
 
 pub const days_in_word = 64
 pub const counts_in_group = 64
@@ -27,20 +32,45 @@ pub type PackedHistory {
   pub readonly checks: List<Day>,
 }
   claim @landed.size % 8 == 0 and @landed.size <= 8 * max_words
-  claim @days_before == count_days(@landed) and @totals == add_up_groups(@counts)
-  claim @counts.size == Int(@days_before[@landed.size / 8]).round_up(counts_in_group)
+  claim flights.first_packed_day <= @first_day
+    and @first_day + 8 * @landed.size <= flights.first_packed_day + 65_536
+  claim are_days_before(@landed, @days_before) and are_group_totals(@counts, @totals)
+  claim @counts.size % 64 == 0 and 0 <= @counts.size - rank(@landed, 8 * @landed.size) < 64
   claim @checks.is_sorted()
 
-// Returns none unless the columns fit together.
+// The logbook that it stands for.
+pub spec fn PackedHistory.entries(self) -> List<Entry> {
+  opaque
+
+  entries_in(@first_day, @landed, @counts, @checks)
+}
+
+pub spec fn Columns.entries(self) -> List<Entry> {
+  entries_in(flights.first_packed_day + 64 * @first_word, @landed, @counts, check_days(@checks))
+}
+
+pub spec fn Columns.fit_together(self) -> Bool {
+  @landed.size % 8 == 0
+    and @first_word + max(@landed.size / 8, 1) <= max_words
+    and @counts.size % 64 == 0
+    and 0 <= @counts.size - rank(@landed, 8 * @landed.size) < 64
+    and @checks.size % 2 == 0
+    and every at in 1..@checks.size / 2 { check_days(@checks)[at - 1] <= check_days(@checks)[at] }
+}
+
 pub fn PackedHistory.of(columns: Columns) -> PackedHistory? {
+  claim (result is not none) == columns.fit_together()
+  claim if result is some(history) { history.entries() == columns.entries() }
+
   Columns { first_word, landed, counts, checks } = columns
   if landed.size % 8 != 0 or checks.size % 2 != 0 { return none }
   if first_word + max(landed.size / 8, 1) > max_words { return none }
 
   days_before = count_days(landed)
-  check_days = checks.load_le16s(day => unpack_day(day))
+  checked = checks.load_le16s(day => unpack_day(day))
+  prove checked == check_days(checks)
   if counts.size != Int(days_before[landed.size / 8]).round_up(counts_in_group) { return none }
-  if not check_days.is_sorted() { return none }
+  if not checked.is_sorted() { return none }
 
   PackedHistory {
     first_day: unpack_day(first_word * days_in_word),
@@ -48,15 +78,20 @@ pub fn PackedHistory.of(columns: Columns) -> PackedHistory? {
     counts,
     days_before,
     totals: add_up_groups(counts),
-    checks: check_days,
+    checks: checked,
   }
 }
 
 simd fn count_days(landed: [u8]) -> List<u32> {
   require landed.size <= 8 * max_words
+  claim are_days_before(landed, result)
 
   var days_before = List.filled(landed.size / 8 + 1, u32(0)), days = 0
   for word in 0..landed.size / 8 {
+    invariant days_before.size == landed.size / 8 + 1 and days == rank(landed, 64 * word)
+    invariant every done in 0..word + 1 { days_before[done] == rank(landed, 64 * done) }
+
+    proof rank_in_word(landed, word, 63)
     days += landed.load_le64(8 * word).count_ones()
     days_before[word + 1] = u32(days)
   }
@@ -65,8 +100,13 @@ simd fn count_days(landed: [u8]) -> List<u32> {
 }
 
 simd fn add_up_groups(counts: [Counts]) -> List<Totals> {
+  claim are_group_totals(counts, result)
+
   var totals = List.filled(counts.size / counts_in_group + 1, Totals {}), so_far = Totals {}
   for group in 0..counts.size / counts_in_group {
+    invariant totals.size == counts.size / 64 + 1 and so_far.are_of(counts[..64 * group])
+    invariant every done in 0..group + 1 { totals[done].are_of(counts[..64 * done]) }
+
     so_far = so_far.plus(counts.chunk(group, counts_in_group), counts_in_group)
     totals[group + 1] = so_far
   }
@@ -81,10 +121,17 @@ const keep_masks: List<u8> =
 // Adds the first `days` of a group.
 inline fn Totals.plus(self, group: [Counts], days: Size) -> Totals {
   require group.size == counts_in_group, days <= counts_in_group
+  claim result.landings == @landings + sum_of(group[..days], :any_time)
+  claim result.night_landings == @night_landings + sum_of(group[..days], :at_night)
 
   // Whole bytes add up faster than their high halves do.
   var both = u32(0), by_day = u32(0)
   for k in 0..counts_in_group {
+    invariant both == by_day + 16 * sum_of(group[..min(k, days)], :at_night)
+    invariant by_day + sum_of(group[..min(k, days)], :at_night)
+      == sum_of(group[..min(k, days)], :any_time)
+
+    prove keep_masks[counts_in_group - days + k] == if k < days { 0xff } else { 0 }
     counted = group[k] & keep_masks[counts_in_group - days + k]
     both += counted
     by_day += counted & 15
@@ -95,7 +142,11 @@ inline fn Totals.plus(self, group: [Counts], days: Size) -> Totals {
 }
 
 pub fn PackedHistory.standing(self, window: Window) -> Standing {
+  claim is_standing(@entries(), window, result)
+
   (landings, night_landings) = @jump(window)
+  proof tally.tally_counts_landings(@entries(), window.landings_from, window.last_day)
+  proof checks_are_listed(self)
   checks = @checks[..@checks.partition_point(check => check <= window.last_day)]
   Standing { landings, night_landings, last_check: checks.last() }
 }
@@ -123,17 +174,33 @@ pub inline fn PackedHistory.prefetch_counts(self, window: Window) {
 
 // Returns the window's landings and night landings, from the totals at its two ends.
 simd fn PackedHistory.jump(self, window: Window) -> (Int, Int) {
-  tested claim same as PackedHistory.walk
+  claim same as PackedHistory.walk
+  claim result.0 == tally(@entries(), window.landings_from, window.last_day, :any_time)
+  claim result.1 == tally(@entries(), window.landings_from, window.last_day, :at_night)
 
   before = @totals_through(Int(window.landings_from) - 1)
   through = @totals_through(window.last_day)
+  proof window_is_a_difference(self, window.landings_from, window.last_day)
   (Int(through.landings) - before.landings, Int(through.night_landings) - before.night_landings)
 }
 
 // The plain version of `jump`, which counts the window's days one by one.
 fn PackedHistory.walk(self, window: Window) -> (Int, Int) {
+  claim result.0 == tally(@entries(), window.landings_from, window.last_day, :any_time)
+  claim result.1 == tally(@entries(), window.landings_from, window.last_day, :at_night)
+
+  proof window_is_a_difference(self, window.landings_from, window.last_day)
   var landings = 0, night_landings = 0, days = 0
   for offset in 0..8 * @landed.size {
+    spec passed = @first_day + offset - 1
+    spec before = min(window.landings_from - 1, passed)
+    spec through = min(window.last_day, passed)
+
+    invariant days == rank(@landed, offset)
+    invariant landings == @sum_through(through, :any_time) - @sum_through(before, :any_time)
+    invariant night_landings == @sum_through(through, :at_night) - @sum_through(before, :at_night)
+
+    proof sums_grow_by_day(self, @first_day + offset)
     if (@landed[offset / 8] >> (offset % 8)) & 1 == 0 { continue }
     if window.landings_from <= @first_day + offset <= window.last_day {
       landings += landings_of(@counts[days])
@@ -148,11 +215,18 @@ fn PackedHistory.walk(self, window: Window) -> (Int, Int) {
 
 // Returns all the landings and night landings.
 pub fn PackedHistory.total(self) -> (Int, Int) {
+  claim result.0 == @entries().sum(entry => Int(entry.landings))
+  claim result.1 == @entries().sum(entry => Int(entry.night_landings))
+
+  proof window_is_a_difference(self, flights.first_packed_day, flights.first_packed_day + 65_535)
   all = @totals_through(@first_day + 8 * @landed.size)
   (all.landings, all.night_landings)
 }
 
 inline fn PackedHistory.totals_through(self, day: Int) -> Totals {
+  claim result.landings == @sum_through(day, :any_time)
+  claim result.night_landings == @sum_through(day, :at_night)
+
   days = @count_through(day)
   (group, more) = (days / counts_in_group, days % counts_in_group)
   if more == 0 { return @totals[group] }
@@ -161,11 +235,14 @@ inline fn PackedHistory.totals_through(self, day: Int) -> Totals {
 
 // The number of days with a landing that are on or before this one.
 inline fn PackedHistory.count_through(self, day: Int) -> Size {
+  claim result == rank(@landed, day - @first_day + 1)
+
   offset = day - @first_day
   if offset < 0 { return 0 }
   word = offset / days_in_word
   bits = @landed.le64(8 * word) else return @days_before[@days_before.size - 1]
-  Int(@days_before[word]) + (bits <<% (63 - offset % days_in_word)).count_ones()
+  proof rank_in_word(@landed, word, offset % days_in_word)
+  Int(@days_before[word]) + ones_through(bits, offset % days_in_word)
 }
 
 // Passes on each day with a landing from `first` through `last`, in order.
@@ -188,7 +265,7 @@ pub inline fn PackedHistory.each_day(self, first: Int, last: Int, visit: fn(Int,
 }
 
 // Returns a logbook that has this history.
-pub fn PackedHistory.entries(self) -> List<Entry> {
+pub fn PackedHistory.listed(self) -> List<Entry> {
   var entries = @checks.map(day => Entry { day, landings: 0, night_landings: 0, is_check: true })
   @each_day(@first_day, @first_day + 8 * @landed.size, (day, counts) => {
     entries.push(flights.unpack(u16(day - flights.first_packed_day), counts))

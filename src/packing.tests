@@ -22,7 +22,7 @@ test "each flight is in the columns or loose, and never both" (count: u8) {
   for at, pilot in pilots {
     packer.pack(joined, joined.pilots[at])
     packed = PackedHistory.of(packer.columns()) else panic("its columns fit together")
-    entries = packed.entries()
+    entries = packed.listed()
     for date in samples.telling_dates([pilot], 5) {
       window = Window.ending(date)
       expect packed.standing(window) == scan.standing(entries, window)

@@ -1,0 +1,202 @@
+// What the columns mean, and why the totals through a day can be read from them.
+part of packed_history
+
+// Whether a day's bit is set.
+pub spec fn has_landed(landed: [u8], offset: Int) -> Bool {
+  0 <= offset < 8 * landed.size and (landed[offset / 8] >> (offset % 8)) & 1 != 0
+}
+
+// The number of bits that are set before a day's, which is where its Counts are.
+pub spec fn rank(landed: [u8], offset: Int) -> Int {
+  claim 0 <= result <= max(offset, 0)
+
+  if offset <= 0 {
+    0
+  } else {
+    rank(landed, offset - 1) + Int(has_landed(landed, offset - 1))
+  }
+}
+
+pub spec fn counts_on(landed: [u8], counts: [Counts], offset: Int) -> Counts {
+  if has_landed(landed, offset) { counts.get(rank(landed, offset)) else 0 } else { 0 }
+}
+
+pub spec fn check_days(checks: [u8]) -> List<Day> {
+  claim result.size == checks.size / 2
+  claim every at in 0..result.size {
+    result[at] == flights.first_packed_day + checks.load_le16(2 * at)
+  }
+
+  range_list(0, checks.size / 2).map(at => unpack_day(checks.load_le16(2 * at)))
+}
+
+// An entry for each day that can be packed, and one for each check.
+pub spec fn entries_in(
+  first_day: Int,
+  landed: [u8],
+  counts: [Counts],
+  checks: [Day],
+) -> List<Entry> {
+  opaque
+
+  days_in(first_day, landed, counts, 65_536) + checks.map(day => flights.check_on(day))
+}
+
+spec fn days_in(first_day: Int, landed: [u8], counts: [Counts], size: Int) -> List<Entry> {
+  opaque
+
+  require 0 <= size <= 65_536
+  claim every entry in result {
+    not entry.is_check and 0 <= entry.day - flights.first_packed_day < size
+  }
+
+  if size == 0 { return [] }
+  offset = flights.first_packed_day + size - 1 - first_day
+  days_in(first_day, landed, counts, size - 1)
+    + [flights.unpack(u16(size - 1), counts_on(landed, counts, offset))]
+}
+
+proof fn each_day_is_in_once(
+  first_day: Int,
+  landed: [u8],
+  counts: [Counts],
+  size: Int,
+  day: Int,
+  kind: Kind,
+) {
+  require 0 <= size <= 65_536
+  claim tally(days_in(first_day, landed, counts, size), day, day, kind)
+    == if 0 <= day - flights.first_packed_day < size {
+      in_counts(counts_on(landed, counts, day - first_day), kind)
+    } else {
+      0
+    }
+
+  unfold days_in(first_day, landed, counts, size)
+  if size > 0 {
+    each_day_is_in_once(first_day, landed, counts, size - 1, day, kind)
+  }
+}
+
+pub proof fn entries_by_day(first_day: Int, landed: [u8], counts: [Counts], checks: [Day]) {
+  require flights.first_packed_day <= first_day
+  require first_day + 8 * landed.size <= flights.first_packed_day + 65_536
+
+  spec entries = entries_in(first_day, landed, counts, checks)
+  claim every day: Int {
+    every kind: Kind {
+      tally(entries, day, day, kind) == in_counts(counts_on(landed, counts, day - first_day), kind)
+    }
+  } by {
+    unfold entries_in(first_day, landed, counts, checks)
+    each_day_is_in_once(first_day, landed, counts, 65_536, day, kind)
+    prove tally(checks.map(check => flights.check_on(check)), day, day, kind) == 0
+  }
+
+  claim every check in checks { has_check_on(entries, check) } by {
+    unfold entries_in(first_day, landed, counts, checks)
+  }
+
+  claim every entry in entries {
+    if entry.is_check { checks.has(entry.day) }
+  } by {
+    unfold entries_in(first_day, landed, counts, checks)
+  }
+
+  claim every entry in entries {
+    entry.is_check or 0 <= entry.day - flights.first_packed_day < 65_536
+  } by {
+    unfold entries_in(first_day, landed, counts, checks)
+  }
+}
+
+spec fn sum_of(counts: [Counts], kind: Kind) -> Int { counts.sum(day => in_counts(day, kind)) }
+
+spec fn Totals.are_of(self, counts: [Counts]) -> Bool {
+  @landings == sum_of(counts, :any_time) and @night_landings == sum_of(counts, :at_night)
+}
+
+spec fn are_days_before(landed: [u8], days_before: [u32]) -> Bool {
+  days_before.size == landed.size / 8 + 1
+    and every word in 0..days_before.size { days_before[word] == rank(landed, 64 * word) }
+}
+
+spec fn are_group_totals(counts: [Counts], totals: [Totals]) -> Bool {
+  totals.size == counts.size / 64 + 1
+    and every group in 0..totals.size { totals[group].are_of(counts[..64 * group]) }
+}
+
+spec fn PackedHistory.sum_through(self, day: Int, kind: Kind) -> Int {
+  sum_of(@counts[..min(rank(@landed, day - @first_day + 1), @counts.size)], kind)
+}
+
+proof fn rank_is_bounded(landed: [u8], offset: Int) {
+  about rank(landed, offset)
+  claim if offset >= 8 * landed.size { rank(landed, offset) == rank(landed, 8 * landed.size) }
+  claim rank(landed, offset) <= rank(landed, 8 * landed.size)
+}
+
+pub proof fn word_has_days(landed: [u8], word: Int, bit: Int) {
+  require 0 <= word, 8 * word + 8 <= landed.size, 0 <= bit < 64
+  claim has_bit(landed.load_le64(8 * word), bit) == has_landed(landed, 64 * word + bit)
+
+  loaded_word_has_bytes(landed, 8 * word)
+  bit_is_in_byte(landed.load_le64(8 * word), bit)
+}
+
+proof fn bit_is_in_byte(word: u64, bit: Int) {
+  require 0 <= bit < 64
+  claim has_bit(word, bit) == ((byte_of(word, bit / 8) >> (bit % 8)) & 1 != 0) by bits
+}
+
+proof fn ones_grow_by_bit(word: u64, bit: Int) {
+  require 0 <= bit < 64
+  claim ones_through(word, bit)
+    == Int(has_bit(word, bit)) + if bit == 0 { 0 } else { ones_through(word, bit - 1) } by bits
+}
+
+proof fn rank_in_word(landed: [u8], word: Int, bit: Int) {
+  require 0 <= word, 8 * word + 8 <= landed.size, 0 <= bit < 64
+  decreases bit
+  claim rank(landed, 64 * word + bit + 1)
+    == rank(landed, 64 * word) + ones_through(landed.load_le64(8 * word), bit)
+
+  word_has_days(landed, word, bit)
+  ones_grow_by_bit(landed.load_le64(8 * word), bit)
+  if bit > 0 { rank_in_word(landed, word, bit - 1) }
+}
+
+proof fn checks_are_listed(history: PackedHistory) {
+  claim every check in history.checks { has_check_on(history.entries(), check) }
+  claim every entry in history.entries() {
+    if entry.is_check { history.checks.has(entry.day) }
+  }
+
+  unfold history.entries()
+  entries_by_day(history.first_day, history.landed, history.counts, history.checks)
+}
+
+proof fn sums_grow_by_day(history: PackedHistory, day: Int) {
+  claim every kind: Kind {
+    history.sum_through(day, kind)
+      == history.sum_through(day - 1, kind)
+        + in_counts(counts_on(history.landed, history.counts, day - history.first_day), kind)
+  }
+}
+
+proof fn window_is_a_difference(history: PackedHistory, first: Int, last: Int) {
+  require Int.min_value() <= first <= last + 1, last <= Int.max_value()
+  decreases last - first + 1
+  claim every kind: Kind {
+    tally(history.entries(), first, last, kind)
+      == history.sum_through(last, kind) - history.sum_through(first - 1, kind)
+  } by {
+    if first <= last {
+      window_is_a_difference(history, first, last - 1)
+      unfold history.entries()
+      entries_by_day(history.first_day, history.landed, history.counts, history.checks)
+      sums_grow_by_day(history, last)
+      tally.tally_splits(history.entries(), first, last - 1, last, kind)
+    }
+  }
+}
