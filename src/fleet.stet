@@ -1,35 +1,73 @@
 // The index of a whole logbook, for each pilot.
 import time { Date }
 import ./currency { Minimums, Standing, Window }
-import ./history { History }
+import ./history { History, has_too_many_landings }
 import ./logbook { Entry }
 import ./packed_history { PackedHistory }
 import ./scan { is_standing, landings_in, night_landings_in }
+import ./tally
 
 // Each flight's landings are in one of the two histories, and nearly all are in the packed one.
-pub data Pilot { name: Text, packed: PackedHistory, loose: History }
+pub type Pilot {
+  pub readonly name: Text,
+  pub readonly packed: PackedHistory,
+  pub readonly loose: History,
+}
+  claim not has_too_many_landings(@packed.entries() + @loose.entries)
 
-pub fn Pilot.standing(self, window: Window) -> Standing {
-  tested claim is_standing(@entries(), window, result)
+// The logbook that it stands for.
+pub spec fn Pilot.entries(self) -> List<Entry> { @packed.entries() + @loose.entries }
 
-  @packed.standing(window).plus(@loose.standing(window))
+pub fn Pilot.of(take name: Text, take packed: PackedHistory, loose: [Entry]) -> Pilot? {
+  from packed
+  claim (result is none) == has_too_many_landings((old packed).entries() + loose)
+  claim if result is some(pilot) {
+    pilot.name == old name
+      and pilot.packed.entries() == (old packed).entries()
+      and pilot.loose.entries == loose
+  }
+
+  (landings, night_landings) = packed.total()
+  if landings + loose.sum(entry => Int(entry.landings)) > u32.max_value() { return none }
+  if night_landings + loose.sum(entry => Int(entry.night_landings)) > u32.max_value() {
+    return none
+  }
+
+  Pilot { name, packed, loose: History.of(loose) catch _ { panic("its totals fit") } }
 }
 
-// Returns a logbook that has this index.
-pub fn Pilot.entries(self) -> List<Entry> { @packed.listed() + @loose.daily_entries() }
+pub fn Pilot.standing(self, window: Window) -> Standing {
+  claim is_standing(@entries(), window, result)
+
+  (packed, loose) = (@packed.standing(window), @loose.standing(window))
+  proof tally.standings_join(@packed.entries(), @loose.entries, window, packed, loose)
+  packed.plus(loose)
+}
 
 const pilots_in_batch = 16
 
 // Returns each pilot's standing.
 pub simd fn standings(pilots: [Pilot], window: Window) -> List<Standing> {
   claim result.size == pilots.size
+  claim every at, pilot in pilots { is_standing(pilot.entries(), window, result[at]) }
 
   var found = List<Standing>()
   found.reserve(pilots.size)
   for batch in pilots.chunks(pilots_in_batch) {
+    invariant found.size <= pilots.size
+      and _rest.remaining() == pilots[found.size..].chunks(pilots_in_batch).remaining()
+    invariant every at in 0..found.size { is_standing(pilots[at].entries(), window, found[at]) }
+
+    spec start = found.size
+    prove batch == pilots[start..start + batch.size]
     for pilot in batch { pilot.packed.prefetch_days(window) }
     for pilot in batch { pilot.packed.prefetch_counts(window) }
-    for pilot in batch { found.push(pilot.standing(window)) }
+    for done, pilot in batch {
+      invariant found.size == start + done
+      invariant every at in 0..found.size { is_standing(pilots[at].entries(), window, found[at]) }
+
+      found.push(pilot.standing(window))
+    }
   }
 
   found
@@ -38,7 +76,7 @@ pub simd fn standings(pilots: [Pilot], window: Window) -> List<Standing> {
 // Says for each pilot whether they were current.
 pub fn current_on(pilots: [Pilot], date: Date, minimums: Minimums) -> List<Bool> {
   claim result.size == pilots.size
-  tested claim every at, pilot in pilots {
+  claim every at, pilot in pilots {
     result[at] == logbook_shows_current(pilot.entries(), Window.ending(date), minimums)
   }
 
@@ -47,7 +85,7 @@ pub fn current_on(pilots: [Pilot], date: Date, minimums: Minimums) -> List<Bool>
 }
 
 // The rule in terms of the entries alone. Any check in the window will do.
-spec fn logbook_shows_current(entries: [Entry], window: Window, minimums: Minimums) -> Bool {
+pub spec fn logbook_shows_current(entries: [Entry], window: Window, minimums: Minimums) -> Bool {
   landings_in(entries, window.landings_from, window.last_day) >= minimums.landings
     and night_landings_in(entries, window.landings_from, window.last_day) >= minimums.night_landings
     and any entry in entries { entry.is_check and window.has_check(entry.day) }

@@ -4,6 +4,7 @@ import ./currency { Day, Standing, Window }
 import ./day_set { DaySet, is_ascending, is_count_through }
 import ./logbook { Entry }
 import ./scan { is_last_check, is_standing, landings_in, night_landings_in }
+import ./tally { Kind, has_check_on, is_same_logbook, tally }
 
 // What the logbook adds up to by the end of a day.
 data Totals { landings: u32 = 0, night_landings: u32 = 0, last_check: Day? = none }
@@ -73,12 +74,42 @@ fn Totals.plus(self, entry: Entry) -> Totals {
 
 // Returns the shortest logbook that has this history: one entry for each day flown, in order.
 pub fn History.daily_entries(self) -> List<Entry> {
-  List.filled_by(@flown.days.size, at => Entry {
+  claim is_same_logbook(result, @entries)
+
+  daily = List.filled_by(@flown.days.size, at => Entry {
     day: @flown.days[at],
     landings: @totals[at + 1].landings - @totals[at].landings,
     night_landings: @totals[at + 1].night_landings - @totals[at].night_landings,
     is_check: @totals[at + 1].last_check == @flown.days[at],
   })
+
+  prove every day: Int {
+    has_check_on(daily, day) == has_check_on(@entries, day) and every kind: Kind {
+      tally(daily, day, day, kind) == tally(@entries, day, day, kind)
+    }
+  } by {
+    if earliest_day <= day <= 1 << 32 {
+      spec count = @flown.count_through(day)
+      spec is_flown = count > 0 and @flown.days[count - 1] == day
+      prove are_totals(@entries, day, @totals[count])
+      prove is_count_through(@flown.days, day - 1, count - Int(is_flown))
+      prove are_totals(@entries, day - 1, @totals[count - Int(is_flown)])
+      tally.tally_counts_landings(@entries, earliest_day, day)
+      tally.tally_counts_landings(@entries, earliest_day, day - 1)
+      prove every kind: Kind {
+        tally(daily, day, day, kind) == tally(@entries, day, day, kind)
+      } by {
+        tally.tally_splits(@entries, earliest_day, day - 1, day, kind)
+        if is_flown {
+          tally.only_entry_on_its_day(daily, count - 1, kind)
+        } else {
+          prove tally(daily, day, day, kind) == 0
+        }
+      }
+    }
+  }
+
+  daily
 }
 
 pub fn History.standing(self, window: Window) -> Standing {

@@ -10,7 +10,7 @@ import parallel
 import ./currency { Day }
 import ./fleet
 import ./flights { Flights }
-import ./history { History, has_too_many_landings }
+import ./history { has_too_many_landings }
 import ./logbook { Entry }
 import ./packed_history { Columns, PackedHistory }
 import ./packing { Packer }
@@ -82,7 +82,8 @@ fn encode_part(logbook: Flights, pilots: [flights.Pilot]) -> Part {
     packer.pack(logbook, pilot)
     Columns { first_word, landed, counts, checks } = packer.columns()
     packed = PackedHistory.of(packer.columns()) else panic("a packer's columns fit together")
-    indexed = join(pilot.name, packed, packer.loose) else fail TooManyLandings { pilot: pilot.name }
+    indexed = fleet.Pilot.of(pilot.name, packed, packer.loose)
+      else fail TooManyLandings { pilot: pilot.name }
     columns.extend(landed)
     columns.extend(counts)
     columns.extend(checks)
@@ -96,19 +97,6 @@ fn encode_part(logbook: Flights, pilots: [flights.Pilot]) -> Part {
   }
 
   seal(columns, directory)
-}
-
-// Returns none if the pilot has too many landings.
-fn join(take name: Text, take packed: PackedHistory, loose: [Entry]) -> fleet.Pilot? {
-  from packed
-
-  (landings, night_landings) = packed.total()
-  if landings + loose.sum(entry => Int(entry.landings)) > u32.max_value() { return none }
-  if night_landings + loose.sum(entry => Int(entry.night_landings)) > u32.max_value() {
-    return none
-  }
-
-  fleet.Pilot { name, packed, loose: History.of(loose) catch _ { panic("its totals fit") } }
 }
 
 fn save_days(entries: [Entry]) -> List<SavedDay> {
@@ -239,7 +227,7 @@ pub fn decode_part(part: [u8], checksum: u32) -> List<fleet.Pilot> {
 
     packed = PackedHistory.of(columns) else fail Unreadable.damaged
     loose = load_entries(listing.pilot)
-    pilots.push(join(listing.pilot.name, packed, loose) else fail Unreadable.damaged)
+    pilots.push(fleet.Pilot.of(listing.pilot.name, packed, loose) else fail Unreadable.damaged)
     rest = rest[end..]
   }
 

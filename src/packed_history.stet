@@ -263,13 +263,3 @@ pub inline fn PackedHistory.each_day(self, first: Int, last: Int, visit: fn(Int,
     }
   }
 }
-
-// Returns a logbook that has this history.
-pub fn PackedHistory.listed(self) -> List<Entry> {
-  var entries = @checks.map(day => Entry { day, landings: 0, night_landings: 0, is_check: true })
-  @each_day(@first_day, @first_day + 8 * @landed.size, (day, counts) => {
-    entries.push(flights.unpack(u16(day - flights.first_packed_day), counts))
-  })
-
-  entries
-}

@@ -1,4 +1,5 @@
 import ./currency { Day, Window }
+import ./flights { first_packed_day }
 import ./logbook
 import ./packed_history { PackedHistory }
 import ./samples
@@ -15,6 +16,15 @@ fn flight(day: Day, landings: u32, night_landings: u32 = 0) -> Entry {
   Entry { day, landings, night_landings, is_check: false }
 }
 
+fn entries_of(packed: PackedHistory) -> List<Entry> {
+  var entries = packed.checks.map(day => Entry { ..flight(day, 0), is_check: true })
+  packed.each_day(first_packed_day, first_packed_day + packed_days, (day, counts) => {
+    entries.push(flights.unpack(u16(day - first_packed_day), counts))
+  })
+
+  entries
+}
+
 test "each flight is in the columns or loose, and never both" (count: u8) {
   pilots = samples.any_pilots(1 + count % 3, 300)
   joined = samples.in_sections(pilots, 1 + count % 4)
@@ -22,7 +32,7 @@ test "each flight is in the columns or loose, and never both" (count: u8) {
   for at, pilot in pilots {
     packer.pack(joined, joined.pilots[at])
     packed = PackedHistory.of(packer.columns()) else panic("its columns fit together")
-    entries = packed.listed()
+    entries = entries_of(packed)
     for date in samples.telling_dates([pilot], 5) {
       window = Window.ending(date)
       expect packed.standing(window) == scan.standing(entries, window)

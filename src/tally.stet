@@ -81,6 +81,12 @@ pub proof fn tally_joins(a: [Entry], b: [Entry], first: Int, last: Int, kind: Ki
   claim tally(a + b, first, last, kind) == tally(a, first, last, kind) + tally(b, first, last, kind)
 }
 
+pub proof fn only_entry_on_its_day(entries: [Entry], at: Int, kind: Kind) {
+  require 0 <= at < entries.size
+  require every other in 0..entries.size { other == at or entries[other].day != entries[at].day }
+  claim tally(entries, entries[at].day, entries[at].day, kind) == kind.in_entry(entries[at])
+}
+
 pub proof fn standings_join(
   a: [Entry],
   b: [Entry],
