@@ -20,6 +20,7 @@ pub data Window { landings_from: i32, checks_from: Day, last_day: Day }
   where landings_from <= last_day
 
 pub fn Window.ending(date: Date) -> Window {
+  claim never panics
   claim result.last_day == date.day_number()
   claim result.last_day - result.landings_from + 1 == 90
 
@@ -62,6 +63,7 @@ pub fn is_current(standing: Standing, window: Window, minimums: Minimums) -> Boo
 
 // The last date on which a check counts, or none if that's after the year 9999.
 pub fn check_expiry(check: Date) -> Date? {
+  claim never panics
   claim (result is none) == (check.year == 9999 and check.month > 6)
   claim if result is some(last) {
     month_number(last) == month_number(check) + 6
@@ -87,4 +89,47 @@ spec fn month_length(year: Int, month: Int) -> Int {
 pub proof fn check_counts_through_its_expiry(check: Date, date: Date) {
   claim Window.ending(date).has_check(day_of(check))
     == (check <= date and (if check_expiry(check) is some(last) { date <= last } else { true }))
+}
+
+pub spec fn window_on(day: Day) -> Window {
+  opaque
+
+  claim result.last_day == day and result.landings_from == day - 89
+
+  Window.ending(Date.from_day_number(day))
+}
+
+// The last day in the calendar on which a check counts.
+pub spec fn last_counted(check: Day) -> Day {
+  opaque
+
+  if check_expiry(Date.from_day_number(check)) is some(last) { day_of(last) } else { 2_932_896 }
+}
+
+pub proof fn window_on_its_day(date: Date) {
+  claim window_on(day_of(date)) == Window.ending(date) by { unfold window_on(day_of(date)) }
+}
+
+pub proof fn check_counts_for_a_span(check: Day, day: Day) {
+  about window_on(day), last_counted(check)
+  claim window_on(day).has_check(check) == (check <= day <= last_counted(check))
+
+  unfold window_on(day)
+  unfold last_counted(check)
+  check_counts_through_its_expiry(Date.from_day_number(check), Date.from_day_number(day))
+}
+
+pub proof fn check_lasts_under_seven_months(check: Day) {
+  about last_counted(check)
+  claim check <= last_counted(check) <= check + 7 * 31
+
+  unfold last_counted(check)
+}
+
+pub proof fn later_checks_last_longer(earlier: Day, later: Day) {
+  require earlier <= later
+  claim last_counted(earlier) <= last_counted(later)
+
+  check_counts_for_a_span(earlier, last_counted(earlier))
+  check_counts_for_a_span(later, last_counted(earlier))
 }

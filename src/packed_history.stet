@@ -245,21 +245,89 @@ inline fn PackedHistory.count_through(self, day: Int) -> Size {
   Int(@days_before[word]) + ones_through(bits, offset % days_in_word)
 }
 
-// Passes on each day with a landing from `first` through `last`, in order.
-pub inline fn PackedHistory.each_day(self, first: Int, last: Int, visit: fn(Int, Counts)) {
+// Writes `value` of its Counts for each day with a landing, in a list that begins on day `first`.
+pub inline fn PackedHistory.spread<T: Plain + Equal>(
+  self,
+  first: Int,
+  edit by_day: [T],
+  value: fn(Counts) -> T,
+) {
+  claim every at in 0..by_day.size {
+    by_day[at]
+      == if @has_landed_on(first + at) { value(@counts_on(first + at)) } else { (old by_day)[at] }
+  }
+
+  last = first + by_day.size - 1
   (low, high) = (max(first - @first_day, 0), min(last - @first_day, 8 * @landed.size - 1))
   if low > high { return }
 
   var next = @count_through(first - 1)
-  for word in low / days_in_word..=high / days_in_word {
+  spec var from = low
+  for word in low / days_in_word..high / days_in_word + 1 {
+    invariant from == min(max(low, 64 * word), high + 1) and next == rank(@landed, from)
+    invariant every at in 0..by_day.size {
+      by_day[at]
+        == if first + at < @first_day + from and @has_landed_on(first + at) {
+          value(@counts_on(first + at))
+        } else {
+          (old by_day)[at]
+        }
+    }
+
     start = word * days_in_word
-    var bits = @landed.load_le64(8 * word)
-    if low > start { bits &= u64.max_value() <<% (low - start) }
-    if high < start + 63 { bits &= u64.max_value() >> (start + 63 - high) }
+    var bits = bits_between(@landed.load_le64(8 * word), low - start, high - start)
+    prove every k in 0..64 {
+      has_bit(bits, k) == (from <= start + k <= high and has_landed(@landed, start + k))
+    } by {
+      word_has_days(@landed, word, k)
+    }
+
     while bits != 0 {
-      visit(@first_day + start + masks.first_set_bit(bits), @counts[next])
+      invariant max(low, start) <= from <= min(start + 64, high + 1) and next == rank(@landed, from)
+      invariant every k in 0..64 {
+        has_bit(bits, k) == (from <= start + k <= high and has_landed(@landed, start + k))
+      }
+
+      invariant every at in 0..by_day.size {
+        by_day[at]
+          == if first + at < @first_day + from and @has_landed_on(first + at) {
+            value(@counts_on(first + at))
+          } else {
+            (old by_day)[at]
+          }
+      }
+
+      offset = start + masks.first_set_bit(bits)
+      prove every day in from..offset { not has_landed(@landed, day) } by {
+        prove not has_bit(bits, day - start)
+      }
+
+      proof rank_skips(@landed, from, offset)
+      by_day[@first_day + offset - first] = value(@counts[next])
       bits = masks.clear_first_set_bit(bits)
       next += 1
+      spec from = offset + 1
     }
+
+    spec end = min(start + 64, high + 1)
+    prove every day in from..end { not has_landed(@landed, day) } by {
+      prove not has_bit(bits, day - start)
+    }
+
+    proof rank_skips(@landed, from, end)
+    spec from = end
   }
+}
+
+// Keeps the bits from `low` through `high`.
+inline fn bits_between(word: u64, low: Int, high: Int) -> u64 {
+  require low < 64, high >= 0
+  claim every k in 0..64 {
+    has_bit(result, k) == (low <= k <= high and has_bit(word, k))
+  }
+
+  var bits = word
+  if low > 0 { bits &= u64.max_value() <<% low }
+  if high < 63 { bits &= u64.max_value() >> (63 - high) }
+  bits
 }

@@ -11,9 +11,9 @@ test "the columns are read as days, landings and checks" {
     == Standing { landings: 9, night_landings: 6, last_check: unpack_day(65) }
   expect history.walk(window) == (9, 6) and history.total() == (10, 6)
 
-  var days = List<Int>()
-  history.each_day(unpack_day(65), unpack_day(70), (day, _) => days.push(day))
-  expect days == [Int(unpack_day(65))]
+  var days = zeros(6)
+  history.spread(unpack_day(65), edit days, day => day)
+  expect days == [0x20, 0, 0, 0, 0, 0]
 }
 
 test "columns that don't fit together are refused" {

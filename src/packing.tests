@@ -18,9 +18,11 @@ fn flight(day: Day, landings: u32, night_landings: u32 = 0) -> Entry {
 
 fn entries_of(packed: PackedHistory) -> List<Entry> {
   var entries = packed.checks.map(day => Entry { ..flight(day, 0), is_check: true })
-  packed.each_day(first_packed_day, first_packed_day + packed_days, (day, counts) => {
-    entries.push(flights.unpack(u16(day - first_packed_day), counts))
-  })
+  var by_day = List.filled(packed_days, u8(0))
+  packed.spread(first_packed_day, edit by_day, counts => counts)
+  for day, counts in by_day {
+    if counts != 0 { entries.push(flights.unpack(u16(day), counts)) }
+  }
 
   entries
 }

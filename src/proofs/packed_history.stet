@@ -136,6 +136,11 @@ proof fn rank_is_bounded(landed: [u8], offset: Int) {
   claim rank(landed, offset) <= rank(landed, 8 * landed.size)
 }
 
+pub proof fn rank_skips(landed: [u8], from: Int, to: Int) {
+  require from <= to, every offset in from..to { not has_landed(landed, offset) }
+  claim rank(landed, to) == rank(landed, from)
+}
+
 pub proof fn word_has_days(landed: [u8], word: Int, bit: Int) {
   require 0 <= word, 8 * word + 8 <= landed.size, 0 <= bit < 64
   claim has_bit(landed.load_le64(8 * word), bit) == has_landed(landed, 64 * word + bit)
@@ -166,10 +171,29 @@ proof fn rank_in_word(landed: [u8], word: Int, bit: Int) {
   if bit > 0 { rank_in_word(landed, word, bit - 1) }
 }
 
-proof fn checks_are_listed(history: PackedHistory) {
+pub proof fn checks_are_listed(history: PackedHistory) {
   claim every check in history.checks { has_check_on(history.entries(), check) }
   claim every entry in history.entries() {
     if entry.is_check { history.checks.has(entry.day) }
+  }
+
+  unfold history.entries()
+  entries_by_day(history.first_day, history.landed, history.counts, history.checks)
+}
+
+pub spec fn PackedHistory.has_landed_on(self, day: Int) -> Bool {
+  has_landed(@landed, day - @first_day)
+}
+
+pub spec fn PackedHistory.counts_on(self, day: Int) -> Counts {
+  counts_on(@landed, @counts, day - @first_day)
+}
+
+pub proof fn days_have_their_counts(history: PackedHistory) {
+  claim every day: Int {
+    every kind: Kind {
+      tally(history.entries(), day, day, kind) == in_counts(history.counts_on(day), kind)
+    }
   }
 
   unfold history.entries()
@@ -193,8 +217,7 @@ proof fn window_is_a_difference(history: PackedHistory, first: Int, last: Int) {
   } by {
     if first <= last {
       window_is_a_difference(history, first, last - 1)
-      unfold history.entries()
-      entries_by_day(history.first_day, history.landed, history.counts, history.checks)
+      days_have_their_counts(history)
       sums_grow_by_day(history, last)
       tally.tally_splits(history.entries(), first, last - 1, last, kind)
     }
