@@ -1,8 +1,10 @@
 // A logbook in memory, at three bytes for a usual flight. Every entry is kept, and none is merged
 // with another, since the plain scan has to see each one.
+part proofs/flights
+
 import ./currency { Day }
 import ./logbook { Entry }
-import ./tally { Kind }
+import ./tally { Kind, Query, has_check_on }
 
 // A flight is packed if it was flown in the 65,536 days from 1 January 1920, and has at most 15
 // landings by day and 15 by night. Any other is loose, which means that it's kept as an Entry.
@@ -51,6 +53,10 @@ pub type Code = u32
 pub const check_bit: Code = 1 << 24
 pub const loose_bit: Code = 1 << 25  // It can't be packed, and the other bits mean nothing.
 
+spec fn entry_in(code: Code) -> Entry {
+  Entry { ..unpack(day_in(code), counts_in(code)), is_check: code & check_bit != 0 }
+}
+
 pub const block_size = 64
 
 // What a section has for one pilot. `checks` are the days of their packed flights with a check.
@@ -60,6 +66,8 @@ pub data Share {
   checks: List<u16> = [],
   loose: List<Entry> = [],
 }
+
+pub data Row { pilot: u32, entry: Entry }
 
 // A run of the logbook's rows, which one core reads and scans. `days` and `counts` are the two
 // columns of its packed flights, in blocks that each belong to one pilot. A block's unused slots
@@ -71,27 +79,45 @@ pub type Section {
   pub readonly shares: List<Share> = [],
   pub readonly entry_count: Size = 0,
   next_slots: List<Size> = [],  // for each pilot. One at the start of a block means no room.
+  pub readonly rows: ProofOnly<List<Row>> = proof_only([]),  // what it stands for
+}
+  claim has_room(@days, @counts, @owners, @next_slots) and @next_slots.size == @shares.size
+  claim lists_blocks(@owners, @shares) and every row in @rows { row.pilot < @shares.size }
+  claim keeps_landings(@rows, @days, @counts, @owners, @shares) and keeps_checks(@rows, @shares)
+
+// The entries that were added for a pilot, in order.
+pub spec fn Section.entries(self, pilot: Int) -> List<Entry> { entries_for(@rows, pilot) }
+
+pub fn Section.new() -> Section {
+  claim result.rows.is_empty() and result.shares.is_empty()
+
+  Section {}
 }
 
-pub fn Section.new() -> Section { Section {} }
-
 pub fn Section.reserve(edit self, entries: Size) {
+  claim identical(self, old self)
+
   @days.reserve(entries)
   @counts.reserve(entries)
 }
 
 // Returns the number by which this section knows the pilot.
 pub fn Section.add_pilot(edit self, name: Str) -> u32 {
+  claim result == old @shares.size and @shares.size == result + 1 and @rows == old @rows
+
+  proof new_pilot_has_nothing(@rows, @days, @counts, @owners, @shares.size)
   @shares.push(Share { name })
   @next_slots.push(0)
   u32(@shares.size - 1)
 }
 
 pub fn Section.add(edit self, pilot: u32, entry: Entry) {
+  claim @rows == old @rows + [Row { pilot, entry }] and @shares.size == old @shares.size
+
   if pack_day(entry.day) is some(day) and pack_counts(entry) is some(counts) {
     @add_packed(pilot, day, counts, entry.is_check)
   } else {
-    @shares[pilot].loose.push(entry)
+    @add_loose(pilot, entry)
   }
 
   @entry_count += 1
@@ -105,15 +131,40 @@ pub inline fn Section.add_coded<E>(
   loose_entry: fn(Size) -> Entry fails E,
 ) {
   require pilots.size == codes.size
+  spec start = old @rows.size
+  claim if succeeds {
+    @rows.size == start + codes.size and @rows[..start] == old @rows and every at, code in codes {
+      @rows[start + at].pilot == pilots[at]
+        and @rows[start + at].entry
+          == if code & loose_bit == 0 { entry_in(code) } else { loose_entry(at) }
+    }
+  }
 
   var row: Size = 0
   loop {
-    row = fill_slots(pilots, codes, row, edit @days, edit @counts, edit @next_slots)
+    invariant row <= codes.size and @rows.size == start + row and @rows[..start] == old @rows
+    invariant every at, code in codes[..row] {
+      @rows[start + at].pilot == pilots[at]
+        and @rows[start + at].entry
+          == if code & loose_bit == 0 { entry_in(code) } else { loose_entry(at) }
+    }
+
+    row = fill_slots(
+      pilots,
+      codes,
+      row,
+      edit @days,
+      edit @counts,
+      edit @next_slots,
+      proof_only(@owners),
+      proof_only(@shares),
+      edit @rows,
+    )
     code = codes.get(row) else break
     if code & loose_bit == 0 {
       @add_packed(pilots[row], day_in(code), counts_in(code), code & check_bit != 0)
     } else {
-      @shares[pilots[row]].loose.push(loose_entry(row))
+      @add_loose(pilots[row], loose_entry(row))
     }
 
     row += 1
@@ -133,13 +184,39 @@ fn fill_slots(
   edit days: [u16],
   edit counts: [Counts],
   edit next_slots: [Size],
+  owners: ProofOnly<List<u32>>,
+  shares: ProofOnly<List<Share>>,
+  edit rows: ProofOnly<List<Row>>,
 ) -> Size {
   require pilots.size == codes.size, days.size == counts.size
+  proved require first <= codes.size and next_slots.size == shares.size
+  proved require has_room(days, counts, owners, next_slots) and keeps_checks(rows, shares)
+  proved require keeps_landings(rows, days, counts, owners, shares)
+  claim has_room(days, counts, owners, next_slots) and keeps_checks(rows, shares)
+  claim keeps_landings(rows, days, counts, owners, shares)
+  claim first <= result <= codes.size
+  claim adds_rows(old rows, rows, pilots[first..result], codes[first..result], shares.size)
 
   for row in first..codes.size {
+    invariant has_room(days, counts, owners, next_slots) and keeps_checks(rows, shares)
+    invariant keeps_landings(rows, days, counts, owners, shares)
+    invariant adds_rows(old rows, rows, pilots[first..row], codes[first..row], shares.size)
+
     (pilot, code) = (pilots[row], codes[row])
     slot = next_slots[pilot]
     if code >= check_bit or slot % block_size == 0 { return row }
+    proof filling_a_slot(
+      rows,
+      days,
+      counts,
+      owners,
+      shares,
+      slot,
+      day_in(code),
+      counts_in(code),
+      Row { pilot, entry: entry_in(code) },
+    )
+    rows = proof_only(rows + [Row { pilot, entry: entry_in(code) }])
     days[slot] = day_in(code)
     counts[slot] = counts_in(code)
     next_slots[pilot] = slot + 1
@@ -148,9 +225,21 @@ fn fill_slots(
   codes.size
 }
 
+fn Section.add_loose(edit self, pilot: u32, entry: Entry) {
+  claim @rows == old @rows + [Row { pilot, entry }] and @shares.size == old @shares.size
+
+  @shares[pilot].loose.push(entry)
+  @rows = proof_only(@rows + [Row { pilot, entry }])
+}
+
 fn Section.add_packed(edit self, pilot: u32, day: u16, counts: Counts, is_check: Bool) {
+  spec row = Row { pilot, entry: Entry { ..unpack(day, counts), is_check } }
+  claim @rows == old @rows + [row] and @shares.size == old @shares.size
+
   var slot = @next_slots[pilot]
   if slot % block_size == 0 { slot = @add_block(pilot, day) }
+  proof filling_a_slot(@rows, @days, @counts, @owners, @shares, slot, day, counts, row)
+  @rows = proof_only(@rows + [row])
   @days[slot] = day
   @counts[slot] = counts
   @next_slots[pilot] = slot + 1
@@ -159,11 +248,24 @@ fn Section.add_packed(edit self, pilot: u32, day: u16, counts: Counts, is_check:
 
 // Returns the block's first slot.
 fn Section.add_block(edit self, pilot: u32, day: u16) -> Size {
+  claim @rows == old @rows and @shares.size == old @shares.size and @next_slots == old @next_slots
+  claim result == old @days.size and @owners == old @owners + [pilot]
+  claim @counts == old @counts + [u8(0); block_size]
+
   first = @days.size
   @shares[pilot].blocks.push(u32(@owners.size))
   @owners.push(pilot)
   @days.extend([day; block_size])
   @counts.extend([u8(0); block_size])
+  prove every other in 0..@shares.size {
+    every query: Query {
+      in_owned(query, @days, @counts, @owners, other)
+        == in_owned(query, old @days, old @counts, old @owners, other)
+    }
+  } by {
+    adding_a_block(query, old @days, old @counts, old @owners, other, [day; block_size], pilot)
+  }
+
   first
 }
 
@@ -175,10 +277,76 @@ pub data Pilot { name: Text, places: List<Place> }
 // The pilots are in order of name, and the sections are in the logbook's order.
 pub data Flights { pilots: List<Pilot>, sections: List<Section> }
 
+// The entries that were added for a pilot, in the logbook's order.
+pub spec fn Flights.entries(self, pilot: Pilot) -> List<Entry> {
+  entries_at(@sections, pilot.places)
+}
+
+pub spec fn entries_at(sections: [Section], places: [Place]) -> List<Entry> {
+  place = places.last() else return []
+  earlier = entries_at(sections, places[..places.size - 1])
+  if sections.get(place.section) is some(section) {
+    earlier + section.entries(place.share)
+  } else {
+    earlier
+  }
+}
+
+// Where the shares with this name are, in order.
+spec fn places_of(name: Str, sections: [Section]) -> List<Place> {
+  section = sections.last() else return []
+  at = sections.size - 1
+  places_of(name, sections[..at]) + places_in(name, at, section.shares)
+}
+
+spec fn places_in(name: Str, section: Int, shares: [Share]) -> List<Place> {
+  share = shares.last() else return []
+  earlier = places_in(name, section, shares[..shares.size - 1])
+  if share.name == name
+      and Size.of(section) is some(at)
+      and Size.of(shares.size - 1) is some(number) {
+    earlier + [Place { section: at, share: number }]
+  } else {
+    earlier
+  }
+}
+
 pub fn Flights.join(take sections: List<Section>) -> Flights {
+  // Every share goes, once, to the pilot who has its name, and no two pilots have the same one.
+  claim identical(result.sections, old sections)
+  claim every pilot in result.pilots { pilot.places == places_of(pilot.name, old sections) }
+  claim every section in old sections {
+    every share in section.shares {
+      any pilot in result.pilots { pilot.name == share.name }
+    }
+  }
+
+  claim every later, pilot in result.pilots {
+    every earlier in 0..later { result.pilots[earlier].name < pilot.name }
+  }
+
   var places_by_name = Map<Text, List<Place>>()
   for at, section in sections {
+    invariant every name: Text {
+      (places_by_name.get(name) else []) == places_of(name, sections[..at])
+    }
+
+    invariant every done in sections[..at] {
+      every share in done.shares { places_by_name.has(share.name) }
+    }
+
     for number, share in section.shares {
+      invariant every name: Text {
+        (places_by_name.get(name) else [])
+          == places_of(name, sections[..at]) + places_in(name, at, section.shares[..number])
+      }
+
+      invariant every done in sections[..at] {
+        every other in done.shares { places_by_name.has(other.name) }
+      }
+
+      invariant every other in section.shares[..number] { places_by_name.has(other.name) }
+
       places_by_name.get_or_insert(share.name, []).push(Place { section: at, share: number })
     }
   }
@@ -191,11 +359,25 @@ pub fn Flights.join(take sections: List<Section>) -> Flights {
 
 // The pilots stay as they're given.
 pub fn Flights.of(pilots: [logbook.Pilot]) -> Flights {
+  claim result.pilots.size == pilots.size
+  claim every at, pilot in result.pilots {
+    pilot.name == pilots[at].name and result.entries(pilot) == pilots[at].entries
+  }
+
   var section = Section.new()
   section.reserve(pilots.sum(pilot => pilot.entries.size))
-  for pilot in pilots {
+  for at, pilot in pilots {
+    invariant section.shares.size == at
+    invariant every done in 0..at { section.entries(done) == pilots[done].entries }
+
+    proof new_pilot_has_nothing(section.rows, section.days, section.counts, section.owners, at)
     number = section.add_pilot(pilot.name)
-    for entry in pilot.entries { section.add(number, entry) }
+    for added, entry in pilot.entries {
+      invariant section.shares.size == at + 1 and section.entries(at) == pilot.entries[..added]
+      invariant every done in 0..at { section.entries(done) == pilots[done].entries }
+
+      section.add(number, entry)
+    }
   }
 
   Flights {
@@ -205,24 +387,6 @@ pub fn Flights.of(pilots: [logbook.Pilot]) -> Flights {
     }),
     sections: [section],
   }
-}
-
-// Returns entries that add up as the pilot's do, for claims and tests to count.
-pub fn Flights.entries(self, pilot: Pilot) -> List<Entry> {
-  var entries = List<Entry>()
-  for place in pilot.places {
-    section = @sections[place.section]
-    share = section.shares[place.share]
-    entries.extend(share.loose)
-    for day in share.checks { entries.push(Entry { ..unpack(day, 0), is_check: true }) }
-    for block in share.blocks {
-      for at in Int(block) * block_size..(Int(block) + 1) * block_size {
-        entries.push(unpack(section.days[at], section.counts[at]))
-      }
-    }
-  }
-
-  entries
 }
 
 pub fn Flights.entry_count(self) -> Int { @sections.sum(section => section.entry_count) }

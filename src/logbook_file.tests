@@ -1,13 +1,33 @@
 import sim
 import time { Date }
 import ./currency { Day }
+import ./flights { block_size, unpack }
+import ./logbook { Entry }
 
 const header = "pilot,date,day_landings,night_landings,instrument_check\n"
+
+// Returns entries that add up as the pilot's do.
+fn stored_entries(stored: Flights, pilot: flights.Pilot) -> List<Entry> {
+  var entries = List<Entry>()
+  for place in pilot.places {
+    section = stored.sections[place.section]
+    share = section.shares[place.share]
+    entries.extend(share.loose)
+    for day in share.checks { entries.push(Entry { ..unpack(day, 0), is_check: true }) }
+    for block in share.blocks {
+      for at in Int(block) * block_size..(Int(block) + 1) * block_size {
+        entries.push(unpack(section.days[at], section.counts[at]))
+      }
+    }
+  }
+
+  entries
+}
 
 // What a logbook says, whichever way its entries are stored.
 fn summary(flights: Flights) -> (Int, List<(Text, List<(Day, u32, u32, Bool)>)>) {
   pilots = flights.pilots.map(pilot => {
-    entries = flights.entries(pilot).filter(entry => entry.landings > 0 or entry.is_check)
+    entries = stored_entries(flights, pilot).filter(entry => entry.landings > 0 or entry.is_check)
     rows = entries.map(entry => (entry.day, entry.landings, entry.night_landings, entry.is_check))
     (pilot.name, rows.sorted())
   })

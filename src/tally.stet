@@ -18,6 +18,11 @@ pub spec fn tally(entries: [Entry], first: Int, last: Int, kind: Kind) -> Int {
   entries.sum(entry => if first <= entry.day <= last { kind.in_entry(entry) } else { 0 })
 }
 
+// One tally, so that a claim can be about every one.
+pub spec data Query { first: Int, last: Int, kind: Kind }
+
+pub spec fn Query.in_entries(self, entries: [Entry]) -> Int { tally(entries, @first, @last, @kind) }
+
 pub spec fn has_check_on(entries: [Entry], day: Int) -> Bool {
   any entry in entries { entry.is_check and entry.day == day }
 }
