@@ -1,8 +1,16 @@
 // Adds up a pilot's flights by day, into the columns of a PackedHistory.
+part proofs/packing
+
 import masks
-import ./flights { Counts, Flights, Pilot, block_size }
+import ./flights {
+  Counts, Flights, Pilot, block_size, entries_at, first_packed_day, has_packed_check, in_block,
+  in_counts, in_slots,
+}
 import ./logbook { Entry }
-import ./packed_history { Columns, counts_in_group, days_in_word }
+import ./packed_history {
+  Columns, check_days, counts_in_group, counts_on, days_in_word, has_landed, rank,
+}
+import ./tally { Kind, Query, has_check_on, is_same_logbook, tally }
 
 const packed_days = 1 << 16
 
@@ -11,13 +19,15 @@ const min_flights = 8
 
 // Holds the result for one pilot at a time. `loose` has the flights that aren't in the columns.
 pub type Packer {
-  by_day: Box<[Counts; packed_days]> = Box.of([u8(0); packed_days]),  // all 0 between pilots
+  by_day: Box<[Counts; packed_days]> = Box.of([u8(0); packed_days]),
   first_word: u16 = 0,
   landed: List<u8> = [],
   counts: List<Counts> = [],
   checks: List<u8> = [],
   pub readonly loose: List<Entry> = [],
 }
+  // Nothing of one pilot's is left for the next.
+  claim every day in @by_day.value { day == 0 }
 
 pub fn Packer.new() -> Packer { Packer {} }
 
@@ -29,63 +39,162 @@ data Block { days: [u16], counts: [Counts] }
   where days.size == block_size, counts.size == block_size
 
 pub fn Packer.pack(edit self, logbook: Flights, pilot: Pilot) {
+  // Each flight is in the columns or loose, exactly once.
+  claim is_same_logbook(@columns().entries() + @loose, logbook.entries(pilot))
+  claim @columns().fit_together()
+
   @loose.clear()
   var blocks = List<Block>(), checks = List<u16>()
-  for place in pilot.places {
+  for done, place in pilot.places {
+    invariant are_gathered(
+      entries_at(logbook.sections, pilot.places[..done]),
+      blocks,
+      checks,
+      @loose,
+    )
+
+    spec (earlier_blocks, earlier_checks, earlier_loose) = (blocks, checks, @loose)
     section = logbook.sections[place.section]
     share = section.shares[place.share]
     @loose.extend(share.loose)
     checks.extend(share.checks)
-    for at in share.blocks {
+    for added, at in share.blocks {
+      invariant every query: Query {
+        in_blocks(query, blocks)
+          == in_blocks(query, earlier_blocks) + share.blocks[..added].sum(
+            block => in_block(query, section.days, section.counts, block)
+          )
+      }
+
       blocks.push(Block {
         days: section.days.chunk(at, block_size),
         counts: section.counts.chunk(at, block_size),
       })
     }
+
+    proof gathering_a_share(
+      entries_at(logbook.sections, pilot.places[..done]),
+      section,
+      place.share,
+      earlier_blocks,
+      earlier_checks,
+      earlier_loose,
+      blocks,
+    )
   }
 
+  spec (all_checks, gathered_loose) = (checks, @loose)
   checks.sort()
   checks.dedup()
   @checks.clear()
   @checks.put_le16s(checks, day => day)
+  prove every at in 0..checks.size { check_days(@checks)[at] == first_packed_day + checks[at] }
+  prove every at in 1..checks.size { checks[at - 1] <= checks[at] }
+  prove every day: Int {
+    has_packed_check(checks, day) == has_packed_check(all_checks, day)
+  }
+
   @pack_landings(blocks)
+  proof packing_keeps_the_logbook(
+    logbook.entries(pilot),
+    blocks,
+    checks,
+    gathered_loose,
+    @columns(),
+    @loose,
+  )
 }
 
 fn Packer.pack_landings(edit self, blocks: [Block]) {
+  claim @checks == old @checks and landings_fit(@first_word, @landed, @counts)
+  claim are_packed(blocks, old @loose, @first_word, @landed, @counts, @loose)
+
   @first_word = 0
   @landed.clear()
   @counts.clear()
 
   (first, last, flight_count) = survey(blocks)
-  if flight_count == 0 { return }
+  proof outside_the_blocks(blocks, first, last)
+  if flight_count == 0 {
+    proof no_landings(blocks)
+    return
+  }
+
   (first_word, last_word) = (first / days_in_word, last / days_in_word)
   if flight_count < min_flights + Int(last_word - first_word) {
-    for block in blocks {
-      for k, counts in block.counts {
-        if counts != 0 { @loose.push(flights.unpack(block.days[k], counts)) }
-      }
-    }
-
+    leave_loose(blocks, edit @loose)
     return
   }
 
   add_by_day(blocks, edit @by_day.value, edit @loose)
+  spec by_day = @by_day.value[..]
+  prove every day in 0..packed_days { first <= day <= last or by_day[day] == 0 }
   edit days = @by_day.value[Int(first_word) * days_in_word..(Int(last_word) + 1) * days_in_word]
   @first_word = first_word
   squeeze(days, edit @landed, edit @counts)
   days.fill(0)
+  prove every day: Int {
+    counts_on(@landed, @counts, day - (first_packed_day + 64 * first_word))
+      == counts_at(by_day, day)
+  }
+}
+
+inline fn leave_loose(blocks: [Block], edit loose: List<Entry>) {
+  claim has_same_checks(loose, old loose)
+  claim every query: Query {
+    query.in_entries(loose) == query.in_entries(old loose) + in_blocks(query, blocks)
+  }
+
+  for at, block in blocks {
+    invariant has_same_checks(loose, old loose)
+    invariant every query: Query {
+      query.in_entries(loose) == query.in_entries(old loose) + in_blocks(query, blocks[..at])
+    }
+
+    for k, counts in block.counts {
+      invariant has_same_checks(loose, old loose)
+      invariant every query: Query {
+        query.in_entries(loose)
+          == query.in_entries(old loose)
+            + in_blocks(query, blocks[..at])
+            + in_slots(query, block.days, block.counts, k)
+      }
+
+      if counts != 0 { loose.push(flights.unpack(block.days[k], counts)) }
+    }
+  }
 }
 
 // Returns the first day, the last day and the number of flights with a landing.
 simd fn survey(blocks: [Block]) -> (u16, u16, Int) {
+  claim are_between(blocks, result.0, result.1)
+  claim if result.2 == 0 { are_empty(blocks) }
+
   var first = [u16.max_value(); 32], last = [u16(0); 32], flight_count = 0
-  for block in blocks {
+  for at, block in blocks {
+    invariant flight_count >= 0 and if flight_count == 0 { are_empty(blocks[..at]) }
+    invariant every done in 0..at {
+      every k in 0..32 { is_in_lane(blocks[done], k, first[k], last[k]) }
+    }
+
+    spec (lows, highs) = (first, last)
     for k in 0..32 {
+      invariant every lane in 0..32 { first[lane] <= lows[lane] and last[lane] >= highs[lane] }
+      invariant every lane in 0..k { is_in_lane(block, lane, first[lane], last[lane]) }
+
       first[k] = min(first[k], min(block.days[k], block.days[k + 32]))
       last[k] = max(last[k], max(block.days[k], block.days[k + 32]))
     }
 
-    flight_count += masks.bitmask_x64(k => block.counts[k] != 0).count_ones()
+    flown = masks.bitmask_x64(k => block.counts[k] != 0)
+    prove if flown.count_ones() == 0 { flown == 0 }
+    flight_count += flown.count_ones()
+  }
+
+  prove every block in blocks {
+    every k in 0..64 { first[k % 32] <= block.days[k] <= last[k % 32] }
+  } by {
+    prove is_in_lane(block, k % 32, first[k % 32], last[k % 32])
   }
 
   (first.min() else 0, last.max() else 0, flight_count)
@@ -93,35 +202,113 @@ simd fn survey(blocks: [Block]) -> (u16, u16, Int) {
 
 // A flight that would take its day past what Counts can hold is left loose.
 fn add_by_day(blocks: [Block], edit by_day: [Counts; packed_days], edit loose: List<Entry>) {
-  for block in blocks {
+  proved require every day in by_day { day == 0 }
+  claim has_same_checks(loose, old loose)
+  claim every day: Int {
+    every kind: Kind {
+      added_up(by_day, loose, day, kind)
+        == tally(old loose, day, day, kind) + in_blocks(on(day, kind), blocks)
+    }
+  }
+
+  claim every day in 0..packed_days {
+    by_day[day] == 0 or in_blocks(on(first_packed_day + day, :any_time), blocks) > 0
+  }
+
+  for at, block in blocks {
+    invariant has_same_checks(loose, old loose) and (old loose).is_prefix_of(loose)
+    invariant every day: Int {
+      every kind: Kind {
+        added_up(by_day, loose, day, kind)
+          == tally(old loose, day, day, kind) + in_blocks(on(day, kind), blocks[..at])
+      }
+    }
+
     for k in 0..block_size {
+      invariant has_same_checks(loose, old loose) and (old loose).is_prefix_of(loose)
+      invariant every day: Int {
+        every kind: Kind {
+          added_up(by_day, loose, day, kind)
+            == tally(old loose, day, day, kind)
+              + in_blocks(on(day, kind), blocks[..at])
+              + in_slots(on(day, kind), block.days, block.counts, k)
+        }
+      }
+
       (day, counts) = (block.days[k], u32(block.counts[k]))
       so_far = u32(by_day[day])
       sum = so_far + counts
       carries = (so_far ^ counts ^ sum) & 0x110
       if carries == 0 {
+        proof adding_without_carries(by_day[day], block.counts[k])
         by_day[day] = u8(sum)
       } else {
         loose.push(flights.unpack(day, block.counts[k]))
       }
     }
   }
+
+  prove every day in 0..packed_days {
+    by_day[day] == 0 or in_blocks(on(first_packed_day + day, :any_time), blocks) > 0
+  } by {
+    spec flown = first_packed_day + day
+    prove loose == old loose + loose[(old loose).size..]
+    prove added_up(by_day, loose, flown, :any_time)
+      == tally(old loose, flown, flown, :any_time) + in_blocks(on(flown, :any_time), blocks)
+  }
 }
 
 // Leaves out the days with no landings, and says by a bit for each day which those were.
 simd fn squeeze(by_day: [Counts], edit landed: List<u8>, edit counts: List<Counts>) {
+  proved require by_day.size % 64 == 0 and landed.is_empty() and counts.is_empty()
+  claim 8 * landed.size == by_day.size
+  claim counts.size % 64 == 0 and 0 <= counts.size - rank(landed, by_day.size) < 64
+  claim every offset in 0..by_day.size { counts_on(landed, counts, offset) == by_day[offset] }
+
   counts.grow_to(by_day.size, 0)
   var size: Size = 0
   for word in 0..by_day.size / days_in_word {
+    invariant landed.size == 8 * word and counts.size == by_day.size
+    invariant every offset in 0..64 * word { has_landed(landed, offset) == (by_day[offset] != 0) }
+    invariant is_squeezed(by_day, 64 * word, counts, size)
+
+    spec (start, earlier) = (64 * word, landed)
     days = by_day.chunk(word, days_in_word)
     var bits = masks.bitmask_x64(k => days[k] != 0)
     landed.put_le64(bits)
+    prove every offset in 0..start + 64 { has_landed(landed, offset) == (by_day[offset] != 0) } by {
+      if offset >= start {
+        packed_history.word_has_days(landed, word, offset - start)
+      } else {
+        prove has_landed(landed, offset) == has_landed(earlier, offset)
+      }
+    }
+
+    spec var from = start
     while bits != 0 {
+      invariant start <= from <= start + 64 and counts.size == by_day.size
+      invariant every k in 0..64 { has_bit(bits, k) == (start + k >= from and days[k] != 0) }
+      invariant is_squeezed(by_day, from, counts, size)
+
+      spec next = start + masks.first_set_bit(bits)
+      prove every offset in from..next { by_day[offset] == 0 } by {
+        prove not has_bit(bits, offset - start)
+      }
+
+      proof skipping_empty_days(by_day, from, next)
       counts[size] = days[masks.first_set_bit(bits)]
       bits = masks.clear_first_set_bit(bits)
       size += 1
+      spec from = next + 1
     }
+
+    prove every offset in from..start + 64 { by_day[offset] == 0 } by {
+      prove not has_bit(bits, offset - start)
+    }
+
+    proof skipping_empty_days(by_day, from, start + 64)
   }
 
+  prove every offset in 0..by_day.size + 1 { rank(landed, offset) == days_flown(by_day, offset) }
   counts.truncate(size.round_up(counts_in_group))
 }

@@ -1,0 +1,205 @@
+// What each stage of packing has kept, and why together they keep every flight exactly once.
+part of packing
+
+spec fn on(day: Int, kind: Kind) -> Query { Query { first: day, last: day, kind } }
+
+spec fn in_blocks(query: Query, blocks: [Block]) -> Int {
+  blocks.sum(block => in_slots(query, block.days, block.counts, 64))
+}
+
+spec fn has_same_checks(a: [Entry], b: [Entry]) -> Bool {
+  every day: Int { has_check_on(a, day) == has_check_on(b, day) }
+}
+
+// Whether the blocks, the checks and the loose flights together are these entries.
+spec fn are_gathered(entries: [Entry], blocks: [Block], checks: [u16], loose: [Entry]) -> Bool {
+  (every query: Query {
+    query.in_entries(entries) == query.in_entries(loose) + in_blocks(query, blocks)
+  })
+    and every day: Int {
+      has_check_on(entries, day) == (has_check_on(loose, day) or has_packed_check(checks, day))
+    }
+}
+
+proof fn gathering_a_share(
+  entries: [Entry],
+  section: flights.Section,
+  pilot: Int,
+  blocks: [Block],
+  checks: [u16],
+  loose: [Entry],
+  all_blocks: [Block],
+) {
+  require 0 <= pilot < section.shares.size, are_gathered(entries, blocks, checks, loose)
+
+  spec share = section.shares[pilot]
+
+  require every query: Query {
+    in_blocks(query, all_blocks)
+      == in_blocks(query, blocks)
+        + share.blocks.sum(block => in_block(query, section.days, section.counts, block))
+  }
+
+  claim are_gathered(
+    entries + section.entries(pilot),
+    all_blocks,
+    checks + share.checks,
+    loose + share.loose,
+  )
+
+  prove every query: Query {
+    query.in_entries(entries + section.entries(pilot))
+      == query.in_entries(loose + share.loose) + in_blocks(query, all_blocks)
+  } by {
+    flights.blocks_are_the_owned(query, section.days, section.counts, section.owners, pilot)
+  }
+
+  prove every day: Int {
+    has_packed_check(checks + share.checks, day)
+      == (has_packed_check(checks, day) or has_packed_check(share.checks, day))
+  }
+}
+
+spec fn landings_fit(first_word: u16, landed: [u8], counts: [Counts]) -> Bool {
+  landed.size % 8 == 0
+    and first_word + max(landed.size / 8, 1) <= 1024
+    and counts.size % 64 == 0
+    and 0 <= counts.size - rank(landed, 8 * landed.size) < 64
+}
+
+// Whether the blocks' landings have all gone into the columns, or been added to the loose flights.
+spec fn are_packed(
+  blocks: [Block],
+  was_loose: [Entry],
+  first_word: u16,
+  landed: [u8],
+  counts: [Counts],
+  loose: [Entry],
+) -> Bool {
+  has_same_checks(loose, was_loose) and every day: Int {
+    every kind: Kind {
+      in_counts(counts_on(landed, counts, day - (first_packed_day + 64 * first_word)), kind)
+          + tally(loose, day, day, kind)
+        == tally(was_loose, day, day, kind) + in_blocks(on(day, kind), blocks)
+    }
+  }
+}
+
+proof fn packing_keeps_the_logbook(
+  entries: [Entry],
+  blocks: [Block],
+  checks: [u16],
+  was_loose: [Entry],
+  columns: Columns,
+  loose: [Entry],
+) {
+  spec days = check_days(columns.checks)
+
+  require are_gathered(entries, blocks, checks, was_loose)
+  require landings_fit(columns.first_word, columns.landed, columns.counts)
+  require are_packed(blocks, was_loose, columns.first_word, columns.landed, columns.counts, loose)
+  require days.size == checks.size,
+    every at in 0..checks.size { days[at] == first_packed_day + checks[at] }
+
+  claim is_same_logbook(columns.entries() + loose, entries)
+
+  packed_history.entries_by_day(
+    first_packed_day + 64 * columns.first_word,
+    columns.landed,
+    columns.counts,
+    days,
+  )
+  prove every day: Int {
+    every kind: Kind {
+      tally(columns.entries() + loose, day, day, kind) == tally(entries, day, day, kind)
+    }
+  } by {
+    prove on(day, kind).in_entries(entries)
+      == on(day, kind).in_entries(was_loose) + in_blocks(on(day, kind), blocks)
+  }
+
+  prove every day: Int {
+    has_check_on(columns.entries(), day) == has_packed_check(checks, day)
+  }
+}
+
+spec fn are_between(blocks: [Block], first: Int, last: Int) -> Bool {
+  every block in blocks {
+    every k in 0..64 { first <= block.days[k] <= last }
+  }
+}
+
+spec fn are_empty(blocks: [Block]) -> Bool {
+  every block in blocks {
+    every k in 0..64 { block.counts[k] == 0 }
+  }
+}
+
+spec fn is_in_lane(block: Block, lane: Int, first: Int, last: Int) -> Bool {
+  require 0 <= lane < 32
+
+  first <= block.days[lane] <= last and first <= block.days[lane + 32] <= last
+}
+
+proof fn no_landings(blocks: [Block]) {
+  require are_empty(blocks)
+  claim every query: Query { in_blocks(query, blocks) == 0 } by { nothing_in_blocks(query, blocks) }
+}
+
+proof fn outside_the_blocks(blocks: [Block], first: Int, last: Int) {
+  require are_between(blocks, first, last)
+  claim every day in 0..packed_days {
+    if not (first <= day <= last) {
+      in_blocks(on(first_packed_day + day, :any_time), blocks) == 0
+    }
+  } by {
+    nothing_in_blocks(on(first_packed_day + day, :any_time), blocks)
+  }
+}
+
+proof fn nothing_in_blocks(query: Query, blocks: [Block]) {
+  require every block in blocks {
+    every k in 0..64 { flights.in_slot(query, block.days[k], block.counts[k]) == 0 }
+  }
+
+  claim in_blocks(query, blocks) == 0
+
+  prove every block in blocks { in_slots(query, block.days, block.counts, 64) == 0 } by {
+    flights.empty_slots(query, block.days, block.counts, 64)
+  }
+}
+
+spec fn counts_at(by_day: [Counts], day: Int) -> Counts {
+  if 0 <= day - first_packed_day < by_day.size { by_day[day - first_packed_day] } else { 0 }
+}
+
+spec fn added_up(by_day: [Counts], loose: [Entry], day: Int, kind: Kind) -> Int {
+  in_counts(counts_at(by_day, day), kind) + tally(loose, day, day, kind)
+}
+
+proof fn adding_without_carries(a: Counts, b: Counts) {
+  require (u32(a) ^ u32(b) ^ u32(a + b)) & 0x110 == 0
+  claim Int(a) % 16 + Int(b) % 16 < 16 and a + b < 256 by bits
+}
+
+// The number of days with a landing before this one.
+spec fn days_flown(by_day: [Counts], offset: Int) -> Int {
+  claim 0 <= result <= max(offset, 0)
+
+  if offset <= 0 or offset > by_day.size { return 0 }
+  days_flown(by_day, offset - 1) + Int(by_day[offset - 1] != 0)
+}
+
+// Whether the first `size` counts are those of the days with a landing before `end`.
+spec fn is_squeezed(by_day: [Counts], end: Int, counts: [Counts], size: Int) -> Bool {
+  end <= by_day.size and size == days_flown(by_day, end) and every offset in 0..end {
+    by_day[offset] == 0
+      or (days_flown(by_day, offset) < size
+        and counts.get(days_flown(by_day, offset)) == by_day[offset])
+  }
+}
+
+proof fn skipping_empty_days(by_day: [Counts], from: Int, to: Int) {
+  require 0 <= from <= to <= by_day.size, every offset in from..to { by_day[offset] == 0 }
+  claim days_flown(by_day, to) == days_flown(by_day, from)
+}
