@@ -14,6 +14,7 @@ import ./history { has_too_many_landings }
 import ./logbook { Entry }
 import ./packed_history { Columns, PackedHistory }
 import ./packing { Packer }
+import ./tally
 
 const signature = "currency index 2\n"
 const pilots_in_part = 16
@@ -69,17 +70,57 @@ pub data Part { bytes: List<u8>, checksum: u32 }
 pub data Index { parts: List<Part> }
 
 pub fn Index.of(logbook: Flights) -> Index {
-  tested claim fails
-    == any pilot in logbook.pilots { has_too_many_landings(logbook.entries(pilot)) }
+  claim fails == has_too_many(logbook, logbook.pilots)
 
   groups = logbook.pilots.chunks(pilots_in_part).list()
-  Index { parts: parallel.map(groups, pilots => encode_part(logbook, pilots)) }
+  prove are_groups(groups, logbook.pilots)
+  prove every at, pilot in logbook.pilots { identical(groups[at / 16][at % 16], pilot) }
+  outcomes = parallel.map(groups, pilots => try_part(logbook, pilots))
+
+  var parts = List<Part>()
+  for at, outcome in take outcomes {
+    invariant every group in groups[..at] { not has_too_many(logbook, group) }
+
+    match take outcome {
+      :encoded(part) => parts.push(part)
+      :refused(reason) => fail reason
+    }
+  }
+
+  Index { parts }
+}
+
+spec fn are_groups<T: Exact>(groups: [[T]], pilots: [T]) -> Bool {
+  groups.size == (pilots.size + 15) / 16 and every at, group in groups {
+    identical(group, pilots[16 * at..min(16 * at + 16, pilots.size)])
+  }
+}
+
+// A failure is passed back as a value, since a proof can't tell why a parallel loop failed.
+type Outcome = encoded(Part) | refused(TooManyLandings)
+
+fn try_part(logbook: Flights, pilots: [flights.Pilot]) -> Outcome {
+  claim (result is :refused(_)) == has_too_many(logbook, pilots)
+
+  :encoded(encode_part(logbook, pilots) catch e { return :refused(e) })
+}
+
+spec fn has_too_many(logbook: Flights, pilots: [flights.Pilot]) -> Bool {
+  any pilot in pilots { has_too_many_landings(logbook.entries(pilot)) }
 }
 
 fn encode_part(logbook: Flights, pilots: [flights.Pilot]) -> Part {
+  claim fails == has_too_many(logbook, pilots)
+
   var packer = Packer.new(), columns = List<u8>(), directory = Directory { pilots: [] }
-  for pilot in pilots {
+  for at, pilot in pilots {
+    invariant not has_too_many(logbook, pilots[..at])
+
     packer.pack(logbook, pilot)
+    proof tally.same_logbooks_have_the_same_total(
+      packer.columns().entries() + packer.loose,
+      logbook.entries(pilot),
+    )
     Columns { first_word, landed, counts, checks } = packer.columns()
     packed = PackedHistory.of(packer.columns()) else panic("a packer's columns fit together")
     indexed = fleet.Pilot.of(pilot.name, packed, packer.loose)
