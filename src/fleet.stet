@@ -5,7 +5,7 @@ import ./history { History, has_too_many_landings }
 import ./logbook { Entry }
 import ./packed_history { PackedHistory }
 import ./scan { is_standing, landings_in, night_landings_in }
-import ./tally
+import ./tally { Logged, is_same_logbook }
 
 // Each flight's landings are in one of the two histories, and nearly all are in the packed one.
 pub type Pilot {
@@ -17,6 +17,16 @@ pub type Pilot {
 
 // The logbook that it stands for.
 pub spec fn Pilot.entries(self) -> List<Entry> { @packed.entries() + @loose.entries }
+
+pub spec fn Pilot.stands_for(self, logged: Logged) -> Bool {
+  opaque
+
+  @name == logged.name and is_same_logbook(@entries(), logged.entries)
+}
+
+pub spec fn stand_for(pilots: [Pilot], logged: [Logged]) -> Bool {
+  pilots.size == logged.size and every at, pilot in pilots { pilot.stands_for(logged[at]) }
+}
 
 pub fn Pilot.of(take name: Text, take packed: PackedHistory, loose: [Entry]) -> Pilot? {
   from packed

@@ -4,7 +4,7 @@ part proofs/flights
 
 import ./currency { Day }
 import ./logbook { Entry }
-import ./tally { Kind, Query, has_check_on }
+import ./tally { Kind, Logged, Query, has_check_on }
 
 // A flight is packed if it was flown in the 65,536 days from 1 January 1920, and has at most 15
 // landings by day and 15 by night. Any other is loose, which means that it's kept as an Entry.
@@ -280,6 +280,10 @@ pub data Flights { pilots: List<Pilot>, sections: List<Section> }
 // The entries that were added for a pilot, in the logbook's order.
 pub spec fn Flights.entries(self, pilot: Pilot) -> List<Entry> {
   entries_at(@sections, pilot.places)
+}
+
+pub spec fn Flights.logged(self, pilots: [Pilot]) -> List<Logged> {
+  pilots.map(pilot => Logged { name: pilot.name, entries: @entries(pilot) })
 }
 
 pub spec fn entries_at(sections: [Section], places: [Place]) -> List<Entry> {

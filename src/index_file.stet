@@ -4,17 +4,19 @@
 // The head has a signature, the number of parts, each one's size and CRC-32C, and its own CRC-32C.
 // A part has its pilots' packed columns, a Directory in Stet's binary format, and where it starts.
 // Neither has a total. Reading adds those up again, so no file can give a history the wrong shape.
+part proofs/index_file
+
 import bytes { Bytes }
 import crc
 import parallel
 import ./currency { Day }
-import ./fleet
+import ./fleet { stand_for }
 import ./flights { Flights }
 import ./history { has_too_many_landings }
 import ./logbook { Entry }
 import ./packed_history { Columns, PackedHistory }
 import ./packing { Packer }
-import ./tally
+import ./tally { Logged, is_same_logbook }
 
 const signature = "currency index 2\n"
 const pilots_in_part = 16
@@ -71,6 +73,7 @@ pub data Index { parts: List<Part> }
 
 pub fn Index.of(logbook: Flights) -> Index {
   claim fails == has_too_many(logbook, logbook.pilots)
+  claim if succeeds { result.saves(logbook.logged(logbook.pilots)) }
 
   groups = logbook.pilots.chunks(pilots_in_part).list()
   prove are_groups(groups, logbook.pilots)
@@ -80,11 +83,19 @@ pub fn Index.of(logbook: Flights) -> Index {
   var parts = List<Part>()
   for at, outcome in take outcomes {
     invariant every group in groups[..at] { not has_too_many(logbook, group) }
+    invariant parts.size == at and every done, part in parts {
+      is_part_of(part.bytes, part.checksum, logbook.logged(groups[done]))
+    }
 
     match take outcome {
       :encoded(part) => parts.push(part)
       :refused(reason) => fail reason
     }
+  }
+
+  spec logged = logbook.logged(logbook.pilots)
+  prove every at, group in groups {
+    logbook.logged(group) == logged[16 * at..min(16 * at + 16, logged.size)]
   }
 
   Index { parts }
@@ -101,6 +112,9 @@ type Outcome = encoded(Part) | refused(TooManyLandings)
 
 fn try_part(logbook: Flights, pilots: [flights.Pilot]) -> Outcome {
   claim (result is :refused(_)) == has_too_many(logbook, pilots)
+  claim if result is :encoded(part) {
+    is_part_of(part.bytes, part.checksum, logbook.logged(pilots))
+  }
 
   :encoded(encode_part(logbook, pilots) catch e { return :refused(e) })
 }
@@ -111,10 +125,14 @@ spec fn has_too_many(logbook: Flights, pilots: [flights.Pilot]) -> Bool {
 
 fn encode_part(logbook: Flights, pilots: [flights.Pilot]) -> Part {
   claim fails == has_too_many(logbook, pilots)
+  claim if succeeds {
+    is_part_of(result.bytes, result.checksum, logbook.logged(pilots))
+  }
 
   var packer = Packer.new(), columns = List<u8>(), directory = Directory { pilots: [] }
   for at, pilot in pilots {
     invariant not has_too_many(logbook, pilots[..at])
+    invariant are_listed(directory.pilots, columns, logbook.logged(pilots)[..at])
 
     packer.pack(logbook, pilot)
     proof tally.same_logbooks_have_the_same_total(
@@ -125,24 +143,41 @@ fn encode_part(logbook: Flights, pilots: [flights.Pilot]) -> Part {
     packed = PackedHistory.of(packer.columns()) else panic("a packer's columns fit together")
     indexed = fleet.Pilot.of(pilot.name, packed, packer.loose)
       else fail TooManyLandings { pilot: pilot.name }
-    columns.extend(landed)
-    columns.extend(counts)
-    columns.extend(checks)
-    directory.pilots.push(Listing {
-      pilot: SavedPilot { name: pilot.name, days: save_days(indexed.loose.daily_entries()) },
+    loose = indexed.loose.daily_entries()
+    listing = Listing {
+      pilot: SavedPilot { name: pilot.name, days: save_days(loose) },
       first_word,
       landed_size: u32(landed.size),
       counts_size: u32(counts.size),
       checks_size: u32(checks.size),
-    })
+    }
+
+    spec logged = logbook.logged(pilots)
+    proof listing_a_pilot(listing, packer.columns(), packer.loose, loose, logged[at])
+    proof one_more_listing(
+      directory.pilots,
+      columns,
+      logged[..at],
+      listing,
+      landed + counts + checks,
+      logged[at],
+    )
+    columns.extend(landed)
+    columns.extend(counts)
+    columns.extend(checks)
+    directory.pilots.push(listing)
   }
 
   seal(columns, directory)
 }
 
 fn save_days(entries: [Entry]) -> List<SavedDay> {
+  claim are_saved(result, entries)
+
   var days = List<SavedDay>(), previous: Day = 0
-  for entry in entries {
+  for at, entry in entries {
+    invariant are_saved(days, entries[..at]) and previous == day_before(entries, at)
+
     Entry { day, landings, night_landings, is_check } = entry
     days.push(SavedDay { gap: day - previous, landings, night_landings, is_check })
     previous = day
@@ -152,6 +187,8 @@ fn save_days(entries: [Entry]) -> List<SavedDay> {
 }
 
 fn seal(take part: List<u8>, directory: Directory) -> Part {
+  claim is_sealed(result.bytes, result.checksum, directory) and columns_of(result.bytes) == old part
+
   columns_size = part.size
   bytes.encode_to(directory, edit part)
   part.put_le_i64(columns_size)
@@ -241,47 +278,123 @@ fn upgrade_part(saved: [SavedPilot]) -> Part {
 
 // Returns the pilots in order of name.
 pub fn Index.pilots(self) -> List<fleet.Pilot> {
+  claim every logged: List<Logged> {
+    if succeeds and @saves(logged) { stand_for(result, logged) }
+  }
+
   var pilots = List<fleet.Pilot>()
   decoded = parallel.map(@parts, part => decode_part(part.bytes, part.checksum))
-  for more in take decoded { pilots.append(more) }
+  for at, more in take decoded {
+    invariant every logged: List<Logged> {
+      if @saves(logged) { stand_for(pilots, logged[..min(16 * at, logged.size)]) }
+    }
+
+    pilots.append(more)
+  }
+
   pilots
 }
 
 pub fn decode_part(part: [u8], checksum: u32) -> List<fleet.Pilot> {
+  claim if succeeds { checksum == crc.crc32c_of(0, part) }
+  claim every logged: List<Logged> {
+    if is_part_of(part, checksum, logged) {
+      if succeeds { stand_for(result, logged) } else { has_bad_name(logged) }
+    }
+  }
+
+  proof opening_a_part(part, checksum)
   if crc.crc32c(0, part) != checksum { fail Unreadable.damaged }
   columns_size = part.le_i64(part.size - 8) else fail Unreadable.damaged
   saved = part.slice(columns_size, part.size - 8) else fail Unreadable.damaged
   directory = bytes.try_decode<Directory>(saved) else fail Unreadable.damaged
 
-  var pilots = List<fleet.Pilot>(), rest = part[..columns_size]
-  for listing in directory.pilots {
-    counts_at = Int(listing.landed_size)
-    checks_at = counts_at + listing.counts_size
-    end = checks_at + listing.checks_size
-    if end > rest.size { fail Unreadable.damaged }
-    columns = Columns {
-      first_word: listing.first_word,
-      landed: rest[..counts_at],
-      counts: rest[counts_at..checks_at],
-      checks: rest[checks_at..end],
-    }
+  decode_pilots(directory.pilots, part[..columns_size])
+}
 
-    packed = PackedHistory.of(columns) else fail Unreadable.damaged
-    loose = load_entries(listing.pilot)
-    pilots.push(fleet.Pilot.of(listing.pilot.name, packed, loose) else fail Unreadable.damaged)
-    rest = rest[end..]
+fn decode_pilots(listings: [Listing], columns: [u8]) -> List<fleet.Pilot> {
+  from columns
+  claim every logged: List<Logged> {
+    if are_listed(listings, columns, logged) {
+      if succeeds { stand_for(result, logged) } else { has_bad_name(logged) }
+    }
   }
 
-  if not rest.is_empty() { fail Unreadable.damaged }
+  var pilots = List<fleet.Pilot>(), start: Size = 0
+  for at, listing in listings {
+    invariant start == offset_of(listings, at) and pilots.size == at
+    invariant every logged: List<Logged> {
+      if are_listed(listings, columns, logged) { stand_for(pilots, logged[..at]) }
+    }
+
+    end = start + listing.landed_size + listing.counts_size + listing.checks_size
+    prove end == offset_of(listings, at + 1)
+    if end > columns.size { fail Unreadable.damaged }
+    pilots.push(decode_pilot(listing, columns[start..end]))
+    start = end
+  }
+
+  if start != columns.size { fail Unreadable.damaged }
   pilots
 }
 
+fn decode_pilot(listing: Listing, own: [u8]) -> fleet.Pilot {
+  from own
+  require own.size == Int(listing.landed_size) + listing.counts_size + listing.checks_size
+  claim every logged: Logged {
+    if is_listed(listing, own, logged) {
+      if succeeds { result.stands_for(logged) } else { not logbook.is_name(logged.name) }
+    }
+  }
+
+  columns = listing.columns(own)
+  proof reading_a_listing(listing, own)
+  packed = PackedHistory.of(columns) else fail Unreadable.damaged
+  loose = load_entries(listing.pilot)
+  prove every logged: Logged {
+    if is_listed(listing, own, logged) {
+      is_same_logbook(columns.entries() + loose, logged.entries)
+        and not has_too_many_landings(columns.entries() + loose)
+    }
+  } by {
+    prove is_same_logbook(columns.entries() + loose, logged.entries)
+    tally.same_logbooks_have_the_same_total(columns.entries() + loose, logged.entries)
+  }
+
+  fleet.Pilot.of(listing.pilot.name, packed, loose) else fail Unreadable.damaged
+}
+
+inline fn Listing.columns(self, own: [u8]) -> Columns {
+  from own
+  require own.size == Int(@landed_size) + @counts_size + @checks_size
+
+  checks_at = Int(@landed_size) + @counts_size
+  Columns {
+    first_word: @first_word,
+    landed: own[..@landed_size],
+    counts: own[@landed_size..checks_at],
+    checks: own[checks_at..],
+  }
+}
+
 fn load_entries(saved: SavedPilot) -> List<Entry> {
+  claim every written: List<Entry> {
+    if are_saved(saved.days, written) {
+      if succeeds { result == written } else { not logbook.is_name(saved.name) }
+    }
+  }
+
   if not logbook.is_name(saved.name) { fail Unreadable.damaged }
 
   var entries = List<Entry>(), day: Day = 0
   entries.reserve(saved.days.size)
-  for saved_day in saved.days {
+  for at, saved_day in saved.days {
+    invariant every written: List<Entry> {
+      if are_saved(saved.days, written) {
+        entries == written[..at] and day == day_before(written, at)
+      }
+    }
+
     SavedDay { gap, landings, night_landings, is_check } = saved_day
     day = Day.of(Int(day) + gap) else fail Unreadable.damaged
     entries.push(Entry { day, landings, night_landings, is_check })

@@ -70,6 +70,8 @@ fn open_rows(text: Str) -> csv.Reader {
 
 // Names are printed, so one mustn't be able to start a line or move the terminal's cursor.
 pub fn is_name(text: Str) -> Bool {
+  claim never panics
+
   not text.is_empty() and not text.chars.any(c => c.is_unsafe_to_print())
 }
 

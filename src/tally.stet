@@ -39,6 +39,9 @@ pub spec fn is_same_logbook(a: [Entry], b: [Entry]) -> Bool {
   has_same_landings(a, b) and every day: Int { has_check_on(a, day) == has_check_on(b, day) }
 }
 
+// A pilot's name and entries, as the logbook has them.
+pub spec data Logged { name: Text, entries: List<Entry> }
+
 pub proof fn same_logbooks_have_the_same_standing(
   a: [Entry],
   b: [Entry],
