@@ -20,7 +20,7 @@ import ./tally { Logged, is_same_logbook }
 
 const signature = "currency index 2\n"
 const pilots_in_part = 16
-const count_end = signature.size + 8
+pub const count_end = signature.size + 8
 const listing_size = 12
 const checksum_size = 4
 
@@ -198,9 +198,14 @@ fn seal(take part: List<u8>, directory: Directory) -> Part {
 
 // Returns what goes before the parts in the file.
 fn Index.head(self) -> List<u8> {
+  claim @has_head(result)
+
   var head = copy signature.bytes
   head.put_le_i64(@parts.size)
-  for part in @parts {
+  for at, part in @parts {
+    invariant head.size == count_end + 12 * at and @begins(head)
+    invariant every done in 0..at { is_listed_in(head, done, @parts[done]) }
+
     head.put_le_i64(part.bytes.size)
     head.put_le32(part.checksum)
   }
@@ -210,9 +215,18 @@ fn Index.head(self) -> List<u8> {
 }
 
 pub fn Index.bytes(self) -> List<u8> {
+  claim @is_in(result)
+
   var file = @head()
   file.reserve_exact(@file_size() - file.size)
-  for part in @parts { file.extend(part.bytes) }
+  spec head = file
+  for at, part in @parts {
+    invariant file.size == @position(at) and file[..head.size] == head
+    invariant every done in 0..at { @has_part(file, done) }
+
+    file.extend(part.bytes)
+  }
+
   file
 }
 
@@ -221,25 +235,58 @@ pub fn Index.file_size(self) -> Int { @head().size + @parts.sum(part => part.byt
 // Where a part is in its file.
 pub data Extent { at: Size, size: Size, checksum: u32 }
 
-// Reads a file's head. `read_start` returns as many of the file's first bytes as it's asked for.
-pub fn find_parts<E>(file_size: Size, read_start: fn(Size) -> List<u8> fails E) -> List<Extent> {
-  start = read_start(min(count_end, file_size))
+// Returns the size of a file's head, from as much of its first `count_end` bytes as it has.
+pub fn head_size(start: [u8], file_size: Size) -> Size {
+  claim if succeeds { count_end + checksum_size <= result <= file_size }
+  claim every index: Index {
+    every file: List<u8> {
+      if index.is_in(file) and start == file[..count_end] and file_size == file.size {
+        succeeds and result == index.position(0)
+      }
+    }
+  }
+
   if not start.starts_with(signature) { fail Unreadable.not_an_index }
   count = start.le_i64(signature.size) else fail Unreadable.damaged
   room = file_size - count_end - checksum_size
   if room < 0 or not (0 <= count <= room / listing_size) { fail Unreadable.damaged }
+  count_end + count * listing_size + checksum_size
+}
 
-  end = count_end + count * listing_size
-  head = read_start(end + checksum_size)
-  if head.le32(end) is none or head.le32(end) != crc.crc32c(0, head[..end]) {
-    fail Unreadable.damaged
+pub fn find_parts(head: [u8], file_size: Size) -> List<Extent> {
+  require count_end + checksum_size <= head.size <= file_size
+  claim every index: Index {
+    if index.has_head(head) and file_size == index.position(index.parts.size) {
+      succeeds and index.has_extents(result)
+    }
   }
 
+  // Every byte of the file is under the head's checksum or a part's.
+  claim if succeeds { is_checked(head) and fill(result, head.size, file_size) }
+
+  end = head.size - checksum_size
+  if head.load_le32(end) != crc.crc32c(0, head[..end]) { fail Unreadable.damaged }
+
   var extents = List<Extent>(), at: Size = head.size
-  for listing in head[count_end..end].chunks(listing_size) {
-    size = listing.load_le64(0)
+  for number in 0..(end - count_end) / listing_size {
+    invariant extents.size == number and at <= file_size and fill(extents, head.size, at)
+    invariant every index: Index {
+      if index.has_head(head) {
+        at == index.position(number)
+          and every done, extent in extents { index.has_extent(done, extent) }
+      }
+    }
+
+    listing = count_end + number * listing_size
+    size = head.load_le64(listing)
+    prove every index: Index {
+      if index.has_head(head) {
+        at + size == index.position(number + 1) <= index.position(index.parts.size)
+      }
+    }
+
     if size > u64(file_size - at) { fail Unreadable.damaged }
-    extents.push(Extent { at, size: Int(size), checksum: listing.load_le32(8) })
+    extents.push(Extent { at, size: Int(size), checksum: head.load_le32(listing + 8) })
     at += Int(size)
   }
 
@@ -249,8 +296,13 @@ pub fn find_parts<E>(file_size: Size, read_start: fn(Size) -> List<u8> fails E) 
 
 // Reads a file of either version. Its parts are checked by `pilots`.
 pub fn Index.parse(file: [u8]) -> Index {
+  claim every index: Index {
+    if index.is_in(file) { succeeds and result == index }
+  }
+
+  prove if file.starts_with(signature) { file[14] == ' ' }
   if file.starts_with(first_signature) { return upgrade(file) }
-  extents = find_parts(file.size, size => copy file[..size])
+  extents = find_parts(file[..head_size(file.first_items(count_end), file.size)], file.size)
   Index {
     parts: extents.map(extent => Part {
       bytes: copy file[extent.at..extent.at + extent.size],

@@ -39,10 +39,13 @@ pub fn describe_all(file: io.File, describe: concurrent fn([Pilot]) -> Text) -> 
 fn find_parts(file: io.File) -> List<Extent>? {
   stat = file.stat()
   if stat.kind is not :file { return none }
-  index_file.find_parts(stat.size, size => file.read_exact(0, size) else []) catch Unreadable(e) {
+  start = file.read_exact(0, min(index_file.count_end, stat.size)) else return none
+  size = index_file.head_size(start, stat.size) catch e {
     if e is :damaged { fail e }
     return none
   }
+
+  index_file.find_parts(file.read_exact(0, size) else fail Unreadable.damaged, stat.size)
 }
 
 fn share_out(extents: [Extent]) -> List<[Extent]> {

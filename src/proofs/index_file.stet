@@ -1,6 +1,71 @@
 // The file's layout, which the writer is proved to follow and the reader to undo.
 part of index_file
 
+// Whether these are the bytes of the index's file.
+pub spec fn Index.is_in(self, file: [u8]) -> Bool {
+  file.size == @position(@parts.size)
+    and @has_head(file[..@position(0)])
+    and every at in 0..@parts.size { @has_part(file, at) }
+}
+
+// Where a part begins in the file.
+pub spec fn Index.position(self, at: Int) -> Int {
+  claim result >= count_end + 12 * @parts.size + 4
+
+  count_end + 12 * @parts.size + 4 + @parts[..at.clamp(0, @parts.size)].sum(part => part.bytes.size)
+}
+
+pub spec fn Index.has_part(self, file: [u8], at: Int) -> Bool {
+  require 0 <= at < @parts.size
+
+  @position(at) + @parts[at].bytes.size <= file.size
+    and file[@position(at)..@position(at) + @parts[at].bytes.size] == @parts[at].bytes
+}
+
+pub spec fn Index.has_head(self, head: [u8]) -> Bool {
+  head.size == @position(0)
+    and @begins(head)
+    and is_checked(head)
+    and every at, part in @parts { is_listed_in(head, at, part) }
+}
+
+spec fn Index.begins(self, head: [u8]) -> Bool {
+  head.size >= count_end
+    and head[..signature.size] == signature
+    and head.load_le64(signature.size) == @parts.size
+}
+
+spec fn is_listed_in(head: [u8], at: Int, part: Part) -> Bool {
+  0 <= at
+    and count_end + 12 * at + 12 <= head.size
+    and head.load_le64(count_end + 12 * at) == part.bytes.size
+    and head.load_le32(count_end + 12 * at + 8) == part.checksum
+}
+
+pub spec fn is_checked(head: [u8]) -> Bool {
+  head.size >= 4 and head.load_le32(head.size - 4) == crc.crc32c_of(0, head[..head.size - 4])
+}
+
+pub spec fn Index.has_extents(self, extents: [Extent]) -> Bool {
+  extents.size == @parts.size and every at, extent in extents { @has_extent(at, extent) }
+}
+
+pub spec fn Index.has_extent(self, at: Int, extent: Extent) -> Bool {
+  0 <= at < @parts.size
+    and extent.at == @position(at)
+    and extent.size == @parts[at].bytes.size
+    and extent.checksum == @parts[at].checksum
+}
+
+// Whether the extents follow one another from `start` up to `end`.
+pub spec fn fill(extents: [Extent], start: Int, end: Int) -> Bool {
+  (if extents.last() is some(last) {
+    extents[0].at == start and last.at + last.size == end
+  } else {
+    start == end
+  }) and every at in 1..extents.size { extents[at].at == extents[at - 1].at + extents[at - 1].size }
+}
+
 // Whether the parts have these pilots, in order.
 pub spec fn Index.saves(self, logged: [Logged]) -> Bool {
   @parts.size == (logged.size + 15) / 16 and every at, part in @parts {
