@@ -1,11 +1,25 @@
 // Reads an index's parts from its file, on all cores. Every part is checked on every run.
+part proofs/index_reader
+
 import cores
 import io
-import ./fleet { Pilot }
 import ./index_file { Extent, Index, Part, Unreadable }
+import ./report { Question }
+import ./tally { Logged }
 
 // A smaller share takes longer to hand to a core than to read.
 const min_share_size = 1 << 19
+
+// The contents of a file that `build` saved, and the logbook that it was built from.
+pub spec data Saved { contents: List<u8>, index: Index, logged: List<Logged> }
+
+pub spec fn Saved.is_sound(self) -> Bool {
+  @index.is_in(@contents) and @logged.size <= Size.max_items() and @index.saves(@logged)
+}
+
+pub spec fn Saved.is_read_from(self, name: Str) -> Bool {
+  @is_sound() and io.holds(name, @contents)
+}
 
 pub fn load(file: io.File) -> Index {
   claim never uses files except [files.read]
@@ -56,28 +70,99 @@ fn read_parts(file: io.File, extents: [Extent]) -> List<Part> {
   parts
 }
 
-spec fn are_read(parts: [Part], extents: [Extent], contents: [u8]) -> Bool {
-  parts.size == extents.size and every at, extent in extents {
-    parts[at].checksum == extent.checksum
-      and (extent.at + extent.size > contents.size
-        or parts[at].bytes == contents[extent.at..extent.at + extent.size])
+// Answers for every pilot, and holds only a part on each core at a time.
+pub fn answer(file: io.File, question: Question) -> Text {
+  claim never uses files except [files.read]
+  claim every saved: Saved {
+    if succeeds and saved.is_read_from(file.name) { result == question.right_answer(saved.logged) }
   }
+
+  extents = find_parts(file) else return answer_whole(file.read_all(), question)
+  shares = share_out(extents)
+  prove every saved: Saved {
+    if saved.is_read_from(file.name) {
+      every share in shares { saved.has_all(share) }
+    }
+  } by {
+    extents_are_numbered(saved, extents)
+  }
+
+  texts = cores.map(shares, share => answer_share(file, share, question))
+  prove every saved: Saved {
+    if saved.is_read_from(file.name) {
+      every at, share in shares { texts[at] == answer_from(saved, share, question) }
+    }
+  }
+
+  var text = ""
+  for at, more in texts {
+    invariant every saved: Saved {
+      if saved.is_read_from(file.name) {
+        text == answer_from(saved, shares[..at].flat_map(share => share), question)
+      }
+    }
+
+    prove shares[..at + 1].flat_map(share => share)
+      == shares[..at].flat_map(share => share) + shares[at]
+    text.add(more)
+  }
+
+  prove every saved: Saved {
+    if saved.is_read_from(file.name) {
+      answer_from(saved, extents, question) == question.right_answer(saved.logged)
+    }
+  } by {
+    first_parts_answer(saved, extents, question, extents.size)
+  }
+
+  text
 }
 
-// Joins what `describe` says of each run of pilots, and holds only a part on each core at a time.
-pub fn describe_all(file: io.File, describe: concurrent fn([Pilot]) -> Text) -> Text {
-  extents = find_parts(file) else return describe(Index.parse(file.read_all()).pilots())
-  cores
-    .map(share_out(extents), share => {
-      var buffer = List.filled(share.map(extent => extent.size).max() else 0, u8(0)), text = ""
-      for extent in share {
-        size = file.read_at(extent.at, edit buffer[..extent.size])
-        text.add(describe(index_file.decode_part(buffer[..size], extent.checksum)))
-      }
+fn answer_whole(contents: [u8], question: Question) -> Text {
+  claim every saved: Saved {
+    if succeeds and saved.is_sound() and saved.contents == contents {
+      result == question.right_answer(saved.logged)
+    }
+  }
 
-      text
-    })
-    .join("")
+  index = Index.parse(contents)
+  prove every saved: Saved {
+    if saved.is_sound() and saved.contents == contents {
+      index == saved.index and index.saves(saved.logged)
+    }
+  }
+
+  question.answer(index.pilots())
+}
+
+fn answer_share(file: io.File, extents: [Extent], question: Question) -> Text {
+  claim every saved: Saved {
+    if succeeds and saved.is_read_from(file.name) and saved.has_all(extents) {
+      result == answer_from(saved, extents, question)
+    }
+  }
+
+  var buffer = List.filled(extents.map(extent => extent.size).max() else 0, u8(0)), text = ""
+  for at, extent in extents {
+    invariant every saved: Saved {
+      if saved.is_read_from(file.name) and saved.has_all(extents) {
+        text == answer_from(saved, extents[..at], question)
+      }
+    }
+
+    size = file.read_at(extent.at, edit buffer[..extent.size])
+    prove every saved: Saved {
+      if saved.is_read_from(file.name) and saved.has_all(extents) {
+        index_file.is_part_of(buffer[..size], extent.checksum, saved.pilots_at(extent))
+      }
+    } by {
+      extent_has_its_pilots(saved, extent)
+    }
+
+    text.add(question.answer(index_file.decode_part(buffer[..size], extent.checksum)))
+  }
+
+  text
 }
 
 // Returns none for a pipe, or a file of another kind or version, which has to be read whole.

@@ -12,7 +12,7 @@ import ./index_file { Index, Unreadable }
 import ./index_reader
 import ./logbook
 import ./logbook_file
-import ./report
+import ./report { Question }
 import ./rosters
 
 // Says whether pilots were current on any date, from an index of their logbook.
@@ -155,10 +155,8 @@ fn list_current(file: cli.File, take dates: List<Date>, options: Current) {
 
   minimums = Minimums { landings: options.landings, night_landings: options.night_landings }
   if dates is [date] {
-    roster = read_index(file, opened => {
-      index_reader.describe_all(opened, pilots => report.roster(pilots, date, minimums))
-    })
-
+    question = Question { form: :roster, date, minimums }
+    roster = read_index(file, opened => index_reader.answer(opened, question))
     print_text("{date}{roster}\n")
   } else {
     index = read_index(file, opened => index_reader.load(opened))
@@ -168,10 +166,8 @@ fn list_current(file: cli.File, take dates: List<Date>, options: Current) {
 
 fn show_status(file: cli.File, date: Date, options: Status) {
   minimums = Minimums { landings: options.landings, night_landings: options.night_landings }
-  rows = read_index(file, opened => {
-    index_reader.describe_all(opened, pilots => report.status(pilots, date, minimums))
-  })
-
+  question = Question { form: :status, date, minimums }
+  rows = read_index(file, opened => index_reader.answer(opened, question))
   print_text(report.status_header + rows)
 }
 

@@ -66,7 +66,7 @@ type Group {
 fn Group.of(pilots: [Pilot]) -> Group {
   var cells = List<u8>(), starts: [Size; pilots_in_group + 1] = [0; pilots_in_group + 1]
   for at, pilot in pilots {
-    cells.extend(",{report.as_cell(pilot.name)}")
+    cells.extend(report.roster_cell(pilot.name))
     starts[at + 1] = cells.size
   }
 
