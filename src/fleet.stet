@@ -100,3 +100,40 @@ pub spec fn logbook_shows_current(entries: [Entry], window: Window, minimums: Mi
     and night_landings_in(entries, window.landings_from, window.last_day) >= minimums.night_landings
     and any entry in entries { entry.is_check and window.has_check(entry.day) }
 }
+
+pub proof fn is_current_as_logged(
+  pilot: Pilot,
+  logged: Logged,
+  window: Window,
+  minimums: Minimums,
+) {
+  require pilot.stands_for(logged)
+  claim pilot.name == logged.name
+  claim logbook_shows_current(pilot.entries(), window, minimums)
+    == logbook_shows_current(logged.entries, window, minimums)
+
+  unfold pilot.stands_for(logged)
+  tally.same_days_add_up(
+    pilot.entries(),
+    logged.entries,
+    window.landings_from,
+    window.last_day,
+    :any_time,
+  )
+  tally.same_days_add_up(
+    pilot.entries(),
+    logged.entries,
+    window.landings_from,
+    window.last_day,
+    :at_night,
+  )
+  tally.tally_counts_landings(pilot.entries(), window.landings_from, window.last_day)
+  tally.tally_counts_landings(logged.entries, window.landings_from, window.last_day)
+  prove every entry in pilot.entries() {
+    if entry.is_check { tally.has_check_on(logged.entries, entry.day) }
+  }
+
+  prove every entry in logged.entries {
+    if entry.is_check { tally.has_check_on(pilot.entries(), entry.day) }
+  }
+}

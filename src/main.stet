@@ -160,7 +160,7 @@ fn list_current(file: cli.File, take dates: List<Date>, options: Current) {
     print_text("{date}{roster}\n")
   } else {
     index = read_index(file, opened => index_reader.load(opened))
-    rosters.write(pilots_in(index, file), dates, minimums, piece => print_text(piece))
+    _ = rosters.write(pilots_in(index, file), dates, minimums, piece => print_text(piece))
   }
 }
 

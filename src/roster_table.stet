@@ -27,7 +27,16 @@ pub spec fn Table.says_current(self, pilot: Int, date: Int) -> Bool {
     and has_bit(word, pilot % 64)
 }
 
+pub spec fn Table.is_right(self, pilots: [Pilot], dates: [Date], minimums: Minimums) -> Bool {
+  every d, date in dates {
+    every p, pilot in pilots {
+      @says_current(p, d) == logbook_shows_current(pilot.entries(), Window.ending(date), minimums)
+    }
+  }
+}
+
 pub fn Table.of(pilots: [Pilot], dates: [Date], minimums: Minimums) -> Table {
+  claim result.is_right(pilots, dates, minimums)
   claim every d, date in dates {
     every p in 0..64 * result.groups.size {
       result.says_current(p, d)

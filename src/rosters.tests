@@ -27,7 +27,7 @@ fn plain_rosters(pilots: [logbook.Pilot], dates: [Date], minimums: Minimums) -> 
 fn expect_same_as_plain(pilots: [logbook.Pilot], dates: [Date], minimums: Minimums) {
   index = Index.of(Flights.of(pilots))
   var written = List<u8>()
-  write(
+  _ = write(
     index.pilots(),
     dates,
     minimums,
