@@ -14,7 +14,9 @@ const min_share_size = 1 << 19
 pub spec data Saved { contents: List<u8>, index: Index, logged: List<Logged> }
 
 pub spec fn Saved.is_sound(self) -> Bool {
-  @index.is_in(@contents) and @logged.size <= Size.max_items() and @index.saves(@logged)
+  @index.is_in(@contents)
+    and max(@contents.size, @logged.size) <= Size.max_items()
+    and @index.saves(@logged)
 }
 
 pub spec fn Saved.is_read_from(self, name: Str) -> Bool {

@@ -9,7 +9,7 @@ import ./date_list
 import ./fleet
 import ./flights { Flights }
 import ./index_file { Index, Unreadable }
-import ./index_reader
+import ./index_reader { Saved }
 import ./logbook
 import ./logbook_file
 import ./report { Question }
@@ -125,6 +125,17 @@ fn encode_index(file: cli.File, flights: Flights) -> Index {
 }
 
 fn build(file: cli.File, out: cli.File) {
+  // What's saved is an index of the flights that were read, and it isn't saved over their file.
+  claim before io.save(_, contents) {
+    any read_logbook(source) returned flights {
+      source == file and any index: Index {
+        index.is_in(contents) and index.saves(flights.logged(flights.pilots))
+      }
+    }
+  }
+
+  claim before io.save(path, _) { last io.is_same_file(path, file.path()) returned false }
+
   index = index_logbook(file)
   save_index(index.bytes(), out.path(), file.path()) catch io.Error(e) { fail output_lost(e) }
 }
@@ -155,19 +166,43 @@ fn list_current(file: cli.File, take dates: List<Date>, options: Current) {
 
   minimums = Minimums { landings: options.landings, night_landings: options.night_landings }
   if dates is [date] {
-    question = Question { form: :roster, date, minimums }
-    roster = read_index(file, opened => index_reader.answer(opened, question))
+    roster = answer(file, Question { form: :roster, date, minimums })
     print_text("{date}{roster}\n")
   } else {
-    index = read_index(file, opened => index_reader.load(opened))
-    _ = rosters.write(pilots_in(index, file), dates, minimums, piece => print_text(piece))
+    print_rosters(file, dates, minimums)
   }
+}
+
+fn answer(file: cli.File, question: Question) -> Text {
+  claim every saved: Saved {
+    if succeeds and saved.is_read_from(file.path().display()) {
+      result == question.right_answer(saved.logged)
+    }
+  }
+
+  read_index(file, opened => index_reader.answer(opened, question))
+}
+
+fn print_rosters(file: cli.File, dates: [Date], minimums: Minimums) {
+  claim before rosters.write(pilots, asked, needed, _, _) {
+    asked == dates and needed == minimums and every saved: Saved {
+      if saved.is_read_from(file.path().display()) { fleet.stand_for(pilots, saved.logged) }
+    }
+  }
+
+  index = read_index(file, opened => index_reader.load(opened))
+  prove every saved: Saved {
+    if saved.is_read_from(file.path().display()) {
+      index == saved.index and index.saves(saved.logged)
+    }
+  }
+
+  _ = rosters.write(pilots_in(index, file), dates, minimums, piece => print_text(piece))
 }
 
 fn show_status(file: cli.File, date: Date, options: Status) {
   minimums = Minimums { landings: options.landings, night_landings: options.night_landings }
-  question = Question { form: :status, date, minimums }
-  rows = read_index(file, opened => index_reader.answer(opened, question))
+  rows = answer(file, Question { form: :status, date, minimums })
   print_text(report.status_header + rows)
 }
 
