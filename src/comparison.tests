@@ -52,3 +52,19 @@ test "a timed round catches a missing flight too" {
     (edit bench) => run_round(edit bench, pilots, index, first_days(5))
   ) fails expected
 }
+
+test "in a fleet that's shared among cores, a flight that any one pilot is missing is caught" {
+  entry = logbook.Entry { day: 1, landings: 1, night_landings: 0, is_check: false }
+  var pilots = List.filled_by(2 * pilots_for_core + 1, number => logbook.Pilot {
+    name: "pilot {number.zero_pad(3)}",
+    entries: List.filled(1 + number % 3, entry),
+  })
+
+  whole = Flights.of(pilots)
+  expect check_and_time(whole, Index.of(whole).pilots(), first_days(2)).contains("against scan")
+
+  _ = pilots[each(0, pilots_for_core, 2 * pilots_for_core)].entries.pop()
+  lacking = Index.of(Flights.of(pilots))
+  expected = Disagreement { date: Date.from_day_number(1) }
+  expect check_and_time(whole, lacking.pilots(), first_days(2)) fails expected
+}

@@ -1,6 +1,6 @@
 import codec
 import time { Date }
-import ./currency { Minimums, Window }
+import ./currency { Minimums, Standing, Window }
 import ./samples
 import ./scan
 
@@ -88,6 +88,23 @@ test "a file that the first version wrote still opens" {
     == [false, true]
 }
 
+// The proofs would let the writer and the reader change together, and strand the files that exist.
+// Ann has two packed flights a week for ten weeks from 3 January 2024, and 20 loose landings.
+test "a file that the second version wrote still opens" {
+  text = "Y3VycmVuY3kgaW5kZXggMgoBAAAAAAAAALkAAAAAAAAAuPVQGJ4Rbf8AAAAAAAAAAAAAAAAAAAAAAAAAABAI"
+    + "BAKBQCAQCAAAACQkJCQkJCQkJCQAAAAAAAAAAAAAAAAAAAAAAAAAAAAAAAAAAAAAAAAAAAAAAAAAAAAAAAAA"
+    + "AAAAAAAAAAAAAADLk4qUgc8PogXUCn0z53qcimzhGU8CGCCCGyTfMKEELUzYadK+5uUAGSpNABRDQW5uAhhA"
+    + "AACCGyTfMKEELUzYadK+5uUDGTNNAANDQm9iAgBkAAAAAAAAAA=="
+  index = Index.parse(codec.from_base64(text) else panic("it's base64"))
+  expect index.pilots()[0].packed.total() == (60, 20)
+
+  window = Window.ending(Date { year: 2024, month: 2, day: 29 })
+  expect index.pilots().map(pilot => (pilot.name, pilot.standing(window))) == [
+    ("Ann", Standing { landings: 74, night_landings: 18, last_check: 19_572 }),
+    ("Bob", Standing { landings: 3, night_landings: 3, last_check: 19_763 }),
+  ]
+}
+
 test "a flying day takes under three bytes, with several flights on it" {
   flights = weekly_flights(1000)
   expect file_of(flights + flights + flights).size < 3 * 1000
@@ -148,6 +165,13 @@ test "columns that aren't the size that's listed are refused" {
   directory = Directory { pilots: [listing] }
   expect count_pilots(forge([0, 0], directory)) == 1
   expect count_pilots(forge(List.filled(each(1, 3), u8(0)), directory)) fails Unreadable.damaged
+}
+
+test "a part with no directory is refused, even with the right checksum" {
+  var part = List.filled(each(0, 3), u8(0xff))
+  if each(true, false) { part.put_le_i64(each(0, -1, 4, Int.max_value())) }
+  file = Index { parts: [Part { bytes: part, checksum: crc.crc32c(0, part) }] }.bytes()
+  expect count_pilots(file) fails Unreadable.damaged
 }
 
 test "no contents make the reader panic" (

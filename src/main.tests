@@ -50,6 +50,10 @@ test "a logbook that can't be read gives no index" with scenarios {
     expect run_command("build bad -o index")
       == refusal(1, "bad: Ann has more than 4,294,967,295 landings")
 
+    write_file("bad", "pilot,date,day_landings,instrument_check\nAnn,2023-02-28,1,no\n")
+    expect run_command("build bad -o index")
+      == refusal(1, "bad: the header has no column named night_landings")
+
     write_file("bad", [u8(0xff)])
     expect run_command("build bad -o index") == refusal(1, "bad: this isn't UTF-8 text")
     expect read_file_bytes("index") is none
@@ -100,6 +104,8 @@ test "the minimums can be changed without building again" with scenarios {
     expect run_command("current index 2024-02-29 --landings 6").stdout == "2024-02-29,Ann\n"
     expect run_command("current index 2024-01-14 --night-landings 1").stdout
       == "2024-01-14,Ann,Bob\n"
+    expect run_command("current index 2024-01-14 2024-01-15 --landings 6 --night-landings 1").stdout
+      == "2024-01-14\n2024-01-15,Ann\n"
     expect run_command("current index 2024-02-29 --landings -1").exit_code == 2
   })
 }
