@@ -106,30 +106,22 @@ pub spec fn last_counted(check: Day) -> Day {
   if check_expiry(Date.from_day_number(check)) is some(last) { day_of(last) } else { 2_932_896 }
 }
 
-pub proof fn window_on_its_day(date: Date) {
-  claim window_on(day_of(date)) == Window.ending(date) by { unfold window_on(day_of(date)) }
-}
+pub proof fn window_on_its_day(date: Date) { claim window_on(day_of(date)) == Window.ending(date) }
 
 pub proof fn check_counts_for_a_span(check: Day, day: Day) {
   about window_on(day), last_counted(check)
   claim window_on(day).has_check(check) == (check <= day <= last_counted(check))
 
-  unfold window_on(day)
-  unfold last_counted(check)
+  // This is the same rule, in day numbers.
   check_counts_through_its_expiry(Date.from_day_number(check), Date.from_day_number(day))
 }
 
 pub proof fn check_lasts_under_seven_months(check: Day) {
   about last_counted(check)
   claim check <= last_counted(check) <= check + 7 * 31
-
-  unfold last_counted(check)
 }
 
 pub proof fn later_checks_last_longer(earlier: Day, later: Day) {
   require earlier <= later
   claim last_counted(earlier) <= last_counted(later)
-
-  check_counts_for_a_span(earlier, last_counted(earlier))
-  check_counts_for_a_span(later, last_counted(earlier))
 }

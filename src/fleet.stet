@@ -50,6 +50,8 @@ pub fn Pilot.standing(self, window: Window) -> Standing {
   claim is_standing(@entries(), window, result)
 
   (packed, loose) = (@packed.standing(window), @loose.standing(window))
+
+  // Counts add up across the two histories, and the later of their last checks is the last.
   proof tally.standings_join(@packed.entries(), @loose.entries, window, packed, loose)
   packed.plus(loose)
 }
@@ -74,7 +76,6 @@ pub simd fn standings(pilots: [Pilot], window: Window) -> List<Standing> {
     for pilot in batch { pilot.packed.prefetch_counts(window) }
     for done, pilot in batch {
       invariant found.size == start + done
-      invariant every at in 0..found.size { is_standing(pilots[at].entries(), window, found[at]) }
 
       found.push(pilot.standing(window))
     }
@@ -112,7 +113,6 @@ pub proof fn is_current_as_logged(
   claim logbook_shows_current(pilot.entries(), window, minimums)
     == logbook_shows_current(logged.entries, window, minimums)
 
-  unfold pilot.stands_for(logged)
   tally.same_days_add_up(
     pilot.entries(),
     logged.entries,

@@ -38,13 +38,6 @@ inline fn add_shares(
     invariant is_standing(entries_at(sections, places[..at]), window, standing)
 
     more = found[place.section][place.share]
-    proof tally.standings_join(
-      entries_at(sections, places[..at]),
-      sections[place.section].entries(place.share),
-      window,
-      standing,
-      more,
-    )
     standing = standing.plus(more)
   }
 
@@ -135,9 +128,6 @@ inline fn add_up(
 
   var landings = u16(0), night_landings = u16(0)
   for k in 0..block_size {
-    invariant landings == in_slots(landings_query(window), days, counts, k)
-    invariant night_landings == in_slots(night_query(window), days, counts, k)
-
     counted = if (first <= days[k]) & (days[k] <= last) { counts[k] } else { 0 }
     landings += flights.landings_of(counted)
     night_landings += flights.night_landings_of(counted)

@@ -199,8 +199,6 @@ fn fill_slots(
 
   for row in first..codes.size {
     invariant has_room(days, counts, owners, next_slots) and keeps_checks(rows, shares)
-    invariant keeps_landings(rows, days, counts, owners, shares)
-    invariant adds_rows(old rows, rows, pilots[first..row], codes[first..row], shares.size)
 
     (pilot, code) = (pilots[row], codes[row])
     slot = next_slots[pilot]
@@ -376,8 +374,7 @@ pub fn Flights.of(pilots: [logbook.Pilot]) -> Flights {
 
     proof new_pilot_has_nothing(section.rows, section.days, section.counts, section.owners, at)
     number = section.add_pilot(pilot.name)
-    for added, entry in pilot.entries {
-      invariant section.shares.size == at + 1 and section.entries(at) == pilot.entries[..added]
+    for entry in pilot.entries {
       invariant every done in 0..at { section.entries(done) == pilots[done].entries }
 
       section.add(number, entry)

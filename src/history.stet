@@ -100,11 +100,7 @@ pub fn History.daily_entries(self) -> List<Entry> {
         tally(daily, day, day, kind) == tally(@entries, day, day, kind)
       } by {
         tally.tally_splits(@entries, earliest_day, day - 1, day, kind)
-        if is_flown {
-          tally.only_entry_on_its_day(daily, count - 1, kind)
-        } else {
-          prove tally(daily, day, day, kind) == 0
-        }
+        if is_flown { tally.only_entry_on_its_day(daily, count - 1, kind) }
       }
     }
   }

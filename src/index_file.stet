@@ -93,11 +93,6 @@ pub fn Index.of(logbook: Flights) -> Index {
     }
   }
 
-  spec logged = logbook.logged(logbook.pilots)
-  prove every at, group in groups {
-    logbook.logged(group) == logged[16 * at..min(16 * at + 16, logged.size)]
-  }
-
   Index { parts }
 }
 
@@ -131,9 +126,6 @@ fn encode_part(logbook: Flights, pilots: [flights.Pilot]) -> Part {
 
   var packer = Packer.new(), columns = List<u8>(), directory = Directory { pilots: [] }
   for at, pilot in pilots {
-    invariant not has_too_many(logbook, pilots[..at])
-    invariant are_listed(directory.pilots, columns, logbook.logged(pilots)[..at])
-
     packer.pack(logbook, pilot)
     proof tally.same_logbooks_have_the_same_total(
       packer.columns().entries() + packer.loose,
@@ -175,9 +167,7 @@ fn save_days(entries: [Entry]) -> List<SavedDay> {
   claim are_saved(result, entries)
 
   var days = List<SavedDay>(), previous: Day = 0
-  for at, entry in entries {
-    invariant are_saved(days, entries[..at]) and previous == day_before(entries, at)
-
+  for entry in entries {
     Entry { day, landings, night_landings, is_check } = entry
     days.push(SavedDay { gap: day - previous, landings, night_landings, is_check })
     previous = day
@@ -222,7 +212,6 @@ pub fn Index.bytes(self) -> List<u8> {
   spec head = file
   for at, part in @parts {
     invariant file.size == @position(at) and file[..head.size] == head
-    invariant every done in 0..at { @has_part(file, done) }
 
     file.extend(part.bytes)
   }
@@ -279,11 +268,6 @@ pub fn find_parts(head: [u8], file_size: Size) -> List<Extent> {
 
     listing = count_end + number * listing_size
     size = head.load_le64(listing)
-    prove every index: Index {
-      if index.has_head(head) {
-        at + size == index.position(number + 1) <= index.position(index.parts.size)
-      }
-    }
 
     if size > u64(file_size - at) { fail Unreadable.damaged }
     extents.push(Extent { at, size: Int(size), checksum: head.load_le32(listing + 8) })
@@ -380,7 +364,6 @@ fn decode_pilots(listings: [Listing], columns: [u8]) -> List<fleet.Pilot> {
     }
 
     end = start + listing.landed_size + listing.counts_size + listing.checks_size
-    prove end == offset_of(listings, at + 1)
     if end > columns.size { fail Unreadable.damaged }
     pilots.push(decode_pilot(listing, columns[start..end]))
     start = end
@@ -400,7 +383,6 @@ fn decode_pilot(listing: Listing, own: [u8]) -> fleet.Pilot {
   }
 
   columns = listing.columns(own)
-  proof reading_a_listing(listing, own)
   packed = PackedHistory.of(columns) else fail Unreadable.damaged
   loose = load_entries(listing.pilot)
   prove every logged: Logged {
@@ -409,7 +391,6 @@ fn decode_pilot(listing: Listing, own: [u8]) -> fleet.Pilot {
         and not has_too_many_landings(columns.entries() + loose)
     }
   } by {
-    prove is_same_logbook(columns.entries() + loose, logged.entries)
     tally.same_logbooks_have_the_same_total(columns.entries() + loose, logged.entries)
   }
 

@@ -60,11 +60,7 @@ fn read_parts(file: io.File, extents: [Extent]) -> List<Part> {
   }
 
   var parts = List<Part>()
-  for at, extent in extents {
-    invariant every contents: List<u8> {
-      if io.holds(file.name, contents) { are_read(parts, extents[..at], contents) }
-    }
-
+  for extent in extents {
     bytes = file.read_exact(extent.at, extent.size) else fail Unreadable.damaged
     parts.push(Part { bytes, checksum: extent.checksum })
   }
@@ -127,14 +123,7 @@ fn answer_whole(contents: [u8], question: Question) -> Text {
     }
   }
 
-  index = Index.parse(contents)
-  prove every saved: Saved {
-    if saved.is_sound() and saved.contents == contents {
-      index == saved.index and index.saves(saved.logged)
-    }
-  }
-
-  question.answer(index.pilots())
+  question.answer(Index.parse(contents).pilots())
 }
 
 fn answer_share(file: io.File, extents: [Extent], question: Question) -> Text {

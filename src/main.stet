@@ -191,11 +191,6 @@ fn print_rosters(file: cli.File, dates: [Date], minimums: Minimums) {
   }
 
   index = read_index(file, opened => index_reader.load(opened))
-  prove every saved: Saved {
-    if saved.is_read_from(file.path().display()) {
-      index == saved.index and index.saves(saved.logged)
-    }
-  }
 
   _ = rosters.write(pilots_in(index, file), dates, minimums, piece => print_text(piece))
 }

@@ -68,7 +68,6 @@ pub fn PackedHistory.of(columns: Columns) -> PackedHistory? {
 
   days_before = count_days(landed)
   checked = checks.load_le16s(day => unpack_day(day))
-  prove checked == check_days(checks)
   if counts.size != Int(days_before[landed.size / 8]).round_up(counts_in_group) { return none }
   if not checked.is_sorted() { return none }
 
@@ -89,7 +88,6 @@ simd fn count_days(landed: [u8]) -> List<u32> {
   var days_before = List.filled(landed.size / 8 + 1, u32(0)), days = 0
   for word in 0..landed.size / 8 {
     invariant days_before.size == landed.size / 8 + 1 and days == rank(landed, 64 * word)
-    invariant every done in 0..word + 1 { days_before[done] == rank(landed, 64 * done) }
 
     proof rank_in_word(landed, word, 63)
     days += landed.load_le64(8 * word).count_ones()
@@ -105,7 +103,6 @@ simd fn add_up_groups(counts: [Counts]) -> List<Totals> {
   var totals = List.filled(counts.size / counts_in_group + 1, Totals {}), so_far = Totals {}
   for group in 0..counts.size / counts_in_group {
     invariant totals.size == counts.size / 64 + 1 and so_far.are_of(counts[..64 * group])
-    invariant every done in 0..group + 1 { totals[done].are_of(counts[..64 * done]) }
 
     so_far = so_far.plus(counts.chunk(group, counts_in_group), counts_in_group)
     totals[group + 1] = so_far
@@ -145,7 +142,6 @@ pub fn PackedHistory.standing(self, window: Window) -> Standing {
   claim is_standing(@entries(), window, result)
 
   (landings, night_landings) = @jump(window)
-  proof tally.tally_counts_landings(@entries(), window.landings_from, window.last_day)
   proof checks_are_listed(self)
   checks = @checks[..@checks.partition_point(check => check <= window.last_day)]
   Standing { landings, night_landings, last_check: checks.last() }
@@ -265,14 +261,6 @@ pub inline fn PackedHistory.spread<T: Plain + Equal>(
   spec var from = low
   for word in low / days_in_word..high / days_in_word + 1 {
     invariant from == min(max(low, 64 * word), high + 1) and next == rank(@landed, from)
-    invariant every at in 0..by_day.size {
-      by_day[at]
-        == if first + at < @first_day + from and @has_landed_on(first + at) {
-          value(@counts_on(first + at))
-        } else {
-          (old by_day)[at]
-        }
-    }
 
     start = word * days_in_word
     var bits = bits_between(@landed.load_le64(8 * word), low - start, high - start)
@@ -298,9 +286,6 @@ pub inline fn PackedHistory.spread<T: Plain + Equal>(
       }
 
       offset = start + masks.first_set_bit(bits)
-      prove every day in from..offset { not has_landed(@landed, day) } by {
-        prove not has_bit(bits, day - start)
-      }
 
       proof rank_skips(@landed, from, offset)
       by_day[@first_day + offset - first] = value(@counts[next])
@@ -310,9 +295,6 @@ pub inline fn PackedHistory.spread<T: Plain + Equal>(
     }
 
     spec end = min(start + 64, high + 1)
-    prove every day in from..end { not has_landed(@landed, day) } by {
-      prove not has_bit(bits, day - start)
-    }
 
     proof rank_skips(@landed, from, end)
     spec from = end

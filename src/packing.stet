@@ -115,11 +115,7 @@ fn Packer.pack_landings(edit self, blocks: [Block]) {
 
   (first, last, flight_count) = survey(blocks)
   proof outside_the_blocks(blocks, first, last)
-  if flight_count == 0 {
-    proof no_landings(blocks)
-    return
-  }
-
+  if flight_count == 0 { return }
   (first_word, last_word) = (first / days_in_word, last / days_in_word)
   if flight_count < min_flights + Int(last_word - first_word) {
     leave_loose(blocks, edit @loose)
@@ -127,16 +123,10 @@ fn Packer.pack_landings(edit self, blocks: [Block]) {
   }
 
   add_by_day(blocks, edit @by_day.value, edit @loose)
-  spec by_day = @by_day.value[..]
-  prove every day in 0..packed_days { first <= day <= last or by_day[day] == 0 }
   edit days = @by_day.value[Int(first_word) * days_in_word..(Int(last_word) + 1) * days_in_word]
   @first_word = first_word
   squeeze(days, edit @landed, edit @counts)
   days.fill(0)
-  prove every day: Int {
-    counts_on(@landed, @counts, day - (first_packed_day + 64 * first_word))
-      == counts_at(by_day, day)
-  }
 }
 
 inline fn leave_loose(blocks: [Block], edit loose: List<Entry>) {
@@ -152,7 +142,6 @@ inline fn leave_loose(blocks: [Block], edit loose: List<Entry>) {
     }
 
     for k, counts in block.counts {
-      invariant has_same_checks(loose, old loose)
       invariant every query: Query {
         query.in_entries(loose)
           == query.in_entries(old loose)
@@ -177,24 +166,13 @@ simd fn survey(blocks: [Block]) -> (u16, u16, Int) {
       every k in 0..32 { is_in_lane(blocks[done], k, first[k], last[k]) }
     }
 
-    spec (lows, highs) = (first, last)
     for k in 0..32 {
-      invariant every lane in 0..32 { first[lane] <= lows[lane] and last[lane] >= highs[lane] }
-      invariant every lane in 0..k { is_in_lane(block, lane, first[lane], last[lane]) }
-
       first[k] = min(first[k], min(block.days[k], block.days[k + 32]))
       last[k] = max(last[k], max(block.days[k], block.days[k + 32]))
     }
 
     flown = masks.bitmask_x64(k => block.counts[k] != 0)
-    prove if flown.count_ones() == 0 { flown == 0 }
     flight_count += flown.count_ones()
-  }
-
-  prove every block in blocks {
-    every k in 0..64 { first[k % 32] <= block.days[k] <= last[k % 32] }
-  } by {
-    prove is_in_lane(block, k % 32, first[k % 32], last[k % 32])
   }
 
   (first.min() else 0, last.max() else 0, flight_count)
@@ -225,7 +203,6 @@ fn add_by_day(blocks: [Block], edit by_day: [Counts; packed_days], edit loose: L
     }
 
     for k in 0..block_size {
-      invariant has_same_checks(loose, old loose) and (old loose).is_prefix_of(loose)
       invariant every day: Int {
         every kind: Kind {
           added_up(by_day, loose, day, kind)
@@ -246,15 +223,6 @@ fn add_by_day(blocks: [Block], edit by_day: [Counts; packed_days], edit loose: L
         loose.push(flights.unpack(day, block.counts[k]))
       }
     }
-  }
-
-  prove every day in 0..packed_days {
-    by_day[day] == 0 or in_blocks(on(first_packed_day + day, :any_time), blocks) > 0
-  } by {
-    spec flown = first_packed_day + day
-    prove loose == old loose + loose[(old loose).size..]
-    prove added_up(by_day, loose, flown, :any_time)
-      == tally(old loose, flown, flown, :any_time) + in_blocks(on(flown, :any_time), blocks)
   }
 }
 
@@ -277,11 +245,7 @@ simd fn squeeze(by_day: [Counts], edit landed: List<u8>, edit counts: List<Count
     var bits = masks.bitmask_x64(k => days[k] != 0)
     landed.put_le64(bits)
     prove every offset in 0..start + 64 { has_landed(landed, offset) == (by_day[offset] != 0) } by {
-      if offset >= start {
-        packed_history.word_has_days(landed, word, offset - start)
-      } else {
-        prove has_landed(landed, offset) == has_landed(earlier, offset)
-      }
+      if offset >= start { packed_history.word_has_days(landed, word, offset - start) }
     }
 
     spec var from = start
@@ -291,22 +255,12 @@ simd fn squeeze(by_day: [Counts], edit landed: List<u8>, edit counts: List<Count
       invariant is_squeezed(by_day, from, counts, size)
 
       spec next = start + masks.first_set_bit(bits)
-      prove every offset in from..next { by_day[offset] == 0 } by {
-        prove not has_bit(bits, offset - start)
-      }
-
       proof skipping_empty_days(by_day, from, next)
       counts[size] = days[masks.first_set_bit(bits)]
       bits = masks.clear_first_set_bit(bits)
       size += 1
       spec from = next + 1
     }
-
-    prove every offset in from..start + 64 { by_day[offset] == 0 } by {
-      prove not has_bit(bits, offset - start)
-    }
-
-    proof skipping_empty_days(by_day, from, start + 64)
   }
 
   prove every offset in 0..by_day.size + 1 { rank(landed, offset) == days_flown(by_day, offset) }

@@ -126,7 +126,5 @@ proof fn standing_is_the_logbooks(
   claim currency.is_current(found, window, minimums)
     == logbook_shows_current(logged.entries, window, minimums)
 
-  unfold pilot.stands_for(logged)
-  unfold standing_of(logged, window)
   tally.same_logbooks_have_the_same_standing(pilot.entries(), logged.entries, window, found)
 }

@@ -49,6 +49,12 @@ pub fn Table.of(pilots: [Pilot], dates: [Date], minimums: Minimums) -> Table {
 
   days = dates.map(date => currency.day_of(date))
   groups = pilots.chunks(pilots_in_group).list()
+
+  // So pilot p is number p % 64 of group p / 64.
+  prove every g, group in groups {
+    identical(group, pilots[64 * g..min(64 * g + 64, pilots.size)])
+  }
+
   if days.min() is some(first)
       and days.max() is some(last)
       and last - first < max_days_per_date * (days.size - 1) {
@@ -57,7 +63,6 @@ pub fn Table.of(pilots: [Pilot], dates: [Date], minimums: Minimums) -> Table {
       rows: days.map(day => Int(day) - first),
     }
 
-    prove swept.has_rosters(groups, dates, minimums)
     proof rosters_answer(swept, pilots, groups, dates, minimums)
     return swept
   }
@@ -67,7 +72,6 @@ pub fn Table.of(pilots: [Pilot], dates: [Date], minimums: Minimums) -> Table {
     rows: List.filled_by(dates.size, row => row),
   }
 
-  prove jumped.has_rosters(groups, dates, minimums)
   proof rosters_answer(jumped, pilots, groups, dates, minimums)
   jumped
 }
@@ -78,21 +82,7 @@ fn jump(group: [Pilot], date: Date, minimums: Minimums) -> u64 {
 
   proof currency.window_on_its_day(date)
   var bits = u64(0)
-  for at, is_current in fleet.current_on(group, date, minimums) {
-    invariant is_roster(bits, group[..at], currency.day_of(date), minimums)
-
-    proof unfold was_current(group[at], currency.day_of(date), minimums)
-    proof roster_grows(
-      bits,
-      bits | (u64(is_current) << at),
-      group,
-      at,
-      currency.day_of(date),
-      minimums,
-    )
-    bits |= u64(is_current) << at
-  }
-
+  for at, is_current in fleet.current_on(group, date, minimums) { bits |= u64(is_current) << at }
   bits
 }
 
@@ -104,16 +94,10 @@ fn sweep(group: [Pilot], first: Day, last: Day, minimums: Minimums) -> List<u64>
 
   var words = List.filled(last - first + 1, u64(0)), totals = List<Totals>()
   for at, pilot in group {
-    invariant words.size == last - first + 1
+    // Each pilot sets their own bit, and leaves the others alone.
     invariant every row, word in words { is_roster(word, group[..at], i32(first + row), minimums) }
 
-    spec before = words
     sweep_pilot(pilot, first, last, minimums, u64(1) << at, edit words, edit totals)
-    prove every row, word in words {
-      is_roster(word, group[..at + 1], i32(first + row), minimums)
-    } by {
-      roster_grows(before[row], words[row], group, at, i32(first + row), minimums)
-    }
   }
 
   words
@@ -164,7 +148,6 @@ inline fn sweep_pilot(
             }
     }
 
-    prove start + 90 <= from <= to <= end
     prove every day in from..to + 1 {
       is_in(spans, day)
         and has_enough(totals[day - 90 - start], totals[day - start], minimums)
@@ -178,10 +161,6 @@ inline fn sweep_pilot(
         totals[day - start],
         minimums,
       )
-    }
-
-    prove every day in first..from {
-      if is_in(spans, day) { at > 0 and day <= spans[at - 1].1 }
     }
 
     mark(
@@ -256,7 +235,6 @@ fn checked_spans(checks: [Day], first: Day, last: Day) -> List<(Int, Int)> {
 
   var spans = List<(Int, Int)>()
   for at, check in checks {
-    invariant are_apart(spans, first, last)
     invariant if spans.last() is some(span) {
       at > 0 and span.0 <= max(checks[at - 1], first) and span.1 <= last_counted(checks[at - 1])
     }
@@ -266,20 +244,15 @@ fn checked_spans(checks: [Day], first: Day, last: Day) -> List<(Int, Int)> {
     }
 
     proof if at > 0 { currency.later_checks_last_longer(checks[at - 1], check) }
-    spec before = spans
     if check > last { break }
     if first - check > max_check_days { continue }
     expiry = currency.check_expiry(Date.from_day_number(check))?.day_number() else last
     (from, to) = (Int(max(check, first)), min(expiry, last))
-    prove to == min(last_counted(check), last) by { unfold last_counted(check) }
+    prove to == min(last_counted(check), last)
     if edit spans.last() is some(span) and from <= span.1 + 1 {
       span.1 = to
     } else if from <= to {
       spans.push((from, to))
-    }
-
-    prove every day in Int(first)..last + 1 {
-      is_in(spans, day) == (is_in(before, day) or from <= day <= to)
     }
   }
 

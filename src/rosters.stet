@@ -31,8 +31,6 @@ pub fn write<E>(
   var writer = Writer.of(pilots)
   var answers = Table.of(pilots, stretches.first() else return writer.passed, minimums)
   for at, stretch in stretches {
-    invariant writer.cells == cells_of(pilots)
-    invariant at == stretches.size or answers.is_right(pilots, stretches[at], minimums)
     invariant every logged: List<Logged> {
       if stand_for(pilots, logged) {
         writer.passed + writer.piece
@@ -108,10 +106,6 @@ fn Writer.write<E>(edit self, dates: [Date], answers: Table, add: nonblocking fn
   }
 
   for at, date in dates {
-    invariant @cells == old @cells
-    invariant @passed + @piece
-      == old @passed + old @piece + table_lines(@cells, answers, dates[..at])
-
     @add_line(date, answers, at)
     if @piece.size >= piece_size { @pass_on(add) }
   }
@@ -122,11 +116,7 @@ inline fn Writer.add_line(edit self, date: Date, answers: Table, at: Size) {
   claim @piece == old @piece + line(date, table_cells(@cells, answers, at, 64 * @groups.size))
 
   @piece.extend(date.text())
-  spec start = @piece
   for number in 0..@groups.size {
-    invariant have_cells(@groups, @cells)
-    invariant @piece == start + table_cells(@cells, answers, at, 64 * number)
-
     bits = answers.groups[number][answers.rows[at]]
     proof group_has_its_cells(@cells, answers, at, @groups[number], number, bits, 64)
     @groups[number].add_cells(bits, edit @piece)

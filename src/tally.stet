@@ -54,7 +54,6 @@ pub proof fn same_logbooks_have_the_same_standing(
   same_days_add_up(a, b, window.landings_from, window.last_day, :any_time)
   same_days_add_up(a, b, window.landings_from, window.last_day, :at_night)
   tally_counts_landings(a, window.landings_from, window.last_day)
-  tally_counts_landings(b, window.landings_from, window.last_day)
   prove every entry in b {
     if entry.is_check { has_check_on(a, entry.day) }
   }
@@ -77,6 +76,8 @@ pub proof fn same_days_add_up(a: [Entry], b: [Entry], first: Int, last: Int, kin
 
   if first <= last {
     same_days_add_up(a, b, first, last - 1, kind)
+
+    // Each is the days before the last, and then the last.
     tally_splits(a, first, last - 1, last, kind)
     tally_splits(b, first, last - 1, last, kind)
   }

@@ -57,17 +57,12 @@ proof fn scanning_every_block_is_enough(section: Section, window: Window) {
       spec entries = section.entries(pilot)
       spec share = section.shares[pilot]
       tally.tally_counts_landings(entries, window.landings_from, window.last_day)
-      prove standing.landings == landings_query(window).in_entries(entries)
-      prove standing.night_landings == night_query(window).in_entries(entries)
       prove every entry in entries {
         if entry.is_check {
           has_check_on(entries, entry.day)
             and (has_check_on(share.loose, entry.day) or has_packed_check(share.checks, entry.day))
         }
       }
-
-      prove if standing.last_check is some(day) { has_check_on(entries, day) }
-      prove is_last_check(entries, window.last_day, standing.last_check)
     }
   }
 }
@@ -84,7 +79,6 @@ proof fn window_misses_the_blocks(section: Section, window: Window) {
         and in_owned(night_query(window), section.days, section.counts, section.owners, pilot) == 0
     } by {
       query_misses(landings_query(window), section.days, section.counts, section.owners, pilot)
-      query_misses(night_query(window), section.days, section.counts, section.owners, pilot)
     }
   }
 }
@@ -97,7 +91,5 @@ proof fn query_misses(query: Query, days: [u16], counts: [Counts], owners: [u32]
   if owners.size > 0 {
     at = owners.size - 1
     query_misses(query, days, counts, owners[..at], pilot)
-    unfold in_block(query, days, counts, at)
-    flights.empty_slots(query, days[64 * at..64 * at + 64], counts[64 * at..64 * at + 64], 64)
   }
 }

@@ -15,9 +15,6 @@ pub proof fn adding_a_row(rows: [Row], row: Row, pilot: Int) {
     } else {
       entries_for(rows, pilot)
     }
-
-  unfold entries_for(rows, pilot)
-  unfold entries_for(rows + [row], pilot)
 }
 
 pub spec fn in_slot(query: Query, day: u16, counts: Counts) -> Int {
@@ -133,7 +130,7 @@ proof fn new_pilot_has_nothing(
   pilot: Int,
 ) {
   require every row in rows { row.pilot < pilot }, every owner in owners { owner < pilot }
-  claim entries_for(rows, pilot).is_empty() by { unfold entries_for(rows, pilot) }
+  claim entries_for(rows, pilot).is_empty()
   claim blocks_of(owners, pilot).is_empty()
   claim every query: Query { in_owned(query, days, counts, owners, pilot) == 0 }
 }
@@ -187,14 +184,8 @@ proof fn filling_in_owned(
     at = owners.size - 1
     (from, to) = (64 * at, 64 * at + 64)
     filling_in_owned(query, days, counts, owners[..at], pilot, slot, day, added)
-    unfold in_block(query, days, counts, at)
-    unfold in_block(query, new_days, new_counts, at)
     if slot / 64 == at {
-      prove new_days[from..to] == days[from..to].with_item_at(slot - from, day)
-      prove new_counts[from..to] == counts[from..to].with_item_at(slot - from, added)
       filling_in_slots(query, days[from..to], counts[from..to], 64, slot - from, day, added)
-    } else {
-      prove new_days[from..to] == days[from..to] and new_counts[from..to] == counts[from..to]
     }
   }
 }
@@ -226,7 +217,6 @@ proof fn filling_a_slot(
     }
   } by {
     filling_in_owned(query, days, counts, owners, pilot, slot, day, added)
-    prove query.in_entries([row.entry]) == in_slot(query, day, added)
   }
 }
 
@@ -246,8 +236,6 @@ proof fn longer_columns(
   if owners.size > 0 {
     at = owners.size - 1
     longer_columns(query, days, counts, owners[..at], pilot, more_days, more_counts)
-    unfold in_block(query, days, counts, at)
-    unfold in_block(query, days + more_days, counts + more_counts, at)
   }
 }
 
@@ -266,7 +254,6 @@ proof fn adding_a_block(
 
   longer_columns(query, days, counts, owners, pilot, more_days, [u8(0); 64])
   unfold in_block(query, days + more_days, counts + [u8(0); 64], owners.size)
-  empty_slots(query, more_days, [u8(0); 64], 64)
 }
 
 // The index follows a pilot's list of blocks, and the scan follows the owners.

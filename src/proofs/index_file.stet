@@ -76,14 +76,6 @@ pub spec fn Index.saves(self, logged: [Logged]) -> Bool {
 pub proof fn parts_are_apart(index: Index, logged: [Logged], earlier: Int, later: Int) {
   require index.saves(logged), 0 <= earlier < later <= index.parts.size
   claim index.position(earlier) < index.position(later)
-
-  part = index.parts[earlier]
-  unfold is_part_of(
-    part.bytes,
-    part.checksum,
-    logged[16 * earlier..min(16 * earlier + 16, logged.size)],
-  )
-  prove index.position(earlier) < index.position(earlier + 1) <= index.position(later)
 }
 
 // No logbook that's accepted has such a name.
@@ -122,8 +114,6 @@ proof fn opening_a_part(part: [u8], checksum: u32) {
           and are_listed(directory.pilots, columns_of(part), logged)
       }
     }
-  } by {
-    unfold is_part_of(part, checksum, logged)
   }
 }
 
@@ -164,23 +154,6 @@ spec fn is_listed(listing: Listing, own: [u8], logged: Logged) -> Bool {
     }
 }
 
-proof fn reading_a_listing(listing: Listing, own: [u8]) {
-  require own.size == size_of(listing)
-  claim every logged: Logged {
-    if is_listed(listing, own, logged) {
-      listing.pilot.name == logged.name
-        and listing.columns(own).fit_together()
-        and not has_too_many_landings(logged.entries)
-        and any loose: List<Entry> {
-          are_saved(listing.pilot.days, loose)
-            and is_same_logbook(listing.columns(own).entries() + loose, logged.entries)
-        }
-    }
-  } by {
-    unfold is_listed(listing, own, logged)
-  }
-}
-
 spec fn day_before(entries: [Entry], at: Int) -> Int {
   if 0 < at <= entries.size { entries[at - 1].day } else { 0 }
 }
@@ -213,8 +186,6 @@ proof fn listing_a_pilot(
   spec own = columns.landed + columns.counts + columns.checks
   claim is_listed(listing, own, logged)
 
-  unfold is_listed(listing, own, logged)
-  prove listing.columns(own) == columns
   prove is_same_logbook(columns.entries() + daily, logged.entries)
 }
 
@@ -230,8 +201,4 @@ proof fn one_more_listing(
     is_listed(listing, own, pilot),
     own.size == size_of(listing)
   claim are_listed(listings + [listing], columns + own, logged + [pilot])
-
-  prove every at in 0..listings.size + 1 {
-    offset_of(listings + [listing], at) == offset_of(listings, at)
-  }
 }

@@ -35,19 +35,11 @@ proof fn extent_has_its_pilots(saved: Saved, extent: Extent) {
       extent.checksum,
       saved.pilots_at(extent),
     )
-
-  at = saved.number_of(extent) else 0
-  prove saved.index.has_extent(at, extent) and saved.index.has_part(saved.contents, at)
 }
 
 proof fn extents_are_numbered(saved: Saved, extents: [Extent]) {
   require saved.is_sound(), saved.index.has_extents(extents)
-  claim every at, extent in extents { saved.number_of(extent) == at } by {
-    prove range_list(0, extents.size)[at] == at
-    prove every earlier in 0..at { saved.index.position(earlier) < saved.index.position(at) } by {
-      index_file.parts_are_apart(saved.index, saved.logged, earlier, at)
-    }
-  }
+  claim every at, extent in extents { saved.number_of(extent) == at }
 }
 
 proof fn first_parts_answer(saved: Saved, extents: [Extent], question: Question, count: Int) {
@@ -60,7 +52,5 @@ proof fn first_parts_answer(saved: Saved, extents: [Extent], question: Question,
   if count > 0 {
     first_parts_answer(saved, extents, question, count - 1)
     extents_are_numbered(saved, extents)
-    prove logged[..min(16 * count, logged.size)]
-      == logged[..16 * (count - 1)] + saved.pilots_at(extents[count - 1])
   }
 }

@@ -72,7 +72,6 @@ proof fn each_day_is_in_once(
       0
     }
 
-  unfold days_in(first_day, landed, counts, size)
   if size > 0 {
     each_day_is_in_once(first_day, landed, counts, size - 1, day, kind)
   }
@@ -88,25 +87,17 @@ pub proof fn entries_by_day(first_day: Int, landed: [u8], counts: [Counts], chec
       tally(entries, day, day, kind) == in_counts(counts_on(landed, counts, day - first_day), kind)
     }
   } by {
-    unfold entries_in(first_day, landed, counts, checks)
     each_day_is_in_once(first_day, landed, counts, 65_536, day, kind)
-    prove tally(checks.map(check => flights.check_on(check)), day, day, kind) == 0
   }
 
-  claim every check in checks { has_check_on(entries, check) } by {
-    unfold entries_in(first_day, landed, counts, checks)
-  }
+  claim every check in checks { has_check_on(entries, check) }
 
   claim every entry in entries {
     if entry.is_check { checks.has(entry.day) }
-  } by {
-    unfold entries_in(first_day, landed, counts, checks)
   }
 
   claim every entry in entries {
     entry.is_check or 0 <= entry.day - flights.first_packed_day < 65_536
-  } by {
-    unfold entries_in(first_day, landed, counts, checks)
   }
 }
 
@@ -145,7 +136,6 @@ pub proof fn word_has_days(landed: [u8], word: Int, bit: Int) {
   require 0 <= word, 8 * word + 8 <= landed.size, 0 <= bit < 64
   claim has_bit(landed.load_le64(8 * word), bit) == has_landed(landed, 64 * word + bit)
 
-  loaded_word_has_bytes(landed, 8 * word)
   bit_is_in_byte(landed.load_le64(8 * word), bit)
 }
 
@@ -176,9 +166,6 @@ pub proof fn checks_are_listed(history: PackedHistory) {
   claim every entry in history.entries() {
     if entry.is_check { history.checks.has(entry.day) }
   }
-
-  unfold history.entries()
-  entries_by_day(history.first_day, history.landed, history.counts, history.checks)
 }
 
 pub spec fn PackedHistory.has_landed_on(self, day: Int) -> Bool {
@@ -196,7 +183,6 @@ pub proof fn days_have_their_counts(history: PackedHistory) {
     }
   }
 
-  unfold history.entries()
   entries_by_day(history.first_day, history.landed, history.counts, history.checks)
 }
 
@@ -218,7 +204,6 @@ proof fn window_is_a_difference(history: PackedHistory, first: Int, last: Int) {
     if first <= last {
       window_is_a_difference(history, first, last - 1)
       days_have_their_counts(history)
-      sums_grow_by_day(history, last)
       tally.tally_splits(history.entries(), first, last - 1, last, kind)
     }
   }

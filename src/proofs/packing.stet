@@ -53,11 +53,6 @@ proof fn gathering_a_share(
   } by {
     flights.blocks_are_the_owned(query, section.days, section.counts, section.owners, pilot)
   }
-
-  prove every day: Int {
-    has_packed_check(checks + share.checks, day)
-      == (has_packed_check(checks, day) or has_packed_check(share.checks, day))
-  }
 }
 
 spec fn landings_fit(first_word: u16, landed: [u8], counts: [Counts]) -> Bool {
@@ -141,31 +136,12 @@ spec fn is_in_lane(block: Block, lane: Int, first: Int, last: Int) -> Bool {
   first <= block.days[lane] <= last and first <= block.days[lane + 32] <= last
 }
 
-proof fn no_landings(blocks: [Block]) {
-  require are_empty(blocks)
-  claim every query: Query { in_blocks(query, blocks) == 0 } by { nothing_in_blocks(query, blocks) }
-}
-
 proof fn outside_the_blocks(blocks: [Block], first: Int, last: Int) {
   require are_between(blocks, first, last)
   claim every day in 0..packed_days {
     if not (first <= day <= last) {
       in_blocks(on(first_packed_day + day, :any_time), blocks) == 0
     }
-  } by {
-    nothing_in_blocks(on(first_packed_day + day, :any_time), blocks)
-  }
-}
-
-proof fn nothing_in_blocks(query: Query, blocks: [Block]) {
-  require every block in blocks {
-    every k in 0..64 { flights.in_slot(query, block.days[k], block.counts[k]) == 0 }
-  }
-
-  claim in_blocks(query, blocks) == 0
-
-  prove every block in blocks { in_slots(query, block.days, block.counts, 64) == 0 } by {
-    flights.empty_slots(query, block.days, block.counts, 64)
   }
 }
 

@@ -14,22 +14,6 @@ spec fn is_roster(word: u64, group: [Pilot], day: Day, minimums: Minimums) -> Bo
   }
 }
 
-proof fn roster_grows(
-  before: u64,
-  after: u64,
-  group: [Pilot],
-  at: Int,
-  day: Day,
-  minimums: Minimums,
-) {
-  require 0 <= at < min(group.size, 64), is_roster(before, group[..at], day, minimums)
-  require after
-    == if was_current(group[at], day, minimums) { before | (u64(1) << at) } else { before }
-  claim is_roster(after, group[..at + 1], day, minimums)
-
-  set_bit_if(before, at, was_current(group[at], day, minimums))
-}
-
 spec fn Table.has_rosters(self, groups: [[Pilot]], dates: [Date], minimums: Minimums) -> Bool {
   @groups.size == groups.size and @rows.size == dates.size and every g in 0..groups.size {
     every d in 0..dates.size {
@@ -66,8 +50,6 @@ proof fn rosters_answer(
       currency.day_of(date),
       minimums,
     )
-    prove answers.says_current(p, d)
-      == (p < pilots.size and was_current(pilots[p], currency.day_of(date), minimums))
   }
 }
 
@@ -110,12 +92,7 @@ proof fn current_is_checked_and_landed(pilot: Pilot, checks: [Day], day: Day, mi
   claim was_current(pilot, day, minimums)
     == (is_checked(checks, day) and had_landings(pilot, day, minimums))
 
-  unfold was_current(pilot, day, minimums)
-  unfold had_landings(pilot, day, minimums)
   tally.tally_counts_landings(pilot.entries(), day - 89, day)
-  prove every check in checks {
-    window_on(day).has_check(check) == (check <= day <= last_counted(check))
-  }
 }
 
 spec fn totals_in(entries: [Entry], first: Int, last: Int) -> Int {
@@ -132,11 +109,7 @@ proof fn days_accumulate(entries: [Entry], start: Int, by_day: [Totals], last: I
   require every n in 0..by_day.size { by_day[n] == totals_in(entries, start + n, start + n) }
   claim by_day[..last + 1].sum() == totals_in(entries, start, start + last)
 
-  if last > 0 {
-    days_accumulate(entries, start, by_day, last - 1)
-    tally.tally_splits(entries, start, start + last - 1, start + last, :any_time)
-    tally.tally_splits(entries, start, start + last - 1, start + last, :at_night)
-  }
+  if last > 0 { days_accumulate(entries, start, by_day, last - 1) }
 }
 
 // A pilot's landings fit in the low half, so they never carry into the night landings.

@@ -71,7 +71,6 @@ proof fn group_has_its_cells(
     == table_cells(cells, answers, date, 64 * number)
       + picked(group.cells, group.starts, bits, count)
 
-  unfold picked(group.cells, group.starts, bits, count)
   if count > 0 {
     group_has_its_cells(cells, answers, date, group, number, bits, count - 1)
   }
@@ -106,7 +105,6 @@ proof fn table_has_the_right_cells(
       Window.ending(dates[at]),
       minimums,
     )
-    prove logged[..count] == logged[..count - 1] + [logged[count - 1]]
   }
 }
 
