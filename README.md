@@ -71,30 +71,50 @@ There the index answers a date for the whole fleet in 56 µs, and the scan in 40
   (src/roster_table.stet).
 
 ## What's proved
-- A check counts from the day that it's flown through the last day of the sixth month after, leap
-  years included, and on no other day. That's for one date's window, and for the expiry that
-  `status` shows.
-- The plain scan of a list of entries (src/scan.stet) counts each entry in the ninety days exactly
-  once, and none from a later date, and finds the last check. The tests judge the fast code by it.
-- For loose flights, in any order, and any date, the index in memory gives the same landings, night
-  landings and last check as that scan, and the jump between two totals equals counting the window's
-  days one by one. Few of a usual logbook's flights are loose.
-- Only one function changes files, and it saves the index only after finding that the output isn't
-  the file that it's told is the logbook.
+The proofs begin with the flights as they were read from the logbook, and end with the text of the
+answers. They cover every logbook, date and minimum, on runs that don't panic or run out of memory.
+
+- **The rules.** A window has ninety days. A check counts from the day that it's flown through the
+  last day of the sixth month after, leap years included, and on no other day. The expiry that
+  `status` works out is that last day. The plain scan (src/scan.stet) counts each entry in the window
+  exactly once, and none from a later date, and finds the last check.
+- **No flight is lost or counted twice.** Once read, a pilot's flights keep each day's landings,
+  night landings and check, in memory, when the cores' sections are joined by name, and when they're
+  packed or left loose.
+- **The index gives the scan's answers,** for packed and loose flights alike. In both, the jump
+  between two totals equals counting the window's days one by one.
+- **A pilot is called current exactly when their entries meet the three requirements,** whether for
+  one date, for dates far apart, or by the sweep. The lines for many dates have each date in the
+  order asked, with the names of just those pilots, in the index's order.
+- **The file keeps the logbook.** `build` saves an index of the flights that it read. If `current`
+  or `status` answers from that file, and it hasn't changed, the verdicts, counts and last checks
+  are those of counting the flights. The head and each part that `build` wrote are accepted when
+  they're read, given names that a logbook may have.
+- **Indexing fails exactly when** a pilot has more than 4,294,967,295 landings.
+- **The vector scan** that `time` compares with gives the plain scan's answers.
+- **The logbook is left alone.** Only one function changes files, and `build` saves only after
+  finding that the output isn't the same file as the logbook that it was given.
+
+The claims to read first are in src/main.stet, src/index_reader.stet and src/rosters.stet, and
+`right_answer` in src/report.stet says what the answer has to be. src/tally.stet defines when two
+lists of entries are the same logbook, and src/proofs/ has the layouts and the lemmas.
+
+## What's checked on every run
+All of an index's checksums, and that its parts fill the file. It's proved that a head or a part
+whose checksum is wrong is refused. That damage shows in a checksum is only tested, by flipping each
+bit of three files and cutting them at each byte.
 
 ## What's only tested
-- That the index of all the other flights gives the scan's answers, and that its jump between two
-  totals equals counting the days one by one.
-- That a pilot is judged current exactly when their entries meet the three requirements, whether for
-  one date or by the sweep.
-- That indexing fails only if a pilot has more than 4,294,967,295 landings.
-- Reading the logbook and the dates, grouping the entries by pilot, and printing the answers. The
+- Turning the logbook's text into flights, each under the right name, and refusing a bad row. The
   quick reader is compared with the plain parser, on good logbooks and damaged ones.
-- Saving an index and reading it back, which `current` and `status` depend on, and reading one that
-  the first version wrote. The whole file's checksums are checked on every run.
-- That `build` leaves the logbook as it was, even through a link, and that a crash leaves the old
-  index or the new one.
-- The `time` command, whose scan is a vector version of the proved one.
+- Reading the command line and the file of dates, and passing on the dates and the minimums.
+- How a name, a date or a row of `status` is spelled, and that the answers' text is what's printed.
+- That a whole command succeeds on good input, and doesn't panic.
+- Reading an index that the first version wrote, and that a file which was saved earlier in today's
+  layout still opens.
+- That the logbook is safe under a link's name too, and that a crash leaves the old index or the new.
+- That `time` picks its dates, compares every answer and reports the timing. It times each date by
+  itself, so it doesn't run the sweep.
 
 The whole program is also compared with two independent models, one of them on every date of forty
 years for 100 pilots.
