@@ -35,6 +35,10 @@ for name in log.csv hard_link soft_link; do
 done
 cmp log.csv original.csv
 
+# It's safe when it's piped in, though a pipe doesn't say which file it came from.
+cat log.csv | expect_exit 2 "$PROGRAM" build /dev/stdin -o log.csv
+cmp log.csv original.csv
+
 expect_exit 0 "$PROGRAM" current log.index 2024-02-29 2024-03-01
 printf '2024-02-29,Ann\n2024-03-01\n' | diff - out
 
