@@ -147,6 +147,15 @@ fn save_index(index: [u8], out: Path, source: Path) {
   // The logbook is never written over, under any of its names.
   claim before io.save(path, _) { last io.is_same_file(path, source) returned false }
 
+  // Nor is anything else that can't be built again, wherever the flights came from.
+  claim before io.save(path, _) {
+    last io.stat(path) returned found and every contents: List<u8> {
+      if found?.kind == :file and io.holds(path.display(), contents) {
+        index_file.is_only_an_index(contents)
+      }
+    }
+  }
+
   if io.is_same_file(out, source) {
     fail Failure { fault: :cannot_start, message: "--out is the logbook itself" }
   }

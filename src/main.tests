@@ -38,6 +38,35 @@ test "build writes an index, and leaves the logbook as it was" with scenarios {
   })
 }
 
+test "build never changes a file that isn't an index" (rest: List<u8>) with scenarios {
+  // The first is a copy of the logbook, and the last is a logbook whose header looks like an index.
+  start = each(sample, other_sample, "x", "currency index 2,{header}")
+  contents = concat([start, rest])
+  with_tool(() => {
+    write_file("kept", contents)
+    expect run_command("build log -o kept").exit_code == 2
+    expect read_file_bytes("kept") == contents
+  })
+}
+
+test "build replaces an index, even one that's old, damaged or cut short" with scenarios {
+  with_index(() => {
+    index = read_file_bytes("index") else panic("it was built")
+    write_file(
+      "index",
+      each(
+        index[..0],
+        index[..5],
+        index[..index.size - 1],
+        concat([index, "more"])[..],
+        "currency index\nof the first version".bytes,
+      ),
+    )
+    expect run_command("build log -o index") == CommandResult {}
+    expect read_file_bytes("index") == index
+  })
+}
+
 test "a logbook that can't be read gives no index" with scenarios {
   with_tool(() => {
     expect run_command("build x -o index") == refusal(2, "\"x\": no such file or folder")
