@@ -33,7 +33,8 @@ SPEC.md leaves these open. Each has the answer that the program gives today.
 - A minimum of 0 waives that requirement. The instrument check can't be waived.
 - `status` shows the last check even after it has expired, and shows an expiry past the end of the
   calendar as "after 9999".
-- `build` replaces whatever file `--out` names, unless it's the logbook.
+- `build` replaces the file that `--out` names only if it's empty or begins as an index does. So an
+  index whose first line is damaged has to be removed by hand.
 - An index that the first version wrote still opens, though more slowly. That version can't open a
   new one.
 - `time` spreads its dates evenly from the first flight to the last, and refuses a logbook with none.

@@ -41,8 +41,9 @@ logbook, so build it again when that changes.
 by a plain scan of every entry, checks that the two agree, and shows how long each took. Both use
 every core on a large logbook.
 
-The exit code is 1 for a bad logbook, index or file of dates, 2 for a wrong command line or a file
-that can't be read, 3 if output couldn't be written, and 4 if `time` finds a disagreement.
+The exit code is 1 for a bad logbook, index or file of dates, 2 for a wrong command line, a file
+that can't be read or an `--out` that holds something other than an index, 3 if output couldn't be
+written, and 4 if `time` finds a disagreement.
 
 ## Speed
 `slow/audit.py FOLDER tmp/currency` times an audit of 1,000 pilots over forty years, which is 10.5
@@ -93,7 +94,8 @@ answers. They cover every logbook, date and minimum, on runs that don't panic or
 - **Indexing fails exactly when** a pilot has more than 4,294,967,295 landings.
 - **The vector scan** that `time` compares with gives the plain scan's answers.
 - **The logbook is left alone.** Only one function changes files, and `build` saves only after
-  finding that the output isn't the same file as the logbook that it was given.
+  finding that the output isn't the same file as the logbook that it was given, and isn't a file
+  that holds anything but an index.
 
 The claims to read first are in src/main.stet, src/index_reader.stet and src/rosters.stet, and
 `right_answer` in src/report.stet says what the answer has to be. src/tally.stet defines when two
@@ -112,7 +114,8 @@ bit of three files and cutting them at each byte.
 - That a whole command succeeds on good input, and doesn't panic.
 - Reading an index that the first version wrote, and that a file which was saved earlier in today's
   layout still opens.
-- That the logbook is safe under a link's name too, and that a crash leaves the old index or the new.
+- That the logbook is safe under a link's name or through a pipe, and that a crash leaves the old
+  index or the new.
 - That `time` picks its dates, compares every answer and reports the timing. It times each date by
   itself, so it doesn't run the sweep.
 

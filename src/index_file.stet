@@ -49,6 +49,14 @@ data SavedIndex { pilots: List<SavedPilot> }
 
 SavedIndex is Bytes { is_saved = true }
 
+// Whether a file is an index of either version, though it may be damaged, cut short or empty. Its
+// first `count_end` bytes are enough to tell.
+pub fn begins_index(file: [u8]) -> Bool {
+  file.starts_with(signature)
+    or file.starts_with(first_signature)
+    or signature.bytes.starts_with(file)
+}
+
 pub type Unreadable = not_an_index | damaged
 
 pub Unreadable is Shown {

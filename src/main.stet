@@ -151,7 +151,7 @@ fn save_index(index: [u8], out: Path, source: Path) {
   claim before io.save(path, _) {
     last io.stat(path) returned found and every contents: List<u8> {
       if found?.kind == :file and io.holds(path.display(), contents) {
-        index_file.is_only_an_index(contents)
+        index_file.begins_index(contents)
       }
     }
   }
@@ -160,7 +160,19 @@ fn save_index(index: [u8], out: Path, source: Path) {
     fail Failure { fault: :cannot_start, message: "--out is the logbook itself" }
   }
 
+  if holds_other_data(out) {
+    fail Failure { fault: :cannot_start, message: "--out isn't an index, so it won't be replaced" }
+  }
+
   io.save(out, index)
+}
+
+// A logbook that's piped in could have come from any file, so this goes by what the file holds.
+inline fn holds_other_data(path: Path) -> Bool {
+  if io.stat(path)?.kind != :file { return false }
+  file = io.open(path)
+  start = file.read_exact(0, min(index_file.count_end, file.size())) else return true
+  not index_file.begins_index(start)
 }
 
 // Nothing else changes a file.

@@ -8,13 +8,6 @@ pub spec fn Index.is_in(self, file: [u8]) -> Bool {
     and every at in 0..@parts.size { @has_part(file, at) }
 }
 
-// Whether a file is an index of either version, though it may be damaged, cut short or empty.
-pub spec fn is_only_an_index(file: [u8]) -> Bool {
-  file.starts_with(signature)
-    or file.starts_with(first_signature)
-    or signature.bytes.starts_with(file)
-}
-
 // Where a part begins in the file.
 pub spec fn Index.position(self, at: Int) -> Int {
   claim result >= count_end + 12 * @parts.size + 4
