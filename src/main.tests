@@ -128,6 +128,15 @@ test "current lists the pilots for each date, in the order asked" with scenarios
   })
 }
 
+test "a second file of dates doesn't take the place of the first" with scenarios {
+  with_index(() => {
+    write_file("february", "2024-02-29\n")
+    write_file("january", "2024-01-14\n")
+    expect run_command("current index --dates february --dates january")
+      == CommandResult { stdout: "2024-02-29,Ann,Bob,\"Díaz, Eva\"\n2024-01-14,Bob\n" }
+  })
+}
+
 test "the minimums can be changed without building again" with scenarios {
   with_index(() => {
     expect run_command("current index 2024-02-29 --landings 6").stdout == "2024-02-29,Ann\n"
