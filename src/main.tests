@@ -288,3 +288,25 @@ test "every date's answer matches a plain model" (flights: List<Flight>) with sc
     expect run_command("current index --dates dates") == CommandResult { stdout: expected }
   })
 }
+
+test "every date that's asked gets a line, however the dates are given" (
+  on_command_line: List<DayOffset>,
+  in_files: List<List<DayOffset>>,
+) with scenarios {
+  asked = on_command_line + in_files.flatten()
+  with_index(() => {
+    var command = "current index"
+    for at, offsets in in_files {
+      write_file("dates{at}", offsets.map(offset => "{date_at(offset)}\n").join(""))
+      command.add(" --dates dates{at}")
+    }
+
+    for offset in on_command_line { command.add(" {date_at(offset)}") }
+
+    answered = run_command(command)
+    expect answered.exit_code
+      == if on_command_line.is_empty() and in_files.is_empty() { 2 } else { 0 }
+    expect answered.stdout.lines().map(line => "{line.cut(',').0}")
+      == asked.map(offset => "{date_at(offset)}")
+  })
+}
