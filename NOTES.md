@@ -30,6 +30,7 @@ SPEC.md leaves these open. Each has the answer that the program gives today.
 - Two rows that are the same are two flights.
 - Pilots are listed in byte order of their names. Dates are answered in the order given, with those
   on the command line first, and a repeated date is answered again.
+- `--dates` may be given for several files. If any other option is repeated, its last value is used.
 - A minimum of 0 waives that requirement. The instrument check can't be waived.
 - `status` shows the last check even after it has expired, and shows an expiry past the end of the
   calendar as "after 9999".

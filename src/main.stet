@@ -30,7 +30,7 @@ data Build {
 }
 
 data Current {
-  dates_file: cli.File?,                 // more dates, one on each line
+  dates_files: List<cli.File>,           // more dates, one on each line
   landings: Size = usual_minimum,        // landings needed in the ninety days
   night_landings: Size = usual_minimum,  // night landings needed in the ninety days
 }
@@ -47,7 +47,7 @@ data Timing {
 const usual_minimum = 3
 
 Command is cli.Cli
-Current is cli.Cli { dates_file as "--dates FILE" }
+Current is cli.Cli { dates_files as "--dates FILE" }
 Build is cli.Cli { out as "-o --out INDEX" }
 
 table Fault    | exit_code: u8 {
@@ -179,11 +179,11 @@ inline fn holds_other_data(path: Path) -> Bool {
 claim never uses files except [files.read, save_index]
 
 fn list_current(file: cli.File, take dates: List<Date>, options: Current) {
-  if options.dates_file is some(dates_file) {
-    dates.append(read_dates(dates_file))
-  } else if dates.is_empty() {
+  if dates.is_empty() and options.dates_files.is_empty() {
     fail Failure { fault: :cannot_start, message: "give a date, or a file of them with --dates" }
   }
+
+  for dates_file in options.dates_files { dates.append(read_dates(dates_file)) }
 
   minimums = Minimums { landings: options.landings, night_landings: options.night_landings }
   if dates is [date] {
