@@ -214,6 +214,18 @@ test "status shows the figures behind each answer" with scenarios {
   })
 }
 
+test "a no-break space after a name doesn't make a second pilot" with scenarios {
+  with_tool(() => {
+    write_file("log", header + "Ann,2024-01-01,0,2,yes\nAnn\u{a0},2024-01-02,0,1,no\n")
+    expect run_command("build log -o index") == CommandResult {}
+    expect run_command("current index 2024-02-01").stdout == "2024-02-01,Ann\n"
+
+    write_file("log", header + "\u{a0},2024-01-01,0,3,yes\n")
+    expect run_command("build log -o index")
+      == refusal(1, "log: line 2: the pilot's name is blank or has a control character")
+  })
+}
+
 test "a check whose expiry is past the calendar's end still counts" with scenarios {
   with_tool(() => {
     write_file("log", header + "Ann,9999-12-31,0,3,yes\n")
