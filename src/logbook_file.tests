@@ -1,8 +1,10 @@
+import csv
 import sim
 import time { Date }
 import ./currency { Day }
 import ./flights { block_size, unpack }
 import ./logbook { Entry }
+import ./samples
 
 const header = "pilot,date,day_landings,night_landings,instrument_check\n"
 
@@ -111,6 +113,17 @@ test "a good logbook is read as the plain parser reads it" (rows: u8) {
 }
 
 test "so is one of several pieces" { expect_same_as_plain(any_logbook(3000), each(1, 2)) }
+
+test "spaces of any kind around a cell change nothing" (rows: u8) {
+  bare = any_logbook(rows % 20).into_text() else panic("it's UTF-8")
+  var writer = csv.Writer.for_programs(',')
+  for row in csv.rows(bare, ',') { writer.write_row(row.map(cell => samples.padded(cell))) }
+  spaced = writer.take_text()
+
+  trace(spaced)
+  expect logbook.parse(spaced) == logbook.parse(bare)
+  expect_same_as_plain(spaced, 1 + rows % 3)
+}
 
 test "a logbook with a byte changed is read or refused as it is there" (rows: u8) {
   var text = any_logbook(1 + rows % 40)

@@ -66,3 +66,16 @@ pub fn telling_dates(pilots: [Pilot], flights: Size) -> List<Date> {
 
   dates
 }
+
+// Unicode's spaces, but for those that end a line of CSV.
+const spaces: List<Char> = List
+  .filled_by(0x3001, code => u32(code))
+  .filter_map(code => Char.of(code))
+  .filter(c => c.is_space() and c != '\n' and c != '\r')
+
+// Puts up to two spaces of any kind on each side.
+pub fn padded(text: Str) -> Text { "{any_spaces()}{text}{any_spaces()}" }
+
+fn any_spaces() -> Text {
+  List.filled_by(Sim.below(3), _ => "{spaces[Sim.below(spaces.size)]}").join("")
+}
