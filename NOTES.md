@@ -24,7 +24,8 @@ SPEC.md leaves these open. Each has the answer that the program gives today.
 ## Other rules
 - A pilot is known by the exact spelling of their name, so "ann" and "Ann" are two pilots. A name
   can't be blank or have a control character.
-- Spaces around a cell are ignored, and so is the case of a column's name. The file is UTF-8.
+- Spaces of any kind around a cell are ignored, no-break ones included, and so is the case of a
+  column's name. A quoted cell's spaces have to be inside its quotes. The file is UTF-8.
 - A date is YYYY-MM-DD, in the years 0 to 9999, with no time zone.
 - A blank count is 0. `instrument_check` is yes, true or 1, or else no, false, 0 or blank, in any case.
 - Two rows that are the same are two flights.

@@ -1,5 +1,6 @@
 // Reads the dates that an auditor asks about, one on each line.
 import time { Date }
+import unicode
 
 pub data BadDate { line: Size }
 
@@ -12,8 +13,9 @@ pub BadDate is Shown {
 pub fn parse(text: Str) -> List<Date> {
   var dates = List<Date>()
   for at, line in text.trim_prefix("\u{feff}").lines() {
-    if line.is_blank() { continue }
-    dates.push(Date.parse(line.trim()) else fail BadDate { line: at + 1 })
+    date = unicode.trim(line)
+    if date.is_empty() { continue }
+    dates.push(Date.parse(date) else fail BadDate { line: at + 1 })
   }
 
   dates

@@ -1,4 +1,5 @@
 // Turns the cells of a row, other than the pilot's name, into the bits of a flights.Code.
+import unicode
 import ./flights { Code, check_bit, loose_bit, max_packed_landings }
 import ./logbook { Columns }
 import ./spellings { Cells, Spellings }
@@ -68,7 +69,7 @@ fn landings_code(landings: u32, shift: Int) -> Code {
 pub data Refused {}
 
 // Returns a cell without the quotes and spaces around it. A quote inside it is still doubled.
-pub fn contents(cell: [u8]) -> [u8] {
-  bytes = cell.trim()
-  bytes.strip_prefix(`"`)?.strip_suffix(`"`)?.trim() else bytes
+pub fn contents(cell: [u8]) -> Str {
+  text = unicode.trim(cell.utf8() else fail Refused {})
+  unicode.trim(text.strip_prefix(`"`)?.strip_suffix(`"`) else text)
 }

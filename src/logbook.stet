@@ -1,6 +1,7 @@
 // Reads a logbook: a CSV file with a header, and a row for each flight in any order.
 import csv
 import time { Date }
+import unicode
 import ./currency { Day }
 
 // `landings` includes the night landings.
@@ -45,9 +46,9 @@ pub fn parse(text: Str) -> List<Pilot> {
 
   var entries_by_name = Map<Text, List<Entry>>()
   while rows.next() {
-    name = rows.row[columns.pilot].trim()
+    name = unicode.trim(rows.row[columns.pilot])
     if not is_name(name) { fail Invalid.bad_row(rows.line, :bad_pilot) }
-    entry = parse_entry(columns, column => rows.row[column].trim().bytes) catch problem {
+    entry = parse_entry(columns, column => unicode.trim(rows.row[column]).bytes) catch problem {
       fail Invalid.bad_row(rows.line, problem)
     }
 
@@ -64,7 +65,7 @@ pub fn parse_header(text: Str) -> Columns { find_columns(open_rows(text).names) 
 
 fn open_rows(text: Str) -> csv.Reader {
   var rows = csv.named_reader(text, ',')
-  rows.rename_columns(name => name.trim().lower_ascii())
+  rows.rename_columns(name => unicode.trim(name).lower_ascii())
   rows
 }
 
@@ -91,7 +92,7 @@ fn find_column(names: [Text], name: Str) -> Size {
 }
 
 // `cell` returns the row's cell in a column, trimmed.
-pub fn parse_entry(columns: Columns, cell: fn(Size) -> [u8]) -> Entry {
+pub fn parse_entry<E>(columns: Columns, cell: fn(Size) -> [u8] fails E) -> Entry {
   day = parse_day(cell(columns.date))
   day_landings = parse_landings(cell(columns.day_landings))
   night_landings = parse_landings(cell(columns.night_landings))

@@ -128,7 +128,7 @@ fn Reader.read_rows(edit self, at: Size, rows: Size) -> Int {
   @pilots.clear()
   @pilots.grow_to(rows, 0)
   @names.translate(cells_of(@text.value, offsets, width, @columns.pilot, 1), edit @pilots, cell => {
-    name = contents(cell).utf8() else fail Refused {}
+    name = contents(cell)
     if name.has('"') {
       number_of(name.replace(`""`, `"`), edit @numbers, edit @high_bytes, edit @section)
     } else {
@@ -158,7 +158,7 @@ fn Reader.read_rows(edit self, at: Size, rows: Size) -> Int {
 fn parse_row(text: Buffer, offsets: [u16], columns: Columns) -> logbook.Entry {
   logbook.parse_entry(
     columns,
-    at => contents(text[Int(offsets[at]) + 1..Int(offsets[at + 1])]),
+    at => contents(text[Int(offsets[at]) + 1..Int(offsets[at + 1])]).bytes,
   ) catch _ {
     fail Refused {}
   }
