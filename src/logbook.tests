@@ -34,6 +34,12 @@ test "the header has to name every column" {
   )
 }
 
+test "columns that are ignored may have the same name" {
+  text = "Time,time,{header}09:00,10:30,Ann,1970-01-01,1,0,no\n"
+  entry = Entry { day: 0, landings: 1, night_landings: 0, is_check: false }
+  expect parse(text) == [Pilot { name: "Ann", entries: [entry] }]
+}
+
 test "a bad row is refused with its line" {
   (row, expected) = each(
     (" ,2024-01-01,1,0,no", Problem.bad_pilot),
