@@ -40,6 +40,11 @@ test "columns that are ignored may have the same name" {
   expect parse(text) == [Pilot { name: "Ann", entries: [entry] }]
 }
 
+test "a column that's used may not be there twice" {
+  name = each("pilot", "Date", " day_landings", "night_landings ", "INSTRUMENT_CHECK")
+  expect parse("{name},{header}") fails csv.ParseError { line: 1, kind: :duplicate_column }
+}
+
 test "a bad row is refused with its line" {
   (row, expected) = each(
     (" ,2024-01-01,1,0,no", Problem.bad_pilot),

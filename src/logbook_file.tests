@@ -125,6 +125,27 @@ test "spaces of any kind around a cell change nothing" (rows: u8) {
   expect_same_as_plain(spaced, 1 + rows % 3)
 }
 
+test "other columns change nothing, whatever they're named and hold" (rows: u8, text: Text) {
+  bare = any_logbook(rows % 20).into_text() else panic("it's UTF-8")
+  var cells = csv.rows(bare, ',')
+  for _ in 0..1 + Sim.below(4) {
+    at = Sim.below(cells[0].size + 1)
+    for edit row in cells {
+      row.insert(at, sim.one_of(["", " ", "Time", "time", "_{text}"]))
+    }
+  }
+
+  var writer = csv.Writer.for_programs(',')
+  for row in cells { writer.write_row(row) }
+  wider = writer.take_text()
+
+  trace(wider)
+  expect logbook.parse(wider) == logbook.parse(bare)
+
+  // The quick reader leaves a header of several lines to the plain parser.
+  if not cells[0].any(name => name.has('\n')) { expect_same_as_plain(wider, 1 + rows % 3) }
+}
+
 test "a logbook with a byte changed is read or refused as it is there" (rows: u8) {
   var text = any_logbook(1 + rows % 40)
   at = text.size - 1 - Sim.below((text.size - 80).clamp(1, 300))
