@@ -26,6 +26,7 @@ SPEC.md leaves these open. Each has the answer that the program gives today.
   can't be blank or have a control character.
 - Spaces of any kind around a cell are ignored, no-break ones included, and so is the case of a
   column's name. A quoted cell's spaces have to be inside its quotes. The file is UTF-8.
+- A logbook that has one of the five columns twice is refused.
 - A date is YYYY-MM-DD, in the years 0 to 9999, with no time zone.
 - A blank count is 0. `instrument_check` is yes, true or 1, or else no, false, 0 or blank, in any case.
 - Two rows that are the same are two flights.

@@ -41,11 +41,15 @@ pub data Columns {
 
 // Returns the pilots in order of name.
 pub fn parse(text: Str) -> List<Pilot> {
-  var rows = open_rows(text)
-  columns = find_columns(rows.names)
+  var rows = csv.reader(text, ',')
+  columns = read_columns(edit rows)
 
   var entries_by_name = Map<Text, List<Entry>>()
   while rows.next() {
+    if rows.row.size != columns.count {
+      fail csv.ParseError { line: rows.line, kind: :wrong_cell_count }
+    }
+
     name = unicode.trim(rows.row[columns.pilot])
     if not is_name(name) { fail Invalid.bad_row(rows.line, :bad_pilot) }
     entry = parse_entry(columns, column => unicode.trim(rows.row[column]).bytes) catch problem {
@@ -61,12 +65,9 @@ pub fn parse(text: Str) -> List<Pilot> {
   pilots
 }
 
-pub fn parse_header(text: Str) -> Columns { find_columns(open_rows(text).names) }
-
-fn open_rows(text: Str) -> csv.Reader {
-  var rows = csv.named_reader(text, ',')
-  rows.rename_columns(name => unicode.trim(name).lower_ascii())
-  rows
+pub fn parse_header(text: Str) -> Columns {
+  var rows = csv.reader(text, ',')
+  read_columns(edit rows)
 }
 
 // Names are printed, so one mustn't be able to start a line or move the terminal's cursor.
@@ -76,19 +77,24 @@ pub fn is_name(text: Str) -> Bool {
   not text.is_empty() and not text.chars.any(c => c.is_unsafe_to_print())
 }
 
-fn find_columns(names: [Text]) -> Columns {
+// Columns that are ignored may have the same name, which csv.named_reader wouldn't allow.
+fn read_columns(edit rows: csv.Reader) -> Columns {
+  if not rows.next() { fail Invalid.missing_column("pilot") }
+  names = rows.row.map(name => unicode.trim(name).lower_ascii())
   Columns {
-    pilot: find_column(names, "pilot"),
-    date: find_column(names, "date"),
-    day_landings: find_column(names, "day_landings"),
-    night_landings: find_column(names, "night_landings"),
-    check: find_column(names, "instrument_check"),
+    pilot: find_column(names, "pilot", rows.line),
+    date: find_column(names, "date", rows.line),
+    day_landings: find_column(names, "day_landings", rows.line),
+    night_landings: find_column(names, "night_landings", rows.line),
+    check: find_column(names, "instrument_check", rows.line),
     count: names.size,
   }
 }
 
-fn find_column(names: [Text], name: Str) -> Size {
-  names.find_where(each_name => each_name == name) else fail Invalid.missing_column(name)
+fn find_column(names: [Text], name: Str, line: Size) -> Size {
+  at = names.find_where(each_name => each_name == name) else fail Invalid.missing_column(name)
+  if names[at + 1..].has(name) { fail csv.ParseError { line, kind: :duplicate_column } }
+  at
 }
 
 // `cell` returns the row's cell in a column, trimmed.
