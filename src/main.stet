@@ -136,6 +136,9 @@ fn build(file: cli.File, out: cli.File) {
 
   claim before io.save(path, _) { last io.is_same_file(path, file.path()) returned false }
 
+  // It doesn't report success unless the index is where it was asked for.
+  claim if succeeds { io.save(out.path(), _) returned _ }
+
   index = index_logbook(file)
   save_index(index.bytes(), out.path(), file.path()) catch io.Error(e) { fail output_lost(e) }
 }
@@ -144,6 +147,8 @@ fn build(file: cli.File, out: cli.File) {
 fn index_logbook(file: cli.File) -> Index { encode_index(file, read_logbook(file)) }
 
 fn save_index(index: [u8], out: Path, source: Path) {
+  claim never uses files except [files.read, io.save]
+
   // The logbook is never written over, under any of its names.
   claim before io.save(path, _) { last io.is_same_file(path, source) returned false }
 
