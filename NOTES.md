@@ -11,6 +11,18 @@ SPEC.md leaves these open. Each has the answer that the program gives today.
 - **How many landings are enough?** Three, and three at night, unless the command line says otherwise.
   A night landing counts toward both.
 - **Is a pilot who meets only some of the three requirements current?** No.
+- **Are two names that look alike one pilot?** Only if they're the same once the spaces around them
+  are dropped. "Zoë" with its accent typed as one character and as two is two pilots, and so is a
+  name with and without a zero-width space. Each has only some of the flights, and there's no
+  warning. The alternatives are to merge such names, or to refuse the logbook.
+- **Should `time` check all that an audit uses?** It checks an index that it has just built, a date
+  at a time. It doesn't open a saved index, or run the sweep that `current` uses for many dates.
+- **Should `time` try only dates that are near a flight?** It doesn't. So one year mistyped as 0202
+  leaves 3 of its 100 dates among forty years of flights, and both the check and the times say
+  little. The alternative is to draw the dates from the flights.
+- **Should a name that begins with `=` be escaped for a spreadsheet?** It's printed as it is, so a
+  spreadsheet that opens the answers may run it as a formula. Escaping would change the name for
+  programs that read them.
 
 ## Rules that must always hold
 1. For every pilot and every date, the index gives the same answer as counting the logbook's entries.

@@ -87,15 +87,15 @@ answers. They cover every logbook, date and minimum, on runs that don't panic or
 - **A pilot is called current exactly when their entries meet the three requirements,** whether for
   one date, for dates far apart, or by the sweep. The lines for many dates have each date in the
   order asked, with the names of just those pilots, in the index's order.
-- **The file keeps the logbook.** `build` saves an index of the flights that it read. If `current`
-  or `status` answers from that file, and it hasn't changed, the verdicts, counts and last checks
-  are those of counting the flights. The head and each part that `build` wrote are accepted when
-  they're read, given names that a logbook may have.
+- **The file keeps the logbook.** A `build` that succeeds has saved an index of the flights that it
+  read, at `--out`. If `current` or `status` answers from that file, and it hasn't changed, the
+  verdicts, counts and last checks are those of counting the flights. The head and each part that
+  `build` wrote are accepted when they're read, given names that a logbook may have.
 - **Indexing fails exactly when** a pilot has more than 4,294,967,295 landings.
 - **The vector scan** that `time` compares with gives the plain scan's answers.
-- **The logbook is left alone.** Only one function changes files, and `build` saves only after
-  finding that the output isn't the same file as the logbook that it was given, and isn't a file
-  that holds anything but an index.
+- **The logbook is left alone.** The program's only change to a file is to save an index. It first
+  checks that `--out` isn't the logbook, and that any file there is empty or begins as an index
+  does.
 
 The claims to read first are in src/main.stet, src/index_reader.stet and src/rosters.stet, and
 `right_answer` in src/report.stet says what the answer has to be. src/tally.stet defines when two
@@ -103,14 +103,16 @@ lists of entries are the same logbook, and src/proofs/ has the layouts and the l
 
 ## What's checked on every run
 All of an index's checksums, and that its parts fill the file. It's proved that a head or a part
-whose checksum is wrong is refused. That damage shows in a checksum is only tested, by flipping each
-bit of three files and cutting them at each byte.
+whose checksum is wrong can't be decoded. That the command then gives no answer at all is only
+tested. So is that damage shows in a checksum, by flipping each bit of three files and cutting them
+at each byte.
 
 ## What's only tested
 - Turning the logbook's text into flights, each under the right name, and refusing a bad row. The
   quick reader is compared with the plain parser, on good logbooks and damaged ones.
 - Reading the command line and the file of dates, and passing on the dates and the minimums.
-- How a name, a date or a row of `status` is spelled, and that the answers' text is what's printed.
+- How a name or a date is spelled, that each of `status`'s figures goes in the right column, and
+  that the answers' text is what's printed.
 - That a whole command succeeds on good input, and doesn't panic.
 - Reading an index that the first version wrote, and that a file which was saved earlier in today's
   layout still opens.
