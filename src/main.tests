@@ -226,6 +226,58 @@ test "a no-break space after a name doesn't make a second pilot" with scenarios 
   })
 }
 
+test "spellings that look the same are one pilot" with scenarios {
+  rows = """
+    Zo\u{eb},2024-01-01,0,2,yes
+    Zoe\u{308},2024-01-02,0,1,no
+    Zoe,2024-01-02,1,0,no
+    Kim\u{a0}Lee,2023-08-31,0,0,yes
+    Kim  Lee,2024-01-02,0,1,no
+    Kim \u{200b} Lee,2024-01-02,0,1,no
+    Kim Lee,2024-01-02,1,1,no
+    \u{feff} Ann\u{200b},2024-01-01,0,1,yes
+    An\u{ad}n\u{2060},2024-01-03,0,2,no
+    ann,2024-01-03,0,3,no
+    E\u{301}mile,2024-01-03,0,3,yes
+
+    """
+
+  standings = """
+    Ann,yes,3,3,2024-01-01,2024-07-31
+    Kim Lee,yes,4,3,2023-08-31,2024-02-29
+    Zoe,no,1,0,,
+    Zo\u{eb},yes,3,3,2024-01-01,2024-07-31
+    ann,no,3,3,,
+    \u{c9}mile,yes,3,3,2024-01-03,2024-07-31
+
+    """
+
+  rosters = """
+    2024-01-02,Kim Lee,Zo\u{eb}
+    2024-01-03,Ann,Kim Lee,Zo\u{eb},\u{c9}mile
+    2024-02-29,Ann,Kim Lee,Zo\u{eb},\u{c9}mile
+    2024-03-01,Ann,Zo\u{eb},\u{c9}mile
+
+    """
+
+  with_tool(() => {
+    write_file("log", header + rows)
+    expect run_command("build log -o index") == CommandResult {}
+    expect run_command("status index 2024-01-03")
+      == CommandResult { stdout: status_header + standings }
+    expect run_command("current index 2024-01-02 2024-01-03 2024-02-29 2024-03-01")
+      == CommandResult { stdout: rosters }
+  })
+}
+
+test "a name with nothing to see is refused" with scenarios {
+  with_tool(() => {
+    write_file("log", header + "Ann,2024-01-01,0,3,yes\n\u{200b} \u{2060},2024-01-02,1,0,no\n")
+    expect run_command("build log -o index")
+      == refusal(1, "log: line 3: the pilot's name is blank or has a control character")
+  })
+}
+
 test "a check whose expiry is past the calendar's end still counts" with scenarios {
   with_tool(() => {
     write_file("log", header + "Ann,9999-12-31,0,3,yes\n")
