@@ -125,6 +125,60 @@ test "spaces of any kind around a cell change nothing" (rows: u8) {
   expect_same_as_plain(spaced, 1 + rows % 3)
 }
 
+// Each is a different pilot, though some look alike. They're in byte order.
+const distinct_names = [
+  "A name that's too long to be remembered, Zo\u{eb}",
+  "Al \"Ace\" Li",
+  "An\u{200d}n",
+  "Ann",
+  "D\u{ed}az, Eva",
+  "Kim Lee",
+  "KimLee",
+  "Nguy\u{1ec5}n",
+  "Zoe",
+  "Zo\u{eb}",
+  "ann",
+  "\u{410}nn",
+  "\u{ae40}",
+  "\u{ff21}nn",
+]
+
+test "each flight counts once for its pilot, however their name is typed" (rows: u8) {
+  var pilots = distinct_names.map(name => logbook.Pilot { name, entries: [] })
+  var writer = csv.Writer.for_programs(',')
+  for day in 0..i32(rows) {
+    edit pilot = pilots[Sim.below(pilots.size)]
+    pilot.entries.push(Entry { day, landings: 1, night_landings: 0, is_check: false })
+    name = sim.one_of([pilot.name, samples.respelled(pilot.name)])
+    writer.write_row([name, "{Date.from_day_number(day)}", "1", "0", "no"])
+  }
+
+  text = header + writer.take_text()
+  trace(text)
+  expect logbook.parse(text) == pilots.filter(pilot => not pilot.entries.is_empty())
+  expect_same_as_plain(text, 1 + rows % 3)
+}
+
+test "a name that's blank or has a control character is refused, however it's typed" (_run: u8) {
+  control = sim.one_of(["\t", "\n", "\u{85}", "\u{2028}", "\u{202e}", "\u{0}"])
+  name = each("", "Kim{control}Lee", "Kim {control} Lee", "\u{200b}{control}Ann")
+  text = "{header}Kim Lee,2024-01-01,1,0,no\n\"{samples.respelled(name)}\",2024-01-01,1,0,no\n"
+  trace(text)
+  expect logbook.parse(text) fails logbook.Invalid.bad_row(3, :bad_pilot)
+  expect_same_as_plain(text, 1)
+}
+
+// The quick reader saves checking a piece for UTF-8 by counting the bytes that its names explain.
+test "no spelling of a name hides bytes that aren't UTF-8" (_run: u8) {
+  name = sim.one_of(["Ann", "Zo\u{eb}", "\u{915}\u{93c}"])
+  spellings = [name, samples.respelled(name), "\u{958}"]
+  rows = List.filled_by(1 + Sim.below(3), _ => "{sim.one_of(spellings)},2024-01-01,1,0,no,")
+  stray = List.filled(each(1..=12), u8(0xff))
+  text = concat([header.trim(), ",remarks\n", rows.join("\n"), stray])
+  trace(text.utf8_lossy())
+  expect read(:memory(text), text.size) is none
+}
+
 test "other columns change nothing, whatever they're named and hold" (rows: u8, text: Text) {
   bare = any_logbook(rows % 20).into_text() else panic("it's UTF-8")
   var cells = csv.rows(bare, ',')

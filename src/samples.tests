@@ -1,6 +1,7 @@
 // Generates logbooks for the tests, favoring the values at which the fast code changes its method.
 import sim
 import time { Date }
+import unicode
 import ./currency { Day, Window }
 import ./flights { Flights, Section, first_packed_day }
 import ./logbook { Entry, Pilot }
@@ -78,4 +79,31 @@ pub fn padded(text: Str) -> Text { "{any_spaces()}{text}{any_spaces()}" }
 
 fn any_spaces() -> Text {
   List.filled_by(Sim.below(3), _ => "{spaces[Sim.below(spaces.size)]}").join("")
+}
+
+// Returns another way to type a name that has single spaces and is in NFC.
+pub fn respelled(name: Str) -> Text {
+  var typed = any_gap(0)
+  for c in name.chars {
+    if c == ' ' {
+      typed.add(any_gap(1))
+    } else {
+      parts = sim.one_of(["{c}", unicode.nfd("{c}")])
+      for part in parts.chars { typed.add("{part}{any_invisible()}") }
+    }
+  }
+
+  padded(typed + any_gap(0))
+}
+
+// Some spaces that a name may have inside it.
+fn any_gap(min_spaces: Size) -> Text {
+  allowed = spaces.filter(c => not c.is_unsafe_to_print())
+  gap = List.filled_by(min_spaces + Sim.below(2), _ => "{sim.one_of(allowed)}{any_invisible()}")
+  any_invisible() + gap.join("")
+}
+
+fn any_invisible() -> Text {
+  if Sim.below(4) > 0 { return "" }
+  sim.one_of(["\u{ad}", "\u{200b}", "\u{2060}", "\u{feff}", "\u{200b}\u{200b}"])
 }
