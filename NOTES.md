@@ -11,10 +11,6 @@ SPEC.md leaves these open. Each has the answer that the program gives today.
 - **How many landings are enough?** Three, and three at night, unless the command line says otherwise.
   A night landing counts toward both.
 - **Is a pilot who meets only some of the three requirements current?** No.
-- **Are two names that look alike one pilot?** Only if they're the same once the spaces around them
-  are dropped. "Zoë" with its accent typed as one character and as two is two pilots, and so is a
-  name with and without a zero-width space. Each has only some of the flights, and there's no
-  warning. The alternatives are to merge such names, or to refuse the logbook.
 - **Should `time` check all that an audit uses?** It checks an index that it has just built, a date
   at a time. It doesn't open a saved index, or run the sweep that `current` uses for many dates.
 - **Should `time` try only dates that are near a flight?** It doesn't. So one year mistyped as 0202
@@ -28,14 +24,15 @@ SPEC.md leaves these open. Each has the answer that the program gives today.
 1. For every pilot and every date, the index gives the same answer as counting the logbook's entries.
 2. An instrument check lasts through the last day of its sixth month, 29 February included, whatever
    day it was flown, and not a day longer.
-3. A flight counts toward a window exactly once, even when several entries share a date.
+3. A flight counts toward a window exactly once, even when several entries share a date, and counts
+   for its pilot under any spelling that gives their name.
 4. Nothing that was flown after a date makes a pilot current on it.
 5. Building the index never changes the logbook's order or contents.
 6. A logbook with a bad row, or a damaged index, is refused. It never gives an answer from a part.
 
 ## Other rules
-- A pilot is known by the exact spelling of their name, so "ann" and "Ann" are two pilots. A name
-  can't be blank or have a control character.
+- A name is refused if README.md's three steps leave it empty, or if it has a control character
+  anywhere but among the spaces around it. So a tab or a line break inside a name isn't a space.
 - Spaces of any kind around a cell are ignored, no-break ones included, and so is the case of a
   column's name. A quoted cell's spaces have to be inside its quotes. The file is UTF-8.
 - A logbook that has one of the five columns twice is refused.

@@ -33,6 +33,17 @@ row for each flight. The rows and columns may be in any order, and other columns
     Ann,no,5,3,2023-08-03,2024-02-29
     Bob,yes,3,3,2023-11-30,2024-05-31
 
+A pilot is known by their name after these steps, and that's the name that is printed and sorted:
+
+1. Drop every soft hyphen, zero-width space, word joiner and byte-order mark (U+00AD, U+200B, U+2060
+   and U+FEFF).
+2. Drop the spaces around it, and turn each run of spaces inside it, of any kind, into one.
+3. Put it in Unicode's composed form, NFC, so that it doesn't matter how an accent was typed.
+
+Nothing else is merged. `ann` and `Ann`, `Zoe` and `Zoë`, and names with a Latin and a Cyrillic `A`
+are different pilots, each with their own flights, and there's no warning. An index keeps the names
+that it was built with, so build an old one again to merge them.
+
 `current` also takes `--dates FILE`, with a date on each line. Both it and `status` take
 `--landings N` and `--night-landings N`, which need no new index. An index doesn't follow its
 logbook, so build it again when that changes.

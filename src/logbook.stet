@@ -44,14 +44,16 @@ pub fn parse(text: Str) -> List<Pilot> {
   var rows = csv.reader(text, ',')
   columns = read_columns(edit rows)
 
-  var entries_by_name = Map<Text, List<Entry>>()
+  var names_by_spelling = Map<Text, Text?>(), entries_by_name = Map<Text, List<Entry>>()
   while rows.next() {
     if rows.row.size != columns.count {
       fail csv.ParseError { line: rows.line, kind: :wrong_cell_count }
     }
 
-    name = unicode.trim(rows.row[columns.pilot])
-    if not is_name(name) { fail Invalid.bad_row(rows.line, :bad_pilot) }
+    spelling = unicode.trim(rows.row[columns.pilot])
+    name = names_by_spelling.get_or_insert_by(spelling, () => parse_name(spelling))
+      else fail Invalid.bad_row(rows.line, :bad_pilot)
+
     entry = parse_entry(columns, column => unicode.trim(rows.row[column]).bytes) catch problem {
       fail Invalid.bad_row(rows.line, problem)
     }
@@ -68,6 +70,20 @@ pub fn parse(text: Str) -> List<Pilot> {
 pub fn parse_header(text: Str) -> Columns {
   var rows = csv.reader(text, ',')
   read_columns(edit rows)
+}
+
+// Returns the name by which a pilot is known, given a trimmed cell, or none if it's refused.
+pub fn parse_name(spelling: Str) -> Text? {
+  // This comes first, or a tab or a line break inside the name would pass as a space.
+  if not is_name(spelling) { return none }
+
+  var visible = ""
+  for c in spelling.chars {
+    if c is not '\u{ad}' | '\u{200b}' | '\u{2060}' | '\u{feff}' { visible.push_char(c) }
+  }
+
+  name = unicode.nfc(unicode.words(visible).join(" "))
+  if name.is_empty() { none } else { name }
 }
 
 // Names are printed, so one mustn't be able to start a line or move the terminal's cursor.

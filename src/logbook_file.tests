@@ -129,8 +129,8 @@ test "spaces of any kind around a cell change nothing" (rows: u8) {
 const distinct_names = [
   "A name that's too long to be remembered, Zo\u{eb}",
   "Al \"Ace\" Li",
-  "An\u{200d}n",
   "Ann",
+  "An\u{200d}n",
   "D\u{ed}az, Eva",
   "Kim Lee",
   "KimLee",
@@ -232,6 +232,12 @@ test "a bad row is refused, even if it looks like one that's been read" {
 
   text = concat(["remarks,", header, good, good, bad])
   expect read_plainly(text) is none
+  expect_same_as_plain(text, 1)
+}
+
+test "a name may be much longer in NFC than it was typed" {
+  text = "{header}{"\u{1d160}".repeat(8000)},2024-01-01,1,0,no\n"
+  expect logbook.parse(text)[0].name.size == 96_000
   expect_same_as_plain(text, 1)
 }
 

@@ -278,6 +278,21 @@ test "a name with nothing to see is refused" with scenarios {
   })
 }
 
+test "an index keeps the names that it was built with" with scenarios {
+  entries: List<logbook.Entry> = [
+    logbook.Entry { day: 0, landings: 3, night_landings: 3, is_check: true },
+  ]
+  names: List<Text> = ["Kim  Lee", "Zoe\u{308}", "Zo\u{eb}", "\u{200b}"]
+  index = Index.of(Flights.of(names.map(name => logbook.Pilot { name, entries })))
+  roster = names.join(",")
+  with_tool(() => {
+    write_file("index", index.bytes())
+    expect run_command("current index 1970-01-01").stdout == "1970-01-01,{roster}\n"
+    expect run_command("current index 1970-01-01 1970-01-02").stdout
+      == "1970-01-01,{roster}\n1970-01-02,{roster}\n"
+  })
+}
+
 test "a check whose expiry is past the calendar's end still counts" with scenarios {
   with_tool(() => {
     write_file("log", header + "Ann,9999-12-31,0,3,yes\n")

@@ -12,9 +12,9 @@ pub type Reader {
   offsets: Box<Offsets> = Box.of([u16(0); max_piece_size + 2 * padding]),
   names: Spellings<4> = Spellings.new<4>(),
   fields: List<Field>,
-  numbers: Map<Text, u32> = Map(),
-  high_bytes: List<u16> = [],  // for each pilot, how many bytes of their name aren't ASCII
-  pilots: List<u32> = [],      // for each of the rows at hand
+  numbers: Map<Text, u32> = Map(),  // by each pilot's name, and by their other spellings
+  high_bytes: List<Size> = [],      // for each pilot, the fewest non-ASCII bytes in any of those
+  pilots: List<u32> = [],           // for each of the rows at hand
   codes: List<Code> = [],
   section: Section,
 }
@@ -70,7 +70,7 @@ pub fn Reader.read_piece(edit self, size: Size, is_last: Bool) -> Size {
   min(rows_end, filled) - start
 }
 
-// Returns the number of lines, and how many bytes of their names aren't ASCII.
+// Returns the number of lines, and a lower bound on how many bytes of their names aren't ASCII.
 fn Reader.read_lines(edit self, count: Size, line_ends: Size) -> (Int, Int) {
   if count > 0 and are_all_rows(@text.value, @offsets.value[..=count], @columns.count, line_ends) {
     return (line_ends, @read_rows(0, line_ends))
@@ -121,7 +121,7 @@ fn Reader.is_blank_line(self, at: Size) -> Bool {
   line == "\n" or line == "\r\n"
 }
 
-// Returns how many bytes of the rows' names aren't ASCII.
+// Returns a lower bound on how many bytes of the rows' names aren't ASCII.
 fn Reader.read_rows(edit self, at: Size, rows: Size) -> Int {
   width = @columns.count
   offsets = @offsets.value[at..=at + rows * width]
@@ -171,16 +171,22 @@ fn cells_of(text: Buffer, offsets: [u16], width: Size, first: Size, count: Size)
 }
 
 fn number_of(
-  name: Str,
+  spelling: Str,
   edit numbers: Map<Text, u32>,
-  edit high_bytes: List<u16>,
+  edit high_bytes: List<Size>,
   edit section: Section,
 ) -> u32 {
-  if numbers.get(name) is some(number) { return number }
-  if not logbook.is_name(name) { fail Refused {} }
+  if numbers.get(spelling) is some(number) { return number }
 
-  number = section.add_pilot(name)
-  numbers[name] = number
-  high_bytes.push(u16(name.bytes.count(byte => byte >= 0x80)))
+  name = logbook.parse_name(spelling) else fail Refused {}
+  number = numbers.get_or_insert_by(name, () => {
+    high_bytes.push(count_high_bytes(name))
+    section.add_pilot(name)
+  })
+
+  numbers[spelling] = number
+  high_bytes[number] = min(high_bytes[number], count_high_bytes(spelling))
   number
 }
+
+fn count_high_bytes(text: Str) -> Size { text.bytes.count(byte => byte >= 0x80) }
