@@ -19,6 +19,12 @@ test "the dates run evenly from the first flight to the last, with no repeats" {
   expect sampled_days([], 100).is_empty()
 }
 
+test "one mistyped year leaves nearly all of the dates among forty years of flights" {
+  mistyped = currency.day_of(Date { year: 202, month: 3, day: 4 })
+  monthly: List<Day> = List.filled_by(480, month => i32(30 * month))
+  expect sampled_days(monthly + [mistyped], 100).count(day => day >= 0) == 99
+}
+
 fn first_days(count: Size) -> List<Date> { List.filled_by(count, day => Date.from_day_number(day)) }
 
 test "every date is in a round, and in just one if there are enough to go round" {

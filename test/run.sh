@@ -70,6 +70,16 @@ expect_text out 'The index and the scan agree on 166 dates.'
 expect_text out 'against scan'
 [ -z "$(tail -c 1 out)" ] || { echo 'the last line has no newline'; exit 1; }
 
+# A mistyped year doesn't draw the dates away from the flights. There are 90 and then 31.
+cat > mistyped.csv <<'END'
+pilot,date,day_landings,night_landings,instrument_check
+Ann,0202-03-04,1,0,no
+Ann,2024-01-01,0,3,yes
+Bob,2024-01-31,0,0,no
+END
+expect_exit 0 "$PROGRAM" time mistyped.csv --samples 1000
+expect_text out 'The index and the scan agree on 121 dates.'
+
 expect_exit 2 "$PROGRAM" build missing -o log.index
 expect_text err 'no such file or folder'
 
