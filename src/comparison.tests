@@ -1,6 +1,7 @@
 import ./currency { Day }
 import ./index_file { Index }
 import ./logbook
+import ./samples
 
 fn flying_on(days: [Day]) -> Flights {
   entries = days.map(day => logbook.Entry { day, landings: 1, night_landings: 0, is_check: false })
@@ -23,6 +24,40 @@ test "one mistyped year leaves nearly all of the dates among forty years of flig
   mistyped = currency.day_of(Date { year: 202, month: 3, day: 4 })
   monthly: List<Day> = List.filled_by(480, month => i32(30 * month))
   expect sampled_days(monthly + [mistyped], 100).count(day => day >= 0) == 99
+}
+
+test "the dates are spread evenly over just the days that have a flight in their window" (run: u8) {
+  pilots = samples.any_pilots(1 + run % 3, 1 + run % 70)
+  flown = pilots.flat_map(pilot => pilot.entries.map(entry => Int(entry.day)))
+  last = flown.max() else panic("each pilot has a flight")
+  var allowed = flown.flat_map(day => List.filled_by(90, later => day + later)).sorted()
+  allowed.dedup()
+  allowed.retain(day => day <= last)
+
+  count = each(1, 2, 100, allowed.size, allowed.size + 1)
+  dates = sample_dates(samples.in_sections(pilots, 1 + run % 4), count)
+  days = dates.map(date => Int(date.day_number())).sorted()
+  expect days.all(day => flown.any(flight => 0 <= day - flight < 90))
+  expect days.size == min(count, allowed.size) and days.last() == last
+
+  // Each is less than one allowed day from its exact share of the way.
+  steps = days.size - 1
+  for step, day in days[..steps] {
+    at = allowed.partition_point(earlier => earlier < day)
+    expect (at * steps - (allowed.size - 1) * step).abs() < steps
+  }
+}
+
+test "a logbook with no gap has its dates spread over the calendar" (gaps: List<u8>, count: u8) {
+  var days: List<Day> = [0], last: Day = 0
+  for gap in gaps {
+    last += 90 - gap % 91
+    days.push(last)
+  }
+
+  steps = min(Int(count), Int(last))
+  expect sampled_days(days, Int(count) + 1)
+    == List.filled_by(steps + 1, step => last - last * step / max(steps, 1)).sorted()
 }
 
 fn first_days(count: Size) -> List<Date> { List.filled_by(count, day => Date.from_day_number(day)) }
