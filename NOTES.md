@@ -13,9 +13,6 @@ SPEC.md leaves these open. Each has the answer that the program gives today.
 - **Is a pilot who meets only some of the three requirements current?** No.
 - **Should `time` check all that an audit uses?** It checks an index that it has just built, a date
   at a time. It doesn't open a saved index, or run the sweep that `current` uses for many dates.
-- **Should `time` try only dates that are near a flight?** It doesn't. So one year mistyped as 0202
-  leaves 3 of its 100 dates among forty years of flights, and both the check and the times say
-  little. The alternative is to draw the dates from the flights.
 - **Should a name that begins with `=` be escaped for a spreadsheet?** It's printed as it is, so a
   spreadsheet that opens the answers may run it as a formula. Escaping would change the name for
   programs that read them.
@@ -29,6 +26,7 @@ SPEC.md leaves these open. Each has the answer that the program gives today.
 4. Nothing that was flown after a date makes a pilot current on it.
 5. Building the index never changes the logbook's order or contents.
 6. A logbook with a bad row, or a damaged index, is refused. It never gives an answer from a part.
+7. Every date that `time` tries has a flight in its ninety-day window.
 
 ## Other rules
 - A name is refused if README.md's three steps leave it empty, or if it has a control character
@@ -49,5 +47,6 @@ SPEC.md leaves these open. Each has the answer that the program gives today.
   index whose first line is damaged has to be removed by hand.
 - An index that the first version wrote still opens, though more slowly. That version can't open a
   new one.
-- `time` spreads its dates evenly from the first flight to the last, and refuses a logbook with none.
+- `time` counts a flight with no landings when it picks its dates, and always tries the last flight's
+  day. It refuses a logbook with no flights.
 - `time` shares its dates out among 18 or more rounds, and times and checks every one of them.

@@ -50,7 +50,9 @@ logbook, so build it again when that changes.
 
 `tmp/currency time example/logbook.csv` answers 100 dates (or `--samples N`) both from the index and
 by a plain scan of every entry, checks that the two agree, and shows how long each took. Both use
-every core on a large logbook.
+every core on a large logbook. The dates are spread evenly over the days, from the first flight
+through the last, that have a flight by some pilot in their ninety days. If there are no more of
+those than were asked for, it tries them all.
 
 The exit code is 1 for a bad logbook, index or file of dates, 2 for a wrong command line, a file
 that can't be read or an `--out` that holds something other than an index, 3 if output couldn't be

@@ -3,25 +3,44 @@ import parallel
 import random
 import time { Date }
 import extra/timing
-import ./currency { Standing, Window }
+import ./currency { Day, Standing, Window, landing_days }
 import ./fleet
 import ./fleet_scan
 import ./flights { Flights }
 
 pub type DateCount = Int where 1 <= it <= 3_652_425  // The calendar has no more days than this.
 
-// Returns `count` dates spread evenly from the first flight to the last, or every one of those days
+// Returns `count` dates spread evenly over the days that are worth trying, or every one of those
 // if there are fewer. They're shuffled, so that one lookup doesn't warm the cache for the next.
 pub fn sample_dates(logbook: Flights, count: DateCount) -> List<Date> {
-  (first, last) = logbook.span() else return []
-  steps = min(count - 1, Int(last) - first)
+  days = days_to_try(logbook.days_flown())
+  if days.is_empty() { return [] }
+
+  last = days.size - 1
+  steps = min(count - 1, last)
   var dates = List.filled_by(steps + 1, step => {
-    Date.from_day_number(last - (Int(last) - first) * step / max(steps, 1))
+    Date.from_day_number(days[last - last * step / max(steps, 1)])
   })
 
   var rng = random.new(1)
   rng.shuffle(edit dates)
   dates
+}
+
+// Returns the days from the first flight through the last that have a flight in their window.
+fn days_to_try(flown: [Day]) -> List<Day> {
+  var days = List<Day>()
+  for at, flight in flown {
+    end = if flown.get(at + 1) is some(next) {
+      min(next, flight + landing_days)
+    } else {
+      flight + 1
+    }
+
+    for day in flight..end { days.push(day) }
+  }
+
+  days
 }
 
 // Some pilot's counts or last check differ on this date.

@@ -2,6 +2,7 @@
 // with another, since the plain scan has to see each one.
 part proofs/flights
 
+import parallel
 import ./currency { Day }
 import ./logbook { Entry }
 import ./tally { Kind, Logged, Query, has_check_on }
@@ -392,29 +393,25 @@ pub fn Flights.of(pilots: [logbook.Pilot]) -> Flights {
 
 pub fn Flights.entry_count(self) -> Int { @sections.sum(section => section.entry_count) }
 
-// Returns the days of the first flight and the last, unless there are none.
-pub fn Flights.span(self) -> (Day, Day)? {
-  var ends = List<Day>()
-  for section in @sections {
-    if not section.days.is_empty() {
-      (first, last) = packed_span(section.days)
-      ends.extend([unpack_day(first), unpack_day(last)])
-    }
-
-    for share in section.shares {
-      for entry in share.loose { ends.push(entry.day) }
-    }
-  }
-
-  (try ends.min(), try ends.max())
+// Returns each day on which any pilot has a flight, even one with no landings, in order.
+pub fn Flights.days_flown(self) -> List<Day> {
+  var days = parallel.map(@sections, section => section.days_flown()).flatten()
+  days.sort()
+  days.dedup()
+  days
 }
 
-simd fn packed_span(days: [u16]) -> (u16, u16) {
-  var first = u16.max_value(), last = u16(0)
-  for day in days {
-    first = min(first, day)
-    last = max(last, day)
+// These are in no order, and may be repeated.
+fn Section.days_flown(self) -> List<Day> {
+  var is_flown = [false; 1 << 16], days = List<Day>()
+  for day in @days { is_flown[day] = true }
+  for day in 0..is_flown.size {
+    if is_flown[day] { days.push(unpack_day(u16(day))) }
   }
 
-  (first, last)
+  for share in @shares {
+    for entry in share.loose { days.push(entry.day) }
+  }
+
+  days
 }

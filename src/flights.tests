@@ -21,11 +21,11 @@ test "the packed days begin in 1920, and a flight is loose only if it has to be"
   expect unpack(section.days[0], section.counts[0]) == most
 }
 
-test "sections join into the logbook's pilots, entries and span" (count: u8) {
+test "sections join into the logbook's pilots, entries and days" (count: u8) {
   pilots = samples.any_pilots(count % 5, 150)
   joined = samples.in_sections(pilots, 1 + count % 3)
   days = pilots.flat_map(pilot => pilot.entries.map(entry => entry.day))
   expect joined.pilots.map(pilot => pilot.name) == pilots.map(pilot => pilot.name)
   expect joined.entry_count() == days.size
-  expect joined.span()?.0 == days.min() and joined.span()?.1 == days.max()
+  expect joined.days_flown() == Set.of(days).keys().sorted()
 }

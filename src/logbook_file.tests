@@ -46,7 +46,7 @@ fn expect_same_as_plain(text: [u8], sections: Size) {
   quickly = read_in_sections(:memory(text), text.size, sections)
   plainly = read_plainly(text)
   expect quickly.map(flights => summary(flights)) == plainly.map(flights => summary(flights))
-  expect quickly?.span() == plainly?.span()
+  expect quickly?.days_flown() == plainly?.days_flown()
 }
 
 // Some of these differ only in their last byte, on each side of the sizes that can be remembered.

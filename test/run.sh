@@ -66,7 +66,7 @@ fi
 
 expect_exit 0 "$PROGRAM" time log.csv --samples 1000
 expect_text out 'Logbook: 2 entries, 1 pilot'
-expect_text out 'The index and the scan agree on 166 dates.'
+expect_text out 'The index and the scan agree on 91 dates.'
 expect_text out 'against scan'
 [ -z "$(tail -c 1 out)" ] || { echo 'the last line has no newline'; exit 1; }
 
