@@ -1,21 +1,7 @@
 # Notes
 
 ## Open questions
-SPEC.md leaves these open. Each has the answer that the program gives today.
-
-- **Is the date itself one of the ninety days?** Yes. The window is the date and the 89 days before
-  it, so a landing on 1 January 2023 counts from that day through 31 March. An operator who counts
-  90 whole days back would allow one day more. The shorter window never calls a lapsed pilot current.
-- **Is the month of the check one of the six?** No, as is usual in aviation. A check on any day of
-  August counts from that day through the last day of February.
-- **How many landings are enough?** Three, and three at night, unless the command line says otherwise.
-  A night landing counts toward both.
-- **Is a pilot who meets only some of the three requirements current?** No.
-- **Should `time` check all that an audit uses?** It checks an index that it has just built, a date
-  at a time. It doesn't open a saved index, or run the sweep that `current` uses for many dates.
-- **Should a name that begins with `=` be escaped for a spreadsheet?** It's printed as it is, so a
-  spreadsheet that opens the answers may run it as a formula. Escaping would change the name for
-  programs that read them.
+None.
 
 ## Rules that must always hold
 1. For every pilot and every date, the index gives the same answer as counting the logbook's entries.
@@ -26,13 +12,22 @@ SPEC.md leaves these open. Each has the answer that the program gives today.
 4. Nothing that was flown after a date makes a pilot current on it.
 5. Building the index never changes the logbook's order or contents.
 6. A logbook with a bad row, or a damaged index, is refused. It never gives an answer from a part.
-7. Every date that `time` tries has a flight in its ninety-day window.
+7. A row that's skipped never held anything.
+8. Every date that `time` tries has a flight in its ninety-day window.
 
 ## Other rules
+- The date is one of its own ninety days, so a landing on 1 January 2023 counts from that day through
+  31 March. A night landing counts toward both minimums.
+- A check's month isn't one of its six, so one on any day of August counts from that day through the
+  last day of February.
 - A name is refused if README.md's three steps leave it empty, or if it has a control character
   anywhere but among the spaces around it. So a tab or a line break inside a name isn't a space.
 - Spaces of any kind around a cell are ignored, no-break ones included, and so is the case of a
   column's name. A quoted cell's spaces have to be inside its quotes. The file is UTF-8.
+- After the header, a row whose cells are all empty or only spaces is skipped, however many it has
+  and whether or not they're quoted. It isn't an entry, but it counts in the line numbers of
+  messages. A row with anything else in any cell, even a zero-width space or in a column that's
+  ignored, has to be a flight.
 - A logbook that has one of the five columns twice is refused.
 - A date is YYYY-MM-DD, in the years 0 to 9999, with no time zone.
 - A blank count is 0. `instrument_check` is yes, true or 1, or else no, false, 0 or blank, in any case.
@@ -50,3 +45,4 @@ SPEC.md leaves these open. Each has the answer that the program gives today.
 - `time` counts a flight with no landings when it picks its dates, and always tries the last flight's
   day. It refuses a logbook with no flights.
 - `time` shares its dates out among 18 or more rounds, and times and checks every one of them.
+- `time` checks an index that it has just built, a date at a time. It doesn't open a saved one.

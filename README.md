@@ -44,6 +44,9 @@ Nothing else is merged. `ann` and `Ann`, `Zoe` and `Zoë`, and names with a Lati
 are different pilots, each with their own flights, and there's no warning. An index keeps the names
 that it was built with, so build an old one again to merge them.
 
+**A name that begins with `=` is printed as it is,** so a spreadsheet that opens the answers may run
+it as a formula. If you don't trust a logbook, import its answers as text.
+
 `current` also takes `--dates FILE`, with a date on each line. Both it and `status` take
 `--landings N` and `--night-landings N`, which need no new index. An index doesn't follow its
 logbook, so build it again when that changes.
