@@ -11,7 +11,8 @@ NOTES.md has the choices behind these rules.
 
 ## Running it
 Build it with `stet build -o tmp/currency`. A logbook is a CSV file with these five columns, and a
-row for each flight. The rows and columns may be in any order, and other columns are ignored.
+row for each flight. The rows and columns may be in any order, and other columns are ignored. So
+are blank rows after the header, such as a spreadsheet's `,,,,`.
 
     $ cat example/logbook.csv
     pilot,date,day_landings,night_landings,instrument_check

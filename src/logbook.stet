@@ -1,4 +1,5 @@
-// Reads a logbook: a CSV file with a header, and a row for each flight in any order.
+// Reads a logbook: a CSV file with a header, and a row for each flight in any order. Rows
+// with nothing in them are skipped.
 import csv
 import time { Date }
 import unicode
@@ -46,6 +47,7 @@ pub fn parse(text: Str) -> List<Pilot> {
 
   var names_by_spelling = Map<Text, Text?>(), entries_by_name = Map<Text, List<Entry>>()
   while rows.next() {
+    if rows.row.all(cell => unicode.trim(cell).is_empty()) { continue }
     if rows.row.size != columns.count {
       fail csv.ParseError { line: rows.line, kind: :wrong_cell_count }
     }

@@ -34,6 +34,10 @@ test "the header has to name every column" {
   )
 }
 
+test "a blank row isn't skipped before the header" {
+  expect parse(",,,,\n{header}") fails Invalid.missing_column("pilot")
+}
+
 test "columns that are ignored may have the same name" {
   text = "Time,time,{header}09:00,10:30,Ann,1970-01-01,1,0,no\n"
   entry = Entry { day: 0, landings: 1, night_landings: 0, is_check: false }

@@ -179,6 +179,61 @@ test "no spelling of a name hides bytes that aren't UTF-8" (_run: u8) {
   expect read(:memory(text), text.size) is none
 }
 
+fn any_blank_row(width: Size) -> List<Text> {
+  size = sim.one_of([width, 1 + Sim.below(2 * width)])
+  List.filled_by(size, _ => {
+    spaces = samples.padded("")
+    sim.one_of(["", "", spaces, `""`, "\"{spaces}\"", "\"\r\n\""])
+  })
+}
+
+// Returns a logbook's lines, with blank rows here and there after the header.
+fn with_blank_rows(rows: [List<Text>]) -> List<Text> {
+  var lines = List<Text>(), writer = csv.Writer.for_programs(',', line_ending: :lf)
+  for row in rows {
+    writer.write_row(row)
+    lines.push(writer.take_text().trim_suffix("\n"))
+    for _ in 0..sim.one_of([0, 0, 1, 3]) { lines.push(any_blank_row(row.size).join(",")) }
+  }
+
+  lines
+}
+
+fn expect_blank_rows_skipped(rows: Size, sections: Size) {
+  bare = any_logbook(rows).into_text() else panic("it's UTF-8")
+  ending = sim.one_of(["\n", "\r\n"])
+  lines = with_blank_rows(csv.rows(bare, ','))
+  text = lines.join(ending) + if lines.size == 1 or Sim.below(2) == 0 { ending } else { "" }
+  expect logbook.parse(text) == logbook.parse(bare)
+  expect_same_as_plain(text, sections)
+}
+
+test "blank rows of any width change nothing" (rows: u8) {
+  expect_blank_rows_skipped(rows % 20, 1 + rows % 3)
+}
+
+test "nor do they in a logbook of several pieces" { expect_blank_rows_skipped(1500, each(1, 2)) }
+
+test "a row with anything in any cell isn't skipped" (rows: u8) {
+  cells = csv.rows(any_logbook(rows % 10).utf8_lossy(), ',')
+  var lines = with_blank_rows(cells), row = any_blank_row(cells[0].size)
+  row[Sim.below(row.size)] =
+    each("x", "0", "2024-01-01", "\u{200b}", "\u{feff}", "\u{0}", `","`, `""""`)
+  at = 1 + Sim.below(lines.size)
+  lines.insert(at, row.join(","))
+
+  text = lines.join("\n")
+  trace(text)
+  line = 2 + lines[..at].join("\n").count("\n")
+  if row.size == cells[0].size {
+    expect logbook.parse(text) fails logbook.Invalid.bad_row(line, _)
+  } else {
+    expect logbook.parse(text) fails csv.ParseError { line, kind: :wrong_cell_count }
+  }
+
+  expect_same_as_plain(text, 1 + rows % 3)
+}
+
 test "other columns change nothing, whatever they're named and hold" (rows: u8, text: Text) {
   bare = any_logbook(rows % 20).into_text() else panic("it's UTF-8")
   var cells = csv.rows(bare, ',')
@@ -202,6 +257,10 @@ test "other columns change nothing, whatever they're named and hold" (rows: u8, 
 
 test "a logbook with a byte changed is read or refused as it is there" (rows: u8) {
   var text = any_logbook(1 + rows % 40)
+  if each(false, true) {
+    text = with_blank_rows(csv.rows(text.utf8_lossy(), ',')).join("\n").into_bytes()
+  }
+
   at = text.size - 1 - Sim.below((text.size - 80).clamp(1, 300))
   byte = sim.one_of([u8(0), 0xff, 0xc3, '"', '\r', '\n', ',', ' ', '\t', '9', '-', 'x'])
   match Sim.below(3) {
@@ -228,6 +287,9 @@ test "a bad row is refused, even if it looks like one that's been read" {
     concat(["x,,2024-01-01,1,0,no\n"]),
     concat(["x,Zoë,,1,0,no\n"]),
     concat([[u8(0xff)], good]),
+    concat([[u8(0xff)], ",,,,,\n"]),
+    concat([" \n", "Zoë,2024-01-01,1,0,no\n"]),
+    concat(["x,Zoë,2024-01-01\n", ",,\n"]),
   )
 
   text = concat(["remarks,", header, good, good, bad])

@@ -293,6 +293,32 @@ test "an index keeps the names that it was built with" with scenarios {
   })
 }
 
+test "a spreadsheet's blank rows are skipped, and still count as lines" with scenarios {
+  columns = "{header.trim()},remarks"
+  flight = "Ann,2024-01-01,0,2,yes,"
+  lines: List<Text> = [
+    columns,
+    ",,,,,",
+    flight,
+    `"",""," ","","",""`,
+    " , ,\u{a0}",
+    flight,
+    "  ",
+    ",,,,,,,,",
+    ",,,,,",
+  ]
+  with_tool(() => {
+    write_file("log", lines.join("\r\n"))
+    expect run_command("build log -o index") == CommandResult {}
+    expect run_command("status index 2024-03-30").stdout
+      == status_header + "Ann,yes,4,4,2024-01-01,2024-07-31\n"
+
+    write_file("log", "{columns}\nAnn,2024-01-01,0,3,yes,\n,,,,,\n,,,,,three more at night\n")
+    expect run_command("build log -o index")
+      == refusal(1, "log: line 4: the pilot's name is blank or has a control character")
+  })
+}
+
 test "a check whose expiry is past the calendar's end still counts" with scenarios {
   with_tool(() => {
     write_file("log", header + "Ann,9999-12-31,0,3,yes\n")
@@ -305,7 +331,7 @@ test "a check whose expiry is past the calendar's end still counts" with scenari
 // Time is simulated here, so test/run.sh tries the timing itself.
 test "time needs some flights and some dates" with scenarios {
   with_tool(() => {
-    write_file("empty", header)
+    write_file("empty", header + each("", ",,,,\n,,,,\n"))
     expect run_command("time empty") == refusal(1, "empty: there are no flights to time")
     expect run_command("time log --samples 0").exit_code == 2
   })

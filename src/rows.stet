@@ -72,21 +72,23 @@ pub fn Reader.read_piece(edit self, size: Size, is_last: Bool) -> Size {
 
 // Returns the number of lines, and a lower bound on how many bytes of their names aren't ASCII.
 fn Reader.read_lines(edit self, count: Size, line_ends: Size) -> (Int, Int) {
-  if count > 0 and are_all_rows(@text.value, @offsets.value[..=count], @columns.count, line_ends) {
-    return (line_ends, @read_rows(0, line_ends))
+  // A blank line may have as many cells as a row, and then it's only noticed for lacking a name.
+  if count > 0
+      and are_all_rows(@text.value, @offsets.value[..=count], @columns.count, line_ends)
+      and @read_rows(0, line_ends) is some(high_bytes) {
+    return (line_ends, high_bytes)
   }
 
   var at: Size = 0, lines = 0, high_bytes = 0
   while at < count {
-    rows = count_rows(@text.value, @offsets.value[at..=count], @columns.count)
+    rows = count_rows(@text.value, @offsets.value[at..=count], @columns)
     if rows > 0 {
-      high_bytes += @read_rows(at, rows)
+      high_bytes += @read_rows(at, rows) else fail Refused {}
       lines += rows
       at += rows * @columns.count
     } else {
-      if not @is_blank_line(at) { fail Refused {} }
+      at += count_blank_cells(@text.value, @offsets.value[at..=count]) else fail Refused {}
       lines += 1
-      at += 1
     }
   }
 
@@ -105,24 +107,36 @@ fn are_all_rows(text: Buffer, offsets: [u16], width: Size, line_ends: Size) -> B
 }
 
 // Counts the rows until one doesn't have an LF after its last cell, or is a blank line.
-fn count_rows(text: Buffer, offsets: [u16], width: Size) -> Size {
+fn count_rows(text: Buffer, offsets: [u16], columns: Columns) -> Size {
   var rows: Size = 0, at: Size = 0
-  while at + width < offsets.size and text[offsets[at + width]] == '\n' {
-    if text[offsets[at + 1]] == '\n' { break }
+  while at + columns.count < offsets.size and text[offsets[at + columns.count]] == '\n' {
+    // One byte from the middle of its date is nearly always enough to show that a row isn't blank.
+    middle = (Int(offsets[at + columns.date]) + offsets[at + columns.date + 1]) / 2
+    if text[middle] is not '-'..='9' and count_blank_cells(text, offsets[at..]) is not none {
+      break
+    }
+
     rows += 1
-    at += width
+    at += columns.count
   }
 
   rows
 }
 
-fn Reader.is_blank_line(self, at: Size) -> Bool {
-  line = @text.value[Int(@offsets.value[at]) + 1..=Int(@offsets.value[at + 1])]
-  line == "\n" or line == "\r\n"
+// Returns how many cells the first line has, or none if there's more than spaces in any of them.
+fn count_blank_cells(text: Buffer, offsets: [u16]) -> Size? {
+  for at in 1..offsets.size {
+    cell = text[Int(offsets[at - 1]) + 1..Int(offsets[at])]
+    if not (cell.is_empty() or cell == "\r" or contents(cell).is_empty()) { return none }
+    if text[offsets[at]] == '\n' { return at }
+  }
+
+  panic("the offsets end with an LF")
 }
 
-// Returns a lower bound on how many bytes of the rows' names aren't ASCII.
-fn Reader.read_rows(edit self, at: Size, rows: Size) -> Int {
+// Returns a lower bound on how many bytes of the rows' names aren't ASCII. If any row lacks a good
+// name, it adds no flight and returns none.
+fn Reader.read_rows(edit self, at: Size, rows: Size) -> Int? {
   width = @columns.count
   offsets = @offsets.value[at..=at + rows * width]
   @pilots.clear()
@@ -134,7 +148,9 @@ fn Reader.read_rows(edit self, at: Size, rows: Size) -> Int {
     } else {
       number_of(name, edit @numbers, edit @high_bytes, edit @section)
     }
-  })
+  }) catch _ {
+    return none
+  }
 
   @codes.clear()
   @codes.grow_to(rows, 0)
