@@ -79,6 +79,9 @@ pub fn parse_name(spelling: Str) -> Text? {
   // This comes first, or a tab or a line break inside the name would pass as a space.
   if not is_name(spelling) { return none }
 
+  // Most names need none of the steps below.
+  if spelling.is_ascii() and not spelling.contains("  ") { return spelling }
+
   var visible = ""
   for c in spelling.chars {
     if c is not '\u{ad}' | '\u{200b}' | '\u{2060}' | '\u{feff}' { visible.push_char(c) }

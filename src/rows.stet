@@ -200,8 +200,11 @@ fn number_of(
     section.add_pilot(name)
   })
 
-  numbers[spelling] = number
-  high_bytes[number] = min(high_bytes[number], count_high_bytes(spelling))
+  if spelling != name {
+    numbers[spelling] = number
+    high_bytes[number] = min(high_bytes[number], count_high_bytes(spelling))
+  }
+
   number
 }
 
