@@ -125,8 +125,9 @@ tested. So is that damage shows in a checksum, by flipping each bit of three fil
 at each byte.
 
 ## What's only tested
-- Turning the logbook's text into flights, each under the right name, and refusing a bad row. The
-  quick reader is compared with the plain parser, on good logbooks and damaged ones.
+- Turning the logbook's text into flights, each under the right name however it was spelled,
+  skipping just the blank rows, and refusing a bad row. The quick reader is compared with the plain
+  parser, on good logbooks and damaged ones.
 - Reading the command line and the file of dates, and passing on the dates and the minimums.
 - How a name or a date is spelled, that each of `status`'s figures goes in the right column, and
   that the answers' text is what's printed.
@@ -135,8 +136,8 @@ at each byte.
   layout still opens.
 - That the logbook is safe under a link's name or through a pipe, and that a crash leaves the old
   index or the new.
-- That `time` picks its dates, compares every answer and reports the timing. It times each date by
-  itself, so it doesn't run the sweep.
+- That `time` spreads its dates over the days with a flight in their window, compares every answer
+  and reports the timing. It times each date by itself, so it doesn't run the sweep.
 
 The whole program is also compared with two independent models, one of them on every date of forty
 years for 100 pilots.
