@@ -14,6 +14,11 @@ None.
 6. A logbook with a bad row, or a damaged index, is refused. It never gives an answer from a part.
 7. A row that's skipped never held anything.
 8. Every date that `time` tries has a flight in its ninety-day window.
+9. From a pilot's first flight on, each day of a period is either one on which `current` lists them,
+   or in exactly one of their lapses, and never both.
+10. Every day of a period on which a pilot flew and wasn't current is reported, exactly once, even if
+    the flight had no landings and no check.
+11. Nothing flown after a period changes any row of its report.
 
 ## Other rules
 - The date is one of its own ninety days, so a landing on 1 January 2023 counts from that day through
@@ -34,14 +39,19 @@ None.
 - Two rows that are the same are two flights.
 - Pilots are listed in byte order of their names. Dates are answered in the order given, with those
   on the command line first, and a repeated date is answered again.
-- `--dates` may be given for several files. If any other option is repeated, its last value is used.
+- `--dates` and `--pilot` may be given several times. If any other option is repeated, its last value
+  is used.
 - A minimum of 0 waives that requirement. The instrument check can't be waived.
 - `status` shows the last check even after it has expired, and shows an expiry past the end of the
   calendar as "after 9999".
 - `build` replaces the file that `--out` names only if it's empty or begins as an index does. So an
   index whose first line is damaged has to be removed by hand.
-- An index that the first version wrote still opens, though more slowly. That version can't open a
-  new one.
+- `current` and `status` still answer from an index that an earlier version wrote, though more slowly
+  from the first version's. `lapses` refuses one. Earlier versions can't open a new index.
+- `lapses` checks the period, then the whole index, and then the names, so a damaged or old index
+  exits with 1 whatever `--pilot` says. Its message has every unknown name, as it was typed.
+- A `--pilot` name that a logbook couldn't have, such as a blank one, isn't in the index. A pilot whose
+  first flight is after the period is, and has no rows.
 - `time` counts a flight with no landings when it picks its dates, and always tries the last flight's
   day. It refuses a logbook with no flights.
 - `time` shares its dates out among 18 or more rounds, and times and checks every one of them.
