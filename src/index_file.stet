@@ -30,7 +30,7 @@ data Directory { pilots: List<Listing> }
 data Listing {
   pilot: SavedPilot,
   first_word: u16,
-  landed_size: u32,
+  flown_size: u32,
   counts_size: u32,
   checks_size: u32,
 }
@@ -41,6 +41,7 @@ data SavedPilot { name: Text, days: List<SavedDay> }
 data SavedDay { gap: i32, landings: u32, night_landings: u32, is_check: Bool }
 
 Directory is Bytes { is_saved = true }
+Listing is Bytes { flown_size as "landed_size" }
 
 // The first version's file is its signature, a SavedIndex and a CRC-32 of both.
 const first_signature = "currency index\n"
@@ -139,7 +140,7 @@ fn encode_part(logbook: Flights, pilots: [flights.Pilot]) -> Part {
       packer.columns().entries() + packer.loose,
       logbook.entries(pilot),
     )
-    Columns { first_word, landed, counts, checks } = packer.columns()
+    Columns { first_word, flown, counts, checks } = packer.columns()
     packed = PackedHistory.of(packer.columns()) else panic("a packer's columns fit together")
     indexed = fleet.Pilot.of(pilot.name, packed, packer.loose)
       else fail TooManyLandings { pilot: pilot.name }
@@ -147,7 +148,7 @@ fn encode_part(logbook: Flights, pilots: [flights.Pilot]) -> Part {
     listing = Listing {
       pilot: SavedPilot { name: pilot.name, days: save_days(loose) },
       first_word,
-      landed_size: u32(landed.size),
+      flown_size: u32(flown.size),
       counts_size: u32(counts.size),
       checks_size: u32(checks.size),
     }
@@ -159,10 +160,10 @@ fn encode_part(logbook: Flights, pilots: [flights.Pilot]) -> Part {
       columns,
       logged[..at],
       listing,
-      landed + counts + checks,
+      flown + counts + checks,
       logged[at],
     )
-    columns.extend(landed)
+    columns.extend(flown)
     columns.extend(counts)
     columns.extend(checks)
     directory.pilots.push(listing)
@@ -371,7 +372,7 @@ fn decode_pilots(listings: [Listing], columns: [u8]) -> List<fleet.Pilot> {
       if are_listed(listings, columns, logged) { stand_for(pilots, logged[..at]) }
     }
 
-    end = start + listing.landed_size + listing.counts_size + listing.checks_size
+    end = start + listing.flown_size + listing.counts_size + listing.checks_size
     if end > columns.size { fail Unreadable.damaged }
     pilots.push(decode_pilot(listing, columns[start..end]))
     start = end
@@ -383,7 +384,7 @@ fn decode_pilots(listings: [Listing], columns: [u8]) -> List<fleet.Pilot> {
 
 fn decode_pilot(listing: Listing, own: [u8]) -> fleet.Pilot {
   from own
-  require own.size == Int(listing.landed_size) + listing.counts_size + listing.checks_size
+  require own.size == Int(listing.flown_size) + listing.counts_size + listing.checks_size
   claim every logged: Logged {
     if is_listed(listing, own, logged) {
       if succeeds { result.stands_for(logged) } else { not logbook.is_name(logged.name) }
@@ -407,13 +408,13 @@ fn decode_pilot(listing: Listing, own: [u8]) -> fleet.Pilot {
 
 inline fn Listing.columns(self, own: [u8]) -> Columns {
   from own
-  require own.size == Int(@landed_size) + @counts_size + @checks_size
+  require own.size == Int(@flown_size) + @counts_size + @checks_size
 
-  checks_at = Int(@landed_size) + @counts_size
+  checks_at = Int(@flown_size) + @counts_size
   Columns {
     first_word: @first_word,
-    landed: own[..@landed_size],
-    counts: own[@landed_size..checks_at],
+    flown: own[..@flown_size],
+    counts: own[@flown_size..checks_at],
     checks: own[checks_at..],
   }
 }

@@ -141,7 +141,7 @@ test "a file with any bit flipped, cut short anywhere or made longer is refused"
 }
 
 fn listing_of(pilot: SavedPilot) -> Listing {
-  Listing { pilot, first_word: 0, landed_size: 0, counts_size: 0, checks_size: 0 }
+  Listing { pilot, first_word: 0, flown_size: 0, counts_size: 0, checks_size: 0 }
 }
 
 fn forge(columns: [u8], directory: Directory) -> List<u8> {

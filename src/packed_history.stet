@@ -17,43 +17,43 @@ pub const days_in_word = 64
 pub const counts_in_group = 64
 const max_words = 1024
 
-// `landed` has the bits, in words of eight bytes from word `first_word` of the packed days.
+// `flown` has the bits, in words of eight bytes from word `first_word` of the packed days.
 // `counts` is padded to a whole group, and `checks` has two bytes for each day with a check.
-pub data Columns { first_word: u16, landed: [u8], counts: [Counts], checks: [u8] }
+pub data Columns { first_word: u16, flown: [u8], counts: [Counts], checks: [u8] }
 
 data Totals { landings: u32 = 0, night_landings: u32 = 0 }
 
 pub type PackedHistory {
   first_day: Day,
-  landed: [u8],
+  flown: [u8],
   counts: [Counts],
   days_before: List<u32>,  // for each word, and then for the end
   totals: List<Totals>,    // before each group of counts, and then for the end
   pub readonly checks: List<Day>,
 }
-  claim @landed.size % 8 == 0 and @landed.size <= 8 * max_words
+  claim @flown.size % 8 == 0 and @flown.size <= 8 * max_words
   claim flights.first_packed_day <= @first_day
-    and @first_day + 8 * @landed.size <= flights.first_packed_day + 65_536
-  claim are_days_before(@landed, @days_before) and are_group_totals(@counts, @totals)
-  claim @counts.size % 64 == 0 and 0 <= @counts.size - rank(@landed, 8 * @landed.size) < 64
+    and @first_day + 8 * @flown.size <= flights.first_packed_day + 65_536
+  claim are_days_before(@flown, @days_before) and are_group_totals(@counts, @totals)
+  claim @counts.size % 64 == 0 and 0 <= @counts.size - rank(@flown, 8 * @flown.size) < 64
   claim @checks.is_sorted()
 
 // The logbook that it stands for.
 pub spec fn PackedHistory.entries(self) -> List<Entry> {
   opaque
 
-  entries_in(@first_day, @landed, @counts, @checks)
+  entries_in(@first_day, @flown, @counts, @checks)
 }
 
 pub spec fn Columns.entries(self) -> List<Entry> {
-  entries_in(flights.first_packed_day + 64 * @first_word, @landed, @counts, check_days(@checks))
+  entries_in(flights.first_packed_day + 64 * @first_word, @flown, @counts, check_days(@checks))
 }
 
 pub spec fn Columns.fit_together(self) -> Bool {
-  @landed.size % 8 == 0
-    and @first_word + max(@landed.size / 8, 1) <= max_words
+  @flown.size % 8 == 0
+    and @first_word + max(@flown.size / 8, 1) <= max_words
     and @counts.size % 64 == 0
-    and 0 <= @counts.size - rank(@landed, 8 * @landed.size) < 64
+    and 0 <= @counts.size - rank(@flown, 8 * @flown.size) < 64
     and @checks.size % 2 == 0
     and every at in 1..@checks.size / 2 { check_days(@checks)[at - 1] <= check_days(@checks)[at] }
 }
@@ -62,18 +62,18 @@ pub fn PackedHistory.of(columns: Columns) -> PackedHistory? {
   claim (result is not none) == columns.fit_together()
   claim if result is some(history) { history.entries() == columns.entries() }
 
-  Columns { first_word, landed, counts, checks } = columns
-  if landed.size % 8 != 0 or checks.size % 2 != 0 { return none }
-  if first_word + max(landed.size / 8, 1) > max_words { return none }
+  Columns { first_word, flown, counts, checks } = columns
+  if flown.size % 8 != 0 or checks.size % 2 != 0 { return none }
+  if first_word + max(flown.size / 8, 1) > max_words { return none }
 
-  days_before = count_days(landed)
+  days_before = count_days(flown)
   checked = checks.load_le16s(day => unpack_day(day))
-  if counts.size != Int(days_before[landed.size / 8]).round_up(counts_in_group) { return none }
+  if counts.size != Int(days_before[flown.size / 8]).round_up(counts_in_group) { return none }
   if not checked.is_sorted() { return none }
 
   PackedHistory {
     first_day: unpack_day(first_word * days_in_word),
-    landed,
+    flown,
     counts,
     days_before,
     totals: add_up_groups(counts),
@@ -81,16 +81,16 @@ pub fn PackedHistory.of(columns: Columns) -> PackedHistory? {
   }
 }
 
-simd fn count_days(landed: [u8]) -> List<u32> {
-  require landed.size <= 8 * max_words
-  claim are_days_before(landed, result)
+simd fn count_days(flown: [u8]) -> List<u32> {
+  require flown.size <= 8 * max_words
+  claim are_days_before(flown, result)
 
-  var days_before = List.filled(landed.size / 8 + 1, u32(0)), days = 0
-  for word in 0..landed.size / 8 {
-    invariant days_before.size == landed.size / 8 + 1 and days == rank(landed, 64 * word)
+  var days_before = List.filled(flown.size / 8 + 1, u32(0)), days = 0
+  for word in 0..flown.size / 8 {
+    invariant days_before.size == flown.size / 8 + 1 and days == rank(flown, 64 * word)
 
-    proof rank_in_word(landed, word, 63)
-    days += landed.load_le64(8 * word).count_ones()
+    proof rank_in_word(flown, word, 63)
+    days += flown.load_le64(8 * word).count_ones()
     days_before[word + 1] = u32(days)
   }
 
@@ -152,7 +152,7 @@ pub fn PackedHistory.standing(self, window: Window) -> Standing {
 pub inline fn PackedHistory.prefetch_days(self, window: Window) {
   for day in [Int(window.landings_from) - 1, window.last_day] {
     word = (day - @first_day) >> 6
-    @landed.prefetch(8 * word)
+    @flown.prefetch(8 * word)
     @days_before.prefetch(word)
   }
 
@@ -187,17 +187,17 @@ fn PackedHistory.walk(self, window: Window) -> (Int, Int) {
 
   proof window_is_a_difference(self, window.landings_from, window.last_day)
   var landings = 0, night_landings = 0, days = 0
-  for offset in 0..8 * @landed.size {
+  for offset in 0..8 * @flown.size {
     spec passed = @first_day + offset - 1
     spec before = min(window.landings_from - 1, passed)
     spec through = min(window.last_day, passed)
 
-    invariant days == rank(@landed, offset)
+    invariant days == rank(@flown, offset)
     invariant landings == @sum_through(through, :any_time) - @sum_through(before, :any_time)
     invariant night_landings == @sum_through(through, :at_night) - @sum_through(before, :at_night)
 
     proof sums_grow_by_day(self, @first_day + offset)
-    if (@landed[offset / 8] >> (offset % 8)) & 1 == 0 { continue }
+    if (@flown[offset / 8] >> (offset % 8)) & 1 == 0 { continue }
     if window.landings_from <= @first_day + offset <= window.last_day {
       landings += landings_of(@counts[days])
       night_landings += night_landings_of(@counts[days])
@@ -215,7 +215,7 @@ pub fn PackedHistory.total(self) -> (Int, Int) {
   claim result.1 == @entries().sum(entry => Int(entry.night_landings))
 
   proof window_is_a_difference(self, flights.first_packed_day, flights.first_packed_day + 65_535)
-  all = @totals_through(@first_day + 8 * @landed.size)
+  all = @totals_through(@first_day + 8 * @flown.size)
   (all.landings, all.night_landings)
 }
 
@@ -231,13 +231,13 @@ inline fn PackedHistory.totals_through(self, day: Int) -> Totals {
 
 // The number of days with a landing that are on or before this one.
 inline fn PackedHistory.count_through(self, day: Int) -> Size {
-  claim result == rank(@landed, day - @first_day + 1)
+  claim result == rank(@flown, day - @first_day + 1)
 
   offset = day - @first_day
   if offset < 0 { return 0 }
   word = offset / days_in_word
-  bits = @landed.le64(8 * word) else return @days_before[@days_before.size - 1]
-  proof rank_in_word(@landed, word, offset % days_in_word)
+  bits = @flown.le64(8 * word) else return @days_before[@days_before.size - 1]
+  proof rank_in_word(@flown, word, offset % days_in_word)
   Int(@days_before[word]) + ones_through(bits, offset % days_in_word)
 }
 
@@ -250,35 +250,35 @@ pub inline fn PackedHistory.spread<T: Plain + Equal>(
 ) {
   claim every at in 0..by_day.size {
     by_day[at]
-      == if @has_landed_on(first + at) { value(@counts_on(first + at)) } else { (old by_day)[at] }
+      == if @has_flown_on(first + at) { value(@counts_on(first + at)) } else { (old by_day)[at] }
   }
 
   last = first + by_day.size - 1
-  (low, high) = (max(first - @first_day, 0), min(last - @first_day, 8 * @landed.size - 1))
+  (low, high) = (max(first - @first_day, 0), min(last - @first_day, 8 * @flown.size - 1))
   if low > high { return }
 
   var next = @count_through(first - 1)
   spec var from = low
   for word in low / days_in_word..high / days_in_word + 1 {
-    invariant from == min(max(low, 64 * word), high + 1) and next == rank(@landed, from)
+    invariant from == min(max(low, 64 * word), high + 1) and next == rank(@flown, from)
 
     start = word * days_in_word
-    var bits = bits_between(@landed.load_le64(8 * word), low - start, high - start)
+    var bits = bits_between(@flown.load_le64(8 * word), low - start, high - start)
     prove every k in 0..64 {
-      has_bit(bits, k) == (from <= start + k <= high and has_landed(@landed, start + k))
+      has_bit(bits, k) == (from <= start + k <= high and has_flown(@flown, start + k))
     } by {
-      word_has_days(@landed, word, k)
+      word_has_days(@flown, word, k)
     }
 
     while bits != 0 {
-      invariant max(low, start) <= from <= min(start + 64, high + 1) and next == rank(@landed, from)
+      invariant max(low, start) <= from <= min(start + 64, high + 1) and next == rank(@flown, from)
       invariant every k in 0..64 {
-        has_bit(bits, k) == (from <= start + k <= high and has_landed(@landed, start + k))
+        has_bit(bits, k) == (from <= start + k <= high and has_flown(@flown, start + k))
       }
 
       invariant every at in 0..by_day.size {
         by_day[at]
-          == if first + at < @first_day + from and @has_landed_on(first + at) {
+          == if first + at < @first_day + from and @has_flown_on(first + at) {
             value(@counts_on(first + at))
           } else {
             (old by_day)[at]
@@ -287,7 +287,7 @@ pub inline fn PackedHistory.spread<T: Plain + Equal>(
 
       offset = start + masks.first_set_bit(bits)
 
-      proof rank_skips(@landed, from, offset)
+      proof rank_skips(@flown, from, offset)
       by_day[@first_day + offset - first] = value(@counts[next])
       bits = masks.clear_first_set_bit(bits)
       next += 1
@@ -296,7 +296,7 @@ pub inline fn PackedHistory.spread<T: Plain + Equal>(
 
     spec end = min(start + 64, high + 1)
 
-    proof rank_skips(@landed, from, end)
+    proof rank_skips(@flown, from, end)
     spec from = end
   }
 }

@@ -8,7 +8,7 @@ import ./flights {
 }
 import ./logbook { Entry }
 import ./packed_history {
-  Columns, check_days, counts_in_group, counts_on, days_in_word, has_landed, rank,
+  Columns, check_days, counts_in_group, counts_on, days_in_word, has_flown, rank,
 }
 import ./tally { Kind, Query, has_check_on, is_same_logbook, tally }
 
@@ -21,7 +21,7 @@ const min_flights = 8
 pub type Packer {
   by_day: Box<[Counts; packed_days]> = Box.of([u8(0); packed_days]),
   first_word: u16 = 0,
-  landed: List<u8> = [],
+  flown: List<u8> = [],
   counts: List<Counts> = [],
   checks: List<u8> = [],
   pub readonly loose: List<Entry> = [],
@@ -32,7 +32,7 @@ pub type Packer {
 pub fn Packer.new() -> Packer { Packer {} }
 
 pub fn Packer.columns(self) -> Columns {
-  Columns { first_word: @first_word, landed: @landed, counts: @counts, checks: @checks }
+  Columns { first_word: @first_word, flown: @flown, counts: @counts, checks: @checks }
 }
 
 data Block { days: [u16], counts: [Counts] }
@@ -106,11 +106,11 @@ pub fn Packer.pack(edit self, logbook: Flights, pilot: Pilot) {
 }
 
 fn Packer.pack_landings(edit self, blocks: [Block]) {
-  claim @checks == old @checks and landings_fit(@first_word, @landed, @counts)
-  claim are_packed(blocks, old @loose, @first_word, @landed, @counts, @loose)
+  claim @checks == old @checks and landings_fit(@first_word, @flown, @counts)
+  claim are_packed(blocks, old @loose, @first_word, @flown, @counts, @loose)
 
   @first_word = 0
-  @landed.clear()
+  @flown.clear()
   @counts.clear()
 
   (first, last, flight_count) = survey(blocks)
@@ -125,7 +125,7 @@ fn Packer.pack_landings(edit self, blocks: [Block]) {
   add_by_day(blocks, edit @by_day.value, edit @loose)
   edit days = @by_day.value[Int(first_word) * days_in_word..(Int(last_word) + 1) * days_in_word]
   @first_word = first_word
-  squeeze(days, edit @landed, edit @counts)
+  squeeze(days, edit @flown, edit @counts)
   days.fill(0)
 }
 
@@ -227,25 +227,25 @@ fn add_by_day(blocks: [Block], edit by_day: [Counts; packed_days], edit loose: L
 }
 
 // Leaves out the days with no landings, and says by a bit for each day which those were.
-simd fn squeeze(by_day: [Counts], edit landed: List<u8>, edit counts: List<Counts>) {
-  proved require by_day.size % 64 == 0 and landed.is_empty() and counts.is_empty()
-  claim 8 * landed.size == by_day.size
-  claim counts.size % 64 == 0 and 0 <= counts.size - rank(landed, by_day.size) < 64
-  claim every offset in 0..by_day.size { counts_on(landed, counts, offset) == by_day[offset] }
+simd fn squeeze(by_day: [Counts], edit flown: List<u8>, edit counts: List<Counts>) {
+  proved require by_day.size % 64 == 0 and flown.is_empty() and counts.is_empty()
+  claim 8 * flown.size == by_day.size
+  claim counts.size % 64 == 0 and 0 <= counts.size - rank(flown, by_day.size) < 64
+  claim every offset in 0..by_day.size { counts_on(flown, counts, offset) == by_day[offset] }
 
   counts.grow_to(by_day.size, 0)
   var size: Size = 0
   for word in 0..by_day.size / days_in_word {
-    invariant landed.size == 8 * word and counts.size == by_day.size
-    invariant every offset in 0..64 * word { has_landed(landed, offset) == (by_day[offset] != 0) }
+    invariant flown.size == 8 * word and counts.size == by_day.size
+    invariant every offset in 0..64 * word { has_flown(flown, offset) == (by_day[offset] != 0) }
     invariant is_squeezed(by_day, 64 * word, counts, size)
 
-    spec (start, earlier) = (64 * word, landed)
+    spec (start, earlier) = (64 * word, flown)
     days = by_day.chunk(word, days_in_word)
     var bits = masks.bitmask_x64(k => days[k] != 0)
-    landed.put_le64(bits)
-    prove every offset in 0..start + 64 { has_landed(landed, offset) == (by_day[offset] != 0) } by {
-      if offset >= start { packed_history.word_has_days(landed, word, offset - start) }
+    flown.put_le64(bits)
+    prove every offset in 0..start + 64 { has_flown(flown, offset) == (by_day[offset] != 0) } by {
+      if offset >= start { packed_history.word_has_days(flown, word, offset - start) }
     }
 
     spec var from = start
@@ -263,6 +263,6 @@ simd fn squeeze(by_day: [Counts], edit landed: List<u8>, edit counts: List<Count
     }
   }
 
-  prove every offset in 0..by_day.size + 1 { rank(landed, offset) == days_flown(by_day, offset) }
+  prove every offset in 0..by_day.size + 1 { rank(flown, offset) == days_flown(by_day, offset) }
   counts.truncate(size.round_up(counts_in_group))
 }

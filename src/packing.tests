@@ -50,7 +50,7 @@ test "a day holds 15 landings by day and 15 by night, and the next flight is loo
 
 test "flights that are far apart take no words" {
   packer = pack(List.filled_by(20, year => flight(i32(365 * year), 1)))
-  expect packer.landed.is_empty() and packer.loose.size == 20
+  expect packer.flown.is_empty() and packer.loose.size == 20
 }
 
 test "every day that can be packed is full" {

@@ -118,7 +118,7 @@ proof fn opening_a_part(part: [u8], checksum: u32) {
 }
 
 spec fn size_of(listing: Listing) -> Int {
-  Int(listing.landed_size) + listing.counts_size + listing.checks_size
+  Int(listing.flown_size) + listing.counts_size + listing.checks_size
 }
 
 // Where a pilot's columns begin.
@@ -176,14 +176,14 @@ proof fn listing_a_pilot(
   logged: Logged,
 ) {
   require listing.pilot.name == logged.name, listing.first_word == columns.first_word
-  require listing.landed_size == columns.landed.size, listing.counts_size == columns.counts.size
+  require listing.flown_size == columns.flown.size, listing.counts_size == columns.counts.size
   require listing.checks_size == columns.checks.size, columns.fit_together()
   require is_same_logbook(columns.entries() + loose, logged.entries), is_same_logbook(daily, loose)
   require are_saved(listing.pilot.days, daily),
     not has_too_many_landings(logged.entries),
     daily.size <= 1 << 48
 
-  spec own = columns.landed + columns.counts + columns.checks
+  spec own = columns.flown + columns.counts + columns.checks
   claim is_listed(listing, own, logged)
 
   prove is_same_logbook(columns.entries() + daily, logged.entries)

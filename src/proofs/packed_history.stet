@@ -2,23 +2,19 @@
 part of packed_history
 
 // Whether a day's bit is set.
-pub spec fn has_landed(landed: [u8], offset: Int) -> Bool {
-  0 <= offset < 8 * landed.size and (landed[offset / 8] >> (offset % 8)) & 1 != 0
+pub spec fn has_flown(flown: [u8], offset: Int) -> Bool {
+  0 <= offset < 8 * flown.size and (flown[offset / 8] >> (offset % 8)) & 1 != 0
 }
 
 // The number of bits that are set before a day's, which is where its Counts are.
-pub spec fn rank(landed: [u8], offset: Int) -> Int {
+pub spec fn rank(flown: [u8], offset: Int) -> Int {
   claim 0 <= result <= max(offset, 0)
 
-  if offset <= 0 {
-    0
-  } else {
-    rank(landed, offset - 1) + Int(has_landed(landed, offset - 1))
-  }
+  if offset <= 0 { 0 } else { rank(flown, offset - 1) + Int(has_flown(flown, offset - 1)) }
 }
 
-pub spec fn counts_on(landed: [u8], counts: [Counts], offset: Int) -> Counts {
-  if has_landed(landed, offset) { counts.get(rank(landed, offset)) else 0 } else { 0 }
+pub spec fn counts_on(flown: [u8], counts: [Counts], offset: Int) -> Counts {
+  if has_flown(flown, offset) { counts.get(rank(flown, offset)) else 0 } else { 0 }
 }
 
 pub spec fn check_days(checks: [u8]) -> List<Day> {
@@ -33,16 +29,16 @@ pub spec fn check_days(checks: [u8]) -> List<Day> {
 // An entry for each day that can be packed, and one for each check.
 pub spec fn entries_in(
   first_day: Int,
-  landed: [u8],
+  flown: [u8],
   counts: [Counts],
   checks: [Day],
 ) -> List<Entry> {
   opaque
 
-  days_in(first_day, landed, counts, 65_536) + checks.map(day => flights.check_on(day))
+  days_in(first_day, flown, counts, 65_536) + checks.map(day => flights.check_on(day))
 }
 
-spec fn days_in(first_day: Int, landed: [u8], counts: [Counts], size: Int) -> List<Entry> {
+spec fn days_in(first_day: Int, flown: [u8], counts: [Counts], size: Int) -> List<Entry> {
   opaque
 
   require 0 <= size <= 65_536
@@ -52,42 +48,42 @@ spec fn days_in(first_day: Int, landed: [u8], counts: [Counts], size: Int) -> Li
 
   if size == 0 { return [] }
   offset = flights.first_packed_day + size - 1 - first_day
-  days_in(first_day, landed, counts, size - 1)
-    + [flights.unpack(u16(size - 1), counts_on(landed, counts, offset))]
+  days_in(first_day, flown, counts, size - 1)
+    + [flights.unpack(u16(size - 1), counts_on(flown, counts, offset))]
 }
 
 proof fn each_day_is_in_once(
   first_day: Int,
-  landed: [u8],
+  flown: [u8],
   counts: [Counts],
   size: Int,
   day: Int,
   kind: Kind,
 ) {
   require 0 <= size <= 65_536
-  claim tally(days_in(first_day, landed, counts, size), day, day, kind)
+  claim tally(days_in(first_day, flown, counts, size), day, day, kind)
     == if 0 <= day - flights.first_packed_day < size {
-      in_counts(counts_on(landed, counts, day - first_day), kind)
+      in_counts(counts_on(flown, counts, day - first_day), kind)
     } else {
       0
     }
 
   if size > 0 {
-    each_day_is_in_once(first_day, landed, counts, size - 1, day, kind)
+    each_day_is_in_once(first_day, flown, counts, size - 1, day, kind)
   }
 }
 
-pub proof fn entries_by_day(first_day: Int, landed: [u8], counts: [Counts], checks: [Day]) {
+pub proof fn entries_by_day(first_day: Int, flown: [u8], counts: [Counts], checks: [Day]) {
   require flights.first_packed_day <= first_day
-  require first_day + 8 * landed.size <= flights.first_packed_day + 65_536
+  require first_day + 8 * flown.size <= flights.first_packed_day + 65_536
 
-  spec entries = entries_in(first_day, landed, counts, checks)
+  spec entries = entries_in(first_day, flown, counts, checks)
   claim every day: Int {
     every kind: Kind {
-      tally(entries, day, day, kind) == in_counts(counts_on(landed, counts, day - first_day), kind)
+      tally(entries, day, day, kind) == in_counts(counts_on(flown, counts, day - first_day), kind)
     }
   } by {
-    each_day_is_in_once(first_day, landed, counts, 65_536, day, kind)
+    each_day_is_in_once(first_day, flown, counts, 65_536, day, kind)
   }
 
   claim every check in checks { has_check_on(entries, check) }
@@ -107,9 +103,9 @@ spec fn Totals.are_of(self, counts: [Counts]) -> Bool {
   @landings == sum_of(counts, :any_time) and @night_landings == sum_of(counts, :at_night)
 }
 
-spec fn are_days_before(landed: [u8], days_before: [u32]) -> Bool {
-  days_before.size == landed.size / 8 + 1
-    and every word in 0..days_before.size { days_before[word] == rank(landed, 64 * word) }
+spec fn are_days_before(flown: [u8], days_before: [u32]) -> Bool {
+  days_before.size == flown.size / 8 + 1
+    and every word in 0..days_before.size { days_before[word] == rank(flown, 64 * word) }
 }
 
 spec fn are_group_totals(counts: [Counts], totals: [Totals]) -> Bool {
@@ -118,25 +114,25 @@ spec fn are_group_totals(counts: [Counts], totals: [Totals]) -> Bool {
 }
 
 spec fn PackedHistory.sum_through(self, day: Int, kind: Kind) -> Int {
-  sum_of(@counts[..min(rank(@landed, day - @first_day + 1), @counts.size)], kind)
+  sum_of(@counts[..min(rank(@flown, day - @first_day + 1), @counts.size)], kind)
 }
 
-proof fn rank_is_bounded(landed: [u8], offset: Int) {
-  about rank(landed, offset)
-  claim if offset >= 8 * landed.size { rank(landed, offset) == rank(landed, 8 * landed.size) }
-  claim rank(landed, offset) <= rank(landed, 8 * landed.size)
+proof fn rank_is_bounded(flown: [u8], offset: Int) {
+  about rank(flown, offset)
+  claim if offset >= 8 * flown.size { rank(flown, offset) == rank(flown, 8 * flown.size) }
+  claim rank(flown, offset) <= rank(flown, 8 * flown.size)
 }
 
-pub proof fn rank_skips(landed: [u8], from: Int, to: Int) {
-  require from <= to, every offset in from..to { not has_landed(landed, offset) }
-  claim rank(landed, to) == rank(landed, from)
+pub proof fn rank_skips(flown: [u8], from: Int, to: Int) {
+  require from <= to, every offset in from..to { not has_flown(flown, offset) }
+  claim rank(flown, to) == rank(flown, from)
 }
 
-pub proof fn word_has_days(landed: [u8], word: Int, bit: Int) {
-  require 0 <= word, 8 * word + 8 <= landed.size, 0 <= bit < 64
-  claim has_bit(landed.load_le64(8 * word), bit) == has_landed(landed, 64 * word + bit)
+pub proof fn word_has_days(flown: [u8], word: Int, bit: Int) {
+  require 0 <= word, 8 * word + 8 <= flown.size, 0 <= bit < 64
+  claim has_bit(flown.load_le64(8 * word), bit) == has_flown(flown, 64 * word + bit)
 
-  bit_is_in_byte(landed.load_le64(8 * word), bit)
+  bit_is_in_byte(flown.load_le64(8 * word), bit)
 }
 
 proof fn bit_is_in_byte(word: u64, bit: Int) {
@@ -150,15 +146,15 @@ proof fn ones_grow_by_bit(word: u64, bit: Int) {
     == Int(has_bit(word, bit)) + if bit == 0 { 0 } else { ones_through(word, bit - 1) } by bits
 }
 
-proof fn rank_in_word(landed: [u8], word: Int, bit: Int) {
-  require 0 <= word, 8 * word + 8 <= landed.size, 0 <= bit < 64
+proof fn rank_in_word(flown: [u8], word: Int, bit: Int) {
+  require 0 <= word, 8 * word + 8 <= flown.size, 0 <= bit < 64
   decreases bit
-  claim rank(landed, 64 * word + bit + 1)
-    == rank(landed, 64 * word) + ones_through(landed.load_le64(8 * word), bit)
+  claim rank(flown, 64 * word + bit + 1)
+    == rank(flown, 64 * word) + ones_through(flown.load_le64(8 * word), bit)
 
-  word_has_days(landed, word, bit)
-  ones_grow_by_bit(landed.load_le64(8 * word), bit)
-  if bit > 0 { rank_in_word(landed, word, bit - 1) }
+  word_has_days(flown, word, bit)
+  ones_grow_by_bit(flown.load_le64(8 * word), bit)
+  if bit > 0 { rank_in_word(flown, word, bit - 1) }
 }
 
 pub proof fn checks_are_listed(history: PackedHistory) {
@@ -168,12 +164,12 @@ pub proof fn checks_are_listed(history: PackedHistory) {
   }
 }
 
-pub spec fn PackedHistory.has_landed_on(self, day: Int) -> Bool {
-  has_landed(@landed, day - @first_day)
+pub spec fn PackedHistory.has_flown_on(self, day: Int) -> Bool {
+  has_flown(@flown, day - @first_day)
 }
 
 pub spec fn PackedHistory.counts_on(self, day: Int) -> Counts {
-  counts_on(@landed, @counts, day - @first_day)
+  counts_on(@flown, @counts, day - @first_day)
 }
 
 pub proof fn days_have_their_counts(history: PackedHistory) {
@@ -183,14 +179,14 @@ pub proof fn days_have_their_counts(history: PackedHistory) {
     }
   }
 
-  entries_by_day(history.first_day, history.landed, history.counts, history.checks)
+  entries_by_day(history.first_day, history.flown, history.counts, history.checks)
 }
 
 proof fn sums_grow_by_day(history: PackedHistory, day: Int) {
   claim every kind: Kind {
     history.sum_through(day, kind)
       == history.sum_through(day - 1, kind)
-        + in_counts(counts_on(history.landed, history.counts, day - history.first_day), kind)
+        + in_counts(counts_on(history.flown, history.counts, day - history.first_day), kind)
   }
 }
 

@@ -55,11 +55,11 @@ proof fn gathering_a_share(
   }
 }
 
-spec fn landings_fit(first_word: u16, landed: [u8], counts: [Counts]) -> Bool {
-  landed.size % 8 == 0
-    and first_word + max(landed.size / 8, 1) <= 1024
+spec fn landings_fit(first_word: u16, flown: [u8], counts: [Counts]) -> Bool {
+  flown.size % 8 == 0
+    and first_word + max(flown.size / 8, 1) <= 1024
     and counts.size % 64 == 0
-    and 0 <= counts.size - rank(landed, 8 * landed.size) < 64
+    and 0 <= counts.size - rank(flown, 8 * flown.size) < 64
 }
 
 // Whether the blocks' landings have all gone into the columns, or been added to the loose flights.
@@ -67,13 +67,13 @@ spec fn are_packed(
   blocks: [Block],
   was_loose: [Entry],
   first_word: u16,
-  landed: [u8],
+  flown: [u8],
   counts: [Counts],
   loose: [Entry],
 ) -> Bool {
   has_same_checks(loose, was_loose) and every day: Int {
     every kind: Kind {
-      in_counts(counts_on(landed, counts, day - (first_packed_day + 64 * first_word)), kind)
+      in_counts(counts_on(flown, counts, day - (first_packed_day + 64 * first_word)), kind)
           + tally(loose, day, day, kind)
         == tally(was_loose, day, day, kind) + in_blocks(on(day, kind), blocks)
     }
@@ -91,8 +91,8 @@ proof fn packing_keeps_the_logbook(
   spec days = check_days(columns.checks)
 
   require are_gathered(entries, blocks, checks, was_loose)
-  require landings_fit(columns.first_word, columns.landed, columns.counts)
-  require are_packed(blocks, was_loose, columns.first_word, columns.landed, columns.counts, loose)
+  require landings_fit(columns.first_word, columns.flown, columns.counts)
+  require are_packed(blocks, was_loose, columns.first_word, columns.flown, columns.counts, loose)
   require days.size == checks.size,
     every at in 0..checks.size { days[at] == first_packed_day + checks[at] }
 
@@ -100,7 +100,7 @@ proof fn packing_keeps_the_logbook(
 
   packed_history.entries_by_day(
     first_packed_day + 64 * columns.first_word,
-    columns.landed,
+    columns.flown,
     columns.counts,
     days,
   )
