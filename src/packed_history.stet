@@ -1,6 +1,6 @@
 // One pilot's index of their packed flights, which is read in place from the index file's bytes.
 //
-// There's a bit for each day, set if the pilot landed, and a byte of Counts for each bit that's
+// There's a bit for each day, set if the pilot flew, and a byte of Counts for each bit that's
 // set. Running totals for every 64 of each are added up on loading, so the totals through any day
 // take constant time, and no file can hold totals that disagree with its days.
 part proofs/packed_history
@@ -229,7 +229,7 @@ inline fn PackedHistory.totals_through(self, day: Int) -> Totals {
   @totals[group].plus(@counts.chunk(group, counts_in_group), more)
 }
 
-// The number of days with a landing that are on or before this one.
+// The number of days with a flight that are on or before this one.
 inline fn PackedHistory.count_through(self, day: Int) -> Size {
   claim result == rank(@flown, day - @first_day + 1)
 
@@ -241,7 +241,21 @@ inline fn PackedHistory.count_through(self, day: Int) -> Size {
   Int(@days_before[word]) + ones_through(bits, offset % days_in_word)
 }
 
-// Writes `value` of its Counts for each day with a landing, in a list that begins on day `first`.
+// Returns an entry for each day with a flight, in order, and then one for each check.
+pub fn PackedHistory.list_entries(self) -> List<Entry> {
+  var entries = List<Entry>()
+  entries.reserve(@counts.size + @checks.size)
+  for offset in 0..8 * @flown.size {
+    if (@flown[offset / 8] >> (offset % 8)) & 1 == 0 { continue }
+    day = u16(@first_day + offset - flights.first_packed_day)
+    entries.push(flights.unpack(day, @counts[entries.size]))
+  }
+
+  entries.extend(@checks.map(day => flights.check_on(day)))
+  entries
+}
+
+// Writes `value` of its Counts for each day with a flight, in a list that begins on day `first`.
 pub inline fn PackedHistory.spread<T: Plain + Equal>(
   self,
   first: Int,

@@ -20,6 +20,7 @@ const min_flights = 8
 // Holds the result for one pilot at a time. `loose` has the flights that aren't in the columns.
 pub type Packer {
   by_day: Box<[Counts; packed_days]> = Box.of([u8(0); packed_days]),
+  is_flown: Box<[Bool; packed_days]> = Box.of([false; packed_days]),
   first_word: u16 = 0,
   flown: List<u8> = [],
   counts: List<Counts> = [],
@@ -28,6 +29,7 @@ pub type Packer {
 }
   // Nothing of one pilot's is left for the next.
   claim every day in @by_day.value { day == 0 }
+  claim every is_flown in @is_flown.value { not is_flown }
 
 pub fn Packer.new() -> Packer { Packer {} }
 
@@ -37,6 +39,12 @@ pub fn Packer.columns(self) -> Columns {
 
 data Block { days: [u16], counts: [Counts] }
   where days.size == block_size, counts.size == block_size
+
+// A slot that isn't used looks like a flight with no landings on the first slot's day. A real one
+// of those adds nothing to the first slot, so it can be left out too.
+inline fn Block.adds_flight(self, slot: Int) -> Bool {
+  (slot == 0) | (@counts[slot] != 0) | (@days[slot] != @days[0])
+}
 
 pub fn Packer.pack(edit self, logbook: Flights, pilot: Pilot) {
   // Each flight is in the columns or loose, exactly once.
@@ -115,7 +123,7 @@ fn Packer.pack_landings(edit self, blocks: [Block]) {
 
   (first, last, flight_count) = survey(blocks)
   proof outside_the_blocks(blocks, first, last)
-  if flight_count == 0 { return }
+  if blocks.is_empty() { return }
   (first_word, last_word) = (first / days_in_word, last / days_in_word)
   if flight_count < min_flights + Int(last_word - first_word) {
     leave_loose(blocks, edit @loose)
@@ -123,10 +131,12 @@ fn Packer.pack_landings(edit self, blocks: [Block]) {
   }
 
   add_by_day(blocks, edit @by_day.value, edit @loose)
-  edit days = @by_day.value[Int(first_word) * days_in_word..(Int(last_word) + 1) * days_in_word]
+  mark_days(blocks, edit @is_flown.value)
+  (start, end) = (Int(first_word) * days_in_word, (Int(last_word) + 1) * days_in_word)
   @first_word = first_word
-  squeeze(days, edit @flown, edit @counts)
-  days.fill(0)
+  squeeze(@by_day.value[start..end], @is_flown.value[start..end], edit @flown, edit @counts)
+  @by_day.value[start..end].fill(0)
+  @is_flown.value[start..end].fill(false)
 }
 
 inline fn leave_loose(blocks: [Block], edit loose: List<Entry>) {
@@ -149,19 +159,17 @@ inline fn leave_loose(blocks: [Block], edit loose: List<Entry>) {
             + in_slots(query, block.days, block.counts, k)
       }
 
-      if counts != 0 { loose.push(flights.unpack(block.days[k], counts)) }
+      if block.adds_flight(k) { loose.push(flights.unpack(block.days[k], counts)) }
     }
   }
 }
 
-// Returns the first day, the last day and the number of flights with a landing.
+// Returns the first day, the last day and the number of flights.
 simd fn survey(blocks: [Block]) -> (u16, u16, Int) {
   claim are_between(blocks, result.0, result.1)
-  claim if result.2 == 0 { are_empty(blocks) }
 
   var first = [u16.max_value(); 32], last = [u16(0); 32], flight_count = 0
   for at, block in blocks {
-    invariant flight_count >= 0 and if flight_count == 0 { are_empty(blocks[..at]) }
     invariant every done in 0..at {
       every k in 0..32 { is_in_lane(blocks[done], k, first[k], last[k]) }
     }
@@ -171,8 +179,7 @@ simd fn survey(blocks: [Block]) -> (u16, u16, Int) {
       last[k] = max(last[k], max(block.days[k], block.days[k + 32]))
     }
 
-    flown = masks.bitmask_x64(k => block.counts[k] != 0)
-    flight_count += flown.count_ones()
+    flight_count += masks.bitmask_x64(k => block.adds_flight(k)).count_ones()
   }
 
   (first.min() else 0, last.max() else 0, flight_count)
@@ -226,8 +233,19 @@ fn add_by_day(blocks: [Block], edit by_day: [Counts; packed_days], edit loose: L
   }
 }
 
-// Leaves out the days with no landings, and says by a bit for each day which those were.
-simd fn squeeze(by_day: [Counts], edit flown: List<u8>, edit counts: List<Counts>) {
+fn mark_days(blocks: [Block], edit is_flown: [Bool; packed_days]) {
+  for block in blocks {
+    for day in block.days { is_flown[day] = true }
+  }
+}
+
+// Leaves out the days with no flight, and says by a bit for each day which those were.
+simd fn squeeze(
+  by_day: [Counts],
+  is_flown: [Bool],
+  edit flown: List<u8>,
+  edit counts: List<Counts>,
+) {
   proved require by_day.size % 64 == 0 and flown.is_empty() and counts.is_empty()
   claim 8 * flown.size == by_day.size
   claim counts.size % 64 == 0 and 0 <= counts.size - rank(flown, by_day.size) < 64
@@ -242,7 +260,8 @@ simd fn squeeze(by_day: [Counts], edit flown: List<u8>, edit counts: List<Counts
 
     spec (start, earlier) = (64 * word, flown)
     days = by_day.chunk(word, days_in_word)
-    var bits = masks.bitmask_x64(k => days[k] != 0)
+    marks = is_flown.chunk(word, days_in_word)
+    var bits = masks.bitmask_x64(k => marks[k])
     flown.put_le64(bits)
     prove every offset in 0..start + 64 { has_flown(flown, offset) == (by_day[offset] != 0) } by {
       if offset >= start { packed_history.word_has_days(flown, word, offset - start) }

@@ -43,6 +43,29 @@ test "each flight is in the columns or loose, and never both" (count: u8) {
   }
 }
 
+fn days_of(entries: [Entry]) -> List<Day> {
+  Set.of(entries.map(entry => entry.day)).keys().sorted()
+}
+
+test "just the days that were flown are kept, with landings or without" (count: u8) {
+  pilots = samples.any_pilots(1 + count % 3, 300)
+  joined = samples.in_sections(pilots, 1 + count % 4)
+  var packer = Packer.new()
+  for at, pilot in pilots {
+    packer.pack(joined, joined.pilots[at])
+    packed = PackedHistory.of(packer.columns()) else panic("its columns fit together")
+    expect days_of(packed.list_entries() + packer.loose) == days_of(pilot.entries)
+  }
+}
+
+test "a pilot who never lands is packed like any other" {
+  daily = List.filled_by(100, day => flight(i32(day), 0))
+  packer = pack(daily)
+  packed = PackedHistory.of(packer.columns()) else panic("its columns fit together")
+  expect packer.loose.is_empty() and packed.list_entries() == daily
+  expect pack(daily[..2]).loose == daily[..2]
+}
+
 test "a day holds 15 landings by day and 15 by night, and the next flight is loose" {
   one_more = each(flight(5, 1), flight(5, 1, 1))
   expect pack(List.filled(15, flight(5, 2, 1)) + [one_more]).loose == [one_more]

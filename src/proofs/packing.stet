@@ -124,12 +124,6 @@ spec fn are_between(blocks: [Block], first: Int, last: Int) -> Bool {
   }
 }
 
-spec fn are_empty(blocks: [Block]) -> Bool {
-  every block in blocks {
-    every k in 0..64 { block.counts[k] == 0 }
-  }
-}
-
 spec fn is_in_lane(block: Block, lane: Int, first: Int, last: Int) -> Bool {
   require 0 <= lane < 32
 
