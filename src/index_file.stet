@@ -18,7 +18,7 @@ import ./packed_history { Columns, PackedHistory }
 import ./packing { Packer }
 import ./tally { Logged, is_same_logbook }
 
-const signature = "currency index 2\n"
+const signature = "currency index 3\n"
 const pilots_in_part = 16
 pub const count_end = signature.size + 8
 const listing_size = 12
@@ -43,6 +43,9 @@ data SavedDay { gap: i32, landings: u32, night_landings: u32, is_check: Bool }
 Directory is Bytes { is_saved = true }
 Listing is Bytes { flown_size as "landed_size" }
 
+// The second version has today's layout, but left out flights with no landings.
+const second_signature = "currency index 2\n"
+
 // The first version's file is its signature, a SavedIndex and a CRC-32 of both.
 const first_signature = "currency index\n"
 
@@ -50,12 +53,17 @@ data SavedIndex { pilots: List<SavedPilot> }
 
 SavedIndex is Bytes { is_saved = true }
 
-// Whether a file is an index of either version, though it may be damaged, cut short or empty. Its
+// Whether a file is an index of any version, though it may be damaged, cut short or empty. Its
 // first `count_end` bytes are enough to tell.
 pub fn begins_index(file: [u8]) -> Bool {
-  file.starts_with(signature)
+  has_parts(file)
     or file.starts_with(first_signature)
     or signature.bytes.starts_with(file)
+    or second_signature.bytes.starts_with(file)
+}
+
+inline fn has_parts(start: [u8]) -> Bool {
+  start.starts_with(signature) or start.starts_with(second_signature)
 }
 
 pub type Unreadable = not_an_index | damaged
@@ -77,12 +85,19 @@ pub TooManyLandings is Shown {
 
 pub data Part { bytes: List<u8>, checksum: u32 }
 
-// An index file's contents.
-pub data Index { parts: List<Part> }
+// An index file's contents. One that's outdated is from an earlier version, and may leave out some
+// days that were flown.
+pub data Index { parts: List<Part>, is_outdated: Bool = false }
+
+inline fn Index.signature(self) -> Str {
+  if @is_outdated { second_signature } else { signature }
+}
 
 pub fn Index.of(logbook: Flights) -> Index {
   claim fails == has_too_many(logbook, logbook.pilots)
-  claim if succeeds { result.saves(logbook.logged(logbook.pilots)) }
+  claim if succeeds {
+    result.saves(logbook.logged(logbook.pilots)) and not result.is_outdated
+  }
 
   groups = logbook.pilots.chunks(pilots_in_part).list()
   prove are_groups(groups, logbook.pilots)
@@ -199,7 +214,7 @@ fn seal(take part: List<u8>, directory: Directory) -> Part {
 fn Index.head(self) -> List<u8> {
   claim @has_head(result)
 
-  var head = copy signature.bytes
+  var head = copy @signature().bytes
   head.put_le_i64(@parts.size)
   for at, part in @parts {
     invariant head.size == count_end + 12 * at and @begins(head)
@@ -233,6 +248,9 @@ pub fn Index.file_size(self) -> Int { @head().size + @parts.sum(part => part.byt
 // Where a part is in its file.
 pub data Extent { at: Size, size: Size, checksum: u32 }
 
+// What a file's head says.
+pub data Head { extents: List<Extent>, is_outdated: Bool }
+
 // Returns the size of a file's head, from as much of its first `count_end` bytes as it has.
 pub fn head_size(start: [u8], file_size: Size) -> Size {
   claim if succeeds { count_end + checksum_size <= result <= file_size }
@@ -244,23 +262,25 @@ pub fn head_size(start: [u8], file_size: Size) -> Size {
     }
   }
 
-  if not start.starts_with(signature) { fail Unreadable.not_an_index }
+  if not has_parts(start) { fail Unreadable.not_an_index }
   count = start.le_i64(signature.size) else fail Unreadable.damaged
   room = file_size - count_end - checksum_size
   if room < 0 or not (0 <= count <= room / listing_size) { fail Unreadable.damaged }
   count_end + count * listing_size + checksum_size
 }
 
-pub fn find_parts(head: [u8], file_size: Size) -> List<Extent> {
+pub fn Head.parse(head: [u8], file_size: Size) -> Head {
   require count_end + checksum_size <= head.size <= file_size
   claim every index: Index {
     if index.has_head(head) and file_size == index.position(index.parts.size) {
-      succeeds and index.has_extents(result)
+      succeeds and index.has_extents(result.extents) and result.is_outdated == index.is_outdated
     }
   }
 
   // Every byte of the file is under the head's checksum or a part's.
-  claim if succeeds { is_checked(head) and fill(result, head.size, file_size) }
+  claim if succeeds {
+    is_checked(head) and fill(result.extents, head.size, file_size)
+  }
 
   end = head.size - checksum_size
   if head.load_le32(end) != crc.crc32c(0, head[..end]) { fail Unreadable.damaged }
@@ -284,23 +304,24 @@ pub fn find_parts(head: [u8], file_size: Size) -> List<Extent> {
   }
 
   if at != file_size { fail Unreadable.damaged }
-  extents
+  Head { extents, is_outdated: not head.starts_with(signature) }
 }
 
-// Reads a file of either version. Its parts are checked by `pilots`.
+// Reads a file of any version. Its parts are checked by `pilots`.
 pub fn Index.parse(file: [u8]) -> Index {
   claim every index: Index {
     if index.is_in(file) { succeeds and result == index }
   }
 
-  prove if file.starts_with(signature) { file[14] == ' ' }
+  prove if has_parts(file) { file[14] == ' ' }
   if file.starts_with(first_signature) { return upgrade(file) }
-  extents = find_parts(file[..head_size(file.first_items(count_end), file.size)], file.size)
+  head = Head.parse(file[..head_size(file.first_items(count_end), file.size)], file.size)
   Index {
-    parts: extents.map(extent => Part {
+    parts: head.extents.map(extent => Part {
       bytes: copy file[extent.at..extent.at + extent.size],
       checksum: extent.checksum,
     }),
+    is_outdated: head.is_outdated,
   }
 }
 
@@ -312,7 +333,7 @@ fn upgrade(file: [u8]) -> Index {
 
   saved = bytes.try_decode<SavedIndex>(file[first_signature.size..end]) else fail Unreadable.damaged
   groups = saved.pilots.chunks(pilots_in_part).list()
-  Index { parts: parallel.map(groups, group => upgrade_part(group)) }
+  Index { parts: parallel.map(groups, group => upgrade_part(group)), is_outdated: true }
 }
 
 fn upgrade_part(saved: [SavedPilot]) -> Part {

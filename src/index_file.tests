@@ -63,6 +63,7 @@ test "so does a fleet's, from a file of either version" (count: u8, is_old: Bool
   }
 
   index = Index.parse(file)
+  expect index.is_outdated == is_old
   indexed = index.pilots()
   expect indexed.map(pilot => pilot.name) == pilots.map(pilot => pilot.name)
   for date in samples.telling_dates(pilots, 3) {
@@ -96,13 +97,27 @@ test "a file that the second version wrote still opens" {
     + "AAAAAAAAAAAAAADLk4qUgc8PogXUCn0z53qcimzhGU8CGCCCGyTfMKEELUzYadK+5uUAGSpNABRDQW5uAhhA"
     + "AACCGyTfMKEELUzYadK+5uUDGTNNAANDQm9iAgBkAAAAAAAAAA=="
   index = Index.parse(codec.from_base64(text) else panic("it's base64"))
-  expect index.pilots()[0].packed.total() == (60, 20)
+  expect index.is_outdated and index.pilots()[0].packed.total() == (60, 20)
 
   window = Window.ending(Date { year: 2024, month: 2, day: 29 })
   expect index.pilots().map(pilot => (pilot.name, pilot.standing(window))) == [
     ("Ann", Standing { landings: 74, night_landings: 18, last_check: 19_572 }),
     ("Bob", Standing { landings: 3, night_landings: 3, last_check: 19_763 }),
   ]
+}
+
+// Ann flew on each of the ten days from 1 January 2024, and landed on every other one. Bob flew on
+// the first, with no landings.
+test "a file that the third version wrote still opens" {
+  text = "Y3VycmVuY3kgaW5kZXggMwoBAAAAAAAAAI0AAAAAAAAAcnGNAgHaiGgAAAAA/A8AAAABAAEAAQABAAEAAAAA"
+    + "AAAAAAAAAAAAAAAAAAAAAAAAAAAAAAAAAAAAAAAAAAAAAAAAAAAAAAAAAAAAAAAAAACBzw+iBdQKfTPnepyK"
+    + "bOEZUQIIghsk3zBgQ0FubgAYQAAAghsk3zChBC1M2GnSvublABkLTQAAQ0JvYgAASAAAAAAAAAA="
+  index = Index.parse(codec.from_base64(text) else panic("it's base64"))
+  [ann, bob] = index.pilots() else panic("there were two pilots")
+  first = Entry { day: 19_723, landings: 0, night_landings: 0, is_check: false }
+  expect not index.is_outdated and bob.loose.daily_entries() == [first]
+  expect ann.packed.list_entries()
+    == List.filled_by(10, n => Entry { ..first, day: i32(first.day + n), landings: u32(n % 2) })
 }
 
 test "a flying day takes under three bytes, with several flights on it" {
@@ -125,6 +140,10 @@ test "a file with any bit flipped, cut short anywhere or made longer is refused"
   (file, start) = each(
     (file_of(weekly_flights(5)), signature),
     (file_of(weekly_flights(12)), signature),
+    (
+      Index { ..Index.parse(file_of(weekly_flights(5))), is_outdated: true }.bytes(),
+      second_signature,
+    ),
     (old_example(), first_signature),
   )
 
@@ -135,7 +154,11 @@ test "a file with any bit flipped, cut short anywhere or made longer is refused"
     for bit in 0..8 {
       var flipped = copy file
       flipped[at] ^= u8(1) << bit
-      expect count_pilots(flipped) fails expected
+
+      // One bit turns a 3 into a 2 or back, and the head's checksum catches that.
+      is_other_version = start != first_signature and at == start.size - 2 and bit == 0
+      reason = if is_other_version { Unreadable.damaged } else { expected }
+      expect count_pilots(flipped) fails reason
     }
   }
 }

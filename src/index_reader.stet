@@ -3,7 +3,7 @@ part proofs/index_reader
 
 import cores
 import io
-import ./index_file { Extent, Index, Part, Unreadable }
+import ./index_file { Extent, Head, Index, Part, Unreadable }
 import ./report { Question }
 import ./tally { Logged }
 
@@ -31,8 +31,8 @@ pub fn load(file: io.File) -> Index {
     }
   }
 
-  extents = find_parts(file) else return Index.parse(file.read_all())
-  shares = share_out(extents)
+  head = read_head(file) else return Index.parse(file.read_all())
+  shares = share_out(head.extents)
   loaded = cores.map(shares, share => read_parts(file, share))
   prove every contents: List<u8> {
     if io.holds(file.name, contents) {
@@ -51,7 +51,7 @@ pub fn load(file: io.File) -> Index {
     parts.append(more)
   }
 
-  Index { parts }
+  Index { parts, is_outdated: head.is_outdated }
 }
 
 fn read_parts(file: io.File, extents: [Extent]) -> List<Part> {
@@ -75,7 +75,7 @@ pub fn answer(file: io.File, question: Question) -> Text {
     if succeeds and saved.is_read_from(file.name) { result == question.right_answer(saved.logged) }
   }
 
-  extents = find_parts(file) else return answer_whole(file.read_all(), question)
+  extents = read_head(file)?.extents else return answer_whole(file.read_all(), question)
   shares = share_out(extents)
   prove every saved: Saved {
     if saved.is_read_from(file.name) {
@@ -156,13 +156,18 @@ fn answer_share(file: io.File, extents: [Extent], question: Question) -> Text {
   text
 }
 
-// Returns none for a pipe, or a file of another kind or version, which has to be read whole.
-fn find_parts(file: io.File) -> List<Extent>? {
+// Returns none for a pipe, or a file of another kind or layout, which has to be read whole.
+fn read_head(file: io.File) -> Head? {
   claim every index: Index {
     every contents: List<u8> {
       if index.is_in(contents) and io.holds(file.name, contents) {
         fails io.Error
-          or (succeeds and if result is some(extents) { index.has_extents(extents) } else { true })
+          or (succeeds
+            and if result is some(head) {
+              index.has_extents(head.extents) and head.is_outdated == index.is_outdated
+            } else {
+              true
+            })
       }
     }
   }
@@ -175,7 +180,7 @@ fn find_parts(file: io.File) -> List<Extent>? {
     return none
   }
 
-  index_file.find_parts(file.read_exact(0, size) else fail Unreadable.damaged, file_size)
+  Head.parse(file.read_exact(0, size) else fail Unreadable.damaged, file_size)
 }
 
 fn share_out(extents: [Extent]) -> List<[Extent]> {

@@ -60,6 +60,8 @@ test "build replaces an index, even one that's old, damaged or cut short" with s
         index[..index.size - 1],
         concat([index, "more"])[..],
         "currency index\nof the first version".bytes,
+        "currency index 2\nof the second version".bytes,
+        "currency index 2".bytes,
       ),
     )
     expect run_command("build log -o index") == CommandResult {}

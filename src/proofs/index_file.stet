@@ -31,7 +31,7 @@ pub spec fn Index.has_head(self, head: [u8]) -> Bool {
 
 spec fn Index.begins(self, head: [u8]) -> Bool {
   head.size >= count_end
-    and head[..signature.size] == signature
+    and head[..signature.size] == @signature()
     and head.load_le64(signature.size) == @parts.size
 }
 
