@@ -5,6 +5,7 @@ import time { Date }
 // Days since 1970-01-01, as Date.day_number counts them.
 pub type Day = i32 where -719_528 <= it <= 2_932_896
 
+pub const earliest_day = -719_528
 pub const landing_days = 90
 const check_months = 6
 
@@ -59,6 +60,29 @@ pub fn is_current(standing: Standing, window: Window, minimums: Minimums) -> Boo
     and standing.night_landings >= minimums.night_landings
     and standing.last_check is some(check)
     and window.has_check(check)
+}
+
+// The requirements that aren't met.
+pub data Lacking { landings: Bool = false, night_landings: Bool = false, check: Bool = false }
+
+pub fn Lacking.is_empty(self) -> Bool { not (@landings or @night_landings or @check) }
+
+pub fn Lacking.plus(self, other: Lacking) -> Lacking {
+  Lacking {
+    landings: @landings or other.landings,
+    night_landings: @night_landings or other.night_landings,
+    check: @check or other.check,
+  }
+}
+
+pub fn lacking(standing: Standing, window: Window, minimums: Minimums) -> Lacking {
+  claim result.is_empty() == is_current(standing, window, minimums)
+
+  Lacking {
+    landings: standing.landings < minimums.landings,
+    night_landings: standing.night_landings < minimums.night_landings,
+    check: not (standing.last_check is some(check) and window.has_check(check)),
+  }
 }
 
 // The last date on which a check counts, or none if that's after the year 9999.

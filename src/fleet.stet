@@ -56,6 +56,12 @@ pub fn Pilot.standing(self, window: Window) -> Standing {
   packed.plus(loose)
 }
 
+// Puts the packed flights and the loose ones together, which takes time for each day flown.
+pub fn Pilot.whole_history(self) -> History {
+  entries = @packed.list_entries() + @loose.daily_entries()
+  History.of(entries) catch _ { panic("its totals fit") }
+}
+
 const pilots_in_batch = 16
 
 // Returns each pilot's standing.

@@ -1,6 +1,6 @@
-// One pilot's index of their loose flights. It keeps running totals for each day that has one, so
-// the landings in any window are the difference of two totals, however long the logbook is.
-import ./currency { Day, Standing, Window }
+// One pilot's index of any flights, usually their loose ones. It keeps running totals for each day
+// that has one, so a window's landings are the difference of two totals, however long the logbook.
+import ./currency { Day, Standing, Window, earliest_day }
 import ./day_set { DaySet, is_ascending, is_count_through }
 import ./logbook { Entry }
 import ./scan { is_last_check, is_standing, landings_in, night_landings_in }
@@ -108,6 +108,11 @@ pub fn History.daily_entries(self) -> List<Entry> {
   daily
 }
 
+// Returns the first day with a flight that's on or after this one.
+pub inline fn History.next_flight(self, day: i32) -> Day? {
+  @flown.days.get(@flown.count_through(Int(day) - 1))
+}
+
 pub fn History.standing(self, window: Window) -> Standing {
   claim is_standing(@entries, window, result)
 
@@ -157,8 +162,6 @@ pub spec fn has_too_many_landings(entries: [Entry]) -> Bool {
   entries.sum(entry => Int(entry.landings)) > u32.max_value()
     or entries.sum(entry => Int(entry.night_landings)) > u32.max_value()
 }
-
-const earliest_day = -719_528
 
 spec fn are_totals(entries: [Entry], day: Int, totals: Totals) -> Bool {
   totals.landings == landings_in(entries, earliest_day, day)
