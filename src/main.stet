@@ -10,6 +10,8 @@ import ./fleet
 import ./flights { Flights }
 import ./index_file { Index, Unreadable }
 import ./index_reader { Saved }
+import ./lapse_report
+import ./lapses { Period }
 import ./logbook
 import ./logbook_file
 import ./report { Question }
@@ -22,6 +24,8 @@ type Command =
   | current(index: cli.File, dates: List<Date>, Current)
   // show each pilot's counts and last check on a date
   | status(index: cli.File, date: Date, Status)
+  // list when each pilot wasn't current, and why
+  | lapses(index: cli.File, from: Date, to: Date, Lapses)
   // check the index against a plain scan of the logbook, and time both
   | time(logbook: cli.File, Timing)
 
@@ -36,6 +40,11 @@ data Current {
 }
 
 data Status {
+  landings: Size = usual_minimum,        // landings needed in the ninety days
+  night_landings: Size = usual_minimum,  // night landings needed in the ninety days
+}
+
+data Lapses {
   landings: Size = usual_minimum,        // landings needed in the ninety days
   night_landings: Size = usual_minimum,  // night landings needed in the ninety days
 }
@@ -227,6 +236,25 @@ fn show_status(file: cli.File, date: Date, options: Status) {
   print_text(report.status_header + rows)
 }
 
+fn list_lapses(file: cli.File, from: Date, to: Date, options: Lapses) {
+  if from > to {
+    fail Failure { fault: :cannot_start, message: "FROM is after TO" }
+  }
+
+  period = Period { first: currency.day_of(from), last: currency.day_of(to) }
+  minimums = Minimums { landings: options.landings, night_landings: options.night_landings }
+
+  index = read_index(file, opened => index_reader.load(opened))
+  pilots = pilots_in(index, file)
+  if index.is_outdated {
+    fail bad_data(file, "an earlier version's index may hide days flown, so build it again")
+  }
+
+  io.with_stdout(print => lapse_report.write(pilots, period, minimums, print)) catch e {
+    fail output_lost(e)
+  }
+}
+
 fn time_index(file: cli.File, options: Timing) {
   flights = read_logbook(file)
   dates = comparison.sample_dates(flights, options.samples)
@@ -258,6 +286,7 @@ fn run(command: Command) {
     :build(file, options) => build(file, options.out)
     :current(file, dates, options) => list_current(file, dates, options)
     :status(file, date, options) => show_status(file, date, options)
+    :lapses(file, from, to, options) => list_lapses(file, from, to, options)
     :time(file, options) => time_index(file, options)
   }
 }

@@ -174,6 +174,7 @@ test "damage in an index's last part stops every answer, even about its first" w
     "current index 2024-01-01",
     "current index 2024-01-01 2024-01-02",
     "status index 2024-01-01",
+    "lapses index 2024-01-01 2024-12-31",
   )
   with_tool(() => {
     write_file("log", header + rows.join(""))
@@ -195,6 +196,8 @@ test "a logbook with no flights has no pilots" with scenarios {
     expect run_command("current index 2024-01-01").stdout == "2024-01-01\n"
     expect run_command("current index 2024-01-01 2024-01-02").stdout == "2024-01-01\n2024-01-02\n"
     expect run_command("status index 2024-01-01").stdout == status_header
+    expect run_command("lapses index 2024-01-01 2024-01-02")
+      == CommandResult { stdout: lapses_header }
   })
 }
 
@@ -327,6 +330,85 @@ test "a check whose expiry is past the calendar's end still counts" with scenari
     expect run_command("build log -o index") == CommandResult {}
     expect run_command("status index 9999-12-31").stdout
       == status_header + "Ann,yes,3,3,9999-12-31,after 9999\n"
+  })
+}
+
+const lapses_header = "pilot,from,to,days,lacking,days_flown,last_current\n"
+
+const audited = header + """
+  Bob,2019-06-15,0,3,yes
+  Ann,2023-08-03,1,0,yes
+  Ann,2023-11-01,0,3,no
+  Ann,2024-01-30,0,3,no
+  "Lee, Kim",2024-02-10,0,0,no
+  "Lee, Kim",2024-02-12,0,3,yes
+  Ann,2024-03-05,0,0,no
+  Ann,2024-03-10,1,0,no
+  Ann,2024-03-10,1,0,no
+  "Lee, Kim",2024-05-01,3,0,no
+  Ann,2024-05-02,0,0,yes
+  Ann,2024-05-20,0,3,no
+  "Lee, Kim",2024-06-30,1,2,no
+  Zo\u{eb},2024-07-01,0,3,yes
+  """
+
+fn with_audited_index(scene: fn()) {
+  with_tool(() => {
+    write_file("log", audited)
+    expect run_command("build log -o index") == CommandResult {}
+    scene()
+  })
+}
+
+test "lapses has a row for each run of days on which a pilot wasn't current" with scenarios {
+  rows = """
+    Ann,2024-03-01,2024-05-19,80,landings+night_landings+check,3,2024-02-29
+    Bob,2024-01-01,2024-06-30,182,landings+night_landings+check,0,2019-09-12
+    "Lee, Kim",2024-02-10,2024-02-11,2,landings+night_landings+check,1,
+    "Lee, Kim",2024-05-12,2024-06-30,50,night_landings,1,2024-05-11
+
+    """
+
+  with_audited_index(() => {
+    expect run_command("lapses index 2024-01-01 2024-06-30")
+      == CommandResult { stdout: lapses_header + rows }
+    expect run_command("lapses index 2019-01-01 2019-09-12")
+      == CommandResult { stdout: lapses_header }
+  })
+}
+
+test "lapses follow the minimums, and a waived one is never lacking" with scenarios {
+  rows = """
+    Ann,2024-03-06,2024-05-01,57,check,1,2024-02-29
+    Ann,2024-08-18,2024-08-31,14,landings,0,2024-08-17
+    Bob,2024-03-06,2024-08-31,179,landings+check,0,2019-09-12
+
+    """
+
+  with_audited_index(() => {
+    expect run_command("lapses index 2024-03-06 2024-08-31 --landings 2 --night-landings 0")
+      == CommandResult { stdout: lapses_header + rows }
+  })
+}
+
+test "a period can't end before it begins" with scenarios {
+  with_audited_index(() => {
+    expect run_command("lapses index 2024-03-01 2024-02-29") == refusal(2, "FROM is after TO")
+  })
+}
+
+test "only lapses refuses an earlier version's index, until it's built again" with scenarios {
+  questions = ["current index 2024-03-01 2024-02-29", "status index 2024-03-01"]
+  with_audited_index(() => {
+    answers = questions.map(question => run_command(question))
+    index = Index.parse(read_file_bytes("index") else panic("it was built"))
+    write_file("index", Index { ..index, is_outdated: true }.bytes())
+    expect questions.map(question => run_command(question)) == answers
+    expect run_command("lapses index 2024-01-01 2024-06-30")
+      == refusal(1, "index: an earlier version's index may hide days flown, so build it again")
+
+    expect run_command("build log -o index") == CommandResult {}
+    expect run_command("lapses index 2024-01-01 2024-06-30").exit_code == 0
   })
 }
 

@@ -62,7 +62,7 @@ fn check_cells(last_check: Day?) -> Text {
   "{check},{expiry}"
 }
 
-fn as_cell(name: Str) -> Text {
+pub fn as_cell(name: Str) -> Text {
   var writer = csv.Writer.for_programs(',', line_ending: :lf)
   writer.write_cell(name)
   writer.take_text().trim_suffix("\n")

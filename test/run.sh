@@ -48,6 +48,8 @@ cmp log.index piped.index
 "$PROGRAM" build log.csv -o /dev/stdout | cmp log.index -
 cat log.index | expect_exit 0 "$PROGRAM" current /dev/stdin 2024-02-29
 expect_text out 2024-02-29,Ann
+cat log.index | expect_exit 0 "$PROGRAM" lapses /dev/stdin 2024-03-01 2024-03-31
+expect_text out Ann,2024-03-01,2024-03-31,31,check,0,2024-02-29
 
 # The first version built this index from example/logbook.csv.
 base64 -d > old.index <<'END'
@@ -58,10 +60,14 @@ expect_exit 0 "$PROGRAM" current old.index 2024-02-29 2024-03-01
 printf '2024-02-29,Ann,Bob\n2024-03-01,Bob\n' | diff - out
 expect_exit 0 "$PROGRAM" status old.index 2024-03-01
 expect_text out Ann,no,5,3,2023-08-03,2024-02-29
+expect_exit 1 "$PROGRAM" lapses old.index 2024-01-01 2024-12-31
+expect_text err 'build it again'
+diff /dev/null out
 
 # An answer that can't be written is a failure.
 if [ -w /dev/full ]; then
   expect_exit 3 sh -c '"$PROGRAM" current log.index 2024-02-29 > /dev/full'
+  expect_exit 3 sh -c '"$PROGRAM" lapses log.index 2024-01-01 2024-12-31 > /dev/full'
 fi
 
 expect_exit 0 "$PROGRAM" time log.csv --samples 1000
