@@ -6,28 +6,51 @@ import ./fleet { Pilot }
 import ./lapses { Lapse, Period }
 import ./report { as_cell }
 
-const header = "pilot,from,to,days,lacking,days_flown,last_current\n"
+// What each row is about.
+pub table Form | header: Str {
+  lapses       | "pilot,from,to,days,lacking,days_flown,last_current\n"
+  days_flown   | "pilot,date,lacking\n"
+}
+
+pub data Request { form: Form, period: Period, minimums: Minimums }
 
 // Only this many pilots' rows are held at a time.
 const pilots_in_batch = 32
 
 // Passes on the report in pieces.
-pub fn write<E>(pilots: [Pilot], period: Period, minimums: Minimums, add: fn([u8]) fails E) {
-  add(header)
+pub fn write<E>(pilots: [Pilot], request: Request, add: fn([u8]) fails E) {
+  add(request.form.header)
   for batch in pilots.chunks(pilots_in_batch) {
-    texts = parallel.map(batch, pilot => rows(pilot.name, lapses.find(pilot, period, minimums)))
-    for text in texts { add(text) }
+    for text in parallel.map(batch, pilot => rows(pilot, request)) { add(text) }
   }
 }
 
-fn rows(name: Str, found: [Lapse]) -> Text {
-  pilot = as_cell(name)
+fn rows(pilot: Pilot, request: Request) -> Text {
+  found = lapses.find(pilot, request.period, request.minimums)
+  match request.form {
+    :lapses => lapse_rows(as_cell(pilot.name), found)
+    :days_flown => flown_rows(as_cell(pilot.name), found)
+  }
+}
+
+fn lapse_rows(pilot: Str, found: [Lapse]) -> Text {
   var text = ""
   for lapse in found {
     days = lapse.last - lapse.first + 1
     last_current = lapse.last_current.map(day => date_of(day).text()) else ""
     text.add("{pilot},{date_of(lapse.first)},{date_of(lapse.last)},{days},")
     text.add("{lacking_cell(lapse.lacking)},{lapse.flown.size},{last_current}\n")
+  }
+
+  text
+}
+
+fn flown_rows(pilot: Str, found: [Lapse]) -> Text {
+  var text = ""
+  for lapse in found {
+    for flown in lapse.flown {
+      text.add("{pilot},{date_of(flown.day)},{lacking_cell(flown.lacking)}\n")
+    }
   }
 
   text

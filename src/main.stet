@@ -45,6 +45,7 @@ data Status {
 }
 
 data Lapses {
+  flown: Bool,                           // list each day that was flown in a lapse instead
   landings: Size = usual_minimum,        // landings needed in the ninety days
   night_landings: Size = usual_minimum,  // night landings needed in the ninety days
 }
@@ -241,8 +242,11 @@ fn list_lapses(file: cli.File, from: Date, to: Date, options: Lapses) {
     fail Failure { fault: :cannot_start, message: "FROM is after TO" }
   }
 
-  period = Period { first: currency.day_of(from), last: currency.day_of(to) }
-  minimums = Minimums { landings: options.landings, night_landings: options.night_landings }
+  request = lapse_report.Request {
+    form: if options.flown { :days_flown } else { :lapses },
+    period: Period { first: currency.day_of(from), last: currency.day_of(to) },
+    minimums: Minimums { landings: options.landings, night_landings: options.night_landings },
+  }
 
   index = read_index(file, opened => index_reader.load(opened))
   pilots = pilots_in(index, file)
@@ -250,7 +254,7 @@ fn list_lapses(file: cli.File, from: Date, to: Date, options: Lapses) {
     fail bad_data(file, "an earlier version's index may hide days flown, so build it again")
   }
 
-  io.with_stdout(print => lapse_report.write(pilots, period, minimums, print)) catch e {
+  io.with_stdout(print => lapse_report.write(pilots, request, print)) catch e {
     fail output_lost(e)
   }
 }

@@ -391,6 +391,26 @@ test "lapses follow the minimums, and a waived one is never lacking" with scenar
   })
 }
 
+const flown_header = "pilot,date,lacking\n"
+
+test "--flown has a row for each day flown in a lapse, with what that day lacked" with scenarios {
+  rows = """
+    Ann,2024-03-05,check
+    Ann,2024-03-10,check
+    Ann,2024-05-02,landings+night_landings
+    "Lee, Kim",2024-02-10,landings+night_landings+check
+    "Lee, Kim",2024-06-30,night_landings
+
+    """
+
+  with_audited_index(() => {
+    expect run_command("lapses index 2024-01-01 2024-06-30 --flown")
+      == CommandResult { stdout: flown_header + rows }
+    expect run_command("lapses index 2024-05-03 2024-06-29 --flown")
+      == CommandResult { stdout: flown_header }
+  })
+}
+
 test "a period can't end before it begins" with scenarios {
   with_audited_index(() => {
     expect run_command("lapses index 2024-03-01 2024-02-29") == refusal(2, "FROM is after TO")
@@ -452,13 +472,18 @@ fn model_is_current(flights: [Flight], offset: Int) -> Bool {
     and recent.sum(flight => flight.by_night) >= 3
 }
 
-test "every date's answer matches a plain model" (flights: List<Flight>) with scenarios {
-  var text = copy header, dates = "", expected = ""
+fn logbook_of(flights: [Flight]) -> Text {
+  var text = copy header
   for flight in flights {
     text.add("{flight.pilot.name},{date_at(flight.offset)},{flight.by_day},{flight.by_night},")
     text.add("{flight.is_check}\n")
   }
 
+  text
+}
+
+test "every date's answer matches a plain model" (flights: List<Flight>) with scenarios {
+  var dates = "", expected = ""
   for offset in -1..500 {
     dates.add("{date_at(offset)}\n")
     expected.add("{date_at(offset)}")
@@ -471,10 +496,34 @@ test "every date's answer matches a plain model" (flights: List<Flight>) with sc
   }
 
   with_tool(() => {
-    write_file("log", text)
+    write_file("log", logbook_of(flights))
     write_file("dates", dates)
     expect run_command("build log -o index") == CommandResult {}
     expect run_command("current index --dates dates") == CommandResult { stdout: expected }
+  })
+}
+
+test "the days flown in lapses are those that the plain model finds" (
+  flights: List<Flight>,
+  first: DayOffset,
+  length: DayOffset,
+) with scenarios {
+  var expected = List<Text>()
+  for pilot in Name.all {
+    own = flights.filter(flight => flight.pilot == pilot)
+    for offset in first..=first + length {
+      if own.any(flight => flight.offset == offset) and not model_is_current(own, offset) {
+        expected.push("{pilot.name},{date_at(offset)}")
+      }
+    }
+  }
+
+  with_tool(() => {
+    write_file("log", logbook_of(flights))
+    expect run_command("build log -o index") == CommandResult {}
+    answered = run_command("lapses index {date_at(first)} {date_at(first + length)} --flown")
+    expect answered.exit_code == 0
+    expect answered.stdout.lines()[1..].map(row => "{row.cut_last(',').0}") == expected
   })
 }
 
