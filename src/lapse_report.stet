@@ -1,9 +1,11 @@
 // Pilots' lapses, as CSV.
 import parallel
 import time { Date }
+import unicode
 import ./currency { Day, Lacking, Minimums }
 import ./fleet { Pilot }
 import ./lapses { Lapse, Period }
+import ./logbook
 import ./report { as_cell }
 
 // What each row is about.
@@ -13,6 +15,28 @@ pub table Form | header: Str {
 }
 
 pub data Request { form: Form, period: Period, minimums: Minimums }
+
+// The names that aren't in the index, as they were typed.
+pub data UnknownPilots { names: List<Text> }
+
+pub UnknownPilots is Shown {
+  fn text(self) -> Text {
+    "the index has no pilot named {@names.map(name => "\"{name}\"").join(" or ")}"
+  }
+}
+
+// Keeps just the pilots who are named, or all of them if none is.
+pub fn keep_named(edit pilots: List<Pilot>, spellings: [Text]) {
+  if spellings.is_empty() { return }
+  names = Set.of(spellings.filter_map(spelling => name_for(spelling)))
+  pilots.retain(pilot => names.has(pilot.name))
+
+  kept = Set.of(pilots.map(pilot => pilot.name))
+  unknown = spellings.filter(spelling => not (name_for(spelling) is some(name) and kept.has(name)))
+  if not unknown.is_empty() { fail UnknownPilots { names: unknown } }
+}
+
+fn name_for(spelling: Str) -> Text? { logbook.parse_name(unicode.trim(spelling)) }
 
 // Only this many pilots' rows are held at a time.
 const pilots_in_batch = 32

@@ -46,6 +46,7 @@ data Status {
 
 data Lapses {
   flown: Bool,                           // list each day that was flown in a lapse instead
+  pilots: List<Text>,                    // report only this pilot
   landings: Size = usual_minimum,        // landings needed in the ninety days
   night_landings: Size = usual_minimum,  // night landings needed in the ninety days
 }
@@ -58,6 +59,7 @@ const usual_minimum = 3
 
 Command is cli.Cli
 Current is cli.Cli { dates_files as "--dates FILE" }
+Lapses is cli.Cli { pilots as "--pilot NAME" }
 Build is cli.Cli { out as "-o --out INDEX" }
 
 table Fault    | exit_code: u8 {
@@ -249,9 +251,13 @@ fn list_lapses(file: cli.File, from: Date, to: Date, options: Lapses) {
   }
 
   index = read_index(file, opened => index_reader.load(opened))
-  pilots = pilots_in(index, file)
+  var pilots = pilots_in(index, file)
   if index.is_outdated {
     fail bad_data(file, "an earlier version's index may hide days flown, so build it again")
+  }
+
+  lapse_report.keep_named(edit pilots, options.pilots) catch e {
+    fail Failure { fault: :cannot_start, message: "{e}" }
   }
 
   io.with_stdout(print => lapse_report.write(pilots, request, print)) catch e {

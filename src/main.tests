@@ -184,8 +184,9 @@ test "damage in an index's last part stops every answer, even about its first" w
     var index = read_file_bytes("index") else panic("it was built")
     index[index.size - 20] ^= 1
     write_file("index", index)
-    expect run_command(question)
-      == refusal(1, "index: the index is damaged. Build it again from the logbook")
+    damaged = refusal(1, "index: the index is damaged. Build it again from the logbook")
+    expect run_command(question) == damaged
+    expect run_command("lapses index 2024-01-01 2024-12-31 --pilot 'pilot 0'") == damaged
   })
 }
 
@@ -408,6 +409,35 @@ test "--flown has a row for each day flown in a lapse, with what that day lacked
       == CommandResult { stdout: flown_header + rows }
     expect run_command("lapses index 2024-05-03 2024-06-29 --flown")
       == CommandResult { stdout: flown_header }
+  })
+}
+
+test "--pilot keeps each pilot once and in order, however they're named" with scenarios {
+  rows = """
+    "Lee, Kim",2024-02-10,2024-02-11,2,landings+night_landings+check,1,
+    "Lee, Kim",2024-05-12,9999-12-31,2913042,landings+night_landings+check,1,2024-05-11
+    Zo\u{eb},2024-09-29,9999-12-31,2912902,landings+night_landings+check,0,2024-09-28
+
+    """
+
+  pilots = "--pilot 'Zoe\u{308}' --pilot ' Lee,  Kim' --pilot 'Zo\u{eb}'"
+  with_audited_index(() => {
+    expect run_command("lapses index 0000-01-01 9999-12-31 {pilots}")
+      == CommandResult { stdout: lapses_header + rows }
+    expect run_command("lapses index 2024-02-29 2024-02-29 --pilot Ann --pilot 'Zo\u{eb}'")
+      == CommandResult { stdout: lapses_header }
+    expect run_command("lapses index 2024-03-05 2024-03-05 --flown --pilot '\tAn\u{ad}n\u{a0}'")
+      == CommandResult { stdout: flown_header + "Ann,2024-03-05,check\n" }
+  })
+}
+
+test "a name that isn't in the index doesn't look like a clean record" with scenarios {
+  name = each("Bobby", "ann", "Zoe", "Lee", "", " ")
+  with_audited_index(() => {
+    expect run_command("lapses index 2024-01-01 2024-06-30 --pilot Ann --pilot '{name}'")
+      == refusal(2, "the index has no pilot named \"{name}\"")
+    expect run_command("lapses index 2024-01-01 2024-06-30 --flown --pilot Al --pilot '{name}'")
+      == refusal(2, "the index has no pilot named \"Al\" or \"{name}\"")
   })
 }
 
