@@ -34,6 +34,25 @@ pub fn Window.ending(date: Date) -> Window {
   }
 }
 
+// The windows that end in one calendar month all take checks from the same day, so a sweep through
+// the days only needs calendar arithmetic once a month.
+pub type Month { pub readonly first_day: Day, pub readonly last_day: Day, checks_from: Day }
+
+pub fn Month.of(day: Day) -> Month {
+  date = Date.from_day_number(day)
+  Month {
+    first_day: day_of(Date { ..date, day: 1 }),
+    last_day: day_of(Date { ..date, day: time.days_in_month(date.year, date.month) }),
+    checks_from: Window.ending(date).checks_from,
+  }
+}
+
+pub fn Month.window(self, day: Day) -> Window {
+  require @first_day <= day <= @last_day
+
+  Window { landings_from: day - (landing_days - 1), checks_from: @checks_from, last_day: day }
+}
+
 // What a pilot's logbook shows for one window. `last_check` is the latest instrument check up to
 // the window's last day, even if it has expired.
 pub data Standing { landings: Int, night_landings: Int, last_check: Day? }

@@ -82,10 +82,17 @@ fn flown_rows(pilot: Str, found: [Lapse]) -> Text {
 
 fn date_of(day: Day) -> Date { Date.from_day_number(day) }
 
-fn lacking_cell(lacking: Lacking) -> Text {
-  var cell = ""
-  if lacking.landings { cell.add("+landings") }
-  if lacking.night_landings { cell.add("+night_landings") }
-  if lacking.check { cell.add("+check") }
-  cell.trim_prefix("+")
+table requirements(landings: Bool, night_landings: Bool, check: Bool) -> Str {
+  false | false | false => ""
+  false | false | true  => "check"
+  false | true  | false => "night_landings"
+  false | true  | true  => "night_landings+check"
+  true  | false | false => "landings"
+  true  | false | true  => "landings+check"
+  true  | true  | false => "landings+night_landings"
+  true  | true  | true  => "landings+night_landings+check"
+}
+
+fn lacking_cell(lacking: Lacking) -> Str {
+  requirements(lacking.landings, lacking.night_landings, lacking.check)
 }

@@ -2,8 +2,7 @@
 //
 // What a pilot lacks can only change when a flight enters their ninety days or leaves them, or when
 // a check expires. So this steps from one of those to the next, however long the period is.
-import time { Date }
-import ./currency { Day, Lacking, Minimums, Window, earliest_day, landing_days }
+import ./currency { Day, Lacking, Minimums, Month, earliest_day, landing_days }
 import ./fleet { Pilot }
 import ./history { History }
 
@@ -27,9 +26,11 @@ pub fn find(pilot: Pilot, period: Period, minimums: Minimums) -> List<Lapse> {
 
   // The last current day may be long before the period, so this begins with the first flight.
   var day: Int = history.next_flight(earliest_day) else return []
+  var month = Month.of(i32(day))
   while day <= period.last {
+    if day > month.last_day { month = Month.of(i32(day)) }
     limit = if day < period.first { period.first - 1 } else { period.last }
-    stretch = stretch_from(history, i32(day), limit, minimums)
+    stretch = stretch_from(history, month, i32(day), limit, minimums)
     if stretch.lacking.is_empty() {
       last_current = stretch.last
     } else if day >= period.first {
@@ -45,8 +46,14 @@ pub fn find(pilot: Pilot, period: Period, minimums: Minimums) -> List<Lapse> {
 // Some days that all lack the same. Only the first may have been flown.
 data Stretch { first: Day, last: Day, lacking: Lacking, is_flown: Bool }
 
-fn stretch_from(history: History, first: Day, limit: Day, minimums: Minimums) -> Stretch {
-  window = Window.ending(Date.from_day_number(first))
+fn stretch_from(
+  history: History,
+  month: Month,
+  first: Day,
+  limit: Day,
+  minimums: Minimums,
+) -> Stretch {
+  window = month.window(first)
   standing = history.standing(window)
 
   var last = limit
@@ -55,18 +62,11 @@ fn stretch_from(history: History, first: Day, limit: Day, minimums: Minimums) ->
     last = min(last, oldest + (landing_days - 1))
   }
 
-  if standing.last_check is some(check)
-      and window.has_check(check)
-      and currency.check_expiry(Date.from_day_number(check)) is some(expiry) {
-    last = min(last, currency.day_of(expiry))
-  }
+  // A check only expires as a month ends.
+  lacking = currency.lacking(standing, window, minimums)
+  if not lacking.check { last = min(last, month.last_day) }
 
-  Stretch {
-    first,
-    last,
-    lacking: currency.lacking(standing, window, minimums),
-    is_flown: history.next_flight(first) == first,
-  }
+  Stretch { first, last, lacking, is_flown: history.next_flight(first) == first }
 }
 
 fn add_stretch(edit lapses: List<Lapse>, stretch: Stretch, last_current: Day?) {

@@ -1,4 +1,6 @@
 import sim
+import time { Date }
+import ./currency { Window }
 import ./flights { Flights }
 import ./index_file { Index }
 import ./logbook { Entry }
