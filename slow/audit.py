@@ -77,6 +77,8 @@ def audit(program):
         ("build", ["build logbook.csv -o index"]),
         ("every date", ["current index --dates dates"]),
         ("20 questions", questions),
+        ("lapses", ["lapses index 0000-01-01 9999-12-31"]),
+        ("days flown", ["lapses index 0000-01-01 9999-12-31 --flown"]),
         ("time", ["time logbook.csv"]),
     ]:
         seconds, peak = sorted(run_all(program, commands) for _ in range(REPEATS))[REPEATS // 2]

@@ -1,16 +1,21 @@
 #!/usr/bin/env python3
 # Runs forty years of a fleet's flights through the built program, and compares the answers for
-# every date with ones that are worked out from Python's calendar.
+# every date, and the lapses, with ones that are worked out from Python's calendar.
 import calendar
 import os
 import random
 import subprocess
 from collections import Counter
 from datetime import date, timedelta
+from itertools import groupby
 
 PILOTS = 100
 DATES = [date(1986, 1, 1) + timedelta(n) for n in range(40 * 366)]
 HEADER = "pilot,date,day_landings,night_landings,instrument_check\n"
+REQUIREMENTS = ("landings", "night_landings", "check")
+
+# The second begins and ends among the flights.
+PERIODS = [(date.min, DATES[-1]), (date(2000, 2, 29), date(2003, 7, 4))]
 
 
 def run(*arguments):
@@ -29,7 +34,8 @@ def make_flights(rng):
     ]
 
 
-def current_dates(flights):
+# Yields each date, with the requirements that weren't met on it.
+def lacking_by_date(flights):
     added, added_at_night, checked = Counter(), Counter(), set()
     for day, by_day, by_night, is_check in flights:
         for when, sign in ((day, 1), (day + timedelta(90), -1)):
@@ -44,18 +50,42 @@ def current_dates(flights):
     for day in DATES:
         landings += added[day]
         night_landings += added_at_night[day]
-        if landings >= 3 and night_landings >= 3 and day in checked:
-            yield day
+        are_met = (landings >= 3, night_landings >= 3, day in checked)
+        yield day, [name for name, is_met in zip(REQUIREMENTS, are_met) if not is_met]
+
+
+# Returns the rows of `lapses`, and those of `lapses --flown`.
+def lapse_rows(name, flights, judged, first, last):
+    flown = {flight[0] for flight in flights}
+    start, last_current, rows, flown_rows = max(first, min(flown)), "", [], []
+    for is_lapsed, run_of_days in groupby(judged, lambda pair: bool(pair[1])):
+        days = dict(run_of_days)
+        if not is_lapsed:
+            last_current = max(days)
+        elif days := {day: unmet for day, unmet in days.items() if start <= day <= last}:
+            ever = set().union(*days.values())
+            lacking = "+".join(requirement for requirement in REQUIREMENTS if requirement in ever)
+            own = [f"{name},{day},{'+'.join(days[day])}" for day in days if day in flown]
+            rows.append(f"{name},{min(days)},{max(days)},{len(days)},{lacking},{len(own)},{last_current}")
+            flown_rows += own
+
+    return rows, flown_rows
 
 
 def check_fleet():
     rng = random.Random(1)
     rows, rosters = [], {day: [str(day)] for day in DATES}
+    reports = {period: ([], []) for period in PERIODS}
     for number in range(PILOTS):
         name, flights = f"pilot{number:03}", make_flights(rng)
         rows += ["%s,%s,%d,%d,%d\n" % (name, *flight) for flight in flights]
-        for day in current_dates(flights):
-            rosters[day].append(name)
+        judged = list(lacking_by_date(flights))
+        for day, unmet in judged:
+            if not unmet:
+                rosters[day].append(name)
+        for period, both in reports.items():
+            for expected, more in zip(both, lapse_rows(name, flights, judged, *period)):
+                expected += more
 
     rng.shuffle(rows)
     with open("fleet.csv", "w") as file:
@@ -74,6 +104,11 @@ def check_fleet():
     for day in DATES[::1000]:
         assert run("current", "fleet.index", str(day)) == ",".join(rosters[day]) + "\n", day
 
+    for (first, last), (lapses, flown) in reports.items():
+        command = ["lapses", "fleet.index", str(first), str(last)]
+        assert run(*command).splitlines()[1:] == lapses, command
+        assert run(*command, "--flown").splitlines()[1:] == flown, command
+
     report = run("time", "fleet.csv")
     assert "agree on 100 dates" in report and "x faster" in report, report
 
@@ -88,6 +123,11 @@ def check_wide_spans():
     lines = run("current", "wide.index", "9999-12-30", "9999-12-31").splitlines()
     assert [line.count(",") for line in lines] == [0, 100_000]
     assert run("current", "wide.index", "9999-12-31").splitlines() == lines[1:]
+
+    # A day at a time, this would take hours.
+    lapses = run("lapses", "wide.index", "0000-01-01", "9999-12-31").splitlines()[1:]
+    figures = "0000-01-01,9999-12-30,3652424,landings+night_landings+check,1,"
+    assert lapses == sorted(f"p{n},{figures}" for n in range(100_000))
 
 
 check_fleet()
