@@ -5,7 +5,7 @@ part proofs/flights
 import parallel
 import ./currency { Day }
 import ./logbook { Entry }
-import ./tally { Kind, Logged, Query, has_check_on }
+import ./tally { Kind, Logged, Query, has_check_on, has_flight_on }
 
 // A flight is packed if it was flown in the 65,536 days from 1 January 1920, and has at most 15
 // landings by day and 15 by night. Any other is loose, which means that it's kept as an Entry.
@@ -85,6 +85,7 @@ pub type Section {
   claim has_room(@days, @counts, @owners, @next_slots) and @next_slots.size == @shares.size
   claim lists_blocks(@owners, @shares) and every row in @rows { row.pilot < @shares.size }
   claim keeps_landings(@rows, @days, @counts, @owners, @shares) and keeps_checks(@rows, @shares)
+  claim keeps_days(@rows, @days, @owners, @shares)
 
 // The entries that were added for a pilot, in order.
 pub spec fn Section.entries(self, pilot: Int) -> List<Entry> { entries_for(@rows, pilot) }
@@ -193,13 +194,16 @@ fn fill_slots(
   proved require first <= codes.size and next_slots.size == shares.size
   proved require has_room(days, counts, owners, next_slots) and keeps_checks(rows, shares)
   proved require keeps_landings(rows, days, counts, owners, shares)
+  proved require keeps_days(rows, days, owners, shares)
   claim has_room(days, counts, owners, next_slots) and keeps_checks(rows, shares)
   claim keeps_landings(rows, days, counts, owners, shares)
+    and keeps_days(rows, days, owners, shares)
   claim first <= result <= codes.size
   claim adds_rows(old rows, rows, pilots[first..result], codes[first..result], shares.size)
 
   for row in first..codes.size {
     invariant has_room(days, counts, owners, next_slots) and keeps_checks(rows, shares)
+    invariant keeps_days(rows, days, owners, shares)
 
     (pilot, code) = (pilots[row], codes[row])
     slot = next_slots[pilot]
@@ -215,6 +219,11 @@ fn fill_slots(
       counts_in(code),
       Row { pilot, entry: entry_in(code) },
     )
+    proof filling_a_day(rows, days, owners, shares, slot, day_in(code), Row {
+      pilot,
+      entry: entry_in(code),
+    })
+
     rows = proof_only(rows + [Row { pilot, entry: entry_in(code) }])
     days[slot] = day_in(code)
     counts[slot] = counts_in(code)
@@ -236,7 +245,14 @@ fn Section.add_packed(edit self, pilot: u32, day: u16, counts: Counts, is_check:
   claim @rows == old @rows + [row] and @shares.size == old @shares.size
 
   var slot = @next_slots[pilot]
-  if slot % block_size == 0 { slot = @add_block(pilot, day) }
+  if slot % block_size == 0 {
+    proof opening_a_block(@rows, @days, @owners, @shares, day, row)
+    @shares[pilot].blocks.push(u32(@owners.size))
+    slot = add_block(pilot, day, edit @days, edit @counts, edit @owners)
+  } else {
+    proof filling_a_day(@rows, @days, @owners, @shares, slot, day, row)
+  }
+
   proof filling_a_slot(@rows, @days, @counts, @owners, @shares, slot, day, counts, row)
   @rows = proof_only(@rows + [row])
   @days[slot] = day
@@ -245,26 +261,30 @@ fn Section.add_packed(edit self, pilot: u32, day: u16, counts: Counts, is_check:
   if is_check { @shares[pilot].checks.push(day) }
 }
 
-// Returns the block's first slot.
-fn Section.add_block(edit self, pilot: u32, day: u16) -> Size {
-  claim @rows == old @rows and @shares.size == old @shares.size and @next_slots == old @next_slots
-  claim result == old @days.size and @owners == old @owners + [pilot]
-  claim @counts == old @counts + [u8(0); block_size]
-
-  first = @days.size
-  @shares[pilot].blocks.push(u32(@owners.size))
-  @owners.push(pilot)
-  @days.extend([day; block_size])
-  @counts.extend([u8(0); block_size])
-  prove every other in 0..@shares.size {
+// Returns the block's first slot. The section has a day too many until that's filled.
+fn add_block(
+  pilot: u32,
+  day: u16,
+  edit days: List<u16>,
+  edit counts: List<Counts>,
+  edit owners: List<u32>,
+) -> Size {
+  proved require days.size == counts.size and days.size == 64 * owners.size
+  claim result == old days.size and owners == old owners + [pilot]
+  claim days == old days + [day; block_size] and counts == old counts + [u8(0); block_size]
+  claim every other: Int {
     every query: Query {
-      in_owned(query, @days, @counts, @owners, other)
-        == in_owned(query, old @days, old @counts, old @owners, other)
+      in_owned(query, days, counts, owners, other)
+        == in_owned(query, old days, old counts, old owners, other)
     }
   } by {
-    adding_a_block(query, old @days, old @counts, old @owners, other, [day; block_size], pilot)
+    adding_a_block(query, old days, old counts, old owners, other, [day; block_size], pilot)
   }
 
+  first = days.size
+  owners.push(pilot)
+  days.extend([day; block_size])
+  counts.extend([u8(0); block_size])
   first
 }
 

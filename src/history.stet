@@ -4,7 +4,7 @@ import ./currency { Day, Standing, Window, earliest_day }
 import ./day_set { DaySet, is_ascending, is_count_through }
 import ./logbook { Entry }
 import ./scan { is_last_check, is_standing, landings_in, night_landings_in }
-import ./tally { Kind, has_check_on, is_same_logbook, tally }
+import ./tally { Kind, has_check_on, has_flight_on, is_same_logbook, tally }
 
 // What the logbook adds up to by the end of a day.
 data Totals { landings: u32 = 0, night_landings: u32 = 0, last_check: Day? = none }
@@ -15,7 +15,7 @@ pub type History {
   totals: List<Totals>,
   pub readonly entries: ProofOnly<List<Entry>>,
 }
-  claim adds_up(@entries, @flown.days, @totals)
+  claim adds_up(@entries, @flown.days, @totals) and lists_days(@entries, @flown.days)
 
 pub data TooManyLandings {}
 
@@ -33,7 +33,7 @@ pub fn History.of(entries: [Entry]) -> History {
 fn add_up(by_day: [Entry]) -> (List<Day>, List<Totals>) {
   proved require by_day.sorted((a, b) => a.day < b.day)
   claim if succeeds {
-    is_ascending(result.0) and adds_up(by_day, result.0, result.1)
+    is_ascending(result.0) and adds_up(by_day, result.0, result.1) and lists_days(by_day, result.0)
   }
 
   claim fails == has_too_many_landings(by_day)
@@ -43,6 +43,7 @@ fn add_up(by_day: [Entry]) -> (List<Day>, List<Totals>) {
   totals.reserve(by_day.size)
   for at, entry in by_day {
     invariant is_ascending(days) and adds_up(by_day[..at], days, totals)
+    invariant lists_days(by_day[..at], days)
     invariant if at == 0 {
       days.size == 0
     } else {
@@ -105,11 +106,18 @@ pub fn History.daily_entries(self) -> List<Entry> {
     }
   }
 
+  prove every at, day in @flown.days { daily[at].day == day }
+  prove tally.has_same_days(daily, @entries)
   daily
 }
 
 // Returns the first day with a flight that's on or after this one.
 pub inline fn History.next_flight(self, day: i32) -> Day? {
+  claim if result is some(next) { day <= next and has_flight_on(@entries, next) }
+  claim every entry in @entries {
+    entry.day < day or (result is some(next) and next <= entry.day)
+  }
+
   @flown.days.get(@flown.count_through(Int(day) - 1))
 }
 
@@ -167,6 +175,11 @@ spec fn are_totals(entries: [Entry], day: Int, totals: Totals) -> Bool {
   totals.landings == landings_in(entries, earliest_day, day)
     and totals.night_landings == night_landings_in(entries, earliest_day, day)
     and is_last_check(entries, day, totals.last_check)
+}
+
+spec fn lists_days(entries: [Entry], days: [Day]) -> Bool {
+  (every day in days { has_flight_on(entries, day) })
+    and every entry in entries { days.has(entry.day) }
 }
 
 // Whether every day, flown or not, has the right totals.

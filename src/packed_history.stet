@@ -11,7 +11,7 @@ import ./day_set { ones_through }
 import ./flights { Counts, in_counts, landings_of, night_landings_of, unpack_day }
 import ./logbook { Entry }
 import ./scan { is_standing }
-import ./tally { Kind, has_check_on, tally }
+import ./tally { Kind, has_check_on, has_flight_on, tally }
 
 pub const days_in_word = 64
 pub const counts_in_group = 64
@@ -243,14 +243,22 @@ inline fn PackedHistory.count_through(self, day: Int) -> Size {
 
 // Returns an entry for each day with a flight, in order, and then one for each check.
 pub fn PackedHistory.list_entries(self) -> List<Entry> {
+  claim result == @entries()
+
   var entries = List<Entry>()
   entries.reserve(@counts.size + @checks.size)
+  spec skipped = @first_day - flights.first_packed_day
+  proof no_days_between(@first_day, @flown, @counts, 0, skipped)
   for offset in 0..8 * @flown.size {
+    invariant entries.size == rank(@flown, offset)
+    invariant entries == days_in(@first_day, @flown, @counts, skipped + offset)
+
     if (@flown[offset / 8] >> (offset % 8)) & 1 == 0 { continue }
     day = u16(@first_day + offset - flights.first_packed_day)
     entries.push(flights.unpack(day, @counts[entries.size]))
   }
 
+  proof no_days_between(@first_day, @flown, @counts, skipped + 8 * @flown.size, 65_536)
   entries.extend(@checks.map(day => flights.check_on(day)))
   entries
 }

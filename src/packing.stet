@@ -10,7 +10,7 @@ import ./logbook { Entry }
 import ./packed_history {
   Columns, check_days, counts_in_group, counts_on, days_in_word, has_flown, rank,
 }
-import ./tally { Kind, Query, has_check_on, is_same_logbook, tally }
+import ./tally { Kind, Query, has_check_on, has_flight_on, is_same_logbook, tally }
 
 const packed_days = 1 << 16
 
@@ -61,6 +61,8 @@ pub fn Packer.pack(edit self, logbook: Flights, pilot: Pilot) {
       @loose,
     )
 
+    invariant are_days_gathered(entries_at(logbook.sections, pilot.places[..done]), blocks, @loose)
+
     spec (earlier_blocks, earlier_checks, earlier_loose) = (blocks, checks, @loose)
     section = logbook.sections[place.section]
     share = section.shares[place.share]
@@ -74,12 +76,22 @@ pub fn Packer.pack(edit self, logbook: Flights, pilot: Pilot) {
           )
       }
 
+      invariant are_added(blocks, earlier_blocks, section.days, share.blocks[..added])
+
       blocks.push(Block {
         days: section.days.chunk(at, block_size),
         counts: section.counts.chunk(at, block_size),
       })
     }
 
+    proof gathering_days(
+      entries_at(logbook.sections, pilot.places[..done]),
+      section,
+      place.share,
+      earlier_blocks,
+      earlier_loose,
+      blocks,
+    )
     proof gathering_a_share(
       entries_at(logbook.sections, pilot.places[..done]),
       section,
@@ -116,6 +128,7 @@ pub fn Packer.pack(edit self, logbook: Flights, pilot: Pilot) {
 fn Packer.pack_landings(edit self, blocks: [Block]) {
   claim @checks == old @checks and landings_fit(@first_word, @flown, @counts)
   claim are_packed(blocks, old @loose, @first_word, @flown, @counts, @loose)
+  claim are_marked(blocks, old @loose, @first_word, @flown, @loose)
 
   @first_word = 0
   @flown.clear()
@@ -132,6 +145,7 @@ fn Packer.pack_landings(edit self, blocks: [Block]) {
 
   add_by_day(blocks, edit @by_day.value, edit @loose)
   mark_days(blocks, edit @is_flown.value)
+  proof landings_are_on_their_days(blocks)
   (start, end) = (Int(first_word) * days_in_word, (Int(last_word) + 1) * days_in_word)
   @first_word = first_word
   squeeze(@by_day.value[start..end], @is_flown.value[start..end], edit @flown, edit @counts)
@@ -141,17 +155,32 @@ fn Packer.pack_landings(edit self, blocks: [Block]) {
 
 inline fn leave_loose(blocks: [Block], edit loose: List<Entry>) {
   claim has_same_checks(loose, old loose)
+  claim every day: Int {
+    has_flight_on(loose, day) == (has_flight_on(old loose, day) or has_day(blocks, day))
+  }
+
   claim every query: Query {
     query.in_entries(loose) == query.in_entries(old loose) + in_blocks(query, blocks)
   }
 
   for at, block in blocks {
     invariant has_same_checks(loose, old loose)
+    invariant every day: Int {
+      has_flight_on(loose, day) == (has_flight_on(old loose, day) or has_day(blocks[..at], day))
+    }
+
     invariant every query: Query {
       query.in_entries(loose) == query.in_entries(old loose) + in_blocks(query, blocks[..at])
     }
 
     for k, counts in block.counts {
+      invariant every day: Int {
+        has_flight_on(loose, day)
+          == (has_flight_on(old loose, day)
+            or has_day(blocks[..at], day)
+            or lists_day(block.days[..k], day))
+      }
+
       invariant every query: Query {
         query.in_entries(loose)
           == query.in_entries(old loose)
@@ -196,12 +225,15 @@ fn add_by_day(blocks: [Block], edit by_day: [Counts; packed_days], edit loose: L
     }
   }
 
+  claim (old loose).is_prefix_of(loose)
+  claim every entry in loose[old loose.size..] { has_day(blocks, entry.day) }
   claim every day in 0..packed_days {
     by_day[day] == 0 or in_blocks(on(first_packed_day + day, :any_time), blocks) > 0
   }
 
   for at, block in blocks {
     invariant has_same_checks(loose, old loose) and (old loose).is_prefix_of(loose)
+    invariant every entry in loose[old loose.size..] { has_day(blocks, entry.day) }
     invariant every day: Int {
       every kind: Kind {
         added_up(by_day, loose, day, kind)
@@ -210,6 +242,8 @@ fn add_by_day(blocks: [Block], edit by_day: [Counts; packed_days], edit loose: L
     }
 
     for k in 0..block_size {
+      invariant (old loose).is_prefix_of(loose)
+      invariant every entry in loose[old loose.size..] { has_day(blocks, entry.day) }
       invariant every day: Int {
         every kind: Kind {
           added_up(by_day, loose, day, kind)
@@ -234,8 +268,23 @@ fn add_by_day(blocks: [Block], edit by_day: [Counts; packed_days], edit loose: L
 }
 
 fn mark_days(blocks: [Block], edit is_flown: [Bool; packed_days]) {
-  for block in blocks {
-    for day in block.days { is_flown[day] = true }
+  proved require every is_marked in is_flown { not is_marked }
+  claim every day in 0..packed_days { is_flown[day] == has_day(blocks, first_packed_day + day) }
+
+  for at, block in blocks {
+    invariant every day in 0..packed_days {
+      is_flown[day] == has_day(blocks[..at], first_packed_day + day)
+    }
+
+    for k, flight in block.days {
+      invariant every day in 0..packed_days {
+        is_flown[day]
+          == (has_day(blocks[..at], first_packed_day + day)
+            or lists_day(block.days[..k], first_packed_day + day))
+      }
+
+      is_flown[flight] = true
+    }
   }
 }
 
@@ -247,6 +296,9 @@ simd fn squeeze(
   edit counts: List<Counts>,
 ) {
   proved require by_day.size % 64 == 0 and flown.is_empty() and counts.is_empty()
+  proved require is_flown.size == by_day.size
+  proved require every offset in 0..by_day.size { is_flown[offset] or by_day[offset] == 0 }
+  claim every offset in 0..by_day.size { has_flown(flown, offset) == is_flown[offset] }
   claim 8 * flown.size == by_day.size
   claim counts.size % 64 == 0 and 0 <= counts.size - rank(flown, by_day.size) < 64
   claim every offset in 0..by_day.size { counts_on(flown, counts, offset) == by_day[offset] }
@@ -255,26 +307,26 @@ simd fn squeeze(
   var size: Size = 0
   for word in 0..by_day.size / days_in_word {
     invariant flown.size == 8 * word and counts.size == by_day.size
-    invariant every offset in 0..64 * word { has_flown(flown, offset) == (by_day[offset] != 0) }
-    invariant is_squeezed(by_day, 64 * word, counts, size)
+    invariant every offset in 0..64 * word { has_flown(flown, offset) == is_flown[offset] }
+    invariant is_squeezed(by_day, is_flown, 64 * word, counts, size)
 
     spec (start, earlier) = (64 * word, flown)
     days = by_day.chunk(word, days_in_word)
     marks = is_flown.chunk(word, days_in_word)
     var bits = masks.bitmask_x64(k => marks[k])
     flown.put_le64(bits)
-    prove every offset in 0..start + 64 { has_flown(flown, offset) == (by_day[offset] != 0) } by {
+    prove every offset in 0..start + 64 { has_flown(flown, offset) == is_flown[offset] } by {
       if offset >= start { packed_history.word_has_days(flown, word, offset - start) }
     }
 
     spec var from = start
     while bits != 0 {
       invariant start <= from <= start + 64 and counts.size == by_day.size
-      invariant every k in 0..64 { has_bit(bits, k) == (start + k >= from and days[k] != 0) }
-      invariant is_squeezed(by_day, from, counts, size)
+      invariant every k in 0..64 { has_bit(bits, k) == (start + k >= from and marks[k]) }
+      invariant is_squeezed(by_day, is_flown, from, counts, size)
 
       spec next = start + masks.first_set_bit(bits)
-      proof skipping_empty_days(by_day, from, next)
+      proof skipping_empty_days(is_flown, from, next)
       counts[size] = days[masks.first_set_bit(bits)]
       bits = masks.clear_first_set_bit(bits)
       size += 1
@@ -282,6 +334,6 @@ simd fn squeeze(
     }
   }
 
-  prove every offset in 0..by_day.size + 1 { rank(flown, offset) == days_flown(by_day, offset) }
+  prove every offset in 0..by_day.size + 1 { rank(flown, offset) == days_flown(is_flown, offset) }
   counts.truncate(size.round_up(counts_in_group))
 }

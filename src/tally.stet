@@ -28,6 +28,15 @@ pub spec fn has_check_on(entries: [Entry], day: Int) -> Bool {
   any entry in entries { entry.is_check and entry.day == day }
 }
 
+// A flight counts here even if it had no landings and no check.
+pub spec fn has_flight_on(entries: [Entry], day: Int) -> Bool {
+  any entry in entries { entry.day == day }
+}
+
+pub spec fn has_same_days(a: [Entry], b: [Entry]) -> Bool {
+  every day: Int { has_flight_on(a, day) == has_flight_on(b, day) }
+}
+
 // Whether every day has the same landings in both, however they're ordered and split into entries.
 pub spec fn has_same_landings(a: [Entry], b: [Entry]) -> Bool {
   every day: Int {
@@ -36,7 +45,9 @@ pub spec fn has_same_landings(a: [Entry], b: [Entry]) -> Bool {
 }
 
 pub spec fn is_same_logbook(a: [Entry], b: [Entry]) -> Bool {
-  has_same_landings(a, b) and every day: Int { has_check_on(a, day) == has_check_on(b, day) }
+  has_same_landings(a, b)
+    and has_same_days(a, b)
+    and every day: Int { has_check_on(a, day) == has_check_on(b, day) }
 }
 
 // A pilot's name and entries, as the logbook has them.
@@ -97,6 +108,11 @@ pub proof fn tally_splits(entries: [Entry], first: Int, middle: Int, last: Int, 
 pub proof fn tally_joins(a: [Entry], b: [Entry], first: Int, last: Int, kind: Kind) {
   about tally(a + b, first, last, kind)
   claim tally(a + b, first, last, kind) == tally(a, first, last, kind) + tally(b, first, last, kind)
+}
+
+pub proof fn days_join(a: [Entry], b: [Entry], day: Int) {
+  about has_flight_on(a + b, day)
+  claim has_flight_on(a + b, day) == (has_flight_on(a, day) or has_flight_on(b, day))
 }
 
 pub proof fn only_entry_on_its_day(entries: [Entry], at: Int, kind: Kind) {

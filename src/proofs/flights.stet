@@ -66,13 +66,15 @@ spec fn lists_blocks(owners: [u32], shares: [Share]) -> Bool {
     and every pilot, share in shares { share.blocks == blocks_of(owners, pilot) }
 }
 
-// Whether each pilot's next slot is in a block of theirs, which is empty from there on.
+// Whether each pilot's next slot is in a block of theirs, which is unused from there on.
 spec fn has_room(days: [u16], counts: [Counts], owners: [u32], next_slots: [Size]) -> Bool {
   days.size == 64 * owners.size and counts.size == days.size and every pilot, next in next_slots {
     next % 64 == 0
       or (next < counts.size
         and owners[next / 64] == pilot
-        and every slot in next..64 * (next / 64) + 64 { counts[slot] == 0 })
+        and every slot in next..64 * (next / 64) + 64 {
+          counts[slot] == 0 and days[slot] == days[64 * (next / 64)]
+        })
   }
 }
 
@@ -100,6 +102,22 @@ spec fn keeps_checks(rows: [Row], shares: [Share]) -> Bool {
     every day: Int {
       has_check_on(entries_for(rows, pilot), day)
         == (has_check_on(share.loose, day) or has_packed_check(share.checks, day))
+    }
+  }
+}
+
+// Whether a slot in one of a pilot's blocks has this day.
+pub spec fn owns_day(days: [u16], owners: [u32], pilot: Int, day: Int) -> Bool {
+  any slot in 0..min(days.size, 64 * owners.size) {
+    owners[slot / 64] == pilot and first_packed_day + days[slot] == day
+  }
+}
+
+spec fn keeps_days(rows: [Row], days: [u16], owners: [u32], shares: [Share]) -> Bool {
+  every pilot, share in shares {
+    every day: Int {
+      has_flight_on(entries_for(rows, pilot), day)
+        == (has_flight_on(share.loose, day) or owns_day(days, owners, pilot, day))
     }
   }
 }
@@ -220,6 +238,56 @@ proof fn filling_a_slot(
   }
 }
 
+// The day that the slot had is still in its block's first slot.
+proof fn filling_a_day(
+  rows: [Row],
+  days: [u16],
+  owners: [u32],
+  shares: [Share],
+  slot: Int,
+  day: u16,
+  row: Row,
+) {
+  require days.size == 64 * owners.size, 0 <= slot < days.size, slot % 64 != 0
+  require days[slot] == days[64 * (slot / 64)], owners[slot / 64] == row.pilot
+  require row.entry.day == first_packed_day + day, keeps_days(rows, days, owners, shares)
+
+  spec new_days = days.with_item_at(slot, day)
+  claim keeps_days(rows + [row], new_days, owners, shares)
+
+  prove new_days[slot] == day and new_days[64 * (slot / 64)] == days[slot]
+  prove every pilot in 0..shares.size {
+    every other: Int {
+      owns_day(new_days, owners, pilot, other)
+        == (owns_day(days, owners, pilot, other) or (pilot == row.pilot and other == row.entry.day))
+    }
+  }
+}
+
+proof fn opening_a_block(
+  rows: [Row],
+  days: [u16],
+  owners: [u32],
+  shares: [Share],
+  day: u16,
+  row: Row,
+) {
+  require days.size == 64 * owners.size
+  require row.entry.day == first_packed_day + day, keeps_days(rows, days, owners, shares)
+
+  spec new_days = days + [day; 64]
+  spec new_owners = owners + [row.pilot]
+  claim keeps_days(rows + [row], new_days, new_owners, shares)
+
+  prove new_days[days.size] == day
+  prove every pilot in 0..shares.size {
+    every other: Int {
+      owns_day(new_days, new_owners, pilot, other)
+        == (owns_day(days, owners, pilot, other) or (pilot == row.pilot and other == row.entry.day))
+    }
+  }
+}
+
 proof fn longer_columns(
   query: Query,
   days: [u16],
@@ -267,4 +335,14 @@ pub proof fn blocks_are_the_owned(
   require owners.size <= 1 << 32
   claim blocks_of(owners, pilot).sum(at => in_block(query, days, counts, at))
     == in_owned(query, days, counts, owners, pilot)
+}
+
+pub proof fn owned_blocks_are_listed(owners: [u32], pilot: Int) {
+  require owners.size <= 1 << 32
+  claim every at in blocks_of(owners, pilot) { at < owners.size and owners[at] == pilot }
+  claim every at, owner in owners {
+    if owner == pilot { blocks_of(owners, pilot).has(u32(at)) }
+  }
+
+  if owners.size > 0 { owned_blocks_are_listed(owners[..owners.size - 1], pilot) }
 }

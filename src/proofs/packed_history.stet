@@ -26,7 +26,7 @@ pub spec fn check_days(checks: [u8]) -> List<Day> {
   range_list(0, checks.size / 2).map(at => unpack_day(checks.load_le16(2 * at)))
 }
 
-// An entry for each day that can be packed, and one for each check.
+// An entry for each day that was flown, and one for each check.
 pub spec fn entries_in(
   first_day: Int,
   flown: [u8],
@@ -48,8 +48,42 @@ spec fn days_in(first_day: Int, flown: [u8], counts: [Counts], size: Int) -> Lis
 
   if size == 0 { return [] }
   offset = flights.first_packed_day + size - 1 - first_day
-  days_in(first_day, flown, counts, size - 1)
-    + [flights.unpack(u16(size - 1), counts_on(flown, counts, offset))]
+  earlier = days_in(first_day, flown, counts, size - 1)
+  if not has_flown(flown, offset) { return earlier }
+  earlier + [flights.unpack(u16(size - 1), counts_on(flown, counts, offset))]
+}
+
+proof fn no_days_between(first_day: Int, flown: [u8], counts: [Counts], from: Int, to: Int) {
+  require 0 <= from <= to <= 65_536
+  require every at in from..to {
+    not has_flown(flown, flights.first_packed_day + at - first_day)
+  }
+
+  claim days_in(first_day, flown, counts, to) == days_in(first_day, flown, counts, from)
+
+  if from < to { no_days_between(first_day, flown, counts, from, to - 1) }
+}
+
+proof fn each_flown_day_is_in(first_day: Int, flown: [u8], counts: [Counts], size: Int, day: Int) {
+  require 0 <= size <= 65_536
+  claim has_flight_on(days_in(first_day, flown, counts, size), day)
+    == (0 <= day - flights.first_packed_day < size and has_flown(flown, day - first_day))
+
+  if size > 0 {
+    each_flown_day_is_in(first_day, flown, counts, size - 1, day)
+  }
+}
+
+pub proof fn days_with_entries(first_day: Int, flown: [u8], counts: [Counts], checks: [Day]) {
+  require flights.first_packed_day <= first_day
+  require first_day + 8 * flown.size <= flights.first_packed_day + 65_536
+
+  spec entries = entries_in(first_day, flown, counts, checks)
+  claim every day: Int {
+    has_flight_on(entries, day) == (has_flown(flown, day - first_day) or has_check_on(entries, day))
+  } by {
+    each_flown_day_is_in(first_day, flown, counts, 65_536, day)
+  }
 }
 
 proof fn each_day_is_in_once(

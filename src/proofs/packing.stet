@@ -7,6 +7,24 @@ spec fn in_blocks(query: Query, blocks: [Block]) -> Int {
   blocks.sum(block => in_slots(query, block.days, block.counts, 64))
 }
 
+spec fn lists_day(days: [u16], day: Int) -> Bool {
+  any packed in days { first_packed_day + packed == day }
+}
+
+spec fn has_day(blocks: [Block], day: Int) -> Bool {
+  any block in blocks { lists_day(block.days, day) }
+}
+
+// Whether `blocks` is the earlier ones and then those of a section that have these numbers.
+spec fn are_added(blocks: [Block], earlier: [Block], days: [u16], numbers: [u32]) -> Bool {
+  blocks.size == earlier.size + numbers.size
+    and (every at, block in earlier { blocks[at].days == block.days })
+    and every at, number in numbers {
+      64 * number + 64 <= days.size
+        and blocks[earlier.size + at].days == days[64 * number..64 * number + 64]
+    }
+}
+
 spec fn has_same_checks(a: [Entry], b: [Entry]) -> Bool {
   every day: Int { has_check_on(a, day) == has_check_on(b, day) }
 }
@@ -19,6 +37,79 @@ spec fn are_gathered(entries: [Entry], blocks: [Block], checks: [u16], loose: [E
     and every day: Int {
       has_check_on(entries, day) == (has_check_on(loose, day) or has_packed_check(checks, day))
     }
+}
+
+spec fn are_days_gathered(entries: [Entry], blocks: [Block], loose: [Entry]) -> Bool {
+  every day: Int {
+    has_flight_on(entries, day) == (has_flight_on(loose, day) or has_day(blocks, day))
+  }
+}
+
+proof fn gathering_days(
+  entries: [Entry],
+  section: flights.Section,
+  pilot: Int,
+  blocks: [Block],
+  loose: [Entry],
+  all_blocks: [Block],
+) {
+  require 0 <= pilot < section.shares.size, are_days_gathered(entries, blocks, loose)
+
+  spec share = section.shares[pilot]
+
+  require are_added(all_blocks, blocks, section.days, share.blocks)
+
+  claim are_days_gathered(entries + section.entries(pilot), all_blocks, loose + share.loose)
+
+  flights.owned_blocks_are_listed(section.owners, pilot)
+  prove every day: Int {
+    has_day(all_blocks, day)
+      == (has_day(blocks, day) or flights.owns_day(section.days, section.owners, pilot, day))
+  } by {
+    added_days_are_the_owned(
+      all_blocks, blocks, section.days, section.owners, share.blocks, pilot, day,
+    )
+  }
+}
+
+proof fn added_days_are_the_owned(
+  all_blocks: [Block],
+  blocks: [Block],
+  days: [u16],
+  owners: [u32],
+  numbers: [u32],
+  pilot: Int,
+  day: Int,
+) {
+  require are_added(all_blocks, blocks, days, numbers), days.size == 64 * owners.size
+  require owners.size <= 1 << 32
+  require every at in numbers { at < owners.size and owners[at] == pilot }
+  require every at, owner in owners {
+    if owner == pilot { numbers.has(u32(at)) }
+  }
+
+  claim has_day(all_blocks, day)
+    == (has_day(blocks, day) or flights.owns_day(days, owners, pilot, day))
+
+  prove every slot in 0..days.size {
+    if owners[slot / 64] == pilot and first_packed_day + days[slot] == day {
+      has_day(all_blocks, day)
+    }
+  } by {
+    if numbers.find(u32(slot / 64)) is some(at) {
+      prove all_blocks[blocks.size + at].days[slot % 64] == days[slot]
+    }
+  }
+
+  prove every at, block in all_blocks {
+    every k in 0..64 {
+      if at >= blocks.size and first_packed_day + block.days[k] == day {
+        flights.owns_day(days, owners, pilot, day)
+      }
+    }
+  } by {
+    prove block.days[k] == days[64 * numbers[at - blocks.size] + k]
+  }
 }
 
 proof fn gathering_a_share(
@@ -80,6 +171,20 @@ spec fn are_packed(
   }
 }
 
+// Whether the columns and the loose flights have the blocks' days, and have gained no others.
+spec fn are_marked(
+  blocks: [Block],
+  was_loose: [Entry],
+  first_word: u16,
+  flown: [u8],
+  loose: [Entry],
+) -> Bool {
+  every day: Int {
+    (has_flown(flown, day - (first_packed_day + 64 * first_word)) or has_flight_on(loose, day))
+      == (has_flight_on(was_loose, day) or has_day(blocks, day))
+  }
+}
+
 proof fn packing_keeps_the_logbook(
   entries: [Entry],
   blocks: [Block],
@@ -93,6 +198,8 @@ proof fn packing_keeps_the_logbook(
   require are_gathered(entries, blocks, checks, was_loose)
   require landings_fit(columns.first_word, columns.flown, columns.counts)
   require are_packed(blocks, was_loose, columns.first_word, columns.flown, columns.counts, loose)
+  require are_days_gathered(entries, blocks, was_loose)
+  require are_marked(blocks, was_loose, columns.first_word, columns.flown, loose)
   require days.size == checks.size,
     every at in 0..checks.size { days[at] == first_packed_day + checks[at] }
 
@@ -116,6 +223,14 @@ proof fn packing_keeps_the_logbook(
   prove every day: Int {
     has_check_on(columns.entries(), day) == has_packed_check(checks, day)
   }
+
+  packed_history.days_with_entries(
+    first_packed_day + 64 * columns.first_word,
+    columns.flown,
+    columns.counts,
+    days,
+  )
+  prove tally.has_same_days(columns.entries() + loose, entries)
 }
 
 spec fn are_between(blocks: [Block], first: Int, last: Int) -> Bool {
@@ -139,6 +254,13 @@ proof fn outside_the_blocks(blocks: [Block], first: Int, last: Int) {
   }
 }
 
+proof fn landings_are_on_their_days(blocks: [Block]) {
+  claim every day in 0..packed_days {
+    has_day(blocks, first_packed_day + day)
+      or in_blocks(on(first_packed_day + day, :any_time), blocks) == 0
+  }
+}
+
 spec fn counts_at(by_day: [Counts], day: Int) -> Counts {
   if 0 <= day - first_packed_day < by_day.size { by_day[day - first_packed_day] } else { 0 }
 }
@@ -152,24 +274,32 @@ proof fn adding_without_carries(a: Counts, b: Counts) {
   claim Int(a) % 16 + Int(b) % 16 < 16 and a + b < 256 by bits
 }
 
-// The number of days with a landing before this one.
-spec fn days_flown(by_day: [Counts], offset: Int) -> Int {
+// The number of days with a flight before this one.
+spec fn days_flown(is_flown: [Bool], offset: Int) -> Int {
   claim 0 <= result <= max(offset, 0)
 
-  if offset <= 0 or offset > by_day.size { return 0 }
-  days_flown(by_day, offset - 1) + Int(by_day[offset - 1] != 0)
+  if offset <= 0 or offset > is_flown.size { return 0 }
+  days_flown(is_flown, offset - 1) + Int(is_flown[offset - 1])
 }
 
-// Whether the first `size` counts are those of the days with a landing before `end`.
-spec fn is_squeezed(by_day: [Counts], end: Int, counts: [Counts], size: Int) -> Bool {
-  end <= by_day.size and size == days_flown(by_day, end) and every offset in 0..end {
-    by_day[offset] == 0
-      or (days_flown(by_day, offset) < size
-        and counts.get(days_flown(by_day, offset)) == by_day[offset])
-  }
+// Whether the first `size` counts are those of the days with a flight before `end`.
+spec fn is_squeezed(
+  by_day: [Counts],
+  is_flown: [Bool],
+  end: Int,
+  counts: [Counts],
+  size: Int,
+) -> Bool {
+  end <= min(by_day.size, is_flown.size)
+    and size == days_flown(is_flown, end)
+    and every offset in 0..end {
+      not is_flown[offset]
+        or (days_flown(is_flown, offset) < size
+          and counts.get(days_flown(is_flown, offset)) == by_day[offset])
+    }
 }
 
-proof fn skipping_empty_days(by_day: [Counts], from: Int, to: Int) {
-  require 0 <= from <= to <= by_day.size, every offset in from..to { by_day[offset] == 0 }
-  claim days_flown(by_day, to) == days_flown(by_day, from)
+proof fn skipping_empty_days(is_flown: [Bool], from: Int, to: Int) {
+  require 0 <= from <= to <= is_flown.size, every offset in from..to { not is_flown[offset] }
+  claim days_flown(is_flown, to) == days_flown(is_flown, from)
 }
