@@ -37,8 +37,13 @@ pub fn Window.ending(date: Date) -> Window {
 // The windows that end in one calendar month all take checks from the same day, so a sweep through
 // the days only needs calendar arithmetic once a month.
 pub type Month { pub readonly first_day: Day, pub readonly last_day: Day, checks_from: Day }
+  claim every day: Day {
+    if @first_day <= day <= @last_day { window_on(day).checks_from == @checks_from }
+  }
 
 pub fn Month.of(day: Day) -> Month {
+  claim result.first_day <= day <= result.last_day
+
   date = Date.from_day_number(day)
   Month {
     first_day: day_of(Date { ..date, day: 1 }),
@@ -49,6 +54,7 @@ pub fn Month.of(day: Day) -> Month {
 
 pub fn Month.window(self, day: Day) -> Window {
   require @first_day <= day <= @last_day
+  claim result == window_on(day)
 
   Window { landings_from: day - (landing_days - 1), checks_from: @checks_from, last_day: day }
 }

@@ -58,6 +58,8 @@ pub fn Pilot.standing(self, window: Window) -> Standing {
 
 // Puts the packed flights and the loose ones together, which takes time for each day flown.
 pub fn Pilot.whole_history(self) -> History {
+  claim is_same_logbook(result.entries, @entries())
+
   entries = @packed.list_entries() + @loose.daily_entries()
   History.of(entries) catch _ { panic("its totals fit") }
 }

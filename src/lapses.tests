@@ -1,11 +1,7 @@
 import sim
-import time { Date }
-import ./currency { Window }
 import ./flights { Flights }
 import ./index_file { Index }
-import ./logbook { Entry }
 import ./samples
-import ./scan
 
 const usual = Minimums { landings: 3, night_landings: 3 }
 const calendar = Period { first: earliest_day, last: 2_932_896 }
