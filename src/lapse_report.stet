@@ -27,6 +27,10 @@ pub UnknownPilots is Shown {
 
 // Keeps just the pilots who are named, or all of them if none is.
 pub fn keep_named(edit pilots: List<Pilot>, spellings: [Text]) {
+  claim every pilot in pilots {
+    any had in old pilots { identical(pilot, had) }
+  }
+
   if spellings.is_empty() { return }
   names = Set.of(spellings.filter_map(spelling => name_for(spelling)))
   pilots.retain(pilot => names.has(pilot.name))

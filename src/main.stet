@@ -141,7 +141,9 @@ fn build(file: cli.File, out: cli.File) {
   claim before io.save(_, contents) {
     any read_logbook(source) returned flights {
       source == file and any index: Index {
-        index.is_in(contents) and index.saves(flights.logged(flights.pilots))
+        index.is_in(contents)
+          and not index.is_outdated
+          and index.saves(flights.logged(flights.pilots))
       }
     }
   }
@@ -240,6 +242,17 @@ fn show_status(file: cli.File, date: Date, options: Status) {
 }
 
 fn list_lapses(file: cli.File, from: Date, to: Date, options: Lapses) {
+  // Each pilot who is reported has the logbook's flights, from an index that keeps them all.
+  claim before lapse_report.write(reported, _, _) {
+    every saved: Saved {
+      if saved.is_read_from(file.path().display()) {
+        not saved.index.is_outdated and every pilot in reported {
+          any logged in saved.logged { pilot.stands_for(logged) }
+        }
+      }
+    }
+  }
+
   if from > to {
     fail Failure { fault: :cannot_start, message: "FROM is after TO" }
   }
