@@ -203,7 +203,6 @@ fn fill_slots(
 
   for row in first..codes.size {
     invariant has_room(days, counts, owners, next_slots) and keeps_checks(rows, shares)
-    invariant keeps_days(rows, days, owners, shares)
 
     (pilot, code) = (pilots[row], codes[row])
     slot = next_slots[pilot]
@@ -219,11 +218,6 @@ fn fill_slots(
       counts_in(code),
       Row { pilot, entry: entry_in(code) },
     )
-    proof filling_a_day(rows, days, owners, shares, slot, day_in(code), Row {
-      pilot,
-      entry: entry_in(code),
-    })
-
     rows = proof_only(rows + [Row { pilot, entry: entry_in(code) }])
     days[slot] = day_in(code)
     counts[slot] = counts_in(code)

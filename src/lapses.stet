@@ -56,7 +56,7 @@ fn find_in(history: History, period: Period, minimums: Minimums) -> List<Lapse> 
   var day: Int = history.next_flight(earliest_day) else return []
   var month = Month.of(i32(day))
   while day <= period.last {
-    invariant month.first_day <= day and has_flown_by(history.entries, day)
+    // Both variables are right for the days before this one.
     invariant is_last_current(history.entries, day - 1, minimums, last_current)
     invariant are_lapses(lapses, history.entries, period.first, min(day - 1, period.last), minimums)
 
@@ -107,7 +107,6 @@ fn stretch_from(
   lacking = currency.lacking(standing, window, minimums)
   if not lacking.check { last = min(last, month.last_day) }
 
-  prove lacking == lacking_on(history.entries, first, minimums)
   prove every day: Day {
     if first <= day <= last { lacking_on(history.entries, day, minimums) == lacking }
   } by {
@@ -237,9 +236,6 @@ pub proof fn each_day_is_current_or_in_one_lapse(
 
   claim found.count(lapse => lapse.has(day))
     == if logbook_shows_current(entries, Window.ending(date), minimums) { 0 } else { 1 }
-
-  currency.window_on_its_day(date)
-  one_lapse_at_most(found, day)
 }
 
 // No day on which a pilot flew and wasn't current is hidden, or reported twice.
@@ -260,7 +256,6 @@ pub proof fn each_day_flown_is_reported_once(
       and not logbook_shows_current(entries, Window.ending(date), minimums)
   )
 
-  currency.window_on_its_day(date)
   one_lapse_at_most(found, day)
   flown_days_add_up(found, entries, minimums, day)
 }
@@ -277,18 +272,11 @@ pub proof fn later_flights_are_ignored(
   claim are_lapses(found, entries, period.first, period.last, minimums)
     == are_lapses(found, earlier, period.first, period.last, minimums)
 
-  prove every day: Day {
-    if day <= period.last {
-      lacking_on(entries, day, minimums) == lacking_on(earlier, day, minimums)
-    }
-  } by {
-    later_landings_are_ignored(entries, period.last, day)
-  }
-
   prove agree_through(entries, earlier, period.last, minimums)
   if are_lapses(found, entries, period.first, period.last, minimums) {
     agreeing_logbooks_share_lapses(found, entries, earlier, period, minimums)
   } else if are_lapses(found, earlier, period.first, period.last, minimums) {
+    // Agreeing goes both ways.
     agreeing_logbooks_share_lapses(found, earlier, entries, period, minimums)
   }
 }

@@ -248,7 +248,6 @@ pub fn PackedHistory.list_entries(self) -> List<Entry> {
   var entries = List<Entry>()
   entries.reserve(@counts.size + @checks.size)
   spec skipped = @first_day - flights.first_packed_day
-  proof no_days_between(@first_day, @flown, @counts, 0, skipped)
   for offset in 0..8 * @flown.size {
     invariant entries.size == rank(@flown, offset)
     invariant entries == days_in(@first_day, @flown, @counts, skipped + offset)

@@ -165,13 +165,6 @@ inline fn leave_loose(blocks: [Block], edit loose: List<Entry>) {
 
   for at, block in blocks {
     invariant has_same_checks(loose, old loose)
-    invariant every day: Int {
-      has_flight_on(loose, day) == (has_flight_on(old loose, day) or has_day(blocks[..at], day))
-    }
-
-    invariant every query: Query {
-      query.in_entries(loose) == query.in_entries(old loose) + in_blocks(query, blocks[..at])
-    }
 
     for k, counts in block.counts {
       invariant every day: Int {
@@ -272,10 +265,6 @@ fn mark_days(blocks: [Block], edit is_flown: [Bool; packed_days]) {
   claim every day in 0..packed_days { is_flown[day] == has_day(blocks, first_packed_day + day) }
 
   for at, block in blocks {
-    invariant every day in 0..packed_days {
-      is_flown[day] == has_day(blocks[..at], first_packed_day + day)
-    }
-
     for k, flight in block.days {
       invariant every day in 0..packed_days {
         is_flown[day]

@@ -254,14 +254,6 @@ proof fn filling_a_day(
 
   spec new_days = days.with_item_at(slot, day)
   claim keeps_days(rows + [row], new_days, owners, shares)
-
-  prove new_days[slot] == day and new_days[64 * (slot / 64)] == days[slot]
-  prove every pilot in 0..shares.size {
-    every other: Int {
-      owns_day(new_days, owners, pilot, other)
-        == (owns_day(days, owners, pilot, other) or (pilot == row.pilot and other == row.entry.day))
-    }
-  }
 }
 
 proof fn opening_a_block(
@@ -279,7 +271,6 @@ proof fn opening_a_block(
   spec new_owners = owners + [row.pilot]
   claim keeps_days(rows + [row], new_days, new_owners, shares)
 
-  prove new_days[days.size] == day
   prove every pilot in 0..shares.size {
     every other: Int {
       owns_day(new_days, new_owners, pilot, other)

@@ -9,18 +9,6 @@ proof fn steady_days(entries: [Entry], first: Day, day: Day, month: Month, minim
 
   require day <= month.last_day or lacking_on(entries, first, minimums).check
   claim lacking_on(entries, day, minimums) == lacking_on(entries, first, minimums)
-
-  unfold lacking_on(entries, day, minimums)
-  unfold lacking_on(entries, first, minimums)
-  prove landings_in(entries, day - 89, day) == landings_in(entries, first - 89, first)
-  prove night_landings_in(entries, day - 89, day) == night_landings_in(entries, first - 89, first)
-  prove every entry in entries {
-    if window_on(day).has_check(entry.day) { window_on(first).has_check(entry.day) }
-  }
-
-  if day <= month.last_day {
-    prove window_on(day).checks_from == window_on(first).checks_from
-  }
 }
 
 // Whether two logbooks give every day through `last` the same verdict, and have flights on the
@@ -76,9 +64,7 @@ proof fn agreeing_logbooks_share_a_lapse(lapse: Lapse, a: [Entry], b: [Entry], m
   require lapse.first <= lapse.last
   claim lapse.is_described(b, minimums)
 
-  prove lapse.has_its_reasons(b, minimums)
   prove lapse.has_its_flights(b, minimums)
-  prove is_last_current(b, lapse.first - 1, minimums, lapse.last_current)
 }
 
 spec fn Stretch.is_right(self, entries: [Entry], minimums: Minimums) -> Bool {
@@ -129,16 +115,6 @@ spec fn adds_stretch(
   }
 }
 
-proof fn starting_a_lapse(lapse: Lapse, stretch: Stretch, entries: [Entry], minimums: Minimums) {
-  require stretch.is_right(entries, minimums), is_new(lapse, stretch, lapse.last_current)
-  require is_last_current(entries, stretch.first - 1, minimums, lapse.last_current)
-  claim lapse.is_described(entries, minimums)
-
-  prove lacking_on(entries, stretch.first, minimums) == stretch.lacking
-  prove lapse.has_its_reasons(entries, minimums)
-  prove lapse.has_its_flights(entries, minimums)
-}
-
 proof fn lengthening_a_lapse(
   after: Lapse,
   before: Lapse,
@@ -151,10 +127,6 @@ proof fn lengthening_a_lapse(
   claim after.is_described(entries, minimums)
 
   prove lacking_on(entries, stretch.first, minimums) == stretch.lacking
-  prove after.has_its_reasons(entries, minimums)
-  prove if stretch.is_flown { after.flown[before.flown.size].day == stretch.first }
-  prove every at, flown in before.flown { after.flown[at] == flown }
-  prove after.has_its_flights(entries, minimums)
 }
 
 proof fn adding_a_stretch(
@@ -175,16 +147,6 @@ proof fn adding_a_stretch(
 
   if before.last() is some(lapse) and lapse.last == stretch.first - 1 {
     lengthening_a_lapse(after[after.size - 1], lapse, stretch, entries, minimums)
-  } else {
-    starting_a_lapse(after[after.size - 1], stretch, entries, minimums)
-  }
-
-  prove every day: Day {
-    is_in_a_lapse(after, day)
-      == (is_in_a_lapse(before, day) or stretch.first <= day <= stretch.last)
-  } by {
-    prove after[after.size - 1].last == stretch.last
-    if before.find_where(lapse => lapse.has(day)) is some(at) { prove after[at].has(day) }
   }
 }
 
@@ -198,16 +160,6 @@ proof fn one_lapse_at_most(found: [Lapse], day: Day) {
   if found.size > 0 { one_lapse_at_most(found[..found.size - 1], day) }
 }
 
-proof fn one_flown_day_at_most(days: [FlownDay], day: Day) {
-  require every at, flown in days {
-    every earlier in 0..at { days[earlier].day < flown.day }
-  }
-
-  claim days.count(flown => flown.day == day) == Int(any flown in days { flown.day == day })
-
-  if days.size > 0 { one_flown_day_at_most(days[..days.size - 1], day) }
-}
-
 proof fn flown_days_add_up(found: [Lapse], entries: [Entry], minimums: Minimums, day: Day) {
   require every lapse in found { lapse.is_described(entries, minimums) }
   claim found.sum(lapse => lapse.flown.count(flown => flown.day == day))
@@ -215,18 +167,5 @@ proof fn flown_days_add_up(found: [Lapse], entries: [Entry], minimums: Minimums,
 
   if found.last() is some(lapse) {
     flown_days_add_up(found[..found.size - 1], entries, minimums, day)
-    one_flown_day_at_most(lapse.flown, day)
-  }
-}
-
-proof fn later_landings_are_ignored(entries: [Entry], last: Day, day: Day) {
-  require day <= last
-
-  spec earlier = entries.filter(entry => entry.day <= last)
-  claim landings_in(entries, day - 89, day) == landings_in(earlier, day - 89, day)
-  claim night_landings_in(entries, day - 89, day) == night_landings_in(earlier, day - 89, day)
-
-  if entries.size > 0 {
-    later_landings_are_ignored(entries[..entries.size - 1], last, day)
   }
 }

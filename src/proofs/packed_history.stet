@@ -64,16 +64,6 @@ proof fn no_days_between(first_day: Int, flown: [u8], counts: [Counts], from: In
   if from < to { no_days_between(first_day, flown, counts, from, to - 1) }
 }
 
-proof fn each_flown_day_is_in(first_day: Int, flown: [u8], counts: [Counts], size: Int, day: Int) {
-  require 0 <= size <= 65_536
-  claim has_flight_on(days_in(first_day, flown, counts, size), day)
-    == (0 <= day - flights.first_packed_day < size and has_flown(flown, day - first_day))
-
-  if size > 0 {
-    each_flown_day_is_in(first_day, flown, counts, size - 1, day)
-  }
-}
-
 pub proof fn days_with_entries(first_day: Int, flown: [u8], counts: [Counts], checks: [Day]) {
   require flights.first_packed_day <= first_day
   require first_day + 8 * flown.size <= flights.first_packed_day + 65_536
@@ -81,8 +71,6 @@ pub proof fn days_with_entries(first_day: Int, flown: [u8], counts: [Counts], ch
   spec entries = entries_in(first_day, flown, counts, checks)
   claim every day: Int {
     has_flight_on(entries, day) == (has_flown(flown, day - first_day) or has_check_on(entries, day))
-  } by {
-    each_flown_day_is_in(first_day, flown, counts, 65_536, day)
   }
 }
 

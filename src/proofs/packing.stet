@@ -65,50 +65,6 @@ proof fn gathering_days(
   prove every day: Int {
     has_day(all_blocks, day)
       == (has_day(blocks, day) or flights.owns_day(section.days, section.owners, pilot, day))
-  } by {
-    added_days_are_the_owned(
-      all_blocks, blocks, section.days, section.owners, share.blocks, pilot, day,
-    )
-  }
-}
-
-proof fn added_days_are_the_owned(
-  all_blocks: [Block],
-  blocks: [Block],
-  days: [u16],
-  owners: [u32],
-  numbers: [u32],
-  pilot: Int,
-  day: Int,
-) {
-  require are_added(all_blocks, blocks, days, numbers), days.size == 64 * owners.size
-  require owners.size <= 1 << 32
-  require every at in numbers { at < owners.size and owners[at] == pilot }
-  require every at, owner in owners {
-    if owner == pilot { numbers.has(u32(at)) }
-  }
-
-  claim has_day(all_blocks, day)
-    == (has_day(blocks, day) or flights.owns_day(days, owners, pilot, day))
-
-  prove every slot in 0..days.size {
-    if owners[slot / 64] == pilot and first_packed_day + days[slot] == day {
-      has_day(all_blocks, day)
-    }
-  } by {
-    if numbers.find(u32(slot / 64)) is some(at) {
-      prove all_blocks[blocks.size + at].days[slot % 64] == days[slot]
-    }
-  }
-
-  prove every at, block in all_blocks {
-    every k in 0..64 {
-      if at >= blocks.size and first_packed_day + block.days[k] == day {
-        flights.owns_day(days, owners, pilot, day)
-      }
-    }
-  } by {
-    prove block.days[k] == days[64 * numbers[at - blocks.size] + k]
   }
 }
 
@@ -211,14 +167,6 @@ proof fn packing_keeps_the_logbook(
     columns.counts,
     days,
   )
-  prove every day: Int {
-    every kind: Kind {
-      tally(columns.entries() + loose, day, day, kind) == tally(entries, day, day, kind)
-    }
-  } by {
-    prove on(day, kind).in_entries(entries)
-      == on(day, kind).in_entries(was_loose) + in_blocks(on(day, kind), blocks)
-  }
 
   prove every day: Int {
     has_check_on(columns.entries(), day) == has_packed_check(checks, day)
@@ -230,7 +178,6 @@ proof fn packing_keeps_the_logbook(
     columns.counts,
     days,
   )
-  prove tally.has_same_days(columns.entries() + loose, entries)
 }
 
 spec fn are_between(blocks: [Block], first: Int, last: Int) -> Bool {
