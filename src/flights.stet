@@ -44,7 +44,7 @@ pub fn unpack(day: u16, counts: Counts) -> Entry {
   }
 }
 
-pub fn check_on(day: Day) -> Entry {
+pub spec fn check_on(day: Day) -> Entry {
   Entry { day, landings: 0, night_landings: 0, is_check: true }
 }
 

@@ -258,7 +258,7 @@ pub fn PackedHistory.list_entries(self) -> List<Entry> {
   }
 
   proof no_days_between(@first_day, @flown, @counts, skipped + 8 * @flown.size, 65_536)
-  entries.extend(@checks.map(day => flights.check_on(day)))
+  entries.extend(@checks.map(day => Entry { day, landings: 0, night_landings: 0, is_check: true }))
   entries
 }
 
