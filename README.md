@@ -1,7 +1,7 @@
 # currency
 
-Builds a compact index of a logbook, and says which pilots were current on any date. A pilot is
-current with all three of these:
+Builds a compact index of a logbook, and says which pilots were current on any date, and when
+they weren't. A pilot is current with all three of these:
 
 - three landings in the ninety days that end on the date
 - three night landings in those days
@@ -62,16 +62,49 @@ The exit code is 1 for a bad logbook, index or file of dates, 2 for a wrong comm
 that can't be read or an `--out` that holds something other than an index, 3 if output couldn't be
 written, and 4 if `time` finds a disagreement.
 
+## Lapses
+`lapses INDEX FROM TO` lists each longest run of days, from FROM through TO, on which a pilot wasn't
+current. Days before a pilot's first flight are in no lapse, and a flight with no landings is still
+a flight. A period that runs past the logbook's end shows who will lapse if nobody flies again.
+
+    $ tmp/currency lapses tmp/index 2023-11-01 2024-03-31
+    pilot,from,to,days,lacking,days_flown,last_current
+    Ann,2023-11-01,2024-01-14,75,landings+night_landings,0,
+    Ann,2024-03-01,2024-03-31,31,check,0,2024-02-29
+    Bob,2023-11-30,2024-02-09,72,landings+night_landings,1,
+
+    $ tmp/currency lapses tmp/index 2023-11-01 2024-03-31 --flown
+    pilot,date,lacking
+    Bob,2023-11-30,landings+night_landings
+
+A lapse is cut at the period's ends. `lacking` has all that was unmet on any of its days, and
+`days_flown` counts those with a flight. `last_current` is the last day before it on which the pilot
+was current, however long ago, and is empty if there's none. `--flown` lists the days flown instead,
+each with what it lacked. `--pilot NAME` keeps only that pilot's rows, and may be repeated.
+`--landings N` and `--night-landings N` work as they do for `current`.
+
+**The day on which a pilot regains currency is in no lapse,** because a logbook has no time of day,
+and so a day's own flights count toward it. Above, Ann wasn't current when she took off on 15
+January 2024. That day's three night landings made her current, so neither of its flights is
+reported, even if she carried passengers on the first. To check such flights, look at the day after
+a lapse ends.
+
+A report exits with 0, whether or not it finds a lapse. It prints nothing and exits with 2 if FROM
+is after TO or a NAME isn't in the index, and with 1 if the index is damaged or was built before
+`lapses` existed. Such an index leaves out flights with no landings, so build it again.
+
 ## Speed
 `slow/audit.py FOLDER tmp/currency` times an audit of 1,000 pilots over forty years, which is 10.5
-million entries in 433 MB. Its index is 7.2 MB. On four cores, with the files already cached:
+million entries in 433 MB. Its index is 7.8 MB. On four cores, with the files already cached:
 
 | | Time | Memory |
 |-|-|-|
-| `build` | 180 ms | 49 MB |
+| `build` | 180 ms | 50 MB |
 | `current` on all 14,610 dates, into a file | 68 ms | 16 MB |
 | `current` or `status` on one date | 3 ms | 4 MB |
-| `time` | 230 ms | 53 MB |
+| `lapses` for the whole calendar | 165 ms | 19 MB |
+| the same with `--flown`, which is 1.2 million rows | 220 ms | 22 MB |
+| `time` | 230 ms | 54 MB |
 
 There the index answers a date for the whole fleet in 56 µs, and the scan in 400 µs.
 
@@ -79,7 +112,7 @@ There the index answers a date for the whole fleet in 56 µs, and the scan in 40
 - **Reading.** Each core reads a section of the logbook in pieces (src/logbook_file.stet), and looks
   up cells by their bytes (src/spellings.stet). The plain parser (src/logbook.stet) interprets each
   new spelling, and reads the whole of a logbook that's bad or has a row of over 32 KB.
-- **The index.** A pilot has a bit for each day, and a byte of counts for each day with a landing
+- **The index.** A pilot has a bit for each day, and a byte of counts for each day with a flight
   (src/packed_history.stet). Running totals are added up on loading, and a window's landings are the
   difference between the totals at its two ends.
 - **Loose flights.** Those that don't fit that form have running totals of their own
@@ -87,27 +120,36 @@ There the index answers a date for the whole fleet in 56 µs, and the scan in 40
   past 15 landings by day or by night, and those of a pilot who seldom flew.
 - **Many dates.** Dates that are close together are answered by one sweep through each pilot's days
   (src/roster_table.stet).
+- **Lapses.** What a pilot lacks only changes when a flight enters or leaves their ninety days, or a
+  month ends, so the search steps from one of those to the next (src/lapses.stet).
 
 ## What's proved
 The proofs begin with the flights as they were read from the logbook, and end with the text of the
-answers. They cover every logbook, date and minimum, on runs that don't panic or run out of memory.
+answers, or for `lapses` with each pilot's list of them. They cover every logbook, date and minimum,
+on runs that don't panic or run out of memory.
 
 - **The rules.** A window has ninety days. A check counts from the day that it's flown through the
   last day of the sixth month after, leap years included, and on no other day. The expiry that
-  `status` works out is that last day. The plain scan (src/scan.stet) counts each entry in the window
-  exactly once, and none from a later date, and finds the last check.
+  `status` works out is that last day. The plain scan (src/scan.stet) counts each entry in the
+  window exactly once, and none from a later date, and finds the last check.
 - **No flight is lost or counted twice.** Once read, a pilot's flights keep each day's landings,
-  night landings and check, in memory, when the cores' sections are joined by name, and when they're
-  packed or left loose.
+  night landings and check, and just the days that were flown, in memory, when the cores' sections
+  are joined by name, and when they're packed or left loose.
 - **The index gives the scan's answers,** for packed and loose flights alike. In both, the jump
   between two totals equals counting the window's days one by one.
 - **A pilot is called current exactly when their entries meet the three requirements,** whether for
   one date, for dates far apart, or by the sweep. The lines for many dates have each date in the
   order asked, with the names of just those pilots, in the index's order.
+- **A pilot's lapses are those of their entries.** From their first flight on, each day of the
+  period is one on which they're current or is in exactly one lapse, and no two lapses touch. Each
+  day on which they flew and weren't current is listed once, with what it lacked, and no other day
+  is. A lapse's reasons and its last current day are right. Flights after the period have no bearing
+  on any of that.
 - **The file keeps the logbook.** A `build` that succeeds has saved an index of the flights that it
   read, at `--out`. If `current` or `status` answers from that file, and it hasn't changed, the
-  verdicts, counts and last checks are those of counting the flights. The head and each part that
-  `build` wrote are accepted when they're read, given names that a logbook may have.
+  verdicts, counts and last checks are those of counting the flights. Each pilot that `lapses`
+  reports from it has the logbook's flights. The head and each part that `build` wrote are accepted
+  when they're read, given names that a logbook may have.
 - **Indexing fails exactly when** a pilot has more than 4,294,967,295 landings.
 - **The vector scan** that `time` compares with gives the plain scan's answers.
 - **The logbook is left alone.** The program's only change to a file is to save an index. It first
@@ -115,13 +157,14 @@ answers. They cover every logbook, date and minimum, on runs that don't panic or
   does.
 
 The claims to read first are in src/main.stet, src/index_reader.stet and src/rosters.stet, and
-`right_answer` in src/report.stet says what the answer has to be. src/tally.stet defines when two
-lists of entries are the same logbook, and src/proofs/ has the layouts and the lemmas.
+`right_answer` in src/report.stet says what the answer has to be, as `are_lapses` in src/lapses.stet
+does for lapses. src/tally.stet defines when two lists of entries are the same logbook, and
+src/proofs/ has the layouts and the lemmas.
 
 ## What's checked on every run
 All of an index's checksums, and that its parts fill the file. It's proved that a head or a part
 whose checksum is wrong can't be decoded. That the command then gives no answer at all is only
-tested. So is that damage shows in a checksum, by flipping each bit of three files and cutting them
+tested. So is that damage shows in a checksum, by flipping each bit of four files and cutting them
 at each byte.
 
 ## What's only tested
@@ -131,13 +174,15 @@ at each byte.
 - Reading the command line and the file of dates, and passing on the dates and the minimums.
 - How a name or a date is spelled, that each of `status`'s figures goes in the right column, and
   that the answers' text is what's printed.
+- That `lapses` reports every pilot, or just those that `--pilot` names, in order, and turns each of
+  their lapses or days flown into its row.
 - That a whole command succeeds on good input, and doesn't panic.
-- Reading an index that the first version wrote, and that a file which was saved earlier in today's
-  layout still opens.
+- Reading an index that an earlier version wrote, that `lapses` refuses one, and that a file which
+  was saved earlier in today's layout still opens.
 - That the logbook is safe under a link's name or through a pipe, and that a crash leaves the old
   index or the new.
 - That `time` spreads its dates over the days with a flight in their window, compares every answer
   and reports the timing. It times each date by itself, so it doesn't run the sweep.
 
-The whole program is also compared with two independent models, one of them on every date of forty
-years for 100 pilots.
+The whole program is also compared with two independent models, one of them on every date and every
+lapse of forty years for 100 pilots.
