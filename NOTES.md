@@ -1,7 +1,9 @@
 # Notes
 
 ## Open questions
-None.
+- Should a file that's named twice, as in `build 2024.csv *.csv`, be read once? Rows that look alike
+  are separate flights wherever they are, but these are the very same rows. Counting them twice would
+  break rule 3, and could make a pilot current who isn't, so today it's read once.
 
 ## Rules that must always hold
 1. For every pilot and every date, the index gives the same answer as counting the logbook's entries.
@@ -10,7 +12,7 @@ None.
 3. A flight counts toward a window exactly once, even when several entries share a date, and counts
    for its pilot under any spelling that gives their name.
 4. Nothing that was flown after a date makes a pilot current on it.
-5. Building the index never changes the logbook's order or contents.
+5. Building the index never changes any logbook's order or contents.
 6. A logbook with a bad row, or a damaged index, is refused. It never gives an answer from a part.
 7. A row that's skipped never held anything.
 8. Every date that `time` tries has a flight in its ninety-day window.
@@ -19,6 +21,8 @@ None.
 10. Every day of a period on which a pilot flew and wasn't current is reported, exactly once, even if
     the flight had no landings and no check.
 11. Nothing flown after a period changes any row of its report.
+12. However a logbook's rows are shared out among files, and in whatever order those are named, every
+    answer is the same.
 
 ## Other rules
 - The date is one of its own ninety days, so a landing on 1 January 2023 counts from that day through
@@ -36,7 +40,11 @@ None.
 - A logbook that has one of the five columns twice is refused.
 - A date is YYYY-MM-DD, in the years 0 to 9999, with no time zone.
 - A blank count is 0. `instrument_check` is yes, true or 1, or else no, false, 0 or blank, in any case.
-- Two rows that are the same are two flights.
+- Two rows that are the same are two flights, in one logbook or in two. So a copy of a logbook adds
+  its flights again, but a link to it, or another path, doesn't.
+- A pilot may have 4,294,967,295 landings in all. A logbook that passes that by itself is a bad one,
+  and is reported in its turn. If they only pass it together, that's reported once all have been
+  read, exits with 1 and names no file.
 - Pilots are listed in byte order of their names. Dates are answered in the order given, with those
   on the command line first, and a repeated date is answered again.
 - `--dates` and `--pilot` may be given several times. If any other option is repeated, its last value
@@ -53,6 +61,6 @@ None.
 - A `--pilot` name that a logbook couldn't have, such as a blank one, isn't in the index. A pilot whose
   first flight is after the period is, and has no rows.
 - `time` counts a flight with no landings when it picks its dates, and always tries the last flight's
-  day. It refuses a logbook with no flights.
+  day. It exits with 1 if no logbook has a flight.
 - `time` shares its dates out among 18 or more rounds, and times and checks every one of them.
 - `time` checks an index that it has just built, a date at a time. It doesn't open a saved one.
