@@ -62,6 +62,21 @@ The exit code is 1 for a bad logbook, index or file of dates, 2 for a wrong comm
 that can't be read or an `--out` that holds something other than an index, 3 if output couldn't be
 written, and 4 if `time` finds a disagreement.
 
+## Several logbooks
+    build LOGBOOK... -o INDEX
+    time LOGBOOK... [--samples N]
+
+Both take the flights of all their logbooks together, as if they were rows of one. So an export for
+each year, base or pilot needs no joining, and their order doesn't matter.
+
+    $ tmp/currency build 2023.csv 2024.csv north/*.csv -o tmp/index
+
+Each is a whole logbook, with its own header, order of columns and line endings. A pilot who is in
+several is one pilot. **Rows that look alike are separate flights,** so exports mustn't overlap.
+
+If any logbook is bad or can't be read, the first such on the command line is reported, with its own
+line number. No index is written, and one that's already there stays as it was.
+
 ## Lapses
 `lapses INDEX FROM TO` lists each longest run of days, from FROM through TO, on which a pilot wasn't
 current. Days before a pilot's first flight are in no lapse, and a flight with no landings is still

@@ -287,10 +287,10 @@ pub data Place { section: Size, share: Size }
 
 pub data Pilot { name: Text, places: List<Place> }
 
-// The pilots are in order of name, and the sections are in the logbook's order.
+// The pilots are in order of name. The sections may come from several logbooks.
 pub data Flights { pilots: List<Pilot>, sections: List<Section> }
 
-// The entries that were added for a pilot, in the logbook's order.
+// The entries that were added for a pilot, in the sections' order.
 pub spec fn Flights.entries(self, pilot: Pilot) -> List<Entry> {
   entries_at(@sections, pilot.places)
 }
@@ -374,11 +374,10 @@ pub fn Flights.join(take sections: List<Section>) -> Flights {
   Flights { pilots, sections }
 }
 
-// The pilots stay as they're given.
-pub fn Flights.of(pilots: [logbook.Pilot]) -> Flights {
-  claim result.pilots.size == pilots.size
-  claim every at, pilot in result.pilots {
-    pilot.name == pilots[at].name and result.entries(pilot) == pilots[at].entries
+pub fn Section.of(pilots: [logbook.Pilot]) -> Section {
+  claim result.shares.size == pilots.size
+  claim every at, pilot in pilots {
+    result.shares[at].name == pilot.name and result.entries(at) == pilot.entries
   }
 
   var section = Section.new()
@@ -396,12 +395,22 @@ pub fn Flights.of(pilots: [logbook.Pilot]) -> Flights {
     }
   }
 
+  section
+}
+
+// The pilots stay as they're given.
+pub fn Flights.of(pilots: [logbook.Pilot]) -> Flights {
+  claim result.pilots.size == pilots.size
+  claim every at, pilot in result.pilots {
+    pilot.name == pilots[at].name and result.entries(pilot) == pilots[at].entries
+  }
+
   Flights {
     pilots: List.filled_by(pilots.size, share => Pilot {
       name: pilots[share].name,
       places: [Place { section: 0, share }],
     }),
-    sections: [section],
+    sections: [Section.of(pilots)],
   }
 }
 

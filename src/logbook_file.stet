@@ -1,7 +1,7 @@
 // Reads a logbook quickly, with a section of it on each core, and without holding its text.
 import cores
 import io
-import ./flights { Flights, Section }
+import ./flights { Section }
 import ./logbook { Columns }
 import ./rows
 import ./separators { max_piece_size }
@@ -23,11 +23,11 @@ fn Source.read_at(self, at: Size, edit into: [u8]) -> Size {
 }
 
 // Returns none if the logbook is bad, or has a row longer than a piece. logbook.parse reads those.
-pub fn read(source: Source, size: Size) -> Flights? {
+pub fn read(source: Source, size: Size) -> List<Section>? {
   read_in_sections(source, size, (size / min_section_size).clamp(1, cores.count()))
 }
 
-fn read_in_sections(source: Source, size: Size, count: Size) -> Flights? {
+fn read_in_sections(source: Source, size: Size, count: Size) -> List<Section>? {
   var start = List.filled(min(size, max_piece_size), u8(0))
   start.truncate(source.read_at(0, edit start))
   (columns, header_size) = try read_header(start)
@@ -54,7 +54,7 @@ fn read_in_sections(source: Source, size: Size, count: Size) -> Flights? {
     }
   }
 
-  Flights.join(sections)
+  sections
 }
 
 // Returns the columns and where the rows begin.

@@ -2,7 +2,7 @@ import csv
 import sim
 import time { Date }
 import ./currency { Day }
-import ./flights { block_size, unpack }
+import ./flights { Flights, block_size, unpack }
 import ./logbook { Entry }
 import ./samples
 
@@ -43,7 +43,7 @@ fn read_plainly(text: [u8]) -> Flights? {
 
 // The quick reader has to accept a good logbook itself, and not just leave it to the plain one.
 fn expect_same_as_plain(text: [u8], sections: Size) {
-  quickly = read_in_sections(:memory(text), text.size, sections)
+  quickly = read_in_sections(:memory(text), text.size, sections).map(found => Flights.join(found))
   plainly = read_plainly(text)
   expect quickly.map(flights => summary(flights)) == plainly.map(flights => summary(flights))
   expect quickly?.days_flown() == plainly?.days_flown()

@@ -7,7 +7,7 @@ import ./comparison
 import ./currency { Minimums }
 import ./date_list
 import ./fleet
-import ./flights { Flights }
+import ./flights { Flights, Section }
 import ./index_file { Index, Unreadable }
 import ./index_reader { Saved }
 import ./lapse_report
@@ -19,15 +19,17 @@ import ./rosters
 
 // Says whether pilots were current on any date, from an index of their logbook.
 type Command =
-  | build(logbook: cli.File, Build)  // index a logbook
+  | build(logbook: Logbooks, Build)  // index one or more logbooks
   // list the pilots who were current on each date
   | current(index: cli.File, dates: List<Date>, Current)
   // show each pilot's counts and last check on a date
   | status(index: cli.File, date: Date, Status)
   // list when each pilot wasn't current, and why
   | lapses(index: cli.File, from: Date, to: Date, Lapses)
-  // check the index against a plain scan of the logbook, and time both
-  | time(logbook: cli.File, Timing)
+  // check the index against a plain scan of the logbooks, and time both
+  | time(logbook: Logbooks, Timing)
+
+type Logbooks = List<cli.File> where it.size > 0
 
 data Build {
   out: cli.File,  // where to write the index
@@ -75,6 +77,11 @@ fn bad_data(file: cli.File, reason: Str) -> Failure {
   Failure { fault: :bad_data, message: "{file.text()}: {reason}" }
 }
 
+fn bad_together(files: [cli.File], reason: Str) -> Failure {
+  if files is [file] { return bad_data(file, reason) }
+  Failure { fault: :bad_data, message: "the logbooks together: {reason}" }
+}
+
 fn cannot_read(e: io.Error) -> Failure { Failure { fault: :cannot_start, message: "{e}" } }
 
 fn read_file(file: cli.File) -> List<u8> {
@@ -87,7 +94,13 @@ fn as_text(contents: [u8], file: cli.File) -> Str {
   contents.utf8() else fail bad_data(file, "this isn't UTF-8 text")
 }
 
-fn read_logbook(file: cli.File) -> Flights {
+fn read_logbooks(files: [cli.File]) -> Flights {
+  var sections = List<Section>()
+  for file in files { sections.append(read_logbook(file)) }
+  Flights.join(sections)
+}
+
+fn read_logbook(file: cli.File) -> List<Section> {
   opened = io.open(file.path()) catch e { fail cannot_read(e) }
 
   // A pipe, or a file that changes meanwhile, has to be read whole.
@@ -100,9 +113,9 @@ fn read_logbook(file: cli.File) -> Flights {
   in_place else parse_logbook(opened.read_all() catch e { fail cannot_read(e) }, file)
 }
 
-fn parse_logbook(contents: [u8], file: cli.File) -> Flights {
+fn parse_logbook(contents: [u8], file: cli.File) -> List<Section> {
   text = as_text(contents, file)
-  Flights.of(logbook.parse(text) catch e { fail bad_data(file, "{e}") })
+  [Section.of(logbook.parse(text) catch e { fail bad_data(file, "{e}") })]
 }
 
 fn read_index<R: Owned>(file: cli.File, read: fn(io.File) -> R fails io.Error | Unreadable) -> R {
@@ -132,15 +145,15 @@ fn print_text(text: [u8]) {
   io.with_stdout(print => print(text)) catch e { fail output_lost(e) }
 }
 
-fn encode_index(file: cli.File, flights: Flights) -> Index {
-  Index.of(flights) catch e { fail bad_data(file, "{e}") }
+fn encode_index(files: [cli.File], flights: Flights) -> Index {
+  Index.of(flights) catch e { fail bad_together(files, "{e}") }
 }
 
-fn build(file: cli.File, out: cli.File) {
-  // What's saved is an index of the flights that were read, and it isn't saved over their file.
+fn build(files: [cli.File], out: cli.File) {
+  // What's saved is an index of the flights that were read, and it isn't saved over their files.
   claim before io.save(_, contents) {
-    any read_logbook(source) returned flights {
-      source == file and any index: Index {
+    any read_logbooks(sources) returned flights {
+      sources == files and any index: Index {
         index.is_in(contents)
           and not index.is_outdated
           and index.saves(flights.logged(flights.pilots))
@@ -148,23 +161,27 @@ fn build(file: cli.File, out: cli.File) {
     }
   }
 
-  claim before io.save(path, _) { last io.is_same_file(path, file.path()) returned false }
+  claim before io.save(path, _) { is_known_apart(path, files) }
 
   // It doesn't report success unless the index is where it was asked for.
   claim if succeeds { io.save(out.path(), _) returned _ }
 
-  index = index_logbook(file)
-  save_index(index.bytes(), out.path(), file.path()) catch io.Error(e) { fail output_lost(e) }
+  index = index_logbooks(files)
+  save_index(index.bytes(), out.path(), files) catch io.Error(e) { fail output_lost(e) }
 }
 
 // The flights are dropped when this returns, before the file's bytes need room.
-fn index_logbook(file: cli.File) -> Index { encode_index(file, read_logbook(file)) }
+fn index_logbooks(files: [cli.File]) -> Index { encode_index(files, read_logbooks(files)) }
 
-fn save_index(index: [u8], out: Path, source: Path) {
+spec fn is_known_apart(path: Path, files: [cli.File]) -> Bool {
+  every file in files { last io.is_same_file(path, file.path()) returned false }
+}
+
+fn save_index(index: [u8], out: Path, sources: [cli.File]) {
   claim never uses files except [files.read, io.save]
 
-  // The logbook is never written over, under any of its names.
-  claim before io.save(path, _) { last io.is_same_file(path, source) returned false }
+  // No logbook is ever written over, under any of its names.
+  claim before io.save(path, _) { is_known_apart(path, sources) }
 
   // Nor is anything else that can't be built again, wherever the flights came from.
   claim before io.save(path, _) {
@@ -175,8 +192,10 @@ fn save_index(index: [u8], out: Path, source: Path) {
     }
   }
 
-  if io.is_same_file(out, source) {
-    fail Failure { fault: :cannot_start, message: "--out is the logbook itself" }
+  for source in sources {
+    if io.is_same_file(out, source.path()) {
+      fail Failure { fault: :cannot_start, message: "--out is the logbook itself" }
+    }
   }
 
   if holds_other_data(out) {
@@ -278,14 +297,14 @@ fn list_lapses(file: cli.File, from: Date, to: Date, options: Lapses) {
   }
 }
 
-fn time_index(file: cli.File, options: Timing) {
-  flights = read_logbook(file)
+fn time_index(files: [cli.File], options: Timing) {
+  flights = read_logbooks(files)
   dates = comparison.sample_dates(flights, options.samples)
-  if dates.is_empty() { fail bad_data(file, "there are no flights to time") }
+  if dates.is_empty() { fail bad_together(files, "there are no flights to time") }
 
   // The index goes through its file format, so that this checks what `current` would use.
   started = Clock.monotonic()
-  encoded = encode_index(file, flights)
+  encoded = encode_index(files, flights)
   built = Clock.monotonic()
   index = encoded.pilots() catch _ { panic("an index that was just built reads back") }
   loaded = Clock.monotonic()
@@ -306,11 +325,11 @@ fn time_index(file: cli.File, options: Timing) {
 
 fn run(command: Command) {
   match command {
-    :build(file, options) => build(file, options.out)
+    :build(files, options) => build(files, options.out)
     :current(file, dates, options) => list_current(file, dates, options)
     :status(file, date, options) => show_status(file, date, options)
     :lapses(file, from, to, options) => list_lapses(file, from, to, options)
-    :time(file, options) => time_index(file, options)
+    :time(files, options) => time_index(files, options)
   }
 }
 

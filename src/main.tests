@@ -2,6 +2,8 @@
 import server/scenarios {
   CommandResult, check_all_or_nothing, check_concurrent, read_file_bytes, run_command, write_file,
 }
+import sim
+import ./samples
 
 const header = "pilot,date,day_landings,night_landings,instrument_check\n"
 
@@ -462,6 +464,106 @@ test "only lapses refuses an earlier version's index, until it's built again" wi
   })
 }
 
+// Each has its own order of columns and line endings, and the first's last line doesn't end.
+const exports: List<(Text, Text)> = [
+  (
+    "2023.csv",
+    header + "Ann,2023-08-03,1,0,yes\nZo\u{eb},2023-12-20,0,1,yes\nAnn,2023-12-31,0,2,no",
+  ),
+  (
+    "2024.csv",
+    "\u{feff}Date,Remarks,Night_Landings,Day_Landings,Pilot,Instrument_Check\r\n"
+      + "2024-01-15,\"dusk, wet\",1,2,Ann,no\r\n,,,,,\r\n"
+      + "2024-02-10,,1,0,Zoe\u{308},no\r\n2024-03-05,,0,0,Ann,no\r\n",
+  ),
+  ("north/2024.csv", header + "Bob,2024-02-01,0,3,yes\nZo\u{eb},2024-02-10,0,1,no\n"),
+  ("spare.csv", header),
+  ("unused.csv", "date,pilot,day_landings,night_landings,instrument_check\n,,,,\n"),
+  ("west.csv", header + "Bob,2024-03-01,0,3,no\nBob,2024-02-30,0,3,no\n"),
+  ("east.csv", header + "Ann,2024-03-01,0,3,maybe\n"),
+]
+
+// Runs the scene once the good exports' index is built.
+fn with_exports(scene: fn()) {
+  with_tool(() => {
+    for (name, text) in exports { write_file(name, text) }
+    expect run_command("build 2024.csv spare.csv 2023.csv north/2024.csv -o index")
+      == CommandResult {}
+    scene()
+  })
+}
+
+test "build takes the flights of several logbooks together" with scenarios {
+  standings = """
+    Ann,yes,5,3,2023-08-03,2024-02-29
+    Bob,yes,3,3,2024-02-01,2024-08-31
+    Zo\u{eb},yes,3,3,2023-12-20,2024-06-30
+
+    """
+
+  lapsed = """
+    Ann,2024-01-01,2024-01-14,14,landings+night_landings,0,
+    Ann,2024-03-01,2024-03-31,31,night_landings+check,1,2024-02-29
+    Zo\u{eb},2024-01-01,2024-02-09,40,landings+night_landings,0,
+    Zo\u{eb},2024-03-19,2024-03-31,13,landings+night_landings,0,2024-03-18
+
+    """
+
+  rosters = """
+    2024-01-14
+    2024-01-15,Ann
+    2024-02-10,Ann,Bob,Zo\u{eb}
+    2024-03-01,Bob,Zo\u{eb}
+    2024-03-19,Bob
+
+    """
+
+  with_exports(() => {
+    expect run_command("status index 2024-02-29")
+      == CommandResult { stdout: status_header + standings }
+    expect run_command("lapses index 2024-01-01 2024-03-31")
+      == CommandResult { stdout: lapses_header + lapsed }
+    expect run_command("current index 2024-01-14 2024-01-15 2024-02-10 2024-03-01 2024-03-19")
+      == CommandResult { stdout: rosters }
+  })
+}
+
+test "the first logbook that fails is reported, and the index stays as it was" with scenarios {
+  command = each("build -o index", "build -o new", "time")
+  with_exports(() => {
+    index = read_file_bytes("index")
+    expect run_command("{command} 2023.csv west.csv 2025.csv east.csv")
+      == refusal(1, "west.csv: line 3: the date isn't a real one in the form YYYY-MM-DD")
+    expect run_command("{command} 2023.csv 2025.csv east.csv")
+      == refusal(2, "\"2025.csv\": no such file or folder")
+    expect run_command("{command} spare.csv east.csv north")
+      == refusal(1, "east.csv: line 2: instrument_check isn't yes or no")
+    expect run_command(command).exit_code == 2
+    expect read_file_bytes("index") == index and read_file_bytes("new") is none
+  })
+}
+
+test "--out can't be any of the logbooks" with scenarios {
+  with_tool(() => {
+    expect run_command("build {each("log other", "other log")} -o ./log")
+      == refusal(2, "--out is the logbook itself")
+    expect read_file_bytes("log") == copy sample.bytes
+  })
+}
+
+test "time says that there are no flights only if no logbook has any" with scenarios {
+  with_exports(() => {
+    expect run_command("time spare.csv unused.csv")
+      == refusal(1, "the logbooks together: there are no flights to time")
+
+    timed = run_command("time spare.csv 2023.csv north/2024.csv unused.csv --samples 1000")
+    expect timed.exit_code == 0 and timed.stdout.starts_with("Logbook: 5 entries, 3 pilots\n")
+
+    // There are 90 from 3 August, and 53 from 20 December through 10 February.
+    expect timed.stdout.contains("agree on 143 dates")
+  })
+}
+
 // Time is simulated here, so test/run.sh tries the timing itself.
 test "time needs some flights and some dates" with scenarios {
   with_tool(() => {
@@ -530,6 +632,55 @@ test "every date's answer matches a plain model" (flights: List<Flight>) with sc
     write_file("dates", dates)
     expect run_command("build log -o index") == CommandResult {}
     expect run_command("current index --dates dates") == CommandResult { stdout: expected }
+  })
+}
+
+type FileNumber = Int where 0 <= it < 4
+
+// Each file gets its own spellings, columns and line endings. A header of two lines is left to the
+// plain parser.
+fn exported(flights: [Flight]) -> Text {
+  var rows = logbook_of(flights).lines().map(line => line.split(',').map(cell => "{cell}"))
+  for edit row in rows[1..] { row[0] = samples.respelled(row[0]) }
+
+  remark = sim.one_of(["", "remarks", "\"two\nlines\""])
+  (a, b) = (Sim.below(6), Sim.below(6))
+  for edit row in rows {
+    row.push(remark)
+    row.swap(a, b)
+  }
+
+  ending = sim.one_of(["\n", "\r\n"])
+  rows.map(row => row.join(",")).join(ending) + sim.one_of(["", ending])
+}
+
+fn answers_from(logbooks: Str) -> List<CommandResult> {
+  expect run_command("build {logbooks} -o index") == CommandResult {}
+  dates = List.filled_by(50, at => "{date_at(10 * at)}").join(" ")
+  period = "{date_at(0)} {date_at(600)}"
+  [
+    run_command("current index {dates}"),
+    run_command("status index {date_at(80)}"),
+    run_command("status index {date_at(400)}"),
+    run_command("lapses index {period}"),
+    run_command("lapses index {period} --flown"),
+  ]
+}
+
+test "every answer is the same, however the rows are shared out among files" (
+  dealt: List<(Flight, FileNumber)>,
+) with scenarios {
+  var names = List<Text>()
+  for number in 0..4 { names.insert(Sim.below(number + 1), "part{number}") }
+
+  texts = List.filled_by(4, number => {
+    exported(dealt.filter(pair => pair.1 == number).map(pair => pair.0))
+  })
+
+  with_tool(() => {
+    write_file("log", logbook_of(dealt.map(pair => pair.0)))
+    for number, text in texts { write_file("part{number}", text) }
+    expect answers_from(names.join(" ")) == answers_from("log")
   })
 }
 

@@ -91,3 +91,5 @@ expect_text err 'no such file or folder'
 
 expect_exit 0 "$PROGRAM" --help
 expect_text out usage
+expect_text out 'build LOGBOOK...'
+expect_text out 'time LOGBOOK...'
