@@ -72,7 +72,8 @@ each year, base or pilot needs no joining, and their order doesn't matter.
     $ tmp/currency build 2023.csv 2024.csv north/*.csv -o tmp/index
 
 Each is a whole logbook, with its own header, order of columns and line endings. A pilot who is in
-several is one pilot. **Rows that look alike are separate flights,** so exports mustn't overlap.
+several is one pilot. **Rows that look alike are separate flights,** so exports mustn't overlap. A
+file that's named twice, even by a link, is read once.
 
 If any logbook is bad or can't be read, the first such on the command line is reported, with its own
 line number. No index is written, and one that's already there stays as it was.

@@ -96,8 +96,21 @@ fn as_text(contents: [u8], file: cli.File) -> Str {
 
 fn read_logbooks(files: [cli.File]) -> Flights {
   var sections = List<Section>()
-  for file in files { sections.append(read_logbook(file)) }
+  for file in without_repeats(files) { sections.append(read_logbook(file)) }
   Flights.join(sections)
+}
+
+// A flight counts once, even if its file is named twice or has two names.
+fn without_repeats(files: [cli.File]) -> List<cli.File> {
+  var seen = Set<(Int, Int)>(), kept = List<cli.File>()
+  for file in files {
+    // One that can't be looked at is kept, so that reading it fails in its turn.
+    stat = io.stat(file.path()) catch _ { none }
+    if stat is some(found) and not seen.add((found.device, found.inode)) { continue }
+    kept.push(file)
+  }
+
+  kept
 }
 
 fn read_logbook(file: cli.File) -> List<Section> {

@@ -543,6 +543,18 @@ test "the first logbook that fails is reported, and the index stays as it was" w
   })
 }
 
+test "a copy of a logbook adds its flights again, but naming it twice doesn't" with scenarios {
+  text = header + "Ann,2024-01-01,0,2,yes\n"
+  (second, figures) = each(("copy", "yes,4,4"), ("log", "no,2,2"), ("./log", "no,2,2"))
+  with_tool(() => {
+    write_file("log", text)
+    write_file("copy", text)
+    expect run_command("build log {second} -o index") == CommandResult {}
+    expect run_command("status index 2024-01-01").stdout
+      == status_header + "Ann,{figures},2024-01-01,2024-07-31\n"
+  })
+}
+
 test "--out can't be any of the logbooks" with scenarios {
   with_tool(() => {
     expect run_command("build {each("log other", "other log")} -o ./log")

@@ -32,8 +32,14 @@ ln -s log.csv soft_link
 for name in log.csv hard_link soft_link; do
   expect_exit 2 "$PROGRAM" build log.csv -o "$name"
   expect_text err 'the logbook itself'
+  expect_exit 2 "$PROGRAM" build original.csv log.csv -o "$name"
+  expect_text err 'the logbook itself'
 done
 cmp log.csv original.csv
+
+# Its flights count once, under however many names it's given.
+expect_exit 0 "$PROGRAM" build hard_link log.csv soft_link log.csv -o linked.index
+cmp log.index linked.index
 
 # It's safe when it's piped in, though a pipe doesn't say which file it came from.
 cat log.csv | expect_exit 2 "$PROGRAM" build /dev/stdin -o log.csv
@@ -45,6 +51,8 @@ printf '2024-02-29,Ann\n2024-03-01\n' | diff - out
 # A pipe will do for a logbook or an index.
 cat log.csv | expect_exit 0 "$PROGRAM" build /dev/stdin -o piped.index
 cmp log.index piped.index
+cat log.csv | expect_exit 0 "$PROGRAM" time log.csv /dev/stdin original.csv /dev/stdin
+expect_text out 'Logbook: 6 entries, 1 pilot'
 "$PROGRAM" build log.csv -o /dev/stdout | cmp log.index -
 cat log.index | expect_exit 0 "$PROGRAM" current /dev/stdin 2024-02-29
 expect_text out 2024-02-29,Ann
