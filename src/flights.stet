@@ -416,6 +416,19 @@ pub fn Flights.of(pilots: [logbook.Pilot]) -> Flights {
 
 pub fn Flights.entry_count(self) -> Int { @sections.sum(section => section.entry_count) }
 
+// A quick test, which hardly any logbook meets unless a pilot has too many landings to index.
+pub fn may_have_too_many_landings(sections: [Section]) -> Bool {
+  var most: i128 = 0
+  for section in sections {
+    most += section.entry_count * 2 * max_packed_landings
+    for share in section.shares {
+      for entry in share.loose { most += entry.landings }
+    }
+  }
+
+  most > u32.max_value()
+}
+
 // Returns each day on which any pilot has a flight, even one with no landings, in order.
 pub fn Flights.days_flown(self) -> List<Day> {
   var days = parallel.map(@sections, section => section.days_flown()).flatten()

@@ -96,7 +96,17 @@ fn as_text(contents: [u8], file: cli.File) -> Str {
 
 fn read_logbooks(files: [cli.File]) -> Flights {
   var sections = List<Section>()
-  for file in without_repeats(files) { sections.append(read_logbook(file)) }
+  for file in without_repeats(files) {
+    own = read_logbook(file)
+
+    // Only indexing can tell, and a logbook that's bad by itself has to be named in its turn.
+    if files.size > 1 and flights.may_have_too_many_landings(own) {
+      _ = encode_index([file], Flights.join(own))
+    }
+
+    sections.append(own)
+  }
+
   Flights.join(sections)
 }
 

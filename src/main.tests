@@ -555,6 +555,19 @@ test "a copy of a logbook adds its flights again, but naming it twice doesn't" w
   })
 }
 
+test "too many landings are blamed on a logbook only if it has them all" with scenarios {
+  most = "Ann,2023-02-28,4294967265,0,no\nAnn,2023-02-28,15,15,no\n"
+  too_many = "Ann has more than 4,294,967,295 landings"
+  with_tool(() => {
+    write_file("full", header + most + most.replace("Ann", "Al"))
+    write_file("bad", header + most + "Ann,2023-02-28,1,0,no\n")
+    expect run_command("build other bad missing -o index") == refusal(1, "bad: {too_many}")
+    expect run_command("time log bad") == refusal(1, "bad: {too_many}")
+    expect run_command("build full log -o index") == refusal(1, "the logbooks together: {too_many}")
+    expect run_command("build full other -o index") == CommandResult {}
+  })
+}
+
 test "--out can't be any of the logbooks" with scenarios {
   with_tool(() => {
     expect run_command("build {each("log other", "other log")} -o ./log")
