@@ -116,6 +116,7 @@ million entries in 433 MB. Its index is 7.8 MB. On four cores, with the files al
 | | Time | Memory |
 |-|-|-|
 | `build` | 180 ms | 50 MB |
+| the same from a file for each year, or for each pilot | 200 ms | 55 MB |
 | `current` on all 14,610 dates, into a file | 68 ms | 16 MB |
 | `current` or `status` on one date | 3 ms | 4 MB |
 | `lapses` for the whole calendar | 165 ms | 19 MB |
@@ -127,7 +128,9 @@ There the index answers a date for the whole fleet in 56 µs, and the scan in 40
 ## How it works
 - **Reading.** Each core reads a section of the logbook in pieces (src/logbook_file.stet), and looks
   up cells by their bytes (src/spellings.stet). The plain parser (src/logbook.stet) interprets each
-  new spelling, and reads the whole of a logbook that's bad or has a row of over 32 KB.
+  new spelling, and reads the whole of a logbook that's bad or has a row of over 32 KB. Small
+  logbooks are read in batches, one for each core. If anything in a batch is amiss, its logbooks are
+  read again one at a time, in the order named.
 - **The index.** A pilot has a bit for each day, and a byte of counts for each day with a flight
   (src/packed_history.stet). Running totals are added up on loading, and a window's landings are the
   difference between the totals at its two ends.

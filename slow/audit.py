@@ -1,8 +1,10 @@
 #!/usr/bin/env python3
 # Times an audit of a large fleet, with each program that's named, and checks that they all give
-# the same answers. The logbook takes 430 MB, and is kept in FOLDER for the next run.
+# the same answers. The logbook takes 430 MB, and so do its copies by year and by pilot. They're
+# kept in FOLDER for the next run.
 #
 #     slow/audit.py FOLDER PROGRAM...
+import glob
 import hashlib
 import os
 import random
@@ -51,6 +53,23 @@ def write_logbook(path):
             file.writelines(rows)
 
 
+# Puts each row in the file of `folder` that `name_of` picks, from its pilot and date.
+def share_out(folder, name_of):
+    os.mkdir(folder)
+    files = {}
+    with open("logbook.csv", encoding="utf-8") as logbook:
+        header = next(logbook)
+        for row in logbook:
+            name = name_of(*row.split(",")[:2])
+            if name not in files:
+                files[name] = open(f"{folder}/{name}.csv", "w", encoding="utf-8")
+                files[name].write(header)
+            files[name].write(row)
+
+    for file in files.values():
+        file.close()
+
+
 # Returns the seconds that the commands took, and the most megabytes that one held. That's never
 # below what this script holds, which a child starts with.
 def run_all(program, commands):
@@ -75,6 +94,8 @@ def audit(program):
     print(program)
     for name, commands in [
         ("build", ["build logbook.csv -o index"]),
+        ("by year", [f"build {' '.join(glob.glob('years/*'))} -o shared.index"]),
+        ("by pilot", [f"build {' '.join(glob.glob('pilots/*'))} -o shared.index"]),
         ("every date", ["current index --dates dates"]),
         ("20 questions", questions),
         ("lapses", ["lapses index 0000-01-01 9999-12-31"]),
@@ -99,5 +120,9 @@ if not os.path.exists("dates"):
     write_logbook("logbook.csv")
     with open("dates", "w") as file:
         file.writelines(f"{day}\n" for day in DATES)
+
+if not os.path.exists("pilots"):
+    share_out("years", lambda _, day: day[:4])
+    share_out("pilots", lambda pilot, _: pilot.replace(" ", "_"))
 
 assert len({audit(program) for program in programs}) == 1, "the answers differ"

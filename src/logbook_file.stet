@@ -1,4 +1,5 @@
-// Reads a logbook quickly, with a section of it on each core, and without holding its text.
+// Reads logbooks quickly, and without holding their text. Each core gets a section of a large one,
+// or a batch of small ones.
 import cores
 import io
 import ./flights { Section }
@@ -28,9 +29,8 @@ pub fn read(source: Source, size: Size) -> List<Section>? {
 }
 
 fn read_in_sections(source: Source, size: Size, count: Size) -> List<Section>? {
-  var start = List.filled(min(size, max_piece_size), u8(0))
-  start.truncate(source.read_at(0, edit start))
-  (columns, header_size) = try read_header(start)
+  var start = read_start(source, size)
+  (columns, header_size) = try read_header(start, size)
 
   // Each section begins after an LF, on the guess that it isn't inside quotes.
   var bounds: List<Size> = [header_size]
@@ -57,10 +57,17 @@ fn read_in_sections(source: Source, size: Size, count: Size) -> List<Section>? {
   sections
 }
 
+fn read_start(source: Source, size: Size) -> List<u8> {
+  var start = List.filled(min(size, max_piece_size), u8(0))
+  start.truncate(source.read_at(0, edit start))
+  start
+}
+
 // Returns the columns and where the rows begin.
-fn read_header(start: [u8]) -> (Columns, Size)? {
+fn read_header(start: [u8], size: Size) -> (Columns, Size)? {
   first = start.skip(0, line_endings)
-  end = first + 1 + try start[first..].find('\n')
+  end = min(first + start[first..].find_or_end('\n') + 1, size)
+  if end > start.size { return none }
   (logbook.parse_header(try start[..end].utf8()) catch _ { return none }, end)
 }
 
@@ -69,15 +76,77 @@ const line_endings = ascii_set("\r\n")
 type Outcome = read(Section) | unfinished | refused
 
 fn read_section(source: Source, columns: Columns, from: Size, to: Size, is_last: Bool) -> Outcome {
-  var reader = rows.Reader.new(columns), at = from
+  var reader = rows.Reader.new(columns, max(to - from, 0))
+  match read_rows(source, edit reader, from, to, is_last) {
+    :read => :read(reader.into_section())
+    :unfinished => :unfinished
+    :refused => :refused
+  }
+}
+
+type Ending = read | unfinished | refused
+
+fn read_rows(
+  source: Source,
+  edit reader: rows.Reader,
+  from: Size,
+  to: Size,
+  is_last: Bool,
+) -> Ending {
+  var at = from
   while at < to {
     size = source.read_at(at, edit reader.room().first_items(to - at))
     if size == 0 { return :refused }
     used = reader.read_piece(size, is_last and at + size == to) catch _ { return :refused }
     if used == 0 { return :unfinished }
-    if at == from { reader.expect_more((to - from) / used) }
     at += used
   }
 
-  :read(reader.into_section())
+  :read
+}
+
+// Logbooks for one core to read, by their positions in a list, and the bytes that they have in all.
+pub data Batch { members: List<Size> = [], size: Size = 0 }
+
+// A batch can run over its share by one logbook, so a member has to be this many times smaller.
+const min_members = 4
+
+// Shares the small logbooks out among the cores. One with no size, such as a pipe, is in no batch.
+pub fn plan_batches(sizes: [Size?], core_count: Size) -> List<Batch> {
+  require core_count > 0
+
+  if sizes.size < 2 { return [] }
+  limit = max(sizes.sum(size => size else 0) / core_count / min_members, min_section_size)
+  small = sizes.map(size => if size is some(bytes) and bytes < limit { size } else { none })
+  share = max(small.sum(size => size else 0) / core_count + 1, min_section_size)
+
+  var batches = List<Batch>(), planned = 0
+  for member, found in small {
+    size = found else continue
+    if planned >= batches.size * share { batches.push(Batch {}) }
+    edit batch = batches[batches.size - 1]
+    batch.members.push(member)
+    batch.size += size
+    planned += size
+  }
+
+  batches
+}
+
+// Reads a batch into one section, so that its logbooks share what's learned of names and dates.
+pub type BatchReader { size: Size, reader: rows.Reader? = none }
+
+pub fn BatchReader.new(batch: Batch) -> BatchReader { BatchReader { size: batch.size } }
+
+// Returns false where `read` would return none. The batch may then have a part of this logbook.
+pub fn BatchReader.add(edit self, source: Source, size: Size) -> Bool {
+  (columns, header_size) = read_header(read_start(source, size), size) else return false
+  if @reader is none { @reader = rows.Reader.new(columns, @size) }
+  edit reader = @reader else panic("it was just made")
+  reader.use_columns(columns)
+  read_rows(source, edit reader, header_size, size, true) is :read
+}
+
+pub fn BatchReader.into_section(take self) -> Section {
+  (take @reader else panic("a batch has a member")).into_section()
 }

@@ -114,6 +114,52 @@ test "a good logbook is read as the plain parser reads it" (rows: u8) {
 
 test "so is one of several pieces" { expect_same_as_plain(any_logbook(3000), each(1, 2)) }
 
+test "so is one with only a header, whether or not its line ends" {
+  text = header.trim() + each("", "\n", "\r\n", "\r")
+  expect_same_as_plain(text, 1)
+}
+
+fn read_as_batch(texts: [List<u8>]) -> Flights? {
+  var reader = BatchReader.new(Batch { size: texts.sum(text => text.size) })
+  for text in texts {
+    if not reader.add(:memory(text), text.size) { return none }
+  }
+
+  Flights.join([reader.into_section()])
+}
+
+test "a batch has the flights of its logbooks, each read by the plain parser" (rows: u8) {
+  var texts = List.filled_by(1 + rows % 4, _ => any_logbook(Sim.below(30)))
+  texts.insert(Sim.below(texts.size), texts[0])
+  plainly = Flights.join(texts.map(text => Section.of(logbook.parse(text.utf8_lossy()))))
+  quickly = read_as_batch(texts) else panic("they're good")
+  expect summary(quickly) == summary(plainly) and quickly.days_flown() == plainly.days_flown()
+}
+
+test "nothing in a batch excuses a bad logbook" {
+  good = "{header}Ann,2024-01-01,1,0,no\n"
+  bad = each(
+    "",
+    "Ann,2024-01-01,1,0,no\n",
+    "{header}Ann,2024-01-01,1,0,\"no",
+    "{header}Ann,2024-01-01,1,0,no\r",
+    "{header}{good}",
+    "pilot,date,instrument_check,night_landings,day_landings\nAnn,2024-01-01,1,0,no\n",
+  )
+
+  expect read_plainly(bad) is none
+  expect read_as_batch([copy good.bytes, copy bad.bytes, copy good.bytes]) is none
+}
+
+test "small logbooks are shared out evenly, and large ones and pipes are left out" {
+  var sizes: List<Size?> = List.filled(8, min_section_size / 2)
+  sizes.insert(1, none)
+  sizes.insert(4, 100 * min_section_size)
+  expect plan_batches(sizes, 2).map(batch => batch.members) == [[0, 2, 3, 5, 6], [7, 8, 9]]
+  expect plan_batches([100, 0, 100], 4) == [Batch { members: [0, 1, 2], size: 200 }]
+  expect plan_batches([100], 4).is_empty()
+}
+
 test "spaces of any kind around a cell change nothing" (rows: u8) {
   bare = any_logbook(rows % 20).into_text() else panic("it's UTF-8")
   var writer = csv.Writer.for_programs(',')

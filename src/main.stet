@@ -1,5 +1,6 @@
 // The commands. This is the only module that opens or writes files.
 import cli
+import cores
 import io
 import system
 import time { Date }
@@ -13,7 +14,7 @@ import ./index_reader { Saved }
 import ./lapse_report
 import ./lapses { Period }
 import ./logbook
-import ./logbook_file
+import ./logbook_file { Batch, BatchReader }
 import ./report { Question }
 import ./rosters
 
@@ -94,14 +95,27 @@ fn as_text(contents: [u8], file: cli.File) -> Str {
   contents.utf8() else fail bad_data(file, "this isn't UTF-8 text")
 }
 
+// Only a regular file has a size.
+data Input { file: cli.File, size: Size? }
+
 fn read_logbooks(files: [cli.File]) -> Flights {
-  var sections = List<Section>()
-  for file in without_repeats(files) {
-    own = read_logbook(file)
+  inputs = without_repeats(files)
+  batches = logbook_file.plan_batches(inputs.map(input => input.size), cores.count())
+
+  var sections = List<Section>(), is_read = List.filled(inputs.size, false)
+  for at, outcome in take cores.map(batches, batch => read_batch(batch, inputs)) {
+    sections.push(take outcome else continue)
+    for member in batches[at].members { is_read[member] = true }
+  }
+
+  // Whatever is wrong is found here, in the order of the command line.
+  for at, input in inputs {
+    if is_read[at] { continue }
+    own = read_logbook(input.file)
 
     // Only indexing can tell, and a logbook that's bad by itself has to be named in its turn.
     if files.size > 1 and flights.may_have_too_many_landings(own) {
-      _ = encode_index([file], Flights.join(own))
+      _ = encode_index([input.file], Flights.join(own))
     }
 
     sections.append(own)
@@ -111,16 +125,32 @@ fn read_logbooks(files: [cli.File]) -> Flights {
 }
 
 // A flight counts once, even if its file is named twice or has two names.
-fn without_repeats(files: [cli.File]) -> List<cli.File> {
-  var seen = Set<(Int, Int)>(), kept = List<cli.File>()
+fn without_repeats(files: [cli.File]) -> List<Input> {
+  var seen = Set<(Int, Int)>(), kept = List<Input>()
   for file in files {
     // One that can't be looked at is kept, so that reading it fails in its turn.
     stat = io.stat(file.path()) catch _ { none }
     if stat is some(found) and not seen.add((found.device, found.inode)) { continue }
-    kept.push(file)
+    kept.push(Input { file, size: if stat?.kind == :file { stat?.size } else { none } })
   }
 
   kept
+}
+
+// Returns none unless all is well with every member. They then have to be read one at a time.
+fn read_batch(batch: Batch, inputs: [Input]) -> Section? {
+  var reader = BatchReader.new(batch)
+  for member in batch.members {
+    opened = io.open(inputs[member].file.path()) catch _ { return none }
+    is_added = opened.fail_if_changed(() => reader.add(:file(opened), opened.size())) catch _ {
+      false
+    }
+
+    if not is_added { return none }
+  }
+
+  section = reader.into_section()
+  if flights.may_have_too_many_landings([section]) { none } else { section }
 }
 
 fn read_logbook(file: cli.File) -> List<Section> {

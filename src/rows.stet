@@ -16,20 +16,22 @@ pub type Reader {
   high_bytes: List<Size> = [],      // for each pilot, the fewest non-ASCII bytes in any of those
   pilots: List<u32> = [],           // for each of the rows at hand
   codes: List<Code> = [],
-  section: Section,
+  section: Section = Section.new(),
+  expected_size: Size?,  // the bytes that it will be given, until it has made room for their rows
 }
 
-pub fn Reader.new(columns: Columns) -> Reader {
-  var reader = Reader { columns, fields: fields.fields_of(columns), section: Section.new() }
+pub fn Reader.new(columns: Columns, expected_size: Size) -> Reader {
+  var reader = Reader { columns, fields: fields.fields_of(columns), expected_size }
   reader.text.value[start - 1] = '\n'
   reader.offsets.value[0] = start - 1
   reader
 }
 
-// Makes room for about this many times the rows so far. Too little costs a copy, and too much is
-// rounded up to huge pages.
-pub fn Reader.expect_more(edit self, times: Size) {
-  @section.reserve(@section.entry_count * times * 9 / 8)
+// Gets ready for another logbook's rows. The spellings that it has learned are kept if they can be.
+pub fn Reader.use_columns(edit self, columns: Columns) {
+  if columns == @columns { return }
+  @columns = columns
+  @fields = fields.fields_of(columns)
 }
 
 pub fn Reader.into_section(take self) -> Section { take @section }
@@ -67,7 +69,14 @@ pub fn Reader.read_piece(edit self, size: Size, is_last: Bool) -> Size {
     fail Refused {}
   }
 
-  min(rows_end, filled) - start
+  used = min(rows_end, filled) - start
+
+  // Too little room costs a copy, and too much is rounded up to huge pages.
+  if used > 0 and @expected_size.take() is some(expected) {
+    @section.reserve(@section.entry_count * (expected / used) * 9 / 8)
+  }
+
+  used
 }
 
 // Returns the number of lines, and a lower bound on how many bytes of their names aren't ASCII.

@@ -5,7 +5,7 @@ import calendar
 import os
 import random
 import subprocess
-from collections import Counter
+from collections import Counter, defaultdict
 from datetime import date, timedelta
 from itertools import groupby
 
@@ -111,6 +111,44 @@ def check_fleet():
 
     report = run("time", "fleet.csv")
     assert "agree on 100 dates" in report and "x faster" in report, report
+
+    whole = (answers_from("fleet.index"), report.splitlines()[0])
+    check_shared_out(rows, lambda row: row.split(",")[0], *whole)
+    check_shared_out(rows, lambda row: row.split(",")[1][:4], *whole)
+    # The years before 2010 make one file, which is large enough to have a section on each core.
+    check_shared_out(rows, lambda row: max(row.split(",")[1][:7], "2010"), *whole)
+
+
+def answers_from(index):
+    period = ["lapses", index, str(date.min), str(date.max)]
+    questions = [["current", index, "--dates", "dates"], ["status", index, "2010-01-31"]]
+    return [run(*question) for question in [*questions, period, [*period, "--flown"]]]
+
+
+# Puts each row in the file that `name_of` picks, and compares the answers with the whole logbook's.
+def check_shared_out(rows, name_of, answers, counts):
+    files = defaultdict(lambda: [HEADER])
+    for row in rows:
+        files[name_of(row)].append(row)
+    for name, lines in files.items():
+        with open(name, "w") as file:
+            file.writelines(lines)
+
+    run("build", *files, "-o", "shared.index")
+    assert answers_from("shared.index") == answers
+    assert run("time", *files).splitlines()[0] == counts
+
+    # Other cores get to a later failure sooner than one gets to this.
+    names = list(files)
+    first_bad = names[len(names) // 5]
+    for name in (first_bad, names[len(names) // 2]):
+        with open(name, "a") as file:
+            file.write("Ann,2024-02-30,0,0,no\n")
+
+    command = [os.environ["PROGRAM"], "build", *names, "missing", "-o", "bad.index"]
+    refused = subprocess.run(command, capture_output=True, text=True)
+    assert f"{first_bad}: line {len(files[first_bad]) + 1}:" in refused.stderr, refused
+    assert refused.returncode == 1 and not os.path.exists("bad.index")
 
 
 # With a bit for every day of each pilot's span, this would take 90 GB.

@@ -59,6 +59,15 @@ expect_text out 2024-02-29,Ann
 cat log.index | expect_exit 0 "$PROGRAM" lapses /dev/stdin 2024-03-01 2024-03-31
 expect_text out Ann,2024-03-01,2024-03-31,31,check,0,2024-02-29
 
+# A pipe fails in its turn, and one that comes after a failure isn't waited for.
+mkfifo silent
+cat log.csv log.csv | expect_exit 1 "$PROGRAM" build log.csv /dev/stdin missing silent -o log.index
+expect_text err '/dev/stdin: line 4'
+mkdir folder
+expect_exit 2 "$PROGRAM" build log.csv folder log.index silent -o log.index
+expect_text err '"folder"'
+cmp log.index piped.index
+
 # The first version built this index from example/logbook.csv.
 base64 -d > old.index <<'END'
 Y3VycmVuY3kgaW5kZXgKgc8PogIbJN8wogQtTNhp0r7m5QAZdEwBAQMY
