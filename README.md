@@ -154,6 +154,8 @@ on runs that don't panic or run out of memory.
 - **No flight is lost or counted twice.** Once read, a pilot's flights keep each day's landings,
   night landings and check, and just the days that were flown, in memory, when the cores' sections
   are joined by name, and when they're packed or left loose.
+- **It doesn't matter how rows are shared out.** Once they're read, the same rows give a pilot the
+  same landings, checks and days flown, whichever logbooks and sections they're in, in any order.
 - **The index gives the scan's answers,** for packed and loose flights alike. In both, the jump
   between two totals equals counting the window's days one by one.
 - **A pilot is called current exactly when their entries meet the three requirements,** whether for
@@ -171,9 +173,9 @@ on runs that don't panic or run out of memory.
   when they're read, given names that a logbook may have.
 - **Indexing fails exactly when** a pilot has more than 4,294,967,295 landings.
 - **The vector scan** that `time` compares with gives the plain scan's answers.
-- **The logbook is left alone.** The program's only change to a file is to save an index. It first
-  checks that `--out` isn't the logbook, and that any file there is empty or begins as an index
-  does.
+- **The logbooks are left alone.** The program's only change to a file is to save an index. It first
+  checks that `--out` isn't any of the logbooks, and that any file there is empty or begins as an
+  index does.
 
 The claims to read first are in src/main.stet, src/index_reader.stet and src/rosters.stet, and
 `right_answer` in src/report.stet says what the answer has to be, as `are_lapses` in src/lapses.stet
@@ -190,6 +192,7 @@ at each byte.
 - Turning the logbook's text into flights, each under the right name however it was spelled,
   skipping just the blank rows, and refusing a bad row. The quick reader is compared with the plain
   parser, on good logbooks and damaged ones.
+- That every logbook that's named is read, and just once, and that the first to fail is reported.
 - Reading the command line and the file of dates, and passing on the dates and the minimums.
 - How a name or a date is spelled, that each of `status`'s figures goes in the right column, and
   that the answers' text is what's printed.

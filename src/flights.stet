@@ -1,6 +1,6 @@
 // A logbook in memory, at three bytes for a usual flight. Every entry is kept, and none is merged
 // with another, since the plain scan has to see each one.
-part proofs/flights
+part proofs/flights, proofs/joining
 
 import parallel
 import ./currency { Day }
