@@ -56,8 +56,6 @@ pub spec data Logged { name: Text, entries: List<Entry> }
 pub proof fn order_changes_nothing(a: [Entry], b: [Entry]) {
   require is_permutation(a, b)
   claim is_same_logbook(a, b)
-
-  permutation_has_same_items(a, b)
 }
 
 pub proof fn same_logbooks_have_the_same_standing(
