@@ -98,7 +98,7 @@ test "a logbook that can't be read gives no index" with scenarios {
 test "whatever fails, the index is the old one or the new one" with scenarios {
   with_tool(() => {
     expect run_command("build other -o index") == CommandResult {}
-    check_all_or_nothing("build log -o index")
+    check_all_or_nothing("build {each("log", "other log")} -o index")
   })
 }
 
@@ -663,12 +663,12 @@ test "every date's answer matches a plain model" (flights: List<Flight>) with sc
 type FileNumber = Int where 0 <= it < 4
 
 // Each file gets its own spellings, columns and line endings. A header of two lines is left to the
-// plain parser.
-fn exported(flights: [Flight]) -> Text {
+// plain parser, along with the rest of its batch.
+fn exported(flights: [Flight], may_spoil_batch: Bool) -> Text {
   var rows = logbook_of(flights).lines().map(line => line.split(',').map(cell => "{cell}"))
   for edit row in rows[1..] { row[0] = samples.respelled(row[0]) }
 
-  remark = sim.one_of(["", "remarks", "\"two\nlines\""])
+  remark = sim.one_of(["", "remarks", "\"two\nlines\""][..2 + Int(may_spoil_batch)])
   (a, b) = (Sim.below(6), Sim.below(6))
   for edit row in rows {
     row.push(remark)
@@ -698,8 +698,9 @@ test "every answer is the same, however the rows are shared out among files" (
   var names = List<Text>()
   for number in 0..4 { names.insert(Sim.below(number + 1), "part{number}") }
 
+  may_spoil_batch = each(false, true)
   texts = List.filled_by(4, number => {
-    exported(dealt.filter(pair => pair.1 == number).map(pair => pair.0))
+    exported(dealt.filter(pair => pair.1 == number).map(pair => pair.0), may_spoil_batch)
   })
 
   with_tool(() => {
