@@ -116,14 +116,14 @@ million entries in 433 MB. Its index is 7.8 MB. On four cores, with the files al
 | | Time | Memory |
 |-|-|-|
 | `build` | 180 ms | 50 MB |
-| the same from a file for each year, or for each pilot | 200 ms | 55 MB |
 | `current` on all 14,610 dates, into a file | 68 ms | 16 MB |
 | `current` or `status` on one date | 3 ms | 4 MB |
 | `lapses` for the whole calendar | 165 ms | 19 MB |
 | the same with `--flown`, which is 1.2 million rows | 220 ms | 22 MB |
 | `time` | 230 ms | 54 MB |
 
-There the index answers a date for the whole fleet in 56 µs, and the scan in 400 µs.
+There the index answers a date for the whole fleet in 56 µs, and the scan in 400 µs. From a file for
+each year, or for each pilot, `build` takes up to a tenth longer.
 
 ## How it works
 - **Reading.** Each core reads a section of the logbook in pieces (src/logbook_file.stet), and looks
