@@ -143,39 +143,32 @@ each year, or for each pilot, `build` takes up to a tenth longer.
   month ends, so the search steps from one of those to the next (src/lapses.stet).
 
 ## What's proved
-The proofs begin with the flights as they were read from the logbook, and end with the text of the
-answers, or for `lapses` with each pilot's list of them. They cover every logbook, date and minimum,
-on runs that don't panic or run out of memory.
+The proofs begin once the flights have been read from all the logbooks, and end with what each
+answer has to say. **Reading the logbooks and printing the answers are only tested.** In between,
+the proofs cover any flights, date and minimums, on runs that don't panic or run out of memory.
 
-- **The rules.** A window has ninety days. A check counts from the day that it's flown through the
-  last day of the sixth month after, leap years included, and on no other day. The expiry that
-  `status` works out is that last day. The plain scan (src/scan.stet) counts each entry in the
-  window exactly once, and none from a later date, and finds the last check.
-- **No flight is lost or counted twice.** Once read, a pilot's flights keep each day's landings,
-  night landings and check, and just the days that were flown, in memory, when the cores' sections
-  are joined by name, and when they're packed or left loose.
-- **It doesn't matter how rows are shared out.** Once they're read, the same rows give a pilot the
-  same landings, checks and days flown, whichever logbooks and sections they're in, in any order.
-- **The index gives the scan's answers,** for packed and loose flights alike. In both, the jump
-  between two totals equals counting the window's days one by one.
-- **A pilot is called current exactly when their entries meet the three requirements,** whether for
-  one date, for dates far apart, or by the sweep. The lines for many dates have each date in the
-  order asked, with the names of just those pilots, in the index's order.
-- **A pilot's lapses are those of their entries.** From their first flight on, each day of the
-  period is one on which they're current or is in exactly one lapse, and no two lapses touch. Each
-  day on which they flew and weren't current is listed once, with what it lacked, and no other day
-  is. A lapse's reasons and its last current day are right. Flights after the period have no bearing
-  on any of that.
-- **The file keeps the logbook.** A `build` that succeeds has saved an index of the flights that it
-  read, at `--out`. If `current` or `status` answers from that file, and it hasn't changed, the
-  verdicts, counts and last checks are those of counting the flights. Each pilot that `lapses`
-  reports from it has the logbook's flights. The head and each part that `build` wrote are accepted
-  when they're read, given names that a logbook may have.
-- **Indexing fails exactly when** a pilot has more than 4,294,967,295 landings.
-- **The vector scan** that `time` compares with gives the plain scan's answers.
-- **The logbooks are left alone.** The program's only change to a file is to save an index. It first
-  checks that `--out` isn't any of the logbooks, and that any file there is empty or begins as an
-  index does.
+- **The rules.** Landings count for ninety days. A check counts from the day that it's flown through
+  the last day of the sixth month after, leap years included, and on no other day. The expiry that
+  `status` works out is that last day.
+- **No flight that was read is lost or counted twice.** The index keeps each pilot's landings, night
+  landings and check for each day, and just the days on which they flew.
+- **It doesn't matter how the rows are shared out.** The same flights give a pilot the same landings,
+  checks and days flown, whichever logbooks they came from, and in any order.
+- **The index gives the same answers as counting the entries.** So does the scan that `time` compares
+  it with. Each flight in the ninety days counts exactly once, and none from a later date counts.
+- **A pilot is called current exactly when their flights meet the three requirements,** whether you
+  ask about one date or many. Many dates are answered in the order asked.
+- **A pilot's lapses are right.** From their first flight on, each day of the period is one on which
+  they're current or is in exactly one lapse, and no two lapses touch. Each day on which they flew
+  and weren't current is found once, with what it lacked, and no other day is. A lapse's reasons and
+  its last current day are right. Flights after the period have no bearing on any of that.
+- **Saving the index loses nothing.** A `build` that succeeds has saved, at `--out`, an index of the
+  flights that it read. While that file is unchanged, `current`, `status` and `lapses` work from just
+  those flights.
+- **Indexing the flights fails exactly when** a pilot has more than 4,294,967,295 landings.
+- **The logbooks are left alone.** The program's only change to a file is to save an index, and it
+  first checks that `--out` isn't any of the logbooks that were named. It also refuses to replace a
+  file that isn't empty or an index, but telling which files those are is only tested.
 
 The claims to read first are in src/main.stet, src/index_reader.stet and src/rosters.stet, and
 `right_answer` in src/report.stet says what the answer has to be, as `are_lapses` in src/lapses.stet
@@ -192,10 +185,11 @@ at each byte.
 - Turning the logbook's text into flights, each under the right name however it was spelled,
   skipping just the blank rows, and refusing a bad row. The quick reader is compared with the plain
   parser, on good logbooks and damaged ones.
-- That every logbook that's named is read, and just once, and that the first to fail is reported.
+- That every logbook that's named is read just once, that the flights from every file and every core
+  are gathered, and that the first logbook to fail is reported.
 - Reading the command line and the file of dates, and passing on the dates and the minimums.
-- How a name or a date is spelled, that each of `status`'s figures goes in the right column, and
-  that the answers' text is what's printed.
+- Printing the answers: how a name or a date is spelled, that `status` puts the right `yes` or `no`
+  and the right figure in each column, and that all of the text is written.
 - That `lapses` reports every pilot, or just those that `--pilot` names, in order, and turns each of
   their lapses or days flown into its row.
 - That a whole command succeeds on good input, and doesn't panic.
