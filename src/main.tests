@@ -543,13 +543,22 @@ test "the first logbook that fails is reported, and the index stays as it was" w
   })
 }
 
-test "a copy of a logbook adds its flights again, but naming it twice doesn't" with scenarios {
+fn copy_warning(later: Str, first: Str) -> Text {
+  "currency: warning: {later} has the same bytes as {first}, so their flights count twice\n"
+}
+
+test "a copy adds its flights again, with a warning, but a second name doesn't" with scenarios {
   text = header + "Ann,2024-01-01,0,2,yes\n"
-  (second, figures) = each(("copy", "yes,4,4"), ("log", "no,2,2"), ("./log", "no,2,2"))
+  (second, figures, stderr) = each(
+    ("'2024 (1).csv'", "yes,4,4", copy_warning("2024 (1).csv", "2024.csv")),
+    ("2024.csv", "no,2,2", ""),
+    ("./2024.csv", "no,2,2", ""),
+  )
+
   with_tool(() => {
-    write_file("log", text)
-    write_file("copy", text)
-    expect run_command("build log {second} -o index") == CommandResult {}
+    write_file("2024.csv", text)
+    write_file("2024 (1).csv", text)
+    expect run_command("build 2024.csv {second} -o index") == CommandResult { stderr }
     expect run_command("status index 2024-01-01").stdout
       == status_header + "Ann,{figures},2024-01-01,2024-07-31\n"
   })
