@@ -1,10 +1,5 @@
 # Notes
 
-## Open questions
-- Should a file that's named twice, as in `build 2024.csv *.csv`, be read once? Rows that look alike
-  are separate flights wherever they are, but these are the very same rows. Counting them twice would
-  break rule 3, and could make a pilot current who isn't, so today it's read once.
-
 ## Rules that must always hold
 1. For every pilot and every date, the index gives the same answer as counting the logbook's entries.
 2. An instrument check lasts through the last day of its sixth month, 29 February included, whatever
@@ -23,6 +18,7 @@
 11. Nothing flown after a period changes any row of its report.
 12. However a logbook's rows are shared out among files, and in whatever order those are named, every
     answer is the same.
+13. A warning never changes an answer.
 
 ## Other rules
 - The date is one of its own ninety days, so a landing on 1 January 2023 counts from that day through
@@ -42,6 +38,8 @@
 - A blank count is 0. `instrument_check` is yes, true or 1, or else no, false, 0 or blank, in any case.
 - Two rows that are the same are two flights, in one logbook or in two. So a copy of a logbook adds
   its flights again, but a link to it, or another path, doesn't.
+- Warnings of copies come after the index is saved, in the order of the command line. A logbook that
+  can't be read again by then isn't compared. `time` gives no warning.
 - A pilot may have 4,294,967,295 landings in all. A logbook that passes that by itself is a bad one,
   and is reported in its turn. If they only pass it together, that's reported once all have been
   read, exits with 1 and names no file.

@@ -73,7 +73,15 @@ each year, base or pilot needs no joining, and their order doesn't matter.
 
 Each is a whole logbook, with its own header, order of columns and line endings. A pilot who is in
 several is one pilot. **Rows that look alike are separate flights,** so exports mustn't overlap. A
-file that's named twice, even by a link, is read once.
+file that's named twice, even by a link, is read once, with no warning.
+
+A `build` that succeeds warns on standard error of each logbook that has a flight and the very same
+bytes as an earlier one, going by their SHA-256. It still counts the flights of both, and exits with 0.
+
+    currency: warning: 2024 (1).csv has the same bytes as 2024.csv, so their flights count twice
+
+**Other overlaps go unnoticed,** such as a later export with one more row, the same rows with other
+line endings, or a copy that comes through a pipe.
 
 If any logbook is bad or can't be read, the first such on the command line is reported, with its own
 line number. No index is written, and one that's already there stays as it was.
@@ -165,6 +173,8 @@ the proofs cover any flights, date and minimums, on runs that don't panic or run
 - **Saving the index loses nothing.** A `build` that succeeds has saved, at `--out`, an index of the
   flights that it read. While that file is unchanged, `current`, `status` and `lapses` work from just
   those flights.
+- **A warning changes nothing.** `build` only looks for copies once it has saved the index, and
+  doing so can't change a file or make the build fail.
 - **Indexing the flights fails exactly when** a pilot has more than 4,294,967,295 landings.
 - **The logbooks are left alone.** The program's only change to a file is to save an index, and it
   first checks that `--out` isn't any of the logbooks that were named. It also refuses to replace a
@@ -187,6 +197,7 @@ at each byte.
   parser, on good logbooks and damaged ones.
 - That every logbook that's named is read just once, that the flights from every file and every core
   are gathered, and that the first logbook to fail is reported.
+- Which logbooks are warned of as copies.
 - Reading the command line and the file of dates, and passing on the dates and the minimums.
 - Printing the answers: how a name or a date is spelled, that `status` puts the right `yes` or `no`
   and the right figure in each column, and that all of the text is written.

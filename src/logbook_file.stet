@@ -147,6 +147,8 @@ pub fn BatchReader.add(edit self, source: Source, size: Size) -> Bool {
   read_rows(source, edit reader, header_size, size, true) is :read
 }
 
+pub fn BatchReader.entry_count(self) -> Size { @reader?.entry_count() else 0 }
+
 pub fn BatchReader.into_section(take self) -> Section {
   (take @reader else panic("a batch has a member")).into_section()
 }

@@ -564,13 +564,13 @@ test "a copy adds its flights again, with a warning, but a second name doesn't" 
   })
 }
 
-// What a build from these names and texts has to warn of. No text has a line break in a cell.
+// What a build from these names and texts has to warn of. Only their flights have a year in them.
 fn model_warnings(named: [(Text, Text)]) -> Text {
   var warnings = ""
   for at, (name, text) in named {
     if named[..at].any(earlier => earlier.0 == name) { continue }
     first = named[..at].first_where(earlier => earlier.1 == text) else continue
-    if text.contains(",2024-") or text.contains("\n2024-") {
+    if text.contains("2023-") or text.contains("2024-") {
       warnings.add(copy_warning(name, first.0))
     }
   }
@@ -739,8 +739,10 @@ fn exported(flights: [Flight], may_spoil_batch: Bool) -> Text {
   rows.map(row => row.join(",")).join(ending) + sim.one_of(["", ending])
 }
 
-fn answers_from(logbooks: Str) -> List<CommandResult> {
-  expect run_command("build {logbooks} -o index") == CommandResult {}
+fn answers_from(named: [(Text, Text)]) -> List<CommandResult> {
+  for (name, text) in named { write_file(name, text) }
+  expect run_command("build {named.map(pair => pair.0).join(" ")} -o index")
+    == CommandResult { stderr: model_warnings(named) }
   dates = List.filled_by(50, at => "{date_at(10 * at)}").join(" ")
   period = "{date_at(0)} {date_at(600)}"
   [
@@ -755,19 +757,15 @@ fn answers_from(logbooks: Str) -> List<CommandResult> {
 test "every answer is the same, however the rows are shared out among files" (
   dealt: List<(Flight, FileNumber)>,
 ) with scenarios {
-  var names = List<Text>()
-  for number in 0..4 { names.insert(Sim.below(number + 1), "part{number}") }
-
   may_spoil_batch = each(false, true)
-  texts = List.filled_by(4, number => {
-    exported(dealt.filter(pair => pair.1 == number).map(pair => pair.0), may_spoil_batch)
-  })
+  var parts = List<(Text, Text)>()
+  for number in 0..4 {
+    text = exported(dealt.filter(pair => pair.1 == number).map(pair => pair.0), may_spoil_batch)
+    parts.insert(Sim.below(number + 1), ("part{number}", text))
+  }
 
-  with_tool(() => {
-    write_file("log", logbook_of(dealt.map(pair => pair.0)))
-    for number, text in texts { write_file("part{number}", text) }
-    expect answers_from(names.join(" ")) == answers_from("log")
-  })
+  whole = logbook_of(dealt.map(pair => pair.0))
+  with_tool(() => { expect answers_from(parts) == answers_from([("log", whole)]) })
 }
 
 test "the days flown in lapses are those that the plain model finds" (

@@ -34,6 +34,8 @@ pub fn Reader.use_columns(edit self, columns: Columns) {
   @fields = fields.fields_of(columns)
 }
 
+pub fn Reader.entry_count(self) -> Size { @section.entry_count }
+
 pub fn Reader.into_section(take self) -> Section { take @section }
 
 // Where to put the next piece, which has to begin where a row does. A byte is kept for an LF.

@@ -40,6 +40,14 @@ cmp log.csv original.csv
 # Its flights count once, under however many names it's given.
 expect_exit 0 "$PROGRAM" build hard_link log.csv soft_link log.csv -o linked.index
 cmp log.index linked.index
+diff /dev/null err
+
+# A copy is warned of, even after a pipe, and the build is the same if nobody can be told.
+cat log.csv | expect_exit 0 "$PROGRAM" build /dev/stdin log.csv original.csv -o copied.index
+expect_text err 'original.csv has the same bytes as log.csv, so their flights count twice'
+[ "$(wc -l < err)" = 1 ]
+cat log.csv | "$PROGRAM" build /dev/stdin log.csv original.csv -o untold.index 2>&-
+cmp copied.index untold.index
 
 # It's safe when it's piped in, though a pipe doesn't say which file it came from.
 cat log.csv | expect_exit 2 "$PROGRAM" build /dev/stdin -o log.csv
