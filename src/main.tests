@@ -327,6 +327,67 @@ test "a spreadsheet's blank rows are skipped, and still count as lines" with sce
   })
 }
 
+const ditto_marks = """
+  pilot,date,day_landings,night_landings,instrument_check,remarks
+  Ann,2024-01-01,0,3,yes,circuits
+  Bob,2024-01-01,0,3,yes,"
+  Cy,2024-01-01,0,3,yes,"
+
+  """
+
+test "ditto marks don't lose a flight" with scenarios {
+  remarks_first = "remarks,{header.trim()}\r\n\"wet,\r\ngusty\",Ann,2024-01-01,0,3,yes\r\n"
+    + "\",Bob,2024-01-02,0,3,yes\r\n\",Cy,2024-01-03,0,3,yes\r\n"
+  (text, line) = each((copy ditto_marks, 3), (remarks_first, 4))
+  with_index(() => {
+    index = read_file_bytes("index")
+    write_file("ditto.csv", text)
+    expect run_command("{each("build -o index", "build -o index log", "time")} ditto.csv")
+      == refusal(1, "ditto.csv: line {line}: a quote seems to join several flights")
+    expect read_file_bytes("index") == index
+  })
+}
+
+test "other cells of several lines are accepted" with scenarios {
+  wrapped = "\u{feff}\n" + """
+    "hours
+    (decimal)",remarks,pilot,date,day_landings,night_landings,instrument_check
+    1.2,"wet
+    gusty",Bob,2024-01-05,0,3,yes
+    0.8,"see
+    squawk,tyre,left,2024-01-02,closed
+    by Ann",Cy,2024-01-06,1,2,yes
+
+    """
+
+  pasted = """
+    pilot,date,day_landings,night_landings,instrument_check,remarks
+    Di,2024-01-07,0,3,yes,"was
+    Di,2024-01-07,0,2,yes
+    Di,2024-02-30,0,2,yes,
+    corrected"
+
+    """
+
+  standings = """
+    Ann,no,2,2,2024-01-01,2024-07-31
+    Bob,yes,3,3,2024-01-05,2024-07-31
+    Cy,no,3,2,2024-01-06,2024-07-31
+    Di,yes,3,3,2024-01-07,2024-07-31
+
+    """
+
+  with_tool(() => {
+    write_file("wrapped.csv", wrapped)
+    write_file("pasted.csv", pasted)
+    write_file("2024.csv", header + "Ann,2024-01-01,0,2,yes\n")
+    expect run_command("build wrapped.csv pasted.csv 2024.csv ./2024.csv -o index")
+      == CommandResult {}
+    expect run_command("status index 2024-01-20")
+      == CommandResult { stdout: status_header + standings }
+  })
+}
+
 test "a check whose expiry is past the calendar's end still counts" with scenarios {
   with_tool(() => {
     write_file("log", header + "Ann,9999-12-31,0,3,yes\n")
