@@ -301,6 +301,91 @@ test "other columns change nothing, whatever they're named and hold" (rows: u8, 
   if not cells[0].any(name => name.has('\n')) { expect_same_as_plain(wider, 1 + rows % 3) }
 }
 
+// The rule in the owner's words. It calls none of the program's code.
+fn lines_like_flights(row: Str, columns: [Str]) -> Int {
+  row.split('\n').list().count(line => {
+    pieces = line.split(',').list()
+    if pieces.size != columns.size { return false }
+    var date = pieces[columns.find("date") else panic("it has one")].char_list()
+    for _ in 0..2 {
+      while date.last() is some(c) and (c == '"' or c.is_space()) { _ = date.pop() }
+      date.reverse()
+    }
+
+    Date.parse(date.map(c => "{c}").join("")) is not none
+  })
+}
+
+// The pieces of a line that looks like a flight, or very nearly does.
+fn near_flight(columns: [Str]) -> List<Text> {
+  date = if Sim.below(4) > 0 {
+    "2024-02-29"
+  } else {
+    sim.one_of(["2023-02-29", `2024""-01-01`, ""])
+  }
+
+  around = ["", "", " ", `""`, "\u{a0}\"\"\t"]
+  var pieces = columns.map(column => {
+    if column == "date" { "{sim.one_of(around)}{date}{sim.one_of(around)}" } else { "x" }
+  })
+
+  if Sim.below(6) == 0 { pieces.insert(Sim.below(pieces.size + 1), "") }
+  if Sim.below(6) == 0 { _ = pieces.remove(Sim.below(pieces.size)) }
+  pieces
+}
+
+// A cell whose first and last lines may make flights with the rest of its row, as ditto marks do.
+fn any_remark(columns: [Str], at: Size, ending: Str) -> Text {
+  if Sim.below(2) == 0 { return sim.one_of(["", "x", `"a,b,c,d,e,f,g"`]) }
+  first = near_flight(columns).last_items(columns.size - at).join(",")
+  last = near_flight(columns).first_items(at + 1).join(",")
+  var lines: List<Text> = [sim.one_of([first, "wet, gusty", ""])]
+  for _ in 0..Sim.below(3) { lines.push(sim.one_of([near_flight(columns).join(","), ""])) }
+  lines.push(sim.one_of([last, "calm", ""]))
+  "\"{lines.join(ending)}\""
+}
+
+test "a row is refused exactly when two of its lines look like flights" (_run: u16) {
+  var columns = header.trim().split(',').list()
+  columns.extend(["", ""][..1 + Sim.below(2)])
+  for at in 0..columns.size { columns.swap(at, Sim.below(at + 1)) }
+
+  ending = sim.one_of(["\n", "\r\n"])
+  plain_rows = sim.one_of([0, 1, 20, max_piece_size / 40])
+  var text: Text = sim.one_of(["", "\u{feff}"]), flights = 0, joined_line: Int? = none
+  for number in 0..2 + plain_rows + Sim.below(3) {
+    has_remarks = number > plain_rows or number == 0 and Sim.below(4) == 0
+    var cells = List<Text>()
+    for at, column in columns {
+      cells.push(match column {
+        "" => if has_remarks { any_remark(columns, at, ending) } else { "" }
+        else => if number == 0 { column } else { any_cell(column) }
+      })
+    }
+
+    if joined_line is none and lines_like_flights(cells.join(","), columns) >= 2 {
+      joined_line = 1 + text.count("\n")
+    }
+
+    text.add(cells.join(",") + ending)
+    if number > 0 { flights += 1 }
+    if Sim.below(8) == 0 { text.add(sim.one_of(["", ",,", "\"{ending}\""]) + ending) }
+  }
+
+  if Sim.below(2) == 0 { text.truncate(text.size - ending.size) }
+  trace(text.last_bytes(1000))
+  outcome = "{logbook.parse(text).sum(pilot => pilot.entries.size)} flights" catch e { "{e}" }
+  expect outcome == match joined_line {
+    some(line) => "line {line}: a quote seems to join several flights"
+    none => "{flights} flights"
+  }
+
+  // The quick reader leaves a header of several lines to the plain parser.
+  if not csv.rows(text, ',')[0].any(name => name.has('\n')) {
+    expect_same_as_plain(text, 1 + Sim.below(3))
+  }
+}
+
 test "a logbook with a byte changed is read or refused as it is there" (rows: u8) {
   var text = any_logbook(1 + rows % 40)
   if each(false, true) {
