@@ -1,5 +1,10 @@
 # Notes
 
+## Open questions
+- Should a header be refused if just one of its lines looks like a flight? A ditto mark as a column's
+  name, with another in the first row, still loses that row's flight. Today a header is held to the
+  rule for rows, so it takes two such lines.
+
 ## Rules that must always hold
 1. For every pilot and every date, the index gives the same answer as counting the logbook's entries.
 2. An instrument check lasts through the last day of its sixth month, 29 February included, whatever
@@ -19,6 +24,7 @@
 12. However a logbook's rows are shared out among files, and in whatever order those are named, every
     answer is the same.
 13. A warning never changes an answer.
+14. No row that's accepted hides a second line that looks like a flight.
 
 ## Other rules
 - The date is one of its own ninety days, so a landing on 1 January 2023 counts from that day through
@@ -33,6 +39,8 @@
   and whether or not they're quoted. It isn't an entry, but it counts in the line numbers of
   messages. A row with anything else in any cell, even a zero-width space or in a column that's
   ignored, has to be a flight.
+- A row that joins flights is reported as that, whatever else is wrong with its cells. But one that
+  isn't CSV at all, as when a ditto mark is never closed, is reported for its quote.
 - A logbook that has one of the five columns twice is refused.
 - A date is YYYY-MM-DD, in the years 0 to 9999, with no time zone.
 - A blank count is 0. `instrument_check` is yes, true or 1, or else no, false, 0 or blank, in any case.

@@ -48,6 +48,13 @@ that it was built with, so build an old one again to merge them.
 **A name that begins with `=` is printed as it is,** so a spreadsheet that opens the answers may run
 it as a formula. If you don't trust a logbook, import its answers as text.
 
+**A quote mustn't join flights.** Two ditto marks (`"`) in a column would make one cell of all that's
+between them, and lose a flight. So a row that runs over several lines is bad if two or more of them
+look like flights. A line looks like a flight if, cut at every comma whether quoted or not, it has as
+many pieces as the header has columns, with a real date in the date's place, spaces and quotes around
+it aside. That also refuses a whole row that's pasted into a remark on a line of its own. Other cells
+with line breaks are accepted.
+
 `current` also takes `--dates FILE`, with a date on each line. Both it and `status` take
 `--landings N` and `--night-landings N`, which need no new index. An index doesn't follow its
 logbook, so build it again when that changes.
@@ -195,6 +202,7 @@ at each byte.
 - Turning the logbook's text into flights, each under the right name however it was spelled,
   skipping just the blank rows, and refusing a bad row. The quick reader is compared with the plain
   parser, on good logbooks and damaged ones.
+- That a row is refused just when a quote seems to join flights.
 - That every logbook that's named is read just once, that the flights from every file and every core
   are gathered, and that the first logbook to fail is reported.
 - Which logbooks are warned of as copies.

@@ -17,6 +17,7 @@ pub table Problem   | message: Str {
   bad_landings      | "a count of landings isn't a whole number from 0 to 4,294,967,295"
   too_many_landings | "the flight has more than 4,294,967,295 landings"
   bad_check         | "instrument_check isn't yes or no"
+  joined_flights    | "a quote seems to join several flights"
 }
 
 pub type Invalid = missing_column(Text) | bad_row(line: Size, problem: Problem)
@@ -44,10 +45,13 @@ pub data Columns {
 pub fn parse(text: Str) -> List<Pilot> {
   var rows = csv.reader(text, ',')
   columns = read_columns(edit rows)
+  joined = find_joined(text, columns)
+  if joined == rows.line { fail Invalid.bad_row(rows.line, :joined_flights) }
 
   var names_by_spelling = Map<Text, Text?>(), entries_by_name = Map<Text, List<Entry>>()
   while rows.next() {
     if rows.row.all(cell => unicode.trim(cell).is_empty()) { continue }
+    if joined == rows.line { fail Invalid.bad_row(rows.line, :joined_flights) }
     if rows.row.size != columns.count {
       fail csv.ParseError { line: rows.line, kind: :wrong_cell_count }
     }
@@ -71,7 +75,65 @@ pub fn parse(text: Str) -> List<Pilot> {
 
 pub fn parse_header(text: Str) -> Columns {
   var rows = csv.reader(text, ',')
-  read_columns(edit rows)
+  columns = read_columns(edit rows)
+  if find_joined(text, columns) == rows.line { fail Invalid.bad_row(rows.line, :joined_flights) }
+  columns
+}
+
+// Returns the line on which the first row begins that joins flights. It goes by the text as it was
+// typed, since a csv.Reader only gives the cells, and agrees with one up to any row that isn't CSV.
+fn find_joined(text: Str, columns: Columns) -> Size? {
+  typed = text.trim_prefix("\u{feff}").bytes
+  var at = 0
+  while typed[at..].find('"') is some(gap) {
+    from = at + 1 + (typed[at..at + gap].find_last('\n') else -1)
+    at = row_end(typed, at + gap)
+    if joins_flights(typed[from..at], columns) {
+      return 1 + typed[..from].count(byte => byte == '\n')
+    }
+  }
+
+  none
+}
+
+// Returns the offset after the next LF that isn't in quotes, or else the size.
+fn row_end(text: [u8], from: Size) -> Size {
+  var in_quotes = false
+  for at in from..text.size {
+    if text[at] == '"' { in_quotes = not in_quotes }
+    if text[at] == '\n' and not in_quotes { return at + 1 }
+  }
+
+  text.size
+}
+
+// Whether two or more of a row's lines look like flights, as when ditto marks are read as quotes.
+pub fn joins_flights(row: [u8], columns: Columns) -> Bool {
+  if row.count(byte => byte == ',') < 2 * (columns.count - 1) { return false }
+
+  // Usually the first line looks like one and no other does, so it's looked at last.
+  (first, some(rest)) = row.cut('\n') else return false
+  var later = 0
+  for line in rest.split('\n') { later += Int(looks_like_flight(line, columns)) }
+  later >= 2 or (later == 1 and looks_like_flight(first, columns))
+}
+
+fn looks_like_flight(line: [u8], columns: Columns) -> Bool {
+  var pieces = 0, from = 0, cell = line[..0]
+  for at in 0..=line.size {
+    if at < line.size and line[at] != ',' { continue }
+    if pieces == columns.date { cell = line[from..at] }
+    pieces += 1
+    from = at + 1
+  }
+
+  if pieces != columns.count or cell.size < "YYYY-MM-DD".size { return false }
+  var date = cell.utf8() else return false
+  loop {
+    bare = unicode.trim(date).trim_chars(`"`)
+    if bare.size == date.size { return Date.parse(date) is not none }
+    date = bare
+  }
 }
 
 // Returns the name by which a pilot is known, given a trimmed cell, or none if it's refused.

@@ -63,8 +63,16 @@ pub fn Reader.read_piece(edit self, size: Size, is_last: Bool) -> Size {
   rows_end = Int(@offsets.value[count]) + 1
 
   // Each line ended where its last cell should, so an LF that's left over ended a short one.
+  earlier = @section.entry_count
   (lines, high_bytes) = @read_lines(count, found.line_ends)
   if lines != found.line_ends { fail Refused {} }
+
+  // A row that joins flights has a quoted LF, and a second date.
+  if found.has_quoted_lf
+      and count_dates(@text.value, rows_end) > @section.entry_count - earlier
+      and has_joined_row(@text.value, @offsets.value[..=count], @columns) {
+    fail Refused {}
+  }
 
   // Names are known to be UTF-8, so the piece is too if they account for all that isn't ASCII.
   if high_bytes != found.high_bytes and @text.value[start..rows_end].utf8() is none {
@@ -104,6 +112,32 @@ fn Reader.read_lines(edit self, count: Size, line_ends: Size) -> (Int, Int) {
   }
 
   (lines, high_bytes)
+}
+
+// Counts each `-??-` that begins before `end`, so it may find too many but misses none.
+simd fn count_dates(text: Buffer, end: Size) -> Int {
+  require end <= max_piece_size
+
+  var count = u16(0)
+  for at in start..end { count += u16((text[at] == '-') & (text[at + 3] == '-')) }
+  count
+}
+
+fn has_joined_row(text: Buffer, offsets: [u16], columns: Columns) -> Bool {
+  var from = offsets[0] + 1
+  for end in offsets[1..] {
+    if text[end] != '\n' { continue }
+
+    // Hardly any row has the commas for it, and those are quick to count.
+    if separators.count_lines_with(columns.count - 1, text, from, end + 1) >= 2
+        and logbook.joins_flights(text[from..end], columns) {
+      return true
+    }
+
+    from = end + 1
+  }
+
+  false
 }
 
 fn are_all_rows(text: Buffer, offsets: [u16], width: Size, line_ends: Size) -> Bool {

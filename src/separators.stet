@@ -13,7 +13,7 @@ pub type Buffer = [u8; buffer_size]
 pub type Offsets = [u16; max_piece_size + 2 * padding]
 
 // `high_bytes` counts those that aren't ASCII.
-pub data Found { separators: Size, line_ends: Size, high_bytes: Size }
+pub data Found { separators: Size, line_ends: Size, high_bytes: Size, has_quoted_lf: Bool }
 
 // Writes the offset of each comma and LF that isn't in quotes to `offsets`, from index 1 on.
 // Returns none if a quote or a CR is where CSV doesn't allow one. The piece is `text[start..end]`,
@@ -21,7 +21,7 @@ pub data Found { separators: Size, line_ends: Size, high_bytes: Size }
 pub simd fn find(text: Buffer, end: Size, edit offsets: Offsets) -> Found? {
   require end <= max_piece_size
 
-  var count: Size = 0, line_ends = 0, high_bytes = 0, misplaced = u64(0)
+  var count: Size = 0, line_ends = 0, high_bytes = 0, misplaced = u64(0), quoted_lfs = u64(0)
   var in_quotes = u64(0)  // all ones or all zeros
   var at: Size = start
   while at < end {
@@ -40,6 +40,7 @@ pub simd fn find(text: Buffer, end: Size, edit offsets: Offsets) -> Found? {
       before_lf = (lfs >> 1) | (u64(text[at + 64] == '\n') << 63)
       misplaced |= (quotes & inside & ~may_open) | (quotes & ~inside & ~may_close)
       misplaced |= crs & ~inside & ~before_lf
+      quoted_lfs |= lfs & inside
       found &= ~inside
       lfs &= ~inside
     }
@@ -51,7 +52,28 @@ pub simd fn find(text: Buffer, end: Size, edit offsets: Offsets) -> Found? {
   }
 
   if misplaced != 0 { return none }
-  Found { separators: count, line_ends, high_bytes }
+  Found { separators: count, line_ends, high_bytes, has_quoted_lf: quoted_lfs != 0 }
+}
+
+// Returns how many of the lines in `text[from..to]` have just that many commas, quoted or not. Each
+// line ends with an LF.
+pub simd fn count_lines_with(commas: Size, text: Buffer, from: u16, to: u16) -> Size {
+  var lines: Size = 0, in_line = 0
+  for at in Int(from)..Int(to) by 64 {
+    var lfs = masks.bitmask_x64(k => text[at + k] == '\n') & (~u64(0) >> max(at + 64 - to, 0))
+    var rest = masks.bitmask_x64(k => text[at + k] == ',')
+    while lfs != 0 {
+      later = ~(lfs ^ (lfs - 1))
+      lines += Int(in_line + (rest & ~later).count_ones() == commas)
+      in_line = 0
+      rest &= later
+      lfs &= later
+    }
+
+    in_line += rest.count_ones()
+  }
+
+  lines
 }
 
 inline fn comes_before_quote(byte: u8) -> Bool { (byte == ',') | (byte == '\n') | (byte == '"') }

@@ -9,6 +9,7 @@ fn separators_in(piece: Str) -> List<Int>? {
   found = try find(text.value, start + piece.size, edit offsets.value)
   separators = offsets.value[1..1 + found.separators].map(at => Int(at) - start)
   expect found.line_ends == separators.count(at => piece[at] == '\n')
+  expect found.has_quoted_lf == (found.line_ends < piece.count("\n"))
   expect found.high_bytes == piece.bytes.count(byte => byte >= 0x80)
   separators
 }
@@ -54,4 +55,17 @@ test "so are generated pieces" (size: u8) {
 test "the largest piece may be all separators, or all in quotes" {
   expect_same_as_csv(",".repeat(max_piece_size - start - 1) + "\n")
   expect_same_as_csv("\"{",".repeat(max_piece_size - start - 3)}\"\n")
+}
+
+test "lines are counted by their commas, wherever they begin and end" (size: u8, commas: u8) {
+  lines = List.filled_by(size % 12, _ => {
+    List.filled_by(1 + Sim.below(4), _ => "x".repeat(sim.one_of([0, 1, 20, 63, 64]))).join(",")
+      + "\n"
+  })
+
+  var text = Box.of([u8('\n'); buffer_size])
+  (from, piece) = (Sim.below(130), lines.join(""))
+  text.value[from..from + piece.size].copy_from(piece)
+  expect count_lines_with(commas % 4, text.value, u16(from), u16(from + piece.size))
+    == lines.count(line => line.count(",") == commas % 4)
 }
