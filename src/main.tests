@@ -51,6 +51,17 @@ test "build never changes a file that isn't an index" (rest: List<u8>) with scen
   })
 }
 
+const kept_out = "--out isn't an index, so it won't be replaced"
+
+test "build leaves notes alone, even if they begin as an index does" with scenarios {
+  notes = "currency index{each("", " 2", " 3")}\nAsk Ann about March.\n"
+  with_tool(() => {
+    write_file("notes.txt", notes)
+    expect run_command("build log -o notes.txt") == refusal(2, kept_out)
+    expect read_file_bytes("notes.txt") == copy notes.bytes
+  })
+}
+
 test "build replaces an index, even one that's old, damaged or cut short" with scenarios {
   with_index(() => {
     index = read_file_bytes("index") else panic("it was built")
@@ -670,8 +681,7 @@ test "build warns of just the copies, and indexes every row all the same" (_run:
     expect read_file_bytes("index") == read_file_bytes("joined")
 
     // Only a build that succeeds warns.
-    expect run_command("build {names} -o other")
-      == refusal(2, "--out isn't an index, so it won't be replaced")
+    expect run_command("build {names} -o other") == refusal(2, kept_out)
     expect not run_command("time {names} --samples 1").stderr.contains("warning")
   })
 }
