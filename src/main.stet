@@ -290,6 +290,12 @@ spec fn is_known_apart(path: Path, files: [cli.File]) -> Bool {
   every file in files { last io.is_same_file(path, file.path()) returned false }
 }
 
+spec fn is_text(contents: [u8]) -> Bool {
+  contents.size > 0 and every byte in contents {
+    (byte >= 0x20 and byte != 0x7f) or byte == '\t' or byte == '\n' or byte == '\r'
+  }
+}
+
 fn save_index(index: [u8], out: Path, sources: [cli.File]) {
   claim never uses files except [files.read, io.save]
 
@@ -302,6 +308,13 @@ fn save_index(index: [u8], out: Path, sources: [cli.File]) {
       if found?.kind == :file and io.holds(path.display(), contents) {
         index_file.begins_index(contents)
       }
+    }
+  }
+
+  // Whatever an index is taken to be, a file of text is never replaced.
+  claim before io.save(path, _) {
+    last io.stat(path) returned found and every contents: List<u8> {
+      if found?.kind == :file and io.holds(path.display(), contents) { not is_text(contents) }
     }
   }
 

@@ -62,6 +62,21 @@ test "build leaves notes alone, even if they begin as an index does" with scenar
   })
 }
 
+test "a file that begins as an index does is replaced exactly when it isn't text" (byte: u8)
+    with scenarios {
+  first_line = "currency index{sim.one_of(["", " 2", " 3"])}\n"
+  notes = "\tZo\u{eb} ~\r\n".repeat(sim.one_of([0, 1, 30_000]))
+  odd = sim.one_of([byte, byte % 0x21, 0x7f])
+  contents = concat([first_line, notes, [odd], sim.one_of(["", "more\n"])])
+  is_control = odd is 0..=8 | 11 | 12 | 14..=31 | 127
+  with_tool(() => {
+    write_file("out", contents)
+    expect run_command("build log -o out")
+      == if is_control { CommandResult {} } else { refusal(2, kept_out) }
+    expect (read_file_bytes("out") == contents) == not is_control
+  })
+}
+
 test "build replaces an index, even one that's old, damaged or cut short" with scenarios {
   with_index(() => {
     index = read_file_bytes("index") else panic("it was built")
