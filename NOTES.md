@@ -25,6 +25,7 @@
     answer is the same.
 13. A warning never changes an answer.
 14. No row that's accepted hides a second line that looks like a flight.
+15. `build` never replaces a file of text.
 
 ## Other rules
 - The date is one of its own ninety days, so a landing on 1 January 2023 counts from that day through
@@ -58,8 +59,9 @@
 - A minimum of 0 waives that requirement. The instrument check can't be waived.
 - `status` shows the last check even after it has expired, and shows an expiry past the end of the
   calendar as "after 9999".
-- `build` replaces the file that `--out` names only if it's empty or begins as an index does. So an
-  index whose first line is damaged has to be removed by hand.
+- `build` replaces the file that `--out` names only if it's empty, or begins as an index does and
+  isn't text. So an index whose first line is damaged or cut short has to be removed by hand. The line
+  breaks of text are LF and CR, so a form feed, a vertical tab and DEL are control characters.
 - `current` and `status` still answer from an index that an earlier version wrote, though more slowly
   from the first version's. `lapses` refuses one. Earlier versions can't open a new index.
 - `lapses` checks the period, then the whole index, and then the names, so a damaged or old index

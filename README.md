@@ -186,6 +186,9 @@ the proofs cover any flights, date and minimums, on runs that don't panic or run
 - **The logbooks are left alone.** The program's only change to a file is to save an index, and it
   first checks that `--out` isn't any of the logbooks that were named. It also refuses to replace a
   file that isn't empty or an index, but telling which files those are is only tested.
+- **A file of text is never replaced,** however it begins, unless something else changes it while
+  `build` runs. That's a file that isn't empty, and has no ASCII control character but tabs and line
+  breaks.
 
 The claims to read first are in src/main.stet, src/index_reader.stet and src/rosters.stet, and
 `right_answer` in src/report.stet says what the answer has to be, as `are_lapses` in src/lapses.stet

@@ -336,7 +336,32 @@ inline fn holds_other_data(path: Path) -> Bool {
   if io.stat(path)?.kind != :file { return false }
   file = io.open(path)
   start = file.read_exact(0, min(index_file.count_end, file.size())) else return true
-  not index_file.begins_index(start)
+  not index_file.begins_index(start) or holds_text(file)
+}
+
+const piece_size = 1 << 16
+
+// An index shows that it isn't text in its first piece.
+fn holds_text(file: io.File) -> Bool {
+  claim never uses files except [files.read]
+  claim every contents: List<u8> {
+    if succeeds and io.holds(file.name, contents) { result == is_text(contents) }
+  }
+
+  size = file.size()
+  var at = 0
+  while at < size {
+    invariant 0 <= at <= size
+    invariant every contents: List<u8> {
+      if io.holds(file.name, contents) { at == 0 or is_text(contents[..at]) }
+    }
+
+    piece = file.read_exact(at, min(size - at, piece_size)) else return true
+    if piece.any(byte => byte is 0..=8 | 11 | 12 | 14..=31 | 127) { return false }
+    at += piece.size
+  }
+
+  size > 0
 }
 
 // Nothing else changes a file.

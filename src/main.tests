@@ -84,16 +84,24 @@ test "build replaces an index, even one that's old, damaged or cut short" with s
       "index",
       each(
         index[..0],
-        index[..5],
+        index[..index_file.count_end],
         index[..index.size - 1],
         concat([index, "more"])[..],
-        "currency index\nof the first version".bytes,
-        "currency index 2\nof the second version".bytes,
-        "currency index 2".bytes,
+        "currency index\n\u{1}of the first version".bytes,
+        "currency index 2\n\u{0}of the second version".bytes,
       ),
     )
     expect run_command("build log -o index") == CommandResult {}
     expect read_file_bytes("index") == index
+  })
+}
+
+test "an index that's cut short in its first line is text, and is left alone" with scenarios {
+  start = "currency index{each("", " 2", " 3")}\n".first_bytes(each(1, 5, 16, 17))
+  with_tool(() => {
+    write_file("index", start)
+    expect run_command("build log -o index") == refusal(2, kept_out)
+    expect read_file_bytes("index") == copy start.bytes
   })
 }
 

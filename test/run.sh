@@ -88,6 +88,8 @@ expect_text out Ann,no,5,3,2023-08-03,2024-02-29
 expect_exit 1 "$PROGRAM" lapses old.index 2024-01-01 2024-12-31
 expect_text err 'build it again'
 diff /dev/null out
+expect_exit 0 "$PROGRAM" build log.csv -o old.index
+cmp log.index old.index
 
 # An answer that can't be written is a failure.
 if [ -w /dev/full ]; then
