@@ -122,7 +122,7 @@ test "a logbook that can't be read gives no index" with scenarios {
       == refusal(1, "bad: the header has no column named night_landings")
 
     write_file("bad", [u8(0xff)])
-    expect run_command("build bad -o index") == refusal(1, "bad: this isn't UTF-8 text")
+    expect run_command("build bad -o index") == refusal(1, "bad: line 1: this isn't UTF-8 text")
     expect read_file_bytes("index") is none
 
     expect run_command("build log -o x/index").exit_code == 3
@@ -223,6 +223,41 @@ test "damage in an index's last part stops every answer, even about its first" w
     damaged = refusal(1, "index: the index is damaged. Build it again from the logbook")
     expect run_command(question) == damaged
     expect run_command("lapses index 2024-01-01 2024-12-31 --pilot 'pilot 0'") == damaged
+  })
+}
+
+// Writes a file as a spreadsheet may, with the single byte EB for each ë.
+fn write_latin_1(name: Str, text: Str) {
+  write_file(name, text.bytes.replace("\u{eb}", [u8(0xeb)]))
+}
+
+const not_utf8 = "this isn't UTF-8 text"
+
+test "a logbook that isn't UTF-8 is refused with the line, or for an earlier fault" with scenarios {
+  (rows, reason) = each(
+    ("Ann,2024-01-01,0,3,yes,\nZo\u{eb},2024-01-02,0,3,yes,\n", "line 3: {not_utf8}"),
+    ("Ann,2024-01-01,0,3,yes,\"with\n\nZo\u{eb}\"\n", "line 4: {not_utf8}"),
+    ("Ann,2024-02-30,0,3,yes,\"with\nZo\u{eb}\"\n", "line 3: {not_utf8}"),
+    ("Ann,2024-01-01,0,3,yes,\"never closed\nZo\u{eb}\n", "line 3: {not_utf8}"),
+    ("Ann,2024-01-01,0,3,maybe,\nZo\u{eb}\n", "line 2: instrument_check isn't yes or no"),
+  )
+
+  with_tool(() => {
+    write_latin_1("west.csv", "{header.trim()},remarks\n{rows}")
+    expect run_command("{each("build -o index", "time")} log west.csv")
+      == refusal(1, "west.csv: {reason}")
+  })
+}
+
+test "so is a file of dates" with scenarios {
+  (text, reason) = each(
+    ("2024-01-01\r\n\r\n2024-01-0\u{eb}\r\nx\r\n", "line 3: {not_utf8}"),
+    ("2024-02-30\n\u{eb}", "line 1: the date isn't a real one in the form YYYY-MM-DD"),
+  )
+
+  with_index(() => {
+    write_latin_1("dates", text)
+    expect run_command("current index --dates dates") == refusal(1, "dates: {reason}")
   })
 }
 
