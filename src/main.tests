@@ -261,6 +261,63 @@ test "so is a file of dates" with scenarios {
   })
 }
 
+// Puts bytes that aren't UTF-8 anywhere in an ASCII text, and returns it with their line.
+fn with_stray_bytes(text: Str) -> (List<u8>, Int) {
+  strays: List<List<u8>> = [[0xeb], [0xff, 0xfe], [0x80], [0xe2, 0x82], [0xed, 0xa0, 0x80]]
+  at = Sim.below(text.size + 1)
+  later = if Sim.below(2) == 0 { concat(["\n", [u8(0xff)]]) } else { List<u8>() }
+  (concat([text[..at], sim.one_of(strays), text[at..], later]), 1 + text[..at].count("\n"))
+}
+
+// Each choice is a row, and whether it's bad by itself.
+fn any_rows(choices: [(Str, Bool)]) -> List<(Text, Bool)> {
+  List.filled_by(Sim.below(6), _ => {
+    (row, is_bad) = choices[Sim.below(choices.size)]
+    ("{row}\n".replace("\n", sim.one_of(["\n", "\r\n"])), is_bad)
+  })
+}
+
+fn expect_first_fault(command: Str, rows: [(Text, Bool)]) {
+  (contents, line) = with_stray_bytes(rows.map(row => row.0).join(""))
+  through_bad = rows.find_where(row => row.1).map(at => rows[..=at].map(row => row.0).join(""))
+  with_index(() => {
+    var expected = refusal(1, "file: line {line}: {not_utf8}")
+    if through_bad is some(text) and text.count("\n") < line {
+      write_file("file", text)
+      expected = run_command(command)
+      expect expected.exit_code == 1
+    }
+
+    write_file("file", contents)
+    expect run_command(command) == expected
+  })
+}
+
+test "a logbook's first fault is reported, wherever a stray byte is" (_run: u16) with scenarios {
+  (columns, is_bad) = sim.one_of([(header.trim(), false), (header.trim(), false), ("pilot", true)])
+  before = "\n".repeat(Sim.below(3))
+  heading = sim.one_of(["remarks", "\"two\nlines\""])
+  var rows = any_rows([
+    ("Ann,2024-01-01,0,3,yes,", false),
+    ("Ann,2024-01-01,0,3,yes,\"wet\n\n\"\"gusty\"\"\"", false),
+    ("", false),
+    (",,", false),
+    ("Ann,2024-02-30,0,3,yes,\"wet\ngusty\"", true),
+    ("Ann,2024-01-01", true),
+    ("Ann,2024-01-01,0,3,yes,6\" of snow", true),
+    ("Bob,2024-01-01,0,3,yes,\"\nCy,2024-01-01,0,3,yes,\"", true),
+  ])
+
+  rows.insert(0, ("{before}{columns},{heading}\n", is_bad))
+  expect_first_fault("build file -o index", rows)
+}
+
+test "and so is that of a file of dates" (_run: u16) with scenarios {
+  rows =
+    any_rows([("2024-01-01", false), (" 2024-02-29", false), ("", false), ("2023-02-29", true)])
+  expect_first_fault("current index --dates file", rows)
+}
+
 test "a logbook with no flights has no pilots" with scenarios {
   with_tool(() => {
     write_file("log", header)
