@@ -35,7 +35,10 @@
 - A name is refused if README.md's three steps leave it empty, or if it has a control character
   anywhere but among the spaces around it. So a tab or a line break inside a name isn't a space.
 - Spaces of any kind around a cell are ignored, no-break ones included, and so is the case of a
-  column's name. A quoted cell's spaces have to be inside its quotes. The file is UTF-8.
+  column's name. A quoted cell's spaces have to be inside its quotes.
+- A logbook or a file of dates that isn't UTF-8 is refused with the line of the first bad byte, unless
+  a bad header, row or date ends before that line. A row with a misplaced quote or CR is taken to end
+  on the line that has it.
 - After the header, a row whose cells are all empty or only spaces is skipped, however many it has
   and whether or not they're quoted. It isn't an entry, but it counts in the line numbers of
   messages. A row with anything else in any cell, even a zero-width space or in a column that's

@@ -205,7 +205,8 @@ at each byte.
 - Turning the logbook's text into flights, each under the right name however it was spelled,
   skipping just the blank rows, and refusing a bad row. The quick reader is compared with the plain
   parser, on good logbooks and damaged ones.
-- That a row is refused just when a quote seems to join flights.
+- That a row is refused just when a quote seems to join flights, and that a logbook or a file of
+  dates that isn't UTF-8 is refused with the right line.
 - That every logbook that's named is read just once, that the flights from every file and every core
   are gathered, and that the first logbook to fail is reported.
 - Which logbooks are warned of as copies.

@@ -1,6 +1,7 @@
 // Reads the dates that an auditor asks about, one on each line.
 import time { Date }
 import unicode
+import ./text_file
 
 pub data BadDate { line: Size }
 
@@ -10,7 +11,8 @@ pub BadDate is Shown {
   }
 }
 
-pub fn parse(text: Str) -> List<Date> {
+pub fn parse(contents: [u8]) -> List<Date> {
+  (text, not_utf8) = text_file.decode(contents)
   var dates = List<Date>()
   for at, line in text.trim_prefix("\u{feff}").lines() {
     date = unicode.trim(line)
@@ -18,5 +20,6 @@ pub fn parse(text: Str) -> List<Date> {
     dates.push(Date.parse(date) else fail BadDate { line: at + 1 })
   }
 
+  if not_utf8 is some(fault) { fail fault }
   dates
 }

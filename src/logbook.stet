@@ -4,6 +4,7 @@ import csv
 import time { Date }
 import unicode
 import ./currency { Day }
+import ./text_file { NotUtf8 }
 
 // `landings` includes the night landings.
 pub data Entry { day: Day, landings: u32, night_landings: u32, is_check: Bool }
@@ -42,14 +43,15 @@ pub data Columns {
 } where max(max(pilot, date), max(max(day_landings, night_landings), check)) < count
 
 // Returns the pilots in order of name.
-pub fn parse(text: Str) -> List<Pilot> {
+pub fn parse(contents: [u8]) -> List<Pilot> {
+  (text, not_utf8) = text_file.decode(contents)
   var rows = csv.reader(text, ',')
-  columns = read_columns(edit rows)
+  columns = read_columns(edit rows, not_utf8)
   joined = find_joined(text, columns)
   if joined == rows.line { fail Invalid.bad_row(rows.line, :joined_flights) }
 
   var names_by_spelling = Map<Text, Text?>(), entries_by_name = Map<Text, List<Entry>>()
-  while rows.next() {
+  while next_row(edit rows, not_utf8) {
     if rows.row.all(cell => unicode.trim(cell).is_empty()) { continue }
     if joined == rows.line { fail Invalid.bad_row(rows.line, :joined_flights) }
     if rows.row.size != columns.count {
@@ -75,9 +77,17 @@ pub fn parse(text: Str) -> List<Pilot> {
 
 pub fn parse_header(text: Str) -> Columns {
   var rows = csv.reader(text, ',')
-  columns = read_columns(edit rows)
+  columns = read_columns(edit rows, none)
   if find_joined(text, columns) == rows.line { fail Invalid.bad_row(rows.line, :joined_flights) }
   columns
+}
+
+// The text stops before a line that isn't UTF-8, so that's the fault of a row that doesn't end.
+fn next_row(edit rows: csv.Reader, not_utf8: NotUtf8?) -> Bool {
+  fault = not_utf8 else return rows.next()
+  has_row = rows.next() catch csv.ParseError { kind: :unclosed_quote, .. } { false }
+  if not has_row { fail fault }
+  true
 }
 
 // Returns the line on which the first row begins that joins flights. It goes by the text as it was
@@ -161,8 +171,8 @@ pub fn is_name(text: Str) -> Bool {
 }
 
 // Columns that are ignored may have the same name, which csv.named_reader wouldn't allow.
-fn read_columns(edit rows: csv.Reader) -> Columns {
-  if not rows.next() { fail Invalid.missing_column("pilot") }
+fn read_columns(edit rows: csv.Reader, not_utf8: NotUtf8?) -> Columns {
+  if not next_row(edit rows, not_utf8) { fail Invalid.missing_column("pilot") }
   names = rows.row.map(name => unicode.trim(name).lower_ascii())
   Columns {
     pilot: find_column(names, "pilot", rows.line),

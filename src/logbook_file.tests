@@ -38,7 +38,7 @@ fn summary(flights: Flights) -> (Int, List<(Text, List<(Day, u32, u32, Bool)>)>)
 }
 
 fn read_plainly(text: [u8]) -> Flights? {
-  Flights.of(logbook.parse(try text.utf8()) catch _ { return none })
+  Flights.of(logbook.parse(text) catch _ { return none })
 }
 
 // The quick reader has to accept a good logbook itself, and not just leave it to the plain one.

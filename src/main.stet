@@ -91,12 +91,6 @@ fn read_file(file: cli.File) -> List<u8> {
   io.read(file.path()) catch e { fail cannot_read(e) }
 }
 
-fn as_text(contents: [u8], file: cli.File) -> Str {
-  from contents
-
-  contents.utf8() else fail bad_data(file, "this isn't UTF-8 text")
-}
-
 // Only a regular file has a size.
 data Input { file: cli.File, size: Size? }
 
@@ -194,8 +188,7 @@ fn read_logbook(opened: io.File, file: cli.File) -> List<Section> {
 }
 
 fn parse_logbook(contents: [u8], file: cli.File) -> List<Section> {
-  text = as_text(contents, file)
-  [Section.of(logbook.parse(text) catch e { fail bad_data(file, "{e}") })]
+  [Section.of(logbook.parse(contents) catch e { fail bad_data(file, "{e}") })]
 }
 
 fn read_index<R: Owned>(file: cli.File, read: fn(io.File) -> R fails io.Error | Unreadable) -> R {
@@ -215,8 +208,7 @@ fn pilots_in(index: Index, file: cli.File) -> List<fleet.Pilot> {
 
 fn read_dates(file: cli.File) -> List<Date> {
   contents = read_file(file)
-  text = as_text(contents, file)
-  date_list.parse(text) catch e { fail bad_data(file, "{e}") }
+  date_list.parse(contents) catch e { fail bad_data(file, "{e}") }
 }
 
 fn output_lost(e: io.Error) -> Failure { Failure { fault: :output_lost, message: "{e}" } }
