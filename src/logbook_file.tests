@@ -136,6 +136,13 @@ test "a batch has the flights of its logbooks, each read by the plain parser" (r
   expect summary(quickly) == summary(plainly) and quickly.days_flown() == plainly.days_flown()
 }
 
+test "a wrapped heading, or a byte-order mark and a blank line, is read quickly" {
+  heading = each("\"hours\n(decimal)\"", "\u{feff}\nhours")
+  text = "{heading},{header}1.2,Ann,2024-01-01,1,0,no\n"
+  expect read(:memory(text), text.size) is not none
+  expect read_as_batch([copy text.bytes, copy text.bytes])?.entry_count() == 2
+}
+
 test "nothing in a batch excuses a bad logbook" {
   good = "{header}Ann,2024-01-01,1,0,no\n"
   bad = each(
