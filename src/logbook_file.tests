@@ -89,13 +89,20 @@ fn any_cell(column: Str) -> Text {
   if Sim.below(10) == 0 { "\"{cell}\"" } else { cell }
 }
 
+fn any_heading(column: Str) -> Text {
+  if Sim.below(4) > 0 { return column }
+  if header.contains(column) { return sim.one_of(["\"{column}\"", "\"\n{column}\r\n\""]) }
+  sim.one_of(["\"{column}\n(a, b)\"", "\"\"\"\r\n\r\n\"\"{column}\"", `""`])
+}
+
 fn any_logbook(rows: Size) -> List<u8> {
   var columns = header.trim().split(',').list()
   columns.extend(["aircraft", "remarks"][..Sim.below(3)])
   for at in 0..columns.size { columns.swap(at, Sim.below(at + 1)) }
 
   ending = sim.one_of(["\n", "\r\n"])
-  var text = sim.one_of(["", "", "\u{feff}", "\n"]) + columns.join(",") + ending
+  var text = sim.one_of(["", "\u{feff}"]) + ending.repeat(sim.one_of([0, 0, 1, 3]))
+  text.add(columns.map(column => any_heading(column)).join(",") + ending)
   for _ in 0..rows {
     if Sim.below(20) == 0 { text.add(ending.repeat(1 + Sim.below(8))) }
     text.add(columns.map(column => any_cell(column)).join(",") + ending)
@@ -115,7 +122,7 @@ test "a good logbook is read as the plain parser reads it" (rows: u8) {
 test "so is one of several pieces" { expect_same_as_plain(any_logbook(3000), each(1, 2)) }
 
 test "so is one with only a header, whether or not its line ends" {
-  text = header.trim() + each("", "\n", "\r\n", "\r")
+  text = header.trim() + each("", ",\"a\nb\"", ",\"a\nb") + each("", "\n", "\r\n", "\r")
   expect_same_as_plain(text, 1)
 }
 
@@ -303,9 +310,7 @@ test "other columns change nothing, whatever they're named and hold" (rows: u8, 
 
   trace(wider)
   expect logbook.parse(wider) == logbook.parse(bare)
-
-  // The quick reader leaves a header of several lines to the plain parser.
-  if not cells[0].any(name => name.has('\n')) { expect_same_as_plain(wider, 1 + rows % 3) }
+  expect_same_as_plain(wider, 1 + rows % 3)
 }
 
 // The rule in the owner's words. It calls none of the program's code.
@@ -387,10 +392,7 @@ test "a row is refused exactly when two of its lines look like flights" (_run: u
     none => "{flights} flights"
   }
 
-  // The quick reader leaves a header of several lines to the plain parser.
-  if not csv.rows(text, ',')[0].any(name => name.has('\n')) {
-    expect_same_as_plain(text, 1 + Sim.below(3))
-  }
+  expect_same_as_plain(text, 1 + Sim.below(3))
 }
 
 test "a logbook with a byte changed is read or refused as it is there" (rows: u8) {
