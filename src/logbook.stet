@@ -107,7 +107,7 @@ fn find_joined(text: Str, columns: Columns) -> Size? {
 }
 
 // Returns the offset after the next LF that isn't in quotes, or else the size.
-fn row_end(text: [u8], from: Size) -> Size {
+pub fn row_end(text: [u8], from: Size) -> Size {
   var in_quotes = false
   for at in from..text.size {
     if text[at] == '"' { in_quotes = not in_quotes }

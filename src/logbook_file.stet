@@ -65,9 +65,9 @@ fn read_start(source: Source, size: Size) -> List<u8> {
 
 // Returns the columns and where the rows begin.
 fn read_header(start: [u8], size: Size) -> (Columns, Size)? {
-  first = start.skip(0, line_endings)
-  end = min(first + start[first..].find_or_end('\n') + 1, size)
-  if end > start.size { return none }
+  after_mark = start.size - (start.strip_prefix("\u{feff}") else start).size
+  end = logbook.row_end(start, start.skip(after_mark, line_endings))
+  if end == start.size and end < size { return none }
   (logbook.parse_header(try start[..end].utf8()) catch _ { return none }, end)
 }
 

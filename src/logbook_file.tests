@@ -447,3 +447,11 @@ test "a row that's longer than a piece is left to the plain parser" {
   text = "remarks,{header}{"x".repeat(max_piece_size)},Ann,2024-01-01,1,0,no\n"
   expect read(:memory(text), text.size) is none and read_plainly(text) is not none
 }
+
+test "so is a header, which is never cut short" {
+  name = "x".repeat(max_piece_size - header.size + each(-4..4))
+  text = "{header.trim()},{each("{name}", "\"\n{name}\"")}\nAnn,2024-01-01,1,0,no,\n"
+  is_too_long = text.size - "Ann,2024-01-01,1,0,no,\n".size >= max_piece_size
+  expect read(:memory(text), text.size).map(found => Flights.join(found).entry_count())
+    == if is_too_long { none } else { 1 }
+}

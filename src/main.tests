@@ -908,18 +908,18 @@ test "every date's answer matches a plain model" (flights: List<Flight>) with sc
 
 type FileNumber = Int where 0 <= it < 4
 
-// Each file gets its own spellings, columns and line endings. A header of two lines is left to the
+// Each file gets its own spellings, columns and line endings. A header of over 32 KB is left to the
 // plain parser, along with the rest of its batch.
 fn exported(flights: [Flight], may_spoil_batch: Bool) -> Text {
   var rows = logbook_of(flights).lines().map(line => line.split(',').map(cell => "{cell}"))
   for edit row in rows[1..] { row[0] = samples.respelled(row[0]) }
 
-  remark = sim.one_of(["", "remarks", "\"two\nlines\""][..2 + Int(may_spoil_batch)])
+  remark = sim.one_of(["", "remarks", "\"two\nlines\""])
+  for edit row in rows { row.push(remark) }
+  if may_spoil_batch and Sim.below(3) == 0 { rows[0][5] = "x".repeat(40_000) }
+
   (a, b) = (Sim.below(6), Sim.below(6))
-  for edit row in rows {
-    row.push(remark)
-    row.swap(a, b)
-  }
+  for edit row in rows { row.swap(a, b) }
 
   ending = sim.one_of(["\n", "\r\n"])
   rows.map(row => row.join(",")).join(ending) + sim.one_of(["", ending])
