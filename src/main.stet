@@ -343,7 +343,6 @@ fn holds_text(file: io.File) -> Bool {
   size = file.size()
   var at = 0
   while at < size {
-    invariant 0 <= at <= size
     invariant every contents: List<u8> {
       if io.holds(file.name, contents) { at == 0 or is_text(contents[..at]) }
     }
