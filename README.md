@@ -180,7 +180,7 @@ the proofs cover any flights, date and minimums, on runs that don't panic or run
 - **Saving the index loses nothing.** A `build` that succeeds has saved, at `--out`, an index of the
   flights that it read. While that file is unchanged, `current`, `status` and `lapses` work from just
   those flights.
-- **A warning changes nothing.** `build` only looks for copies once it has saved the index, and
+- **A warning changes nothing.** `build` only warns of copies once it has saved the index, and
   doing so can't change a file or make the build fail.
 - **Indexing the flights fails exactly when** a pilot has more than 4,294,967,295 landings.
 - **The logbooks are left alone.** The program's only change to a file is to save an index, and it

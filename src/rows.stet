@@ -67,7 +67,7 @@ pub fn Reader.read_piece(edit self, size: Size, is_last: Bool) -> Size {
   (lines, high_bytes) = @read_lines(count, found.line_ends)
   if lines != found.line_ends { fail Refused {} }
 
-  // A row that joins flights has a quoted LF, and a second date.
+  // Every flight has a date, and a row that joins flights has a second one and a quoted LF.
   if found.has_quoted_lf
       and count_dates(@text.value, rows_end) > @section.entry_count - earlier
       and has_joined_row(@text.value, @offsets.value[..=count], @columns) {
