@@ -1,37 +1,27 @@
 # Notes
 
-## Open questions
-- Should a header be refused if just one of its lines looks like a flight? A ditto mark as a column's
-  name, with another in the first row, still loses that row's flight. Today a header is held to the
-  rule for rows, so it takes two such lines.
-
 ## Rules that must always hold
 1. For every pilot and every date, the index gives the same answer as counting the logbook's entries.
 2. An instrument check lasts through the last day of its sixth month, 29 February included, whatever
    day it was flown, and not a day longer.
 3. A flight counts toward a window exactly once, even when several entries share a date, and counts
-   for its pilot under any spelling that gives their name.
-4. Nothing that was flown after a date makes a pilot current on it.
-5. Building the index never changes any logbook's order or contents.
+   for its pilot under any spelling that gives their name. No answer depends on how the rows are
+   shared out among files, or on the order in which those are named.
+4. Nothing that was flown after a date makes a pilot current on it, or changes any row of a report on
+   a period that ends then.
+5. `build` never changes any logbook's order or contents, and never replaces a file of text.
 6. A logbook with a bad row, or a damaged index, is refused. It never gives an answer from a part.
-7. A row that's skipped never held anything.
-8. Every date that `time` tries has a flight in its ninety-day window.
-9. From a pilot's first flight on, each day of a period is either one on which `current` lists them,
-   or in exactly one of their lapses, and never both.
-10. Every day of a period on which a pilot flew and wasn't current is reported, exactly once, even if
-    the flight had no landings and no check.
-11. Nothing flown after a period changes any row of its report.
-12. However a logbook's rows are shared out among files, and in whatever order those are named, every
-    answer is the same.
-13. A warning never changes an answer.
-14. No row that's accepted hides a second line that looks like a flight.
-15. `build` never replaces a file of text.
+7. A row that's skipped never held anything, and a row that's accepted never hides a second line that
+   looks like a flight.
+8. From a pilot's first flight on, each day of a period is either one on which `current` lists them,
+   or in exactly one of their lapses, and never both. Each day of a lapse on which they flew is
+   reported exactly once, even if the flight had no landings and no check.
+9. Every date that `time` tries has a flight in its ninety-day window.
+10. A warning never changes an answer.
 
 ## Other rules
 - The date is one of its own ninety days, so a landing on 1 January 2023 counts from that day through
   31 March. A night landing counts toward both minimums.
-- A check's month isn't one of its six, so one on any day of August counts from that day through the
-  last day of February.
 - A name is refused if README.md's three steps leave it empty, or if it has a control character
   anywhere but among the spaces around it. So a tab or a line break inside a name isn't a space.
 - Spaces of any kind around a cell are ignored, no-break ones included, and so is the case of a
@@ -43,15 +33,12 @@
   and whether or not they're quoted. It isn't an entry, but it counts in the line numbers of
   messages. A row with anything else in any cell, even a zero-width space or in a column that's
   ignored, has to be a flight.
-- A row that joins flights is reported as that, whatever else is wrong with its cells. But one that
-  isn't CSV at all, as when a ditto mark is never closed, is reported for its quote.
+- A row of valid CSV that joins flights is reported as that, whatever else is wrong with its cells.
 - A logbook that has one of the five columns twice is refused.
 - A date is YYYY-MM-DD, in the years 0 to 9999, with no time zone.
 - A blank count is 0. `instrument_check` is yes, true or 1, or else no, false, 0 or blank, in any case.
-- Two rows that are the same are two flights, in one logbook or in two. So a copy of a logbook adds
-  its flights again, but a link to it, or another path, doesn't.
 - Warnings of copies come after the index is saved, in the order of the command line. A logbook that
-  can't be read again by then isn't compared. `time` gives no warning.
+  can't be read again by then isn't compared.
 - A pilot may have 4,294,967,295 landings in all. A logbook that passes that by itself is a bad one,
   and is reported in its turn. If they only pass it together, that's reported once all have been
   read, exits with 1 and names no file.

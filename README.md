@@ -53,7 +53,9 @@ between them, and lose a flight. So a row that runs over several lines is bad if
 look like flights. A line looks like a flight if, cut at every comma whether quoted or not, it has as
 many pieces as the header has columns, with a real date in the date's place, spaces and quotes around
 it aside. That also refuses a whole row that's pasted into a remark on a line of its own. Other cells
-with line breaks are accepted.
+with line breaks are accepted. The header is held to the same rule, and its own line doesn't look like
+a flight. So **a ditto mark as a column's name can still hide one flight,** if the first row has
+another.
 
 `current` also takes `--dates FILE`, with a date on each line. Both it and `status` take
 `--landings N` and `--night-landings N`, which need no new index. An index doesn't follow its
