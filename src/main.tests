@@ -194,6 +194,10 @@ test "current gives no answer if a date or the index is bad" with scenarios {
     write_file("dates", "2024-01-01\n\n2024-13-01\n")
     expect run_command("current index --dates dates")
       == refusal(1, "dates: line 3: the date isn't a real one in the form YYYY-MM-DD")
+
+    write_file("dates", "2000-02-29\n\n2100-02-29\n")
+    expect run_command("current index 2000-01-01 --dates dates")
+      == refusal(1, "dates: line 3: the date isn't a real one in the form YYYY-MM-DD")
     expect run_command("current log 2024-01-01")
       == refusal(1, "log: this isn't an index. Make one from a logbook with the build command")
 
@@ -348,6 +352,13 @@ test "status shows the figures behind each answer" with scenarios {
   })
 }
 
+test "status doesn't take a logbook for an index" with scenarios {
+  with_tool(() => {
+    expect run_command("status log 2000-01-01")
+      == refusal(1, "log: this isn't an index. Make one from a logbook with the build command")
+  })
+}
+
 test "a no-break space after a name doesn't make a second pilot" with scenarios {
   with_tool(() => {
     write_file("log", header + "Ann,2024-01-01,0,2,yes\nAnn\u{a0},2024-01-02,0,1,no\n")
@@ -474,6 +485,20 @@ test "ditto marks don't lose a flight" with scenarios {
   })
 }
 
+test "a ditto mark as a column's name can hide one flight, but not two" with scenarios {
+  heading = "{header.trim()},\"\n"
+  rows = "Bob,2024-01-01,0,3,yes,\"\nCy,2024-01-01,0,3,yes,x\n"
+  with_tool(() => {
+    write_file("log", heading + rows)
+    expect run_command("build log -o index") == CommandResult {}
+    expect run_command("current index 2024-01-01").stdout == "2024-01-01,Cy\n"
+
+    write_file("heading.csv", "{heading}Ann,2024-01-01,0,3,yes,x\n{rows}")
+    expect run_command("build heading.csv -o index")
+      == refusal(1, "heading.csv: line 1: a quote seems to join several flights")
+  })
+}
+
 test "other cells of several lines are accepted" with scenarios {
   wrapped = "\u{feff}\n" + """
     "hours
@@ -520,6 +545,54 @@ test "a check whose expiry is past the calendar's end still counts" with scenari
     expect run_command("build log -o index") == CommandResult {}
     expect run_command("status index 9999-12-31").stdout
       == status_header + "Ann,yes,3,3,9999-12-31,after 9999\n"
+  })
+}
+
+// These checks expire in February of 2100, which has no leap day, of 2000, which has, and after
+// 9999.
+const centuries = header + """
+  Ann,2099-08-01,,,TRUE
+  Ann,2100-02-01,16,3,
+  Bob,1999-08-31,0,0,1
+  Bob,1999-12-02,1,2,false
+  Cy,9999-07-01,0,0,yes
+  Cy,9999-10-03,0,3,0
+
+  """
+
+test "status gives each check's expiry at the turn of a century" with scenarios {
+  rows = """
+    Ann,no,0,0,2099-08-01,2100-02-28
+    Bob,no,0,0,1999-08-31,2000-02-29
+    Cy,yes,3,3,9999-07-01,after 9999
+
+    """
+
+  with_tool(() => {
+    write_file("log", centuries)
+    expect run_command("build log -o index") == CommandResult {}
+    expect run_command("status index 9999-12-31") == CommandResult { stdout: status_header + rows }
+  })
+}
+
+test "a repeated date is answered again, and a repeated minimum has its last value" with scenarios {
+  rosters = """
+    2100-02-28,Ann
+    2000-02-29,Bob
+    2000-03-01
+    2100-03-01
+    9999-12-31,Cy
+    2000-02-29,Bob
+
+    """
+
+  options = "--dates a.txt --dates b.txt --night-landings 9 --night-landings 2"
+  with_tool(() => {
+    write_file("log", centuries)
+    expect run_command("build log -o index") == CommandResult {}
+    write_file("a.txt", "\u{feff}2000-02-29\r\n\r\n 2000-03-01 \r\n")
+    write_file("b.txt", "2100-03-01\n9999-12-31\n2000-02-29")
+    expect run_command("current index 2100-02-28 {options}") == CommandResult { stdout: rosters }
   })
 }
 
@@ -811,6 +884,18 @@ test "too many landings are blamed on a logbook only if it has them all" with sc
     expect run_command("time log bad") == refusal(1, "bad: {too_many}")
     expect run_command("build full log -o index") == refusal(1, "the logbooks together: {too_many}")
     expect run_command("build full other -o index") == CommandResult {}
+  })
+}
+
+test "logbooks with one landing too many between them leave the index as it was" with scenarios {
+  with_tool(() => {
+    write_file("log", header + "Bob,1999-12-02,1,2,false\n")
+    expect run_command("build log -o index") == CommandResult {}
+    index = read_file_bytes("index")
+    write_file("full", header + "Bob,2000-01-01,4294967293,0,no\n")
+    expect run_command("build log full -o index")
+      == refusal(1, "the logbooks together: Bob has more than 4,294,967,295 landings")
+    expect read_file_bytes("index") == index
   })
 }
 
