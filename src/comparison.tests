@@ -4,8 +4,7 @@ import ./logbook
 import ./samples
 
 fn flying_on(days: [Day]) -> Flights {
-  entries = days.map(day => logbook.Entry { day, landings: 1, night_landings: 0, is_check: false })
-  Flights.of([logbook.Pilot { name: "Ann", entries }])
+  samples.flights_of_ann(days.map(day => samples.flight(day, 1)))
 }
 
 fn sampled_days(days: [Day], count: DateCount) -> List<Int> {

@@ -13,10 +13,7 @@ test "the packed days begin in 1920, and a flight is loose only if it has to be"
     Entry { ..most, landings: 14 },
   ]
 
-  [section] = Flights.of([logbook.Pilot { name: "Ann", entries: loose + [most] }]).sections else {
-    panic("there's one section")
-  }
-
+  [section] = samples.flights_of_ann(loose + [most]).sections else panic("there's one section")
   expect section.shares[0].loose == loose
   expect unpack(section.days[0], section.counts[0]) == most
 }

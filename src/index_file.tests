@@ -6,9 +6,7 @@ import ./scan
 
 data Flight { day: Day, landings: u16, night_landings: u16, is_check: Bool }
 
-fn file_of(entries: [Entry]) -> List<u8> {
-  Index.of(Flights.of([logbook.Pilot { name: "Ann", entries }])).bytes()
-}
+fn file_of(entries: [Entry]) -> List<u8> { Index.of(samples.flights_of_ann(entries)).bytes() }
 
 fn first_version_of(saved: SavedIndex) -> List<u8> {
   var file = copy first_signature.bytes

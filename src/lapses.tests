@@ -1,14 +1,11 @@
 import sim
-import ./flights { Flights }
 import ./index_file { Index }
-import ./samples
+import ./samples { any_minimums }
 
 const usual = Minimums { landings: 3, night_landings: 3 }
 const calendar = Period { first: earliest_day, last: 2_932_896 }
 
-fn index_of(entries: [Entry]) -> Index {
-  Index.of(Flights.of([logbook.Pilot { name: "Ann", entries }]))
-}
+fn index_of(entries: [Entry]) -> Index { Index.of(samples.flights_of_ann(entries)) }
 
 fn lapses_of(entries: [Entry], period: Period, minimums: Minimums = usual) -> List<Lapse> {
   find(index_of(entries).pilots()[0], period, minimums)
@@ -64,10 +61,6 @@ fn plain_last_current(entries: [Entry], before: Day, minimums: Minimums) -> Day?
   }
 
   none
-}
-
-fn any_minimums() -> Minimums {
-  Minimums { landings: sim.one_of([0, 3, 20, 70_000]), night_landings: sim.one_of([0, 1, 3, 20]) }
 }
 
 fn any_period_near(entries: [Entry]) -> Period {

@@ -1,4 +1,4 @@
-const header = "pilot,date,day_landings,night_landings,instrument_check\n"
+import ./samples { header }
 
 test "flights are grouped by pilot, and keep their order and their repeats" {
   rows = "Zoe,1970-01-03,1,2,no\nAnn,1969-12-31,0,0,yes\nZoe,1970-01-01,4,,\nZoe,1970-01-01,4,,"

@@ -4,9 +4,7 @@ import time { Date }
 import ./currency { Day }
 import ./flights { Flights, block_size, unpack }
 import ./logbook { Entry }
-import ./samples
-
-const header = "pilot,date,day_landings,night_landings,instrument_check\n"
+import ./samples { header }
 
 // Returns entries that add up as the pilot's do.
 fn stored_entries(stored: Flights, pilot: flights.Pilot) -> List<Entry> {

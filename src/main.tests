@@ -3,9 +3,7 @@ import server/scenarios {
   CommandResult, check_all_or_nothing, check_concurrent, read_file_bytes, run_command, write_file,
 }
 import sim
-import ./samples
-
-const header = "pilot,date,day_landings,night_landings,instrument_check\n"
+import ./samples { header }
 
 // Out of order, and with two entries that are the same.
 const sample = header + """

@@ -1,19 +1,14 @@
 import ./currency { Day, Window }
 import ./flights { first_packed_day }
-import ./logbook
 import ./packed_history { PackedHistory }
-import ./samples
+import ./samples { flight }
 import ./scan
 
 fn pack(entries: [Entry]) -> Packer {
-  joined = Flights.of([logbook.Pilot { name: "Ann", entries }])
+  joined = samples.flights_of_ann(entries)
   var packer = Packer.new()
   packer.pack(joined, joined.pilots[0])
   packer
-}
-
-fn flight(day: Day, landings: u32, night_landings: u32 = 0) -> Entry {
-  Entry { day, landings, night_landings, is_check: false }
 }
 
 fn entries_of(packed: PackedHistory) -> List<Entry> {

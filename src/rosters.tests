@@ -3,7 +3,7 @@ import ./currency { Window }
 import ./flights { Flights }
 import ./index_file { Index }
 import ./logbook
-import ./samples
+import ./samples { any_minimums }
 import ./scan
 
 // Scans each pilot's entries for each date.
@@ -37,10 +37,6 @@ fn expect_same_as_plain(pilots: [logbook.Pilot], dates: [Date], minimums: Minimu
   expect written.into_text() == plain_rosters(pilots, dates, minimums)
 }
 
-fn any_minimums() -> Minimums {
-  Minimums { landings: sim.one_of([0, 3, 20, 70_000]), night_landings: sim.one_of([0, 1, 3, 20]) }
-}
-
 test "dates that are close together, in any order, are answered as a scan does" (count: u8) {
   pilots = samples.any_pilots(count % 4, 100)
   near = samples.telling_dates(pilots, 2)
@@ -71,5 +67,5 @@ test "the most landings that a pilot can have are counted" {
   entry = logbook.Entry { day: 0, landings: most, night_landings: most, is_check: true }
   dates = List.filled_by(100, day => Date.from_day_number(day - 5))
   minimums = Minimums { landings: Int(most) + each(0, 1), night_landings: most }
-  expect_same_as_plain([logbook.Pilot { name: "Ann", entries: [entry] }], dates, minimums)
+  expect_same_as_plain(samples.only_ann([entry]), dates, minimums)
 }

@@ -1,10 +1,25 @@
-// Generates logbooks for the tests, favoring the values at which the fast code changes its method.
+// Flights for the tests. The drawn ones favor the values at which the fast code changes its method.
 import sim
 import time { Date }
 import unicode
-import ./currency { Day, Window }
+import ./currency { Day, Minimums }
 import ./flights { Flights, Section, first_packed_day }
 import ./logbook { Entry, Pilot }
+
+pub const header = "pilot,date,day_landings,night_landings,instrument_check\n"
+
+pub fn flight(day: Day, landings: u32, night_landings: u32 = 0, is_check: Bool = false) -> Entry {
+  Entry { day, landings, night_landings, is_check }
+}
+
+// A logbook of one pilot.
+pub fn only_ann(entries: [Entry]) -> List<Pilot> { [Pilot { name: "Ann", entries }] }
+
+pub fn flights_of_ann(entries: [Entry]) -> Flights { Flights.of(only_ann(entries)) }
+
+pub fn any_minimums() -> Minimums {
+  Minimums { landings: sim.one_of([0, 3, 20, 70_000]), night_landings: sim.one_of([0, 1, 3, 20]) }
+}
 
 const earliest_day = -719_528
 const latest_day = 2_932_896

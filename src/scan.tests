@@ -1,8 +1,6 @@
-const days_10_to_99 = Window { landings_from: 10, checks_from: 0, last_day: 99 }
+import ./samples { flight }
 
-fn flight(day: Day, landings: u32, night_landings: u32 = 0, is_check: Bool = false) -> Entry {
-  Entry { day, landings, night_landings, is_check }
-}
+const days_10_to_99 = Window { landings_from: 10, checks_from: 0, last_day: 99 }
 
 test "both ends of the window count, and the days beside them don't" {
   entries = [flight(100, 1, 1), flight(10, 20, 2), flight(9, 300, 3), flight(99, 4000, 4)]
