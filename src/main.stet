@@ -475,7 +475,7 @@ fn run(command: Command) {
   }
 }
 
-fn main() -> u8 {
+pub fn main() -> u8 {
   command = cli.read<Command>("currency") catch e { return cli.report(e) }
   run(command) catch failure {
     return io.report(failure.fault.exit_code, "currency: {system.unquoted_line(failure.message)}")

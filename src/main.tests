@@ -4,27 +4,8 @@ import server/scenarios {
 }
 import sim
 import ./samples { header }
-
-// Out of order, and with two entries that are the same.
-const sample = header + """
-  "Díaz, Eva",2024-02-10,0,3,yes
-  Ann,2024-01-15,0,1,no
-  Bob,2023-12-02,2,3,no
-  Ann,2023-08-03,1,0,yes
-  Ann,2024-01-15,0,1,no
-  Bob,2023-11-30,0,0,yes
-  Ann,2024-01-10,4,1,no
-  Cy,2024-02-01,9,0,no
-  """
-
-const other_sample = header + "Bob,2024-01-01,0,3,yes\n"
-
-fn with_tool(scene: fn()) {
-  scenarios.run(main, autostart: false, files: [("log", sample), ("other", other_sample)], scene)
-}
-
-fn refusal(exit_code: u8, message: Str) -> CommandResult {
-  CommandResult { exit_code, stderr: "currency: {message}\n" }
+import ./scenes {
+  lapses_header, other_sample, refusal, sample, status_header, with_index, with_index_of, with_tool,
 }
 
 test "build writes an index, and leaves the logbook as it was" with scenarios {
@@ -138,14 +119,6 @@ test "two builds at once act as if one ran after the other" with scenarios {
   with_tool(() => check_concurrent("build log -o index", "build other -o index"))
 }
 
-// Runs the scene once the sample's index is built.
-fn with_index(scene: fn()) {
-  with_tool(() => {
-    expect run_command("build log -o index") == CommandResult {}
-    scene()
-  })
-}
-
 test "current lists the pilots for each date, in the order asked" with scenarios {
   // Bob's landings lapse, and Ann's check expires, as February ends.
   expected = """
@@ -214,9 +187,7 @@ test "damage in an index's last part stops every answer, even about its first" w
     "status index 2024-01-01",
     "lapses index 2024-01-01 2024-12-31",
   )
-  with_tool(() => {
-    write_file("log", header + rows.join(""))
-    expect run_command("build log -o index") == CommandResult {}
+  with_index(header + rows.join(""), () => {
     expect run_command(question).stdout.contains("pilot 39")
 
     var index = read_file_bytes("index") else panic("it was built")
@@ -321,9 +292,7 @@ test "and so is that of a file of dates" (_run: u16) with scenarios {
 }
 
 test "a logbook with no flights has no pilots" with scenarios {
-  with_tool(() => {
-    write_file("log", header)
-    expect run_command("build log -o index") == CommandResult {}
+  with_index(header, () => {
     expect run_command("current index 2024-01-01").stdout == "2024-01-01\n"
     expect run_command("current index 2024-01-01 2024-01-02").stdout == "2024-01-01\n2024-01-02\n"
     expect run_command("status index 2024-01-01").stdout == status_header
@@ -331,8 +300,6 @@ test "a logbook with no flights has no pilots" with scenarios {
       == CommandResult { stdout: lapses_header }
   })
 }
-
-const status_header = "pilot,current,landings,night_landings,last_check,check_expiry\n"
 
 test "status shows the figures behind each answer" with scenarios {
   rows = """
@@ -358,9 +325,7 @@ test "status doesn't take a logbook for an index" with scenarios {
 }
 
 test "a no-break space after a name doesn't make a second pilot" with scenarios {
-  with_tool(() => {
-    write_file("log", header + "Ann,2024-01-01,0,2,yes\nAnn\u{a0},2024-01-02,0,1,no\n")
-    expect run_command("build log -o index") == CommandResult {}
+  with_index(header + "Ann,2024-01-01,0,2,yes\nAnn\u{a0},2024-01-02,0,1,no\n", () => {
     expect run_command("current index 2024-02-01").stdout == "2024-02-01,Ann\n"
 
     write_file("log", header + "\u{a0},2024-01-01,0,3,yes\n")
@@ -403,9 +368,7 @@ test "spellings that look the same are one pilot" with scenarios {
 
     """
 
-  with_tool(() => {
-    write_file("log", header + rows)
-    expect run_command("build log -o index") == CommandResult {}
+  with_index(header + rows, () => {
     expect run_command("status index 2024-01-03")
       == CommandResult { stdout: status_header + standings }
     expect run_command("current index 2024-01-02 2024-01-03 2024-02-29 2024-03-01")
@@ -450,9 +413,7 @@ test "a spreadsheet's blank rows are skipped, and still count as lines" with sce
     ",,,,,,,,",
     ",,,,,",
   ]
-  with_tool(() => {
-    write_file("log", lines.join("\r\n"))
-    expect run_command("build log -o index") == CommandResult {}
+  with_index(lines.join("\r\n"), () => {
     expect run_command("status index 2024-03-30").stdout
       == status_header + "Ann,yes,4,4,2024-01-01,2024-07-31\n"
 
@@ -486,9 +447,7 @@ test "ditto marks don't lose a flight" with scenarios {
 test "a ditto mark as a column's name can hide one flight, but not two" with scenarios {
   heading = "{header.trim()},\"\n"
   rows = "Bob,2024-01-01,0,3,yes,\"\nCy,2024-01-01,0,3,yes,x\n"
-  with_tool(() => {
-    write_file("log", heading + rows)
-    expect run_command("build log -o index") == CommandResult {}
+  with_index(heading + rows, () => {
     expect run_command("current index 2024-01-01").stdout == "2024-01-01,Cy\n"
 
     write_file("heading.csv", "{heading}Ann,2024-01-01,0,3,yes,x\n{rows}")
@@ -538,9 +497,7 @@ test "other cells of several lines are accepted" with scenarios {
 }
 
 test "a check whose expiry is past the calendar's end still counts" with scenarios {
-  with_tool(() => {
-    write_file("log", header + "Ann,9999-12-31,0,3,yes\n")
-    expect run_command("build log -o index") == CommandResult {}
+  with_index(header + "Ann,9999-12-31,0,3,yes\n", () => {
     expect run_command("status index 9999-12-31").stdout
       == status_header + "Ann,yes,3,3,9999-12-31,after 9999\n"
   })
@@ -566,9 +523,7 @@ test "status gives each check's expiry at the turn of a century" with scenarios 
 
     """
 
-  with_tool(() => {
-    write_file("log", centuries)
-    expect run_command("build log -o index") == CommandResult {}
+  with_index(centuries, () => {
     expect run_command("status index 9999-12-31") == CommandResult { stdout: status_header + rows }
   })
 }
@@ -585,16 +540,12 @@ test "a repeated date is answered again, and a repeated minimum has its last val
     """
 
   options = "--dates a.txt --dates b.txt --night-landings 9 --night-landings 2"
-  with_tool(() => {
-    write_file("log", centuries)
-    expect run_command("build log -o index") == CommandResult {}
+  with_index(centuries, () => {
     write_file("a.txt", "\u{feff}2000-02-29\r\n\r\n 2000-03-01 \r\n")
     write_file("b.txt", "2100-03-01\n9999-12-31\n2000-02-29")
     expect run_command("current index 2100-02-28 {options}") == CommandResult { stdout: rosters }
   })
 }
-
-const lapses_header = "pilot,from,to,days,lacking,days_flown,last_current\n"
 
 const audited = header + """
   Bob,2019-06-15,0,3,yes
@@ -613,14 +564,6 @@ const audited = header + """
   Zo\u{eb},2024-07-01,0,3,yes
   """
 
-fn with_audited_index(scene: fn()) {
-  with_tool(() => {
-    write_file("log", audited)
-    expect run_command("build log -o index") == CommandResult {}
-    scene()
-  })
-}
-
 test "lapses has a row for each run of days on which a pilot wasn't current" with scenarios {
   rows = """
     Ann,2024-03-01,2024-05-19,80,landings+night_landings+check,3,2024-02-29
@@ -630,7 +573,7 @@ test "lapses has a row for each run of days on which a pilot wasn't current" wit
 
     """
 
-  with_audited_index(() => {
+  with_index(audited, () => {
     expect run_command("lapses index 2024-01-01 2024-06-30")
       == CommandResult { stdout: lapses_header + rows }
     expect run_command("lapses index 2019-01-01 2019-09-12")
@@ -646,7 +589,7 @@ test "lapses follow the minimums, and a waived one is never lacking" with scenar
 
     """
 
-  with_audited_index(() => {
+  with_index(audited, () => {
     expect run_command("lapses index 2024-03-06 2024-08-31 --landings 2 --night-landings 0")
       == CommandResult { stdout: lapses_header + rows }
   })
@@ -664,7 +607,7 @@ test "--flown has a row for each day flown in a lapse, with what that day lacked
 
     """
 
-  with_audited_index(() => {
+  with_index(audited, () => {
     expect run_command("lapses index 2024-01-01 2024-06-30 --flown")
       == CommandResult { stdout: flown_header + rows }
     expect run_command("lapses index 2024-05-03 2024-06-29 --flown")
@@ -681,7 +624,7 @@ test "--pilot keeps each pilot once and in order, however they're named" with sc
     """
 
   pilots = "--pilot 'Zoe\u{308}' --pilot ' Lee,  Kim' --pilot 'Zo\u{eb}'"
-  with_audited_index(() => {
+  with_index(audited, () => {
     expect run_command("lapses index 0000-01-01 9999-12-31 {pilots}")
       == CommandResult { stdout: lapses_header + rows }
     expect run_command("lapses index 2024-02-29 2024-02-29 --pilot Ann --pilot 'Zo\u{eb}'")
@@ -693,7 +636,7 @@ test "--pilot keeps each pilot once and in order, however they're named" with sc
 
 test "a name that isn't in the index doesn't look like a clean record" with scenarios {
   name = each("Bobby", "ann", "Zoe", "Lee", "", " ")
-  with_audited_index(() => {
+  with_index(audited, () => {
     expect run_command("lapses index 2024-01-01 2024-06-30 --pilot Ann --pilot '{name}'")
       == refusal(2, "the index has no pilot named \"{name}\"")
     expect run_command("lapses index 2024-01-01 2024-06-30 --flown --pilot Al --pilot '{name}'")
@@ -702,14 +645,14 @@ test "a name that isn't in the index doesn't look like a clean record" with scen
 }
 
 test "a period can't end before it begins" with scenarios {
-  with_audited_index(() => {
+  with_index(audited, () => {
     expect run_command("lapses index 2024-03-01 2024-02-29") == refusal(2, "FROM is after TO")
   })
 }
 
 test "only lapses refuses an earlier version's index, until it's built again" with scenarios {
   questions = ["current index 2024-03-01 2024-02-29", "status index 2024-03-01"]
-  with_audited_index(() => {
+  with_index(audited, () => {
     answers = questions.map(question => run_command(question))
     index = Index.parse(read_file_bytes("index") else panic("it was built"))
     write_file("index", Index { ..index, is_outdated: true }.bytes())
@@ -722,34 +665,21 @@ test "only lapses refuses an earlier version's index, until it's built again" wi
   })
 }
 
-// Each has its own order of columns and line endings, and the first's last line doesn't end.
+// Each has its own order of columns and line endings, and the last line of 2023.csv doesn't end.
 const exports: List<(Text, Text)> = [
-  (
-    "2023.csv",
-    header + "Ann,2023-08-03,1,0,yes\nZo\u{eb},2023-12-20,0,1,yes\nAnn,2023-12-31,0,2,no",
-  ),
   (
     "2024.csv",
     "\u{feff}Date,Remarks,Night_Landings,Day_Landings,Pilot,Instrument_Check\r\n"
       + "2024-01-15,\"dusk, wet\",1,2,Ann,no\r\n,,,,,\r\n"
       + "2024-02-10,,1,0,Zoe\u{308},no\r\n2024-03-05,,0,0,Ann,no\r\n",
   ),
-  ("north/2024.csv", header + "Bob,2024-02-01,0,3,yes\nZo\u{eb},2024-02-10,0,1,no\n"),
   ("spare.csv", header),
-  ("unused.csv", "date,pilot,day_landings,night_landings,instrument_check\n,,,,\n"),
-  ("west.csv", header + "Bob,2024-03-01,0,3,no\nBob,2024-02-30,0,3,no\n"),
-  ("east.csv", header + "Ann,2024-03-01,0,3,maybe\n"),
+  (
+    "2023.csv",
+    header + "Ann,2023-08-03,1,0,yes\nZo\u{eb},2023-12-20,0,1,yes\nAnn,2023-12-31,0,2,no",
+  ),
+  ("north/2024.csv", header + "Bob,2024-02-01,0,3,yes\nZo\u{eb},2024-02-10,0,1,no\n"),
 ]
-
-// Runs the scene once the good exports' index is built.
-fn with_exports(scene: fn()) {
-  with_tool(() => {
-    for (name, text) in exports { write_file(name, text) }
-    expect run_command("build 2024.csv spare.csv 2023.csv north/2024.csv -o index")
-      == CommandResult {}
-    scene()
-  })
-}
 
 test "build takes the flights of several logbooks together" with scenarios {
   standings = """
@@ -776,7 +706,7 @@ test "build takes the flights of several logbooks together" with scenarios {
 
     """
 
-  with_exports(() => {
+  with_index_of(exports, () => {
     expect run_command("status index 2024-02-29")
       == CommandResult { stdout: status_header + standings }
     expect run_command("lapses index 2024-01-01 2024-03-31")
@@ -788,8 +718,10 @@ test "build takes the flights of several logbooks together" with scenarios {
 
 test "the first logbook that fails is reported, and the index stays as it was" with scenarios {
   command = each("build -o index", "build -o new", "time")
-  with_exports(() => {
+  with_index_of(exports, () => {
     index = read_file_bytes("index")
+    write_file("west.csv", header + "Bob,2024-03-01,0,3,no\nBob,2024-02-30,0,3,no\n")
+    write_file("east.csv", header + "Ann,2024-03-01,0,3,maybe\n")
     expect run_command("{command} 2023.csv west.csv 2025.csv east.csv")
       == refusal(1, "west.csv: line 3: the date isn't a real one in the form YYYY-MM-DD")
     expect run_command("{command} 2023.csv 2025.csv east.csv")
@@ -886,9 +818,7 @@ test "too many landings are blamed on a logbook only if it has them all" with sc
 }
 
 test "logbooks with one landing too many between them leave the index as it was" with scenarios {
-  with_tool(() => {
-    write_file("log", header + "Bob,1999-12-02,1,2,false\n")
-    expect run_command("build log -o index") == CommandResult {}
+  with_index(header + "Bob,1999-12-02,1,2,false\n", () => {
     index = read_file_bytes("index")
     write_file("full", header + "Bob,2000-01-01,4294967293,0,no\n")
     expect run_command("build log full -o index")
@@ -906,7 +836,8 @@ test "--out can't be any of the logbooks" with scenarios {
 }
 
 test "time says that there are no flights only if no logbook has any" with scenarios {
-  with_exports(() => {
+  with_index_of(exports, () => {
+    write_file("unused.csv", "date,pilot,day_landings,night_landings,instrument_check\n,,,,\n")
     expect run_command("time spare.csv unused.csv")
       == refusal(1, "the logbooks together: there are no flights to time")
 
@@ -981,10 +912,8 @@ test "every date's answer matches a plain model" (flights: List<Flight>) with sc
     expected.add("\n")
   }
 
-  with_tool(() => {
-    write_file("log", logbook_of(flights))
+  with_index(logbook_of(flights), () => {
     write_file("dates", dates)
-    expect run_command("build log -o index") == CommandResult {}
     expect run_command("current index --dates dates") == CommandResult { stdout: expected }
   })
 }
@@ -1052,9 +981,7 @@ test "the days flown in lapses are those that the plain model finds" (
     }
   }
 
-  with_tool(() => {
-    write_file("log", logbook_of(flights))
-    expect run_command("build log -o index") == CommandResult {}
+  with_index(logbook_of(flights), () => {
     answered = run_command("lapses index {date_at(first)} {date_at(first + length)} --flown")
     expect answered.exit_code == 0
     expect answered.stdout.lines()[1..].map(row => "{row.cut_last(',').0}") == expected
