@@ -9,6 +9,7 @@ import time { Date }
 import ./comparison
 import ./currency { Minimums }
 import ./date_list
+import ./failure { Failure, bad_data, bad_together, cannot_read, cannot_start, output_lost }
 import ./fleet
 import ./flights { Flights, Section }
 import ./index_file { Index, Unreadable }
@@ -66,26 +67,6 @@ Command is cli.Cli
 Current is cli.Cli { dates_files as "--dates FILE" }
 Lapses is cli.Cli { pilots as "--pilot NAME" }
 Build is cli.Cli { out as "-o --out INDEX" }
-
-table Fault    | exit_code: u8 {
-  bad_data     | 1
-  cannot_start | 2
-  output_lost  | 3
-  wrong_answer | 4
-}
-
-data Failure { fault: Fault, message: Text }
-
-fn bad_data(file: cli.File, reason: Str) -> Failure {
-  Failure { fault: :bad_data, message: "{file.text()}: {reason}" }
-}
-
-fn bad_together(files: [cli.File], reason: Str) -> Failure {
-  if files is [file] { return bad_data(file, reason) }
-  Failure { fault: :bad_data, message: "the logbooks together: {reason}" }
-}
-
-fn cannot_read(e: io.Error) -> Failure { Failure { fault: :cannot_start, message: "{e}" } }
 
 fn read_file(file: cli.File) -> List<u8> {
   io.read(file.path()) catch e { fail cannot_read(e) }
@@ -211,8 +192,6 @@ fn read_dates(file: cli.File) -> List<Date> {
   date_list.parse(contents) catch e { fail bad_data(file, "{e}") }
 }
 
-fn output_lost(e: io.Error) -> Failure { Failure { fault: :output_lost, message: "{e}" } }
-
 fn print_text(text: [u8]) {
   io.with_stdout(print => print(text)) catch e { fail output_lost(e) }
 }
@@ -311,13 +290,11 @@ fn save_index(index: [u8], out: Path, sources: [cli.File]) {
   }
 
   for source in sources {
-    if io.is_same_file(out, source.path()) {
-      fail Failure { fault: :cannot_start, message: "--out is the logbook itself" }
-    }
+    if io.is_same_file(out, source.path()) { fail cannot_start("--out is the logbook itself") }
   }
 
   if holds_other_data(out) {
-    fail Failure { fault: :cannot_start, message: "--out isn't an index, so it won't be replaced" }
+    fail cannot_start("--out isn't an index, so it won't be replaced")
   }
 
   io.save(out, index)
@@ -360,7 +337,7 @@ claim never uses files except [files.read, save_index]
 
 fn list_current(file: cli.File, take dates: List<Date>, options: Current) {
   if dates.is_empty() and options.dates_files.is_empty() {
-    fail Failure { fault: :cannot_start, message: "give a date, or a file of them with --dates" }
+    fail cannot_start("give a date, or a file of them with --dates")
   }
 
   for dates_file in options.dates_files { dates.append(read_dates(dates_file)) }
@@ -414,9 +391,7 @@ fn list_lapses(file: cli.File, from: Date, to: Date, options: Lapses) {
     }
   }
 
-  if from > to {
-    fail Failure { fault: :cannot_start, message: "FROM is after TO" }
-  }
+  if from > to { fail cannot_start("FROM is after TO") }
 
   request = lapse_report.Request {
     form: if options.flown { :days_flown } else { :lapses },
@@ -430,10 +405,7 @@ fn list_lapses(file: cli.File, from: Date, to: Date, options: Lapses) {
     fail bad_data(file, "an earlier version's index may hide days flown, so build it again")
   }
 
-  lapse_report.keep_named(edit pilots, options.pilots) catch e {
-    fail Failure { fault: :cannot_start, message: "{e}" }
-  }
-
+  lapse_report.keep_named(edit pilots, options.pilots) catch e { fail cannot_start("{e}") }
   io.with_stdout(print => lapse_report.write(pilots, request, print)) catch e {
     fail output_lost(e)
   }
@@ -477,8 +449,8 @@ fn run(command: Command) {
 
 pub fn main() -> u8 {
   command = cli.read<Command>("currency") catch e { return cli.report(e) }
-  run(command) catch failure {
-    return io.report(failure.fault.exit_code, "currency: {system.unquoted_line(failure.message)}")
+  run(command) catch e {
+    return io.report(e.fault.exit_code, "currency: {system.unquoted_line(e.message)}")
   }
 
   0
