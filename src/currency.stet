@@ -1,5 +1,6 @@
 // What it takes to be current. The index and the plain scan each find a pilot's Standing in their
 // own way, and this module judges it.
+import cli
 import time { Date }
 
 // Days since 1970-01-01, as Date.day_number counts them.
@@ -76,7 +77,15 @@ pub inline fn Standing.plus(self, other: Standing) -> Standing {
   }
 }
 
-pub data Minimums { landings: Size, night_landings: Size }
+const usual_minimum = 3
+
+// These are also options on the command line, and the comments beside them are their help.
+pub data Minimums {
+  landings: Size = usual_minimum,        // landings needed in the ninety days
+  night_landings: Size = usual_minimum,  // night landings needed in the ninety days
+}
+
+pub Minimums is cli.Cli
 
 pub fn Window.has_check(self, check: Day) -> Bool { @checks_from <= check <= @last_day }
 

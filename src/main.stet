@@ -25,11 +25,11 @@ import ./rosters
 type Command =
   | build(logbook: Logbooks, Build)  // index one or more logbooks
   // list the pilots who were current on each date
-  | current(index: cli.File, dates: List<Date>, Current)
+  | current(index: cli.File, dates: List<Date>, Current, Minimums)
   // show each pilot's counts and last check on a date
-  | status(index: cli.File, date: Date, Status)
+  | status(index: cli.File, date: Date, Minimums)
   // list when each pilot wasn't current, and why
-  | lapses(index: cli.File, from: Date, to: Date, Lapses)
+  | lapses(index: cli.File, from: Date, to: Date, Lapses, Minimums)
   // check the index against a plain scan of the logbooks, and time both
   | time(logbook: Logbooks, Timing)
 
@@ -40,28 +40,17 @@ data Build {
 }
 
 data Current {
-  dates_files: List<cli.File>,           // more dates, one on each line
-  landings: Size = usual_minimum,        // landings needed in the ninety days
-  night_landings: Size = usual_minimum,  // night landings needed in the ninety days
-}
-
-data Status {
-  landings: Size = usual_minimum,        // landings needed in the ninety days
-  night_landings: Size = usual_minimum,  // night landings needed in the ninety days
+  dates_files: List<cli.File>,  // more dates, one on each line
 }
 
 data Lapses {
-  flown: Bool,                           // list each day that was flown in a lapse instead
-  pilots: List<Text>,                    // report only this pilot
-  landings: Size = usual_minimum,        // landings needed in the ninety days
-  night_landings: Size = usual_minimum,  // night landings needed in the ninety days
+  flown: Bool,         // list each day that was flown in a lapse instead
+  pilots: List<Text>,  // report only this pilot
 }
 
 data Timing {
   samples: comparison.DateCount = 100,  // how many dates to try
 }
-
-const usual_minimum = 3
 
 Command is cli.Cli
 Current is cli.Cli { dates_files as "--dates FILE" }
@@ -335,14 +324,13 @@ fn holds_text(file: io.File) -> Bool {
 // Nothing else changes a file.
 claim never uses files except [files.read, save_index]
 
-fn list_current(file: cli.File, take dates: List<Date>, options: Current) {
+fn list_current(file: cli.File, take dates: List<Date>, options: Current, minimums: Minimums) {
   if dates.is_empty() and options.dates_files.is_empty() {
     fail cannot_start("give a date, or a file of them with --dates")
   }
 
   for dates_file in options.dates_files { dates.append(read_dates(dates_file)) }
 
-  minimums = Minimums { landings: options.landings, night_landings: options.night_landings }
   if dates is [date] {
     roster = answer(file, Question { form: :roster, date, minimums })
     print_text("{date}{roster}\n")
@@ -373,13 +361,12 @@ fn print_rosters(file: cli.File, dates: [Date], minimums: Minimums) {
   _ = rosters.write(pilots_in(index, file), dates, minimums, piece => print_text(piece))
 }
 
-fn show_status(file: cli.File, date: Date, options: Status) {
-  minimums = Minimums { landings: options.landings, night_landings: options.night_landings }
+fn show_status(file: cli.File, date: Date, minimums: Minimums) {
   rows = answer(file, Question { form: :status, date, minimums })
   print_text(report.status_header + rows)
 }
 
-fn list_lapses(file: cli.File, from: Date, to: Date, options: Lapses) {
+fn list_lapses(file: cli.File, from: Date, to: Date, options: Lapses, minimums: Minimums) {
   // Each pilot who is reported has the logbook's flights, from an index that keeps them all.
   claim before lapse_report.write(reported, _, _) {
     every saved: Saved {
@@ -396,7 +383,7 @@ fn list_lapses(file: cli.File, from: Date, to: Date, options: Lapses) {
   request = lapse_report.Request {
     form: if options.flown { :days_flown } else { :lapses },
     period: Period { first: currency.day_of(from), last: currency.day_of(to) },
-    minimums: Minimums { landings: options.landings, night_landings: options.night_landings },
+    minimums,
   }
 
   index = read_index(file, opened => index_reader.load(opened))
@@ -440,9 +427,9 @@ fn time_index(files: [cli.File], options: Timing) {
 fn run(command: Command) {
   match command {
     :build(files, options) => build(files, options.out)
-    :current(file, dates, options) => list_current(file, dates, options)
-    :status(file, date, options) => show_status(file, date, options)
-    :lapses(file, from, to, options) => list_lapses(file, from, to, options)
+    :current(file, dates, options, minimums) => list_current(file, dates, options, minimums)
+    :status(file, date, minimums) => show_status(file, date, minimums)
+    :lapses(file, from, to, options, minimums) => list_lapses(file, from, to, options, minimums)
     :time(files, options) => time_index(files, options)
   }
 }
