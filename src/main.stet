@@ -1,4 +1,4 @@
-// The commands. This is the only module that opens or writes files.
+// The command line, and what each command does.
 import cli
 import cores
 import crc
@@ -18,6 +18,7 @@ import ./lapse_report
 import ./lapses { Period }
 import ./logbook
 import ./logbook_file { Batch, BatchReader }
+import ./out_file
 import ./report { Question }
 import ./rosters
 
@@ -201,7 +202,7 @@ fn build(files: [cli.File], out: cli.File) {
     }
   }
 
-  claim before io.save(path, _) { is_known_apart(path, files) }
+  claim before io.save(path, _) { out_file.is_known_apart(path, files) }
 
   // It doesn't report success unless the index is where it was asked for.
   claim if succeeds { io.save(out.path(), _) returned _ }
@@ -211,7 +212,7 @@ fn build(files: [cli.File], out: cli.File) {
   claim if warn_of_copies called { succeeds }
 
   (index, flown) = index_logbooks(files)
-  save_index(index.bytes(), out.path(), files) catch io.Error(e) { fail output_lost(e) }
+  out_file.save_index(index.bytes(), out.path(), files) catch io.Error(e) { fail output_lost(e) }
   warn_of_copies(flown)
 }
 
@@ -246,83 +247,8 @@ fn digest_of(file: cli.File) -> Digest? {
   hash.digest()
 }
 
-spec fn is_known_apart(path: Path, files: [cli.File]) -> Bool {
-  every file in files { last io.is_same_file(path, file.path()) returned false }
-}
-
-spec fn is_text(contents: [u8]) -> Bool {
-  contents.size > 0 and every byte in contents {
-    (byte >= 0x20 and byte != 0x7f) or byte == '\t' or byte == '\n' or byte == '\r'
-  }
-}
-
-fn save_index(index: [u8], out: Path, sources: [cli.File]) {
-  claim never uses files except [files.read, io.save]
-
-  // No logbook is ever written over, under any of its names.
-  claim before io.save(path, _) { is_known_apart(path, sources) }
-
-  // Nor is anything else that can't be built again, wherever the flights came from.
-  claim before io.save(path, _) {
-    last io.stat(path) returned found and every contents: List<u8> {
-      if found?.kind == :file and io.holds(path.display(), contents) {
-        index_file.begins_index(contents)
-      }
-    }
-  }
-
-  // Whatever an index is taken to be, a file of text is never replaced.
-  claim before io.save(path, _) {
-    last io.stat(path) returned found and every contents: List<u8> {
-      if found?.kind == :file and io.holds(path.display(), contents) { not is_text(contents) }
-    }
-  }
-
-  for source in sources {
-    if io.is_same_file(out, source.path()) { fail cannot_start("--out is the logbook itself") }
-  }
-
-  if holds_other_data(out) {
-    fail cannot_start("--out isn't an index, so it won't be replaced")
-  }
-
-  io.save(out, index)
-}
-
-// A logbook that's piped in could have come from any file, so this goes by what the file holds.
-inline fn holds_other_data(path: Path) -> Bool {
-  if io.stat(path)?.kind != :file { return false }
-  file = io.open(path)
-  start = file.read_exact(0, min(index_file.count_end, file.size())) else return true
-  not index_file.begins_index(start) or holds_text(file)
-}
-
-const piece_size = 1 << 16
-
-// An index shows that it isn't text in its first piece.
-fn holds_text(file: io.File) -> Bool {
-  claim never uses files except [files.read]
-  claim every contents: List<u8> {
-    if succeeds and io.holds(file.name, contents) { result == is_text(contents) }
-  }
-
-  size = file.size()
-  var at = 0
-  while at < size {
-    invariant every contents: List<u8> {
-      if io.holds(file.name, contents) { at == 0 or is_text(contents[..at]) }
-    }
-
-    piece = file.read_exact(at, min(size - at, piece_size)) else return true
-    if piece.any(byte => byte is 0..=8 | 11 | 12 | 14..=31 | 127) { return false }
-    at += piece.size
-  }
-
-  size > 0
-}
-
 // Nothing else changes a file.
-claim never uses files except [files.read, save_index]
+claim never uses files except [files.read, out_file.save_index]
 
 fn list_current(file: cli.File, take dates: List<Date>, options: Current, minimums: Minimums) {
   if dates.is_empty() and options.dates_files.is_empty() {

@@ -20,6 +20,8 @@ pub const other_sample = header + "Bob,2024-01-01,0,3,yes\n"
 pub const status_header = "pilot,current,landings,night_landings,last_check,check_expiry\n"
 pub const lapses_header = "pilot,from,to,days,lacking,days_flown,last_current\n"
 
+pub const kept_out = "--out isn't an index, so it won't be replaced"
+
 // Runs the scene on a machine that has the two samples, as the files log and other.
 pub fn with_tool(scene: fn()) {
   scenarios.run(
