@@ -46,9 +46,9 @@ fn read_in_sections(source: Source, size: Size, count: Size) -> List<Section>? {
 
   // If a section ends with a whole row, the guess was right for the next one.
   var sections = List<Section>()
-  for outcome in take outcomes {
-    match take outcome {
-      :read(section) => sections.push(section)
+  for (section, ending) in take outcomes {
+    match ending {
+      :read => sections.push(section)
       :unfinished if count > 1 => return read_in_sections(source, size, 1)
       :unfinished | :refused => return none
     }
@@ -73,18 +73,20 @@ fn read_header(start: [u8], size: Size) -> (Columns, Size)? {
 
 const line_endings = ascii_set("\r\n")
 
-type Outcome = read(Section) | unfinished | refused
-
-fn read_section(source: Source, columns: Columns, from: Size, to: Size, is_last: Bool) -> Outcome {
-  var reader = rows.Reader.new(columns, max(to - from, 0))
-  match read_rows(source, edit reader, from, to, is_last) {
-    :read => :read(reader.into_section())
-    :unfinished => :unfinished
-    :refused => :refused
-  }
-}
-
+// How the reading of some rows ended. It's unfinished if a row ran past its piece or its section.
 type Ending = read | unfinished | refused
+
+fn read_section(
+  source: Source,
+  columns: Columns,
+  from: Size,
+  to: Size,
+  is_last: Bool,
+) -> (Section, Ending) {
+  var reader = rows.Reader.new(columns, max(to - from, 0))
+  ending = read_rows(source, edit reader, from, to, is_last)
+  (reader.into_section(), ending)
+}
 
 fn read_rows(
   source: Source,
