@@ -45,7 +45,24 @@ pub fn Reader.room(self) -> edit [u8] { @text.value[start..max_piece_size - 1] }
 pub fn Reader.read_piece(edit self, size: Size, is_last: Bool) -> Size {
   require 0 < size < max_piece_size - start
 
-  filled = start + size
+  lines_end = @end_last_line(start + size, is_last)
+  piece = @find_cells(lines_end)
+
+  // Each line ended where its last cell should, so an LF that's left over ended a short one.
+  earlier = @section.entry_count
+  (lines, high_bytes) = @read_lines(piece.cell_count, piece.found.line_ends)
+  if lines != piece.found.line_ends { fail Refused {} }
+  if @joins_flights(piece, @section.entry_count - earlier) { fail Refused {} }
+  if not @is_utf8(piece, high_bytes) { fail Refused {} }
+
+  used = min(piece.rows_end - start, size)
+  @reserve_room(used)
+  used
+}
+
+// Pads the text after its last whole line, and returns where that ends. A logbook's last line is
+// given an LF if it has none.
+fn Reader.end_last_line(edit self, filled: Size, is_last: Bool) -> Size {
   var end = 1 + (@text.value[..filled].find_last('\n') else start - 1)
   if is_last and end < filled {
     // The LF that the last row lacks mustn't excuse a CR.
@@ -55,38 +72,40 @@ pub fn Reader.read_piece(edit self, size: Size, is_last: Bool) -> Size {
   }
 
   @text.value[end..end + padding].fill(0)
-  found = separators.find(@text.value, end, edit @offsets.value) else fail Refused {}
+  end
+}
+
+// What was found in a piece's lines, how many cells its whole rows have, and where those end.
+data Piece { found: separators.Found, cell_count: Size, rows_end: Size }
+
+fn Reader.find_cells(edit self, lines_end: Size) -> Piece {
+  found = separators.find(@text.value, lines_end, edit @offsets.value) else fail Refused {}
 
   // The piece may end in the middle of a quoted cell, and then that row waits for the next piece.
-  var count = found.separators
-  while @text.value[@offsets.value[count]] != '\n' { count -= 1 }
-  rows_end = Int(@offsets.value[count]) + 1
+  var cell_count = found.separators
+  while @text.value[@offsets.value[cell_count]] != '\n' { cell_count -= 1 }
+  Piece { found, cell_count, rows_end: Int(@offsets.value[cell_count]) + 1 }
+}
 
-  // Each line ended where its last cell should, so an LF that's left over ended a short one.
-  earlier = @section.entry_count
-  (lines, high_bytes) = @read_lines(count, found.line_ends)
-  if lines != found.line_ends { fail Refused {} }
-
+fn Reader.joins_flights(self, piece: Piece, flight_count: Int) -> Bool {
   // Every flight has a date, and a row that joins flights has a second one and a quoted LF.
-  if found.has_quoted_lf
-      and count_dates(@text.value, rows_end) > @section.entry_count - earlier
-      and has_joined_row(@text.value, @offsets.value[..=count], @columns) {
-    fail Refused {}
-  }
+  piece.found.has_quoted_lf
+    and count_dates(@text.value, piece.rows_end) > flight_count
+    and has_joined_row(@text.value, @offsets.value[..=piece.cell_count], @columns)
+}
 
+fn Reader.is_utf8(self, piece: Piece, high_bytes_in_names: Int) -> Bool {
   // Names are known to be UTF-8, so the piece is too if they account for all that isn't ASCII.
-  if high_bytes != found.high_bytes and @text.value[start..rows_end].utf8() is none {
-    fail Refused {}
-  }
+  high_bytes_in_names == piece.found.high_bytes
+    or @text.value[start..piece.rows_end].utf8() is not none
+}
 
-  used = min(rows_end, filled) - start
-
+// Makes room for all of the section's flights, going by the bytes that its first rows took.
+fn Reader.reserve_room(edit self, used: Int) {
   // Too little room costs a copy, and too much is rounded up to huge pages.
   if used > 0 and @expected_size.take() is some(expected) {
     @section.reserve(@section.entry_count * (expected / used) * 9 / 8)
   }
-
-  used
 }
 
 // Returns the number of lines, and a lower bound on how many bytes of their names aren't ASCII.
