@@ -4,7 +4,7 @@ import csv
 import time { Date }
 import unicode
 import ./currency { Day }
-import ./text_file { NotUtf8 }
+import ./plain_rows { PlainRows }
 
 // `landings` includes the night landings.
 pub data Entry { day: Day, landings: u32, night_landings: u32, is_check: Bool }
@@ -44,77 +44,73 @@ pub data Columns {
 
 // Returns the pilots in order of name.
 pub fn parse(contents: [u8]) -> List<Pilot> {
-  (text, not_utf8) = text_file.decode(contents)
-  var rows = csv.reader(text, ',')
-  columns = read_columns(edit rows, not_utf8)
-  joined = find_joined(text, columns)
-  if joined == rows.line { fail Invalid.bad_row(rows.line, :joined_flights) }
-
-  var names_by_spelling = Map<Text, Text?>(), entries_by_name = Map<Text, List<Entry>>()
-  while next_row(edit rows, not_utf8) {
-    if rows.row.all(cell => unicode.trim(cell).is_empty()) { continue }
-    if joined == rows.line { fail Invalid.bad_row(rows.line, :joined_flights) }
-    if rows.row.size != columns.count {
-      fail csv.ParseError { line: rows.line, kind: :wrong_cell_count }
-    }
-
-    spelling = unicode.trim(rows.row[columns.pilot])
-    name = names_by_spelling.get_or_insert_by(spelling, () => parse_name(spelling))
-      else fail Invalid.bad_row(rows.line, :bad_pilot)
-
-    entry = parse_entry(columns, column => unicode.trim(rows.row[column]).bytes) catch problem {
-      fail Invalid.bad_row(rows.line, problem)
-    }
-
-    entries_by_name.get_or_insert(name, []).push(entry)
-  }
+  var rows = PlainRows.of(contents)
+  columns = read_header(edit rows)
 
   var pilots = List<Pilot>()
-  for name, entries in take entries_by_name { pilots.push(Pilot { name, entries }) }
+  var numbers_by_name = Map<Text, Size>(), numbers_by_spelling = Map<Text, Size?>()
+  while rows.next() {
+    if rows.cells().all(cell => unicode.trim(cell).is_empty()) { continue }
+    refuse_joined_flights(rows, columns)
+    if rows.cells().size != columns.count {
+      fail csv.ParseError { line: rows.line(), kind: :wrong_cell_count }
+    }
+
+    spelling = unicode.trim(rows.cells()[columns.pilot])
+    number = numbers_by_spelling.get_or_insert_by(spelling, () => {
+      number_of(try parse_name(spelling), edit numbers_by_name, edit pilots)
+    }) else fail Invalid.bad_row(rows.line(), :bad_pilot)
+
+    entry = parse_entry(columns, column => unicode.trim(rows.cells()[column]).bytes) catch problem {
+      fail Invalid.bad_row(rows.line(), problem)
+    }
+
+    pilots[number].entries.push(entry)
+  }
+
   pilots.sort_by(pilot => pilot.name[..])
   pilots
 }
 
-pub fn parse_header(text: Str) -> Columns {
-  var rows = csv.reader(text, ',')
-  columns = read_columns(edit rows, none)
-  if find_joined(text, columns) == rows.line { fail Invalid.bad_row(rows.line, :joined_flights) }
+// Returns a pilot's position in the list, and first adds them if they're new.
+fn number_of(name: Str, edit numbers: Map<Text, Size>, edit pilots: List<Pilot>) -> Size {
+  numbers.get_or_insert_by(name, () => {
+    pilots.push(Pilot { name, entries: [] })
+    pilots.size - 1
+  })
+}
+
+pub fn parse_header(contents: [u8]) -> Columns {
+  var rows = PlainRows.of(contents)
+  read_header(edit rows)
+}
+
+// Columns that are ignored may have the same name, which csv.named_reader wouldn't allow.
+fn read_header(edit rows: PlainRows) -> Columns {
+  if not rows.next() { fail Invalid.missing_column("pilot") }
+  names = rows.cells().map(name => unicode.trim(name).lower_ascii())
+  columns = Columns {
+    pilot: find_column(names, "pilot", rows.line()),
+    date: find_column(names, "date", rows.line()),
+    day_landings: find_column(names, "day_landings", rows.line()),
+    night_landings: find_column(names, "night_landings", rows.line()),
+    check: find_column(names, "instrument_check", rows.line()),
+    count: names.size,
+  }
+
+  refuse_joined_flights(rows, columns)
   columns
 }
 
-// The text stops before a line that isn't UTF-8, so that's the fault of a row that doesn't end.
-fn next_row(edit rows: csv.Reader, not_utf8: NotUtf8?) -> Bool {
-  fault = not_utf8 else return rows.next()
-  has_row = rows.next() catch csv.ParseError { kind: :unclosed_quote, .. } { false }
-  if not has_row { fail fault }
-  true
+fn find_column(names: [Text], name: Str, line: Size) -> Size {
+  at = names.find_where(each_name => each_name == name) else fail Invalid.missing_column(name)
+  if names[at + 1..].has(name) { fail csv.ParseError { line, kind: :duplicate_column } }
+  at
 }
 
-// Returns the line on which the first row begins that joins flights. It goes by the text as it was
-// typed, since a csv.Reader only gives the cells, and agrees with one up to any row that isn't CSV.
-fn find_joined(text: Str, columns: Columns) -> Size? {
-  typed = text.trim_prefix("\u{feff}").bytes
-  var at = 0
-  while typed[at..].find('"') is some(gap) {
-    from = at + 1 + (typed[at..at + gap].find_last('\n') else -1)
-    at = row_end(typed, at + gap)
-    if joins_flights(typed[from..at], columns) {
-      return 1 + typed[..from].count(byte => byte == '\n')
-    }
-  }
-
-  none
-}
-
-// Returns the offset after the next LF that isn't in quotes, or else the size.
-pub fn row_end(text: [u8], from: Size) -> Size {
-  var in_quotes = false
-  for at in from..text.size {
-    if text[at] == '"' { in_quotes = not in_quotes }
-    if text[at] == '\n' and not in_quotes { return at + 1 }
-  }
-
-  text.size
+fn refuse_joined_flights(rows: PlainRows, columns: Columns) {
+  row = rows.typed_lines else return
+  if joins_flights(row, columns) { fail Invalid.bad_row(rows.line(), :joined_flights) }
 }
 
 // Whether two or more of a row's lines look like flights, as when ditto marks are read as quotes.
@@ -168,26 +164,6 @@ pub fn is_name(text: Str) -> Bool {
   claim never panics
 
   not text.is_empty() and not text.chars.any(c => c.is_unsafe_to_print())
-}
-
-// Columns that are ignored may have the same name, which csv.named_reader wouldn't allow.
-fn read_columns(edit rows: csv.Reader, not_utf8: NotUtf8?) -> Columns {
-  if not next_row(edit rows, not_utf8) { fail Invalid.missing_column("pilot") }
-  names = rows.row.map(name => unicode.trim(name).lower_ascii())
-  Columns {
-    pilot: find_column(names, "pilot", rows.line),
-    date: find_column(names, "date", rows.line),
-    day_landings: find_column(names, "day_landings", rows.line),
-    night_landings: find_column(names, "night_landings", rows.line),
-    check: find_column(names, "instrument_check", rows.line),
-    count: names.size,
-  }
-}
-
-fn find_column(names: [Text], name: Str, line: Size) -> Size {
-  at = names.find_where(each_name => each_name == name) else fail Invalid.missing_column(name)
-  if names[at + 1..].has(name) { fail csv.ParseError { line, kind: :duplicate_column } }
-  at
 }
 
 // `cell` returns the row's cell in a column, trimmed.

@@ -4,6 +4,7 @@ import cores
 import io
 import ./flights { Section }
 import ./logbook { Columns }
+import ./plain_rows
 import ./rows
 import ./separators { max_piece_size }
 
@@ -65,13 +66,10 @@ fn read_start(source: Source, size: Size) -> List<u8> {
 
 // Returns the columns and where the rows begin.
 fn read_header(start: [u8], size: Size) -> (Columns, Size)? {
-  after_mark = start.size - (start.strip_prefix("\u{feff}") else start).size
-  end = logbook.row_end(start, start.skip(after_mark, line_endings))
+  end = plain_rows.first_row_end(start)
   if end == start.size and end < size { return none }
-  (logbook.parse_header(try start[..end].utf8()) catch _ { return none }, end)
+  (logbook.parse_header(start[..end]) catch _ { return none }, end)
 }
-
-const line_endings = ascii_set("\r\n")
 
 // How the reading of some rows ended. It's unfinished if a row ran past its piece or its section.
 type Ending = read | unfinished | refused
