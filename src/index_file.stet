@@ -1,10 +1,11 @@
-// An index as a file: a head, and then parts of a few pilots each, which cores can write and read
-// by themselves.
+// An index as a file, in today's layout, which is version 3. earlier_indexes.stet has all that's
+// particular to versions 1 and 2.
 //
-// The head has a signature, the number of parts, each one's size and CRC-32C, and its own CRC-32C.
+// The file is a head, and then parts of a few pilots each, which cores can write and read by
+// themselves. The head has a preamble, each part's size and CRC-32C, and its own CRC-32C.
 // A part has its pilots' packed columns, a Directory in Stet's binary format, and where it starts.
 // Neither has a total. Reading adds those up again, so no file can give a history the wrong shape.
-part proofs/index_file
+part earlier_indexes, proofs/index_file
 
 import bytes { Bytes }
 import crc
@@ -20,8 +21,8 @@ import ./tally { Logged, is_same_logbook }
 
 const signature = "currency index 3\n"
 const pilots_in_part = 16
-pub const count_end = signature.size + 8
-const listing_size = 12
+pub const preamble_size = signature.size + 8  // the signature and the number of parts
+const part_summary_size = 12                  // a part's size and checksum
 const checksum_size = 4
 
 data Directory { pilots: List<Listing> }
@@ -41,30 +42,9 @@ data SavedPilot { name: Text, days: List<SavedDay> }
 data SavedDay { gap: i32, landings: u32, night_landings: u32, is_check: Bool }
 
 Directory is Bytes { is_saved = true }
+
+// The format knows a field by its name, and files were saved while this one was `landed_size`.
 Listing is Bytes { flown_size as "landed_size" }
-
-// The second version has today's layout, but left out flights with no landings.
-const second_signature = "currency index 2\n"
-
-// The first version's file is its signature, a SavedIndex and a CRC-32 of both.
-const first_signature = "currency index\n"
-
-data SavedIndex { pilots: List<SavedPilot> }
-
-SavedIndex is Bytes { is_saved = true }
-
-// Whether a file is an index of any version, though it may be damaged, cut short or empty. Its
-// first `count_end` bytes are enough to tell.
-pub fn begins_index(file: [u8]) -> Bool {
-  has_parts(file)
-    or file.starts_with(first_signature)
-    or signature.bytes.starts_with(file)
-    or second_signature.bytes.starts_with(file)
-}
-
-inline fn has_parts(start: [u8]) -> Bool {
-  start.starts_with(signature) or start.starts_with(second_signature)
-}
 
 pub type Unreadable = not_an_index | damaged
 
@@ -88,10 +68,6 @@ pub data Part { bytes: List<u8>, checksum: u32 }
 // An index file's contents. One that's outdated is from an earlier version, and may leave out some
 // days that were flown.
 pub data Index { parts: List<Part>, is_outdated: Bool = false }
-
-inline fn Index.signature(self) -> Str {
-  if @is_outdated { second_signature } else { signature }
-}
 
 pub fn Index.of(logbook: Flights) -> Index {
   claim fails == has_too_many(logbook, logbook.pilots)
@@ -217,7 +193,7 @@ fn Index.head(self) -> List<u8> {
   var head = copy @signature().bytes
   head.put_le_i64(@parts.size)
   for at, part in @parts {
-    invariant head.size == count_end + 12 * at and @begins(head)
+    invariant head.size == preamble_size + 12 * at and @begins(head)
     invariant every done in 0..at { is_listed_in(head, done, @parts[done]) }
 
     head.put_le_i64(part.bytes.size)
@@ -251,26 +227,26 @@ pub data Extent { at: Size, size: Size, checksum: u32 }
 // What a file's head says.
 pub data Head { extents: List<Extent>, is_outdated: Bool }
 
-// Returns the size of a file's head, from as much of its first `count_end` bytes as it has.
+// Returns the size of a file's head, from as much of its first `preamble_size` bytes as it has.
 pub fn head_size(start: [u8], file_size: Size) -> Size {
-  claim if succeeds { count_end + checksum_size <= result <= file_size }
+  claim if succeeds { preamble_size + checksum_size <= result <= file_size }
   claim every index: Index {
     every file: List<u8> {
-      if index.is_in(file) and start == file[..count_end] and file_size == file.size {
+      if index.is_in(file) and start == file[..preamble_size] and file_size == file.size {
         succeeds and result == index.position(0)
       }
     }
   }
 
-  if not has_parts(start) { fail Unreadable.not_an_index }
+  if not has_todays_layout(start) { fail Unreadable.not_an_index }
   count = start.le_i64(signature.size) else fail Unreadable.damaged
-  room = file_size - count_end - checksum_size
-  if room < 0 or not (0 <= count <= room / listing_size) { fail Unreadable.damaged }
-  count_end + count * listing_size + checksum_size
+  room = file_size - preamble_size - checksum_size
+  if room < 0 or not (0 <= count <= room / part_summary_size) { fail Unreadable.damaged }
+  preamble_size + count * part_summary_size + checksum_size
 }
 
 pub fn Head.parse(head: [u8], file_size: Size) -> Head {
-  require count_end + checksum_size <= head.size <= file_size
+  require preamble_size + checksum_size <= head.size <= file_size
   claim every index: Index {
     if index.has_head(head) and file_size == index.position(index.parts.size) {
       succeeds and index.has_extents(result.extents) and result.is_outdated == index.is_outdated
@@ -286,7 +262,7 @@ pub fn Head.parse(head: [u8], file_size: Size) -> Head {
   if head.load_le32(end) != crc.crc32c(0, head[..end]) { fail Unreadable.damaged }
 
   var extents = List<Extent>(), at: Size = head.size
-  for number in 0..(end - count_end) / listing_size {
+  for number in 0..(end - preamble_size) / part_summary_size {
     invariant extents.size == number and at <= file_size and fill(extents, head.size, at)
     invariant every index: Index {
       if index.has_head(head) {
@@ -295,11 +271,11 @@ pub fn Head.parse(head: [u8], file_size: Size) -> Head {
       }
     }
 
-    listing = count_end + number * listing_size
-    size = head.load_le64(listing)
+    summary = preamble_size + number * part_summary_size
+    size = head.load_le64(summary)
 
     if size > u64(file_size - at) { fail Unreadable.damaged }
-    extents.push(Extent { at, size: Int(size), checksum: head.load_le32(listing + 8) })
+    extents.push(Extent { at, size: Int(size), checksum: head.load_le32(summary + 8) })
     at += Int(size)
   }
 
@@ -313,9 +289,8 @@ pub fn Index.parse(file: [u8]) -> Index {
     if index.is_in(file) { succeeds and result == index }
   }
 
-  prove if has_parts(file) { file[14] == ' ' }
-  if file.starts_with(first_signature) { return upgrade(file) }
-  head = Head.parse(file[..head_size(file.first_items(count_end), file.size)], file.size)
+  if is_first_version(file) { return upgrade_first_version(file) }
+  head = Head.parse(file[..head_size(file.first_items(preamble_size), file.size)], file.size)
   Index {
     parts: head.extents.map(extent => Part {
       bytes: copy file[extent.at..extent.at + extent.size],
@@ -323,23 +298,6 @@ pub fn Index.parse(file: [u8]) -> Index {
     }),
     is_outdated: head.is_outdated,
   }
-}
-
-fn upgrade(file: [u8]) -> Index {
-  end = file.size - checksum_size
-  if end < first_signature.size or file.le32(end) != crc.crc32(0, file[..end]) {
-    fail Unreadable.damaged
-  }
-
-  saved = bytes.try_decode<SavedIndex>(file[first_signature.size..end]) else fail Unreadable.damaged
-  groups = saved.pilots.chunks(pilots_in_part).list()
-  Index { parts: parallel.map(groups, group => upgrade_part(group)), is_outdated: true }
-}
-
-fn upgrade_part(saved: [SavedPilot]) -> Part {
-  pilots = saved.map(pilot => logbook.Pilot { name: pilot.name, entries: load_entries(pilot) })
-  packed = Flights.of(pilots)
-  encode_part(packed, packed.pilots) catch _ { fail Unreadable.damaged }
 }
 
 // Returns the pilots in order of name.
@@ -412,9 +370,12 @@ fn decode_pilot(listing: Listing, own: [u8]) -> fleet.Pilot {
     }
   }
 
+  // Names are printed, so a forged file mustn't have one that a logbook couldn't.
+  if not logbook.is_name(listing.pilot.name) { fail Unreadable.damaged }
+
   columns = listing.columns(own)
   packed = PackedHistory.of(columns) else fail Unreadable.damaged
-  loose = load_entries(listing.pilot)
+  loose = load_days(listing.pilot.days)
   prove every logged: Logged {
     if is_listed(listing, own, logged) {
       is_same_logbook(columns.entries() + loose, logged.entries)
@@ -440,22 +401,16 @@ inline fn Listing.columns(self, own: [u8]) -> Columns {
   }
 }
 
-fn load_entries(saved: SavedPilot) -> List<Entry> {
+fn load_days(days: [SavedDay]) -> List<Entry> {
   claim every written: List<Entry> {
-    if are_saved(saved.days, written) {
-      if succeeds { result == written } else { not logbook.is_name(saved.name) }
-    }
+    if are_saved(days, written) { succeeds and result == written }
   }
 
-  if not logbook.is_name(saved.name) { fail Unreadable.damaged }
-
   var entries = List<Entry>(), day: Day = 0
-  entries.reserve(saved.days.size)
-  for at, saved_day in saved.days {
+  entries.reserve(days.size)
+  for at, saved_day in days {
     invariant every written: List<Entry> {
-      if are_saved(saved.days, written) {
-        entries == written[..at] and day == day_before(written, at)
-      }
+      if are_saved(days, written) { entries == written[..at] and day == day_before(written, at) }
     }
 
     SavedDay { gap, landings, night_landings, is_check } = saved_day

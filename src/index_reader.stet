@@ -174,7 +174,7 @@ fn read_head(file: io.File) -> Head? {
 
   if file.stat().kind is not :file { return none }
   file_size = file.size()
-  start = file.read_exact(0, min(index_file.count_end, file_size)) else return none
+  start = file.read_exact(0, min(index_file.preamble_size, file_size)) else return none
   size = index_file.head_size(start, file_size) catch e {
     if e is :damaged { fail e }
     return none

@@ -41,7 +41,7 @@ pub fn save_index(index: [u8], out: Path, sources: [cli.File]) {
 inline fn holds_other_data(path: Path) -> Bool {
   if io.stat(path)?.kind != :file { return false }
   file = io.open(path)
-  start = file.read_exact(0, min(index_file.count_end, file.size())) else return true
+  start = file.read_exact(0, min(index_file.preamble_size, file.size())) else return true
   not index_file.begins_index(start) or holds_text(file)
 }
 

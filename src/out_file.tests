@@ -62,7 +62,7 @@ test "build replaces an index, even one that's old, damaged or cut short" with s
       "index",
       each(
         index[..0],
-        index[..index_file.count_end],
+        index[..index_file.preamble_size],
         index[..index.size - 1],
         concat([index, "more"])[..],
         "currency index\n\u{1}of the first version".bytes,

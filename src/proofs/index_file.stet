@@ -10,9 +10,12 @@ pub spec fn Index.is_in(self, file: [u8]) -> Bool {
 
 // Where a part begins in the file.
 pub spec fn Index.position(self, at: Int) -> Int {
-  claim result >= count_end + 12 * @parts.size + 4
+  claim result >= preamble_size + 12 * @parts.size + 4
 
-  count_end + 12 * @parts.size + 4 + @parts[..at.clamp(0, @parts.size)].sum(part => part.bytes.size)
+  preamble_size
+    + 12 * @parts.size
+    + 4
+    + @parts[..at.clamp(0, @parts.size)].sum(part => part.bytes.size)
 }
 
 pub spec fn Index.has_part(self, file: [u8], at: Int) -> Bool {
@@ -30,16 +33,16 @@ pub spec fn Index.has_head(self, head: [u8]) -> Bool {
 }
 
 spec fn Index.begins(self, head: [u8]) -> Bool {
-  head.size >= count_end
+  head.size >= preamble_size
     and head[..signature.size] == @signature()
     and head.load_le64(signature.size) == @parts.size
 }
 
 spec fn is_listed_in(head: [u8], at: Int, part: Part) -> Bool {
   0 <= at
-    and count_end + 12 * at + 12 <= head.size
-    and head.load_le64(count_end + 12 * at) == part.bytes.size
-    and head.load_le32(count_end + 12 * at + 8) == part.checksum
+    and preamble_size + 12 * at + 12 <= head.size
+    and head.load_le64(preamble_size + 12 * at) == part.bytes.size
+    and head.load_le32(preamble_size + 12 * at + 8) == part.checksum
 }
 
 pub spec fn is_checked(head: [u8]) -> Bool {
