@@ -95,7 +95,7 @@ test "a timed round catches a missing flight too" {
 
 test "in a fleet that's shared among cores, a flight that any one pilot is missing is caught" {
   entry = logbook.Entry { day: 1, landings: 1, night_landings: 0, is_check: false }
-  var pilots = List.filled_by(2 * pilots_for_core + 1, number => logbook.Pilot {
+  var pilots = List.filled_by(2 * pilots_for_core + 1, number => logbook.PilotEntries {
     name: "pilot {number.zero_pad(3)}",
     entries: List.filled(1 + number % 3, entry),
   })

@@ -42,7 +42,8 @@ fn upgrade_first_version(file: [u8]) -> Index {
 }
 
 fn upgrade_part(saved: [SavedPilot]) -> Part {
-  pilots = saved.map(pilot => logbook.Pilot { name: pilot.name, entries: load_days(pilot.days) })
+  pilots =
+    saved.map(pilot => logbook.PilotEntries { name: pilot.name, entries: load_days(pilot.days) })
   packed = Flights.of(pilots)
   encode_part(packed, packed.pilots) catch _ { fail Unreadable.damaged }
 }

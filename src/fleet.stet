@@ -7,7 +7,8 @@ import ./packed_history { PackedHistory }
 import ./scan { is_standing, landings_in, night_landings_in }
 import ./tally { Logged, is_same_logbook }
 
-// Each flight's landings are in one of the two histories, and nearly all are in the packed one.
+// A pilot as the index knows them. Each flight's landings are in one of the two histories, and
+// nearly all are in the packed one.
 pub type Pilot {
   pub readonly name: Text,
   pub readonly packed: PackedHistory,

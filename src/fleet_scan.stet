@@ -78,8 +78,13 @@ simd fn scan_section(section: Section, window: Window) -> List<Standing> {
     }
 
     if has_any(days, first, last - first) {
-      (landings, night_landings) =
-        add_up(days, section.counts.chunk(at, block_size), first, last, proof_only(window))
+      (landings, night_landings) = landings_in_block(
+        days,
+        section.counts.chunk(at, block_size),
+        first,
+        last,
+        proof_only(window),
+      )
       edit standing = found[section.owners[at]]
       standing.landings += landings
       standing.night_landings += night_landings
@@ -113,7 +118,7 @@ inline fn has_any(days: [u16], first: u16, reach: u16) -> Bool {
   masks.bitmask_x64(k => days[k] -% first <= reach) != 0
 }
 
-inline fn add_up(
+inline fn landings_in_block(
   days: [u16],
   counts: [Counts],
   first: u16,

@@ -285,17 +285,18 @@ fn add_block(
 // Where one of a pilot's shares is.
 pub data Place { section: Size, share: Size }
 
-pub data Pilot { name: Text, places: List<Place> }
+// Where all of a pilot's shares are.
+pub data PilotPlaces { name: Text, places: List<Place> }
 
 // The pilots are in order of name. The sections may come from several logbooks.
-pub data Flights { pilots: List<Pilot>, sections: List<Section> }
+pub data Flights { pilots: List<PilotPlaces>, sections: List<Section> }
 
 // The entries that were added for a pilot, in the sections' order.
-pub spec fn Flights.entries(self, pilot: Pilot) -> List<Entry> {
+pub spec fn Flights.entries(self, pilot: PilotPlaces) -> List<Entry> {
   entries_at(@sections, pilot.places)
 }
 
-pub spec fn Flights.logged(self, pilots: [Pilot]) -> List<Logged> {
+pub spec fn Flights.logged(self, pilots: [PilotPlaces]) -> List<Logged> {
   pilots.map(pilot => Logged { name: pilot.name, entries: @entries(pilot) })
 }
 
@@ -368,13 +369,13 @@ pub fn Flights.join(take sections: List<Section>) -> Flights {
     }
   }
 
-  var pilots = List<Pilot>()
-  for name, places in take places_by_name { pilots.push(Pilot { name, places }) }
+  var pilots = List<PilotPlaces>()
+  for name, places in take places_by_name { pilots.push(PilotPlaces { name, places }) }
   pilots.sort_by(pilot => pilot.name[..])
   Flights { pilots, sections }
 }
 
-pub fn Section.of(pilots: [logbook.Pilot]) -> Section {
+pub fn Section.of(pilots: [logbook.PilotEntries]) -> Section {
   claim result.shares.size == pilots.size
   claim every at, pilot in pilots {
     result.shares[at].name == pilot.name and result.entries(at) == pilot.entries
@@ -399,14 +400,14 @@ pub fn Section.of(pilots: [logbook.Pilot]) -> Section {
 }
 
 // The pilots stay as they're given.
-pub fn Flights.of(pilots: [logbook.Pilot]) -> Flights {
+pub fn Flights.of(pilots: [logbook.PilotEntries]) -> Flights {
   claim result.pilots.size == pilots.size
   claim every at, pilot in result.pilots {
     pilot.name == pilots[at].name and result.entries(pilot) == pilots[at].entries
   }
 
   Flights {
-    pilots: List.filled_by(pilots.size, share => Pilot {
+    pilots: List.filled_by(pilots.size, share => PilotPlaces {
       name: pilots[share].name,
       places: [Place { section: 0, share }],
     }),

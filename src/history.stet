@@ -7,17 +7,18 @@ import ./scan { is_last_check, is_standing, landings_in, night_landings_in }
 import ./tally { Kind, has_check_on, has_flight_on, is_same_logbook, tally }
 
 // What the logbook adds up to by the end of a day.
-data Totals { landings: u32 = 0, night_landings: u32 = 0, last_check: Day? = none }
+data RunningTotals { landings: u32 = 0, night_landings: u32 = 0, last_check: Day? = none }
 
 // `totals[n]` covers the first n days that were flown. `entries` is the logbook that it stands for.
 pub type History {
   flown: DaySet,
-  totals: List<Totals>,
+  totals: List<RunningTotals>,
   pub readonly entries: ProofOnly<List<Entry>>,
 }
   claim adds_up(@entries, @flown.days, @totals) and lists_days(@entries, @flown.days)
 
-pub data TooManyLandings {}
+// A running total doesn't fit in a u32.
+pub data TotalOverflow {}
 
 // The entries may be in any order.
 pub fn History.of(entries: [Entry]) -> History {
@@ -26,11 +27,11 @@ pub fn History.of(entries: [Entry]) -> History {
 
   var by_day = copy entries
   by_day.sort_by_int(entry => entry.day)
-  (days, totals) = add_up(by_day)
+  (days, totals) = running_totals(by_day)
   History { flown: DaySet.of(days), totals, entries: proof_only(entries) }
 }
 
-fn add_up(by_day: [Entry]) -> (List<Day>, List<Totals>) {
+fn running_totals(by_day: [Entry]) -> (List<Day>, List<RunningTotals>) {
   proved require by_day.sorted((a, b) => a.day < b.day)
   claim if succeeds {
     is_ascending(result.0) and adds_up(by_day, result.0, result.1) and lists_days(by_day, result.0)
@@ -38,7 +39,7 @@ fn add_up(by_day: [Entry]) -> (List<Day>, List<Totals>) {
 
   claim fails == has_too_many_landings(by_day)
 
-  var days = List<Day>(), totals: List<Totals> = [Totals {}]
+  var days = List<Day>(), totals: List<RunningTotals> = [RunningTotals {}]
   days.reserve(by_day.size)
   totals.reserve(by_day.size)
   for at, entry in by_day {
@@ -65,10 +66,10 @@ fn add_up(by_day: [Entry]) -> (List<Day>, List<Totals>) {
   (days, totals)
 }
 
-fn Totals.plus(self, entry: Entry) -> Totals {
-  Totals {
-    landings: @landings.checked_add(entry.landings) else fail TooManyLandings {},
-    night_landings: @night_landings.checked_add(entry.night_landings) else fail TooManyLandings {},
+fn RunningTotals.plus(self, entry: Entry) -> RunningTotals {
+  RunningTotals {
+    landings: @landings.checked_add(entry.landings) else fail TotalOverflow {},
+    night_landings: @night_landings.checked_add(entry.night_landings) else fail TotalOverflow {},
     last_check: if entry.is_check { entry.day } else { @last_check },
   }
 }
@@ -158,7 +159,7 @@ fn History.walk(self, window: Window) -> (Int, Int) {
   (landings, night_landings)
 }
 
-inline fn History.totals_through(self, day: Int) -> Totals {
+inline fn History.totals_through(self, day: Int) -> RunningTotals {
   require -1 << 32 <= day <= 1 << 32
   claim never panics
   claim are_totals(@entries, day, result)
@@ -171,7 +172,7 @@ pub spec fn has_too_many_landings(entries: [Entry]) -> Bool {
     or entries.sum(entry => Int(entry.night_landings)) > u32.max_value()
 }
 
-spec fn are_totals(entries: [Entry], day: Int, totals: Totals) -> Bool {
+spec fn are_totals(entries: [Entry], day: Int, totals: RunningTotals) -> Bool {
   totals.landings == landings_in(entries, earliest_day, day)
     and totals.night_landings == night_landings_in(entries, earliest_day, day)
     and is_last_check(entries, day, totals.last_check)
@@ -183,7 +184,7 @@ spec fn lists_days(entries: [Entry], days: [Day]) -> Bool {
 }
 
 // Whether every day, flown or not, has the right totals.
-spec fn adds_up(entries: [Entry], days: [Day], totals: [Totals]) -> Bool {
+spec fn adds_up(entries: [Entry], days: [Day], totals: [RunningTotals]) -> Bool {
   totals.size == days.size + 1 and every day: Int {
     every count in 0..totals.size {
       if is_count_through(days, day, count) { are_totals(entries, day, totals[count]) }

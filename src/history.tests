@@ -46,7 +46,7 @@ test "the ends of the calendar, with flights and without" {
 test "a total that doesn't fit is refused" {
   most = Entry { day: 0, landings: u32.max_value(), night_landings: 0, is_check: false }
   expect_same_as_scan(History.of([most]), [most], 0)
-  expect History.of([most, Entry { ..most, day: 500, landings: 1 }]) fails TooManyLandings {}
+  expect History.of([most, Entry { ..most, day: 500, landings: 1 }]) fails TotalOverflow {}
 }
 
 test "walking a window's days adds up its flights" {

@@ -15,7 +15,7 @@ import ./fleet { stand_for }
 import ./flights { Flights }
 import ./history { has_too_many_landings }
 import ./logbook { Entry }
-import ./packed_history { Columns, PackedHistory }
+import ./packed_history { PackedColumns, PackedHistory }
 import ./packing { Packer }
 import ./tally { Logged, is_same_logbook }
 
@@ -105,7 +105,7 @@ spec fn are_groups<T: Exact>(groups: [[T]], pilots: [T]) -> Bool {
 // A failure is passed back as a value, since a proof can't tell why a parallel loop failed.
 type Outcome = encoded(Part) | refused(TooManyLandings)
 
-fn try_part(logbook: Flights, pilots: [flights.Pilot]) -> Outcome {
+fn try_part(logbook: Flights, pilots: [flights.PilotPlaces]) -> Outcome {
   claim (result is :refused(_)) == has_too_many(logbook, pilots)
   claim if result is :encoded(part) {
     is_part_of(part.bytes, part.checksum, logbook.logged(pilots))
@@ -114,11 +114,11 @@ fn try_part(logbook: Flights, pilots: [flights.Pilot]) -> Outcome {
   :encoded(encode_part(logbook, pilots) catch e { return :refused(e) })
 }
 
-spec fn has_too_many(logbook: Flights, pilots: [flights.Pilot]) -> Bool {
+spec fn has_too_many(logbook: Flights, pilots: [flights.PilotPlaces]) -> Bool {
   any pilot in pilots { has_too_many_landings(logbook.entries(pilot)) }
 }
 
-fn encode_part(logbook: Flights, pilots: [flights.Pilot]) -> Part {
+fn encode_part(logbook: Flights, pilots: [flights.PilotPlaces]) -> Part {
   claim fails == has_too_many(logbook, pilots)
   claim if succeeds {
     is_part_of(result.bytes, result.checksum, logbook.logged(pilots))
@@ -131,7 +131,7 @@ fn encode_part(logbook: Flights, pilots: [flights.Pilot]) -> Part {
       packer.columns().entries() + packer.loose,
       logbook.entries(pilot),
     )
-    Columns { first_word, flown, counts, checks } = packer.columns()
+    PackedColumns { first_word, flown, counts, checks } = packer.columns()
     packed = PackedHistory.of(packer.columns()) else panic("a packer's columns fit together")
     indexed = fleet.Pilot.of(pilot.name, packed, packer.loose)
       else fail TooManyLandings { pilot: pilot.name }
@@ -388,12 +388,12 @@ fn decode_pilot(listing: Listing, own: [u8]) -> fleet.Pilot {
   fleet.Pilot.of(listing.pilot.name, packed, loose) else fail Unreadable.damaged
 }
 
-inline fn Listing.columns(self, own: [u8]) -> Columns {
+inline fn Listing.columns(self, own: [u8]) -> PackedColumns {
   from own
   require own.size == Int(@flown_size) + @counts_size + @checks_size
 
   checks_at = Int(@flown_size) + @counts_size
-  Columns {
+  PackedColumns {
     first_word: @first_word,
     flown: own[..@flown_size],
     counts: own[@flown_size..checks_at],

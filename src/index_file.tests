@@ -105,8 +105,8 @@ test "a pilot whose landings don't fit is named" {
   most = Entry { day: 10_000, landings: u32.max_value() - 60, night_landings: 0, is_check: false }
   one_more = each(most, Entry { ..most, landings: 1 })
   pilots = [
-    logbook.Pilot { name: "Ann", entries: weekly_flights(20) + [most] },
-    logbook.Pilot { name: "Bob", entries: weekly_flights(20) + [most, one_more] },
+    logbook.PilotEntries { name: "Ann", entries: weekly_flights(20) + [most] },
+    logbook.PilotEntries { name: "Bob", entries: weekly_flights(20) + [most, one_more] },
   ]
 
   expect Index.of(Flights.of(pilots)) fails TooManyLandings { pilot: "Bob" }

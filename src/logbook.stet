@@ -10,7 +10,7 @@ import ./plain_rows { PlainRows }
 pub data Entry { day: Day, landings: u32, night_landings: u32, is_check: Bool }
 
 // The entries are in the logbook's order.
-pub data Pilot { name: Text, entries: List<Entry> }
+pub data PilotEntries { name: Text, entries: List<Entry> }
 
 pub table Problem   | message: Str {
   bad_pilot         | "the pilot's name is blank or has a control character"
@@ -43,11 +43,11 @@ pub data Columns {
 } where max(max(pilot, date), max(max(day_landings, night_landings), check)) < count
 
 // Returns the pilots in order of name.
-pub fn parse(contents: [u8]) -> List<Pilot> {
+pub fn parse(contents: [u8]) -> List<PilotEntries> {
   var rows = PlainRows.of(contents)
   columns = read_header(edit rows)
 
-  var pilots = List<Pilot>()
+  var pilots = List<PilotEntries>()
   var numbers_by_name = Map<Text, Size>(), numbers_by_spelling = Map<Text, Size?>()
   while rows.next() {
     if rows.cells().all(cell => unicode.trim(cell).is_empty()) { continue }
@@ -73,9 +73,9 @@ pub fn parse(contents: [u8]) -> List<Pilot> {
 }
 
 // Returns a pilot's position in the list, and first adds them if they're new.
-fn number_of(name: Str, edit numbers: Map<Text, Size>, edit pilots: List<Pilot>) -> Size {
+fn number_of(name: Str, edit numbers: Map<Text, Size>, edit pilots: List<PilotEntries>) -> Size {
   numbers.get_or_insert_by(name, () => {
-    pilots.push(Pilot { name, entries: [] })
+    pilots.push(PilotEntries { name, entries: [] })
     pilots.size - 1
   })
 }

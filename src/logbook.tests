@@ -4,11 +4,11 @@ test "flights are grouped by pilot, and keep their order and their repeats" {
   rows = "Zoe,1970-01-03,1,2,no\nAnn,1969-12-31,0,0,yes\nZoe,1970-01-01,4,,\nZoe,1970-01-01,4,,"
   repeated = Entry { day: 0, landings: 4, night_landings: 0, is_check: false }
   expect parse(header + rows) == [
-    Pilot {
+    PilotEntries {
       name: "Ann",
       entries: [Entry { day: -1, landings: 0, night_landings: 0, is_check: true }],
     },
-    Pilot {
+    PilotEntries {
       name: "Zoe",
       entries: [
         Entry { day: 2, landings: 3, night_landings: 2, is_check: false },
@@ -23,7 +23,7 @@ test "a spreadsheet's export is read by its column names" {
   text = "\u{feff}Date, Aircraft, Instrument_Check, Night_Landings, Day_Landings, Pilot\r\n"
     + "\r\n1970-01-02 ,C172, TRUE , 1 , 2 ,\"Díaz, Eva \"\r\n"
   entry = Entry { day: 1, landings: 3, night_landings: 1, is_check: true }
-  expect parse(text) == [Pilot { name: "Díaz, Eva", entries: [entry] }]
+  expect parse(text) == [PilotEntries { name: "Díaz, Eva", entries: [entry] }]
 }
 
 test "the header has to name every column" {
@@ -41,7 +41,7 @@ test "a blank row isn't skipped before the header" {
 test "columns that are ignored may have the same name" {
   text = "Time,time,{header}09:00,10:30,Ann,1970-01-01,1,0,no\n"
   entry = Entry { day: 0, landings: 1, night_landings: 0, is_check: false }
-  expect parse(text) == [Pilot { name: "Ann", entries: [entry] }]
+  expect parse(text) == [PilotEntries { name: "Ann", entries: [entry] }]
 }
 
 test "a column that's used may not be there twice" {

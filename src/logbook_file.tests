@@ -7,7 +7,7 @@ import ./logbook { Entry }
 import ./samples { header }
 
 // Returns entries that add up as the pilot's do.
-fn stored_entries(stored: Flights, pilot: flights.Pilot) -> List<Entry> {
+fn stored_entries(stored: Flights, pilot: flights.PilotPlaces) -> List<Entry> {
   var entries = List<Entry>()
   for place in pilot.places {
     section = stored.sections[place.section]
@@ -202,7 +202,7 @@ const distinct_names = [
 ]
 
 test "each flight counts once for its pilot, however their name is typed" (rows: u8) {
-  var pilots = distinct_names.map(name => logbook.Pilot { name, entries: [] })
+  var pilots = distinct_names.map(name => logbook.PilotEntries { name, entries: [] })
   var writer = csv.Writer.for_programs(',')
   for day in 0..i32(rows) {
     edit pilot = pilots[Sim.below(pilots.size)]

@@ -326,7 +326,7 @@ test "an index keeps the names that it was built with" with scenarios {
     logbook.Entry { day: 0, landings: 3, night_landings: 3, is_check: true },
   ]
   names: List<Text> = ["Kim  Lee", "Zoe\u{308}", "Zo\u{eb}", "\u{200b}"]
-  index = Index.of(Flights.of(names.map(name => logbook.Pilot { name, entries })))
+  index = Index.of(Flights.of(names.map(name => logbook.PilotEntries { name, entries })))
   roster = names.join(",")
   with_tool(() => {
     write_file("index", index.bytes())

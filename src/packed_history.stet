@@ -19,16 +19,16 @@ const max_words = 1024
 
 // `flown` has the bits, in words of eight bytes from word `first_word` of the packed days.
 // `counts` is padded to a whole group, and `checks` has two bytes for each day with a check.
-pub data Columns { first_word: u16, flown: [u8], counts: [Counts], checks: [u8] }
+pub data PackedColumns { first_word: u16, flown: [u8], counts: [Counts], checks: [u8] }
 
-data Totals { landings: u32 = 0, night_landings: u32 = 0 }
+data LandingTotals { landings: u32 = 0, night_landings: u32 = 0 }
 
 pub type PackedHistory {
   first_day: Day,
   flown: [u8],
   counts: [Counts],
-  days_before: List<u32>,  // for each word, and then for the end
-  totals: List<Totals>,    // before each group of counts, and then for the end
+  days_before: List<u32>,       // for each word, and then for the end
+  totals: List<LandingTotals>,  // before each group of counts, and then for the end
   pub readonly checks: List<Day>,
 }
   claim @flown.size % 8 == 0 and @flown.size <= 8 * max_words
@@ -45,11 +45,11 @@ pub spec fn PackedHistory.entries(self) -> List<Entry> {
   entries_in(@first_day, @flown, @counts, @checks)
 }
 
-pub spec fn Columns.entries(self) -> List<Entry> {
+pub spec fn PackedColumns.entries(self) -> List<Entry> {
   entries_in(flights.first_packed_day + 64 * @first_word, @flown, @counts, check_days(@checks))
 }
 
-pub spec fn Columns.fit_together(self) -> Bool {
+pub spec fn PackedColumns.fit_together(self) -> Bool {
   @flown.size % 8 == 0
     and @first_word + max(@flown.size / 8, 1) <= max_words
     and @counts.size % 64 == 0
@@ -58,11 +58,11 @@ pub spec fn Columns.fit_together(self) -> Bool {
     and every at in 1..@checks.size / 2 { check_days(@checks)[at - 1] <= check_days(@checks)[at] }
 }
 
-pub fn PackedHistory.of(columns: Columns) -> PackedHistory? {
+pub fn PackedHistory.of(columns: PackedColumns) -> PackedHistory? {
   claim (result is not none) == columns.fit_together()
   claim if result is some(history) { history.entries() == columns.entries() }
 
-  Columns { first_word, flown, counts, checks } = columns
+  PackedColumns { first_word, flown, counts, checks } = columns
   if flown.size % 8 != 0 or checks.size % 2 != 0 { return none }
   if first_word + max(flown.size / 8, 1) > max_words { return none }
 
@@ -97,10 +97,11 @@ simd fn count_days(flown: [u8]) -> List<u32> {
   days_before
 }
 
-simd fn add_up_groups(counts: [Counts]) -> List<Totals> {
+simd fn add_up_groups(counts: [Counts]) -> List<LandingTotals> {
   claim are_group_totals(counts, result)
 
-  var totals = List.filled(counts.size / counts_in_group + 1, Totals {}), so_far = Totals {}
+  var totals = List.filled(counts.size / counts_in_group + 1, LandingTotals {})
+  var so_far = LandingTotals {}
   for group in 0..counts.size / counts_in_group {
     invariant totals.size == counts.size / 64 + 1 and so_far.are_of(counts[..64 * group])
 
@@ -116,7 +117,7 @@ const keep_masks: List<u8> =
   List.filled(counts_in_group, u8(0xff)) + List.filled(counts_in_group, u8(0))
 
 // Adds the first `days` of a group.
-inline fn Totals.plus(self, group: [Counts], days: Size) -> Totals {
+inline fn LandingTotals.plus(self, group: [Counts], days: Size) -> LandingTotals {
   require group.size == counts_in_group, days <= counts_in_group
   claim result.landings == @landings + sum_of(group[..days], :any_time)
   claim result.night_landings == @night_landings + sum_of(group[..days], :at_night)
@@ -135,7 +136,10 @@ inline fn Totals.plus(self, group: [Counts], days: Size) -> Totals {
   }
 
   by_night = (both - by_day) / 16
-  Totals { landings: @landings + by_day + by_night, night_landings: @night_landings + by_night }
+  LandingTotals {
+    landings: @landings + by_day + by_night,
+    night_landings: @night_landings + by_night,
+  }
 }
 
 pub fn PackedHistory.standing(self, window: Window) -> Standing {
@@ -219,7 +223,7 @@ pub fn PackedHistory.total(self) -> (Int, Int) {
   (all.landings, all.night_landings)
 }
 
-inline fn PackedHistory.totals_through(self, day: Int) -> Totals {
+inline fn PackedHistory.totals_through(self, day: Int) -> LandingTotals {
   claim result.landings == @sum_through(day, :any_time)
   claim result.night_landings == @sum_through(day, :at_night)
 

@@ -3,12 +3,12 @@ part proofs/packing
 
 import masks
 import ./flights {
-  Counts, Flights, Pilot, block_size, entries_at, first_packed_day, has_packed_check, in_block,
-  in_counts, in_slots,
+  Counts, Flights, PilotPlaces, block_size, entries_at, first_packed_day, has_packed_check,
+  in_block, in_counts, in_slots,
 }
 import ./logbook { Entry }
 import ./packed_history {
-  Columns, check_days, counts_in_group, counts_on, days_in_word, has_flown, rank,
+  PackedColumns, check_days, counts_in_group, counts_on, days_in_word, has_flown, rank,
 }
 import ./tally { Kind, Query, has_check_on, has_flight_on, is_same_logbook, tally }
 
@@ -33,8 +33,8 @@ pub type Packer {
 
 pub fn Packer.new() -> Packer { Packer {} }
 
-pub fn Packer.columns(self) -> Columns {
-  Columns { first_word: @first_word, flown: @flown, counts: @counts, checks: @checks }
+pub fn Packer.columns(self) -> PackedColumns {
+  PackedColumns { first_word: @first_word, flown: @flown, counts: @counts, checks: @checks }
 }
 
 data Block { days: [u16], counts: [Counts] }
@@ -46,7 +46,7 @@ inline fn Block.adds_flight(self, slot: Int) -> Bool {
   (slot == 0) | (@counts[slot] != 0) | (@days[slot] != @days[0])
 }
 
-pub fn Packer.pack(edit self, logbook: Flights, pilot: Pilot) {
+pub fn Packer.pack(edit self, logbook: Flights, pilot: PilotPlaces) {
   // Each flight is in the columns or loose, exactly once.
   claim is_same_logbook(@columns().entries() + @loose, logbook.entries(pilot))
   claim @columns().fit_together()

@@ -92,7 +92,7 @@ fn sweep(group: [Pilot], first: Day, last: Day, minimums: Minimums) -> List<u64>
   claim result.size == last - first + 1
   claim every row, word in result { is_roster(word, group, i32(first + row), minimums) }
 
-  var words = List.filled(last - first + 1, u64(0)), totals = List<Totals>()
+  var words = List.filled(last - first + 1, u64(0)), totals = List<PairedTotals>()
   for at, pilot in group {
     // Each pilot sets their own bit, and leaves the others alone.
     invariant every row, word in words { is_roster(word, group[..at], i32(first + row), minimums) }
@@ -111,7 +111,7 @@ inline fn sweep_pilot(
   minimums: Minimums,
   bit: u64,
   edit words: [u64],
-  edit totals: List<Totals>,
+  edit totals: List<PairedTotals>,
 ) {
   require first <= last, words.size == last - first + 1
   claim every row in 0..words.size {
@@ -135,7 +135,7 @@ inline fn sweep_pilot(
 
   if spans.is_empty() { return }
   (start, end) = (spans[0].0 - landing_days, spans[spans.size - 1].1)
-  add_up(pilot, loose, start, end, edit totals)
+  fill_totals(pilot, loose, start, end, edit totals)
   for at, (from, to) in spans {
     invariant every row in 0..words.size {
       words[row]
@@ -194,7 +194,13 @@ inline fn sorted_checks(pilot: Pilot, loose: [Entry]) -> List<Day> {
 }
 
 // Makes `totals[n]` the pilot's totals for the days from `start` through `start + n`.
-inline fn add_up(pilot: Pilot, loose: [Entry], start: Int, end: Int, edit totals: List<Totals>) {
+inline fn fill_totals(
+  pilot: Pilot,
+  loose: [Entry],
+  start: Int,
+  end: Int,
+  edit totals: List<PairedTotals>,
+) {
   proved require is_same_logbook(loose, pilot.loose.entries) and start <= end
   claim totals.size == end - start + 1
   claim every n in 0..totals.size { totals[n] == totals_in(pilot.entries(), start, start + n) }
@@ -260,28 +266,28 @@ fn checked_spans(checks: [Day], first: Day, last: Day) -> List<(Int, Int)> {
 }
 
 // Landings are in the low half and night landings in the high. No pilot has more than a half holds.
-type Totals = u64
+type PairedTotals = u64
 
-inline fn totals_of(landings: u32, night_landings: u32) -> Totals {
+inline fn totals_of(landings: u32, night_landings: u32) -> PairedTotals {
   claim result == landings + (1 << 32) * night_landings
 
   u64(landings) | (u64(night_landings) << 32)
 }
 
-const totals_by_counts: List<Totals> = List.filled_by(256, counts => {
+const totals_by_counts: List<PairedTotals> = List.filled_by(256, counts => {
   totals_of(landings_of(u8(counts)), night_landings_of(u8(counts)))
 })
 
-inline fn totals_in_counts(counts: Counts) -> Totals {
+inline fn totals_in_counts(counts: Counts) -> PairedTotals {
   claim result == in_counts(counts, :any_time) + (1 << 32) * in_counts(counts, :at_night)
 
   totals_by_counts[counts]
 }
 
-fn accumulate(edit totals: [Totals]) {
+fn accumulate(edit totals: [PairedTotals]) {
   claim every n in 0..totals.size { totals[n] == (old totals)[..n + 1].sum() }
 
-  var so_far: Totals = 0
+  var so_far: PairedTotals = 0
   for edit day in totals {
     so_far += day
     day = so_far
@@ -289,7 +295,7 @@ fn accumulate(edit totals: [Totals]) {
 }
 
 // Sets the bit on each day whose window has enough landings. `totals` begins a window earlier.
-simd fn mark(totals: [Totals], minimums: Minimums, bit: u64, edit words: [u64]) {
+simd fn mark(totals: [PairedTotals], minimums: Minimums, bit: u64, edit words: [u64]) {
   require totals.size == words.size + landing_days
   claim every day in 0..words.size {
     words[day]

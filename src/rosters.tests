@@ -7,7 +7,7 @@ import ./samples { any_minimums }
 import ./scan
 
 // Scans each pilot's entries for each date.
-fn plain_rosters(pilots: [logbook.Pilot], dates: [Date], minimums: Minimums) -> Text {
+fn plain_rosters(pilots: [logbook.PilotEntries], dates: [Date], minimums: Minimums) -> Text {
   var text = ""
   for date in dates {
     text.add("{date}")
@@ -24,7 +24,7 @@ fn plain_rosters(pilots: [logbook.Pilot], dates: [Date], minimums: Minimums) -> 
   text
 }
 
-fn expect_same_as_plain(pilots: [logbook.Pilot], dates: [Date], minimums: Minimums) {
+fn expect_same_as_plain(pilots: [logbook.PilotEntries], dates: [Date], minimums: Minimums) {
   index = Index.of(Flights.of(pilots))
   var written = List<u8>()
   _ = write(
@@ -51,7 +51,7 @@ test "so are dates that are far apart" (count: u8) {
 }
 
 test "so is every date for several groups of pilots, with short names and long" {
-  pilots = List.filled_by(130, n => logbook.Pilot {
+  pilots = List.filled_by(130, n => logbook.PilotEntries {
     name: "{n.zero_pad(3)}{"x".repeat(n % 50)}",
     entries: [
       logbook.Entry { day: i32(n * n % 41), landings: 3, night_landings: 3, is_check: true },

@@ -4,7 +4,7 @@ import time { Date }
 import unicode
 import ./currency { Day, Minimums }
 import ./flights { Flights, Section, first_packed_day }
-import ./logbook { Entry, Pilot }
+import ./logbook { Entry, PilotEntries }
 
 pub const header = "pilot,date,day_landings,night_landings,instrument_check\n"
 
@@ -13,7 +13,7 @@ pub fn flight(day: Day, landings: u32, night_landings: u32 = 0, is_check: Bool =
 }
 
 // A logbook of one pilot.
-pub fn only_ann(entries: [Entry]) -> List<Pilot> { [Pilot { name: "Ann", entries }] }
+pub fn only_ann(entries: [Entry]) -> List<PilotEntries> { [PilotEntries { name: "Ann", entries }] }
 
 pub fn flights_of_ann(entries: [Entry]) -> Flights { Flights.of(only_ann(entries)) }
 
@@ -46,17 +46,17 @@ fn any_entry(center: Int, reach: Int) -> Entry {
 }
 
 // Returns pilots in order of name, who each have a flight or more.
-pub fn any_pilots(count: Size, max_flights: Size) -> List<Pilot> {
+pub fn any_pilots(count: Size, max_flights: Size) -> List<PilotEntries> {
   center = if Sim.below(2) == 0 { 19_782 } else { sim.one_of(centers) }
   List.filled_by(count, number => {
     reach = sim.one_of([2, 100, 400, 20_000])
     entries = List.filled_by(1 + Sim.below(max_flights), _ => any_entry(center, reach))
-    Pilot { name: "pilot {number.zero_pad(3)}", entries }
+    PilotEntries { name: "pilot {number.zero_pad(3)}", entries }
   })
 }
 
 // Deals each pilot's entries out among some sections.
-pub fn in_sections(pilots: [Pilot], count: Size) -> Flights {
+pub fn in_sections(pilots: [PilotEntries], count: Size) -> Flights {
   Flights.join(List.filled_by(count, at => {
     var section = Section.new()
     for pilot in reverse pilots {
@@ -72,7 +72,7 @@ pub fn in_sections(pilots: [Pilot], count: Size) -> Flights {
 }
 
 // Returns the dates on which some flights enter the window and leave it, and those just before.
-pub fn telling_dates(pilots: [Pilot], flights: Size) -> List<Date> {
+pub fn telling_dates(pilots: [PilotEntries], flights: Size) -> List<Date> {
   entries = pilots.flat_map(pilot => copy pilot.entries)
   var dates = centers.map(day => Date.from_day_number(day))
   for _ in 0..min(flights, entries.size) {

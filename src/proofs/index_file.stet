@@ -173,7 +173,7 @@ spec fn are_saved(days: [SavedDay], entries: [Entry]) -> Bool {
 // `daily` is the loose flights as they're saved, with an entry for each day.
 proof fn listing_a_pilot(
   listing: Listing,
-  columns: Columns,
+  columns: PackedColumns,
   loose: [Entry],
   daily: [Entry],
   logged: Logged,

@@ -121,7 +121,7 @@ pub proof fn entries_by_day(first_day: Int, flown: [u8], counts: [Counts], check
 
 spec fn sum_of(counts: [Counts], kind: Kind) -> Int { counts.sum(day => in_counts(day, kind)) }
 
-spec fn Totals.are_of(self, counts: [Counts]) -> Bool {
+spec fn LandingTotals.are_of(self, counts: [Counts]) -> Bool {
   @landings == sum_of(counts, :any_time) and @night_landings == sum_of(counts, :at_night)
 }
 
@@ -130,7 +130,7 @@ spec fn are_days_before(flown: [u8], days_before: [u32]) -> Bool {
     and every word in 0..days_before.size { days_before[word] == rank(flown, 64 * word) }
 }
 
-spec fn are_group_totals(counts: [Counts], totals: [Totals]) -> Bool {
+spec fn are_group_totals(counts: [Counts], totals: [LandingTotals]) -> Bool {
   totals.size == counts.size / 64 + 1
     and every group in 0..totals.size { totals[group].are_of(counts[..64 * group]) }
 }

@@ -146,7 +146,7 @@ proof fn packing_keeps_the_logbook(
   blocks: [Block],
   checks: [u16],
   was_loose: [Entry],
-  columns: Columns,
+  columns: PackedColumns,
   loose: [Entry],
 ) {
   spec days = check_days(columns.checks)

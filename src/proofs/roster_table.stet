@@ -99,12 +99,12 @@ spec fn totals_in(entries: [Entry], first: Int, last: Int) -> Int {
   tally(entries, first, last, :any_time) + (1 << 32) * tally(entries, first, last, :at_night)
 }
 
-spec fn has_enough(before: Totals, through: Totals, minimums: Minimums) -> Bool {
+spec fn has_enough(before: PairedTotals, through: PairedTotals, minimums: Minimums) -> Bool {
   Int(through & 0xffff_ffff) - Int(before & 0xffff_ffff) >= minimums.landings
     and Int(through >> 32) - Int(before >> 32) >= minimums.night_landings
 }
 
-proof fn days_accumulate(entries: [Entry], start: Int, by_day: [Totals], last: Int) {
+proof fn days_accumulate(entries: [Entry], start: Int, by_day: [PairedTotals], last: Int) {
   require 0 <= last < by_day.size
   require every n in 0..by_day.size { by_day[n] == totals_in(entries, start + n, start + n) }
   claim by_day[..last + 1].sum() == totals_in(entries, start, start + last)
@@ -117,8 +117,8 @@ proof fn totals_differ_by_window(
   pilot: Pilot,
   start: Int,
   day: Int,
-  before: Totals,
-  through: Totals,
+  before: PairedTotals,
+  through: PairedTotals,
   minimums: Minimums,
 ) {
   require start <= day - 90
