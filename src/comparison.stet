@@ -12,8 +12,8 @@ pub type DateCount = Int where 1 <= it <= 3_652_425  // The calendar has no more
 
 // Returns `count` dates spread evenly over the days that are worth trying, or every one of those
 // if there are fewer. They're shuffled, so that one lookup doesn't warm the cache for the next.
-pub fn sample_dates(logbook: Flights, count: DateCount) -> List<Date> {
-  days = days_to_try(logbook.days_flown())
+pub fn sample_dates(flights: Flights, count: DateCount) -> List<Date> {
+  days = days_to_try(flights.days_flown())
   if days.is_empty() { return [] }
 
   last = days.size - 1
@@ -56,13 +56,13 @@ const time_per_run = 1ms       // A case that's quicker than this repeats its da
 //
 // A scan of a large logbook is slow, so the dates are shared out among the rounds, and the answers
 // that are timed are also the ones that are compared.
-pub fn check_and_time(logbook: Flights, index: [fleet.Pilot], dates: [Date]) -> Text {
+pub fn check_and_time(flights: Flights, index: [fleet.Pilot], dates: [Date]) -> Text {
   require dates.size >= 1
 
   rounds = share_out(dates)
-  var cases = run_rounds(logbook, index, rounds[..rounds_in_run])
+  var cases = run_rounds(flights, index, rounds[..rounds_in_run])
   for later in rounds[rounds_in_run..].chunks(rounds_in_run) {
-    for at, case in run_rounds(logbook, index, later) {
+    for at, case in run_rounds(flights, index, later) {
       cases[at].samples_ns.extend(case.samples_ns)
     }
   }
@@ -81,14 +81,14 @@ fn share_out(dates: [Date]) -> List<[Date]> {
   })
 }
 
-fn run_rounds(logbook: Flights, index: [fleet.Pilot], rounds: [[Date]]) -> List<timing.Case> {
+fn run_rounds(flights: Flights, index: [fleet.Pilot], rounds: [[Date]]) -> List<timing.Case> {
   var calls = 0
   options = timing.Options { rounds: rounds_in_run, time_per_case: time_per_run }
   report = timing.run(options, (edit bench) => {
     // The first call only warms up, and one date is enough for that.
     run_round(
       edit bench,
-      logbook,
+      flights,
       index,
       if calls == 0 { rounds[0][..1] } else { rounds[calls - 1] },
     )
@@ -97,25 +97,25 @@ fn run_rounds(logbook: Flights, index: [fleet.Pilot], rounds: [[Date]]) -> List<
 
   // A clock that doesn't advance ends the run early, but every date still has to be checked.
   for date in rounds[calls - 1..].flat_map(round => round.list()) {
-    if by_scan(logbook, date) != by_index(index, date) { fail Disagreement { date } }
+    if by_scan(flights, date) != by_index(index, date) { fail Disagreement { date } }
   }
 
   report.cases
 }
 
-fn run_round(edit bench: timing.Bench, logbook: Flights, index: [fleet.Pilot], dates: [Date]) {
+fn run_round(edit bench: timing.Bench, flights: Flights, index: [fleet.Pilot], dates: [Date]) {
   var scanned = dates.map(_ => List<Standing>()), looked_up = dates.map(_ => List<Standing>())
   inputs = timing.inputs(List.filled_by(dates.size, at => at))
-  bench.time("scan", inputs, at => { scanned[at] = by_scan(logbook, dates[at]) })
+  bench.time("scan", inputs, at => { scanned[at] = by_scan(flights, dates[at]) })
   bench.time("index", inputs, at => { looked_up[at] = by_index(index, dates[at]) })
   for at, date in dates {
-    if scanned[at].size != logbook.pilots.size { panic("a round tries each of its dates") }
+    if scanned[at].size != flights.pilots.size { panic("a round tries each of its dates") }
     if scanned[at] != looked_up[at] { fail Disagreement { date } }
   }
 }
 
-fn by_scan(logbook: Flights, date: Date) -> List<Standing> {
-  fleet_scan.standings(logbook, Window.ending(date))
+fn by_scan(flights: Flights, date: Date) -> List<Standing> {
+  fleet_scan.standings(flights, Window.ending(date))
 }
 
 const pilots_for_core = 128

@@ -44,8 +44,8 @@ fn upgrade_first_version(file: [u8]) -> Index {
 fn upgrade_part(saved: [SavedPilot]) -> Part {
   pilots =
     saved.map(pilot => logbook.PilotEntries { name: pilot.name, entries: load_days(pilot.days) })
-  packed = Flights.of(pilots)
-  encode_part(packed, packed.pilots) catch _ { fail Unreadable.damaged }
+  flights = Flights.of(pilots)
+  encode_part(flights, flights.pilots) catch _ { fail Unreadable.damaged }
 }
 
 // Whether a file is an index of any version, though it may be damaged, cut short or empty. Its

@@ -6,21 +6,21 @@ import masks
 import parallel
 import ./currency { Day, Standing, Window }
 import ./flights {
-  Counts, Flights, Place, Section, Share, block_size, entries_at, first_packed_day,
-  has_packed_check, in_block, in_owned, in_slots,
+  Counts, Flights, Place, Section, Share, block_size, empty_slots, entries_at, first_packed_day,
+  has_packed_check, in_block, in_owned, in_slots, landings_of, night_landings_of, unpack_day,
 }
 import ./scan { is_last_check, is_standing }
 import ./tally { Query, has_check_on }
 
 // Returns each pilot's standing.
-pub fn standings(logbook: Flights, window: Window) -> List<Standing> {
-  claim result.size == logbook.pilots.size
-  claim every at, pilot in logbook.pilots {
-    is_standing(logbook.entries(pilot), window, result[at])
+pub fn standings(flights: Flights, window: Window) -> List<Standing> {
+  claim result.size == flights.pilots.size
+  claim every at, pilot in flights.pilots {
+    is_standing(flights.entries(pilot), window, result[at])
   }
 
-  found = parallel.map(logbook.sections, section => scan_section(section, window))
-  logbook.pilots.map(pilot => add_shares(found, pilot.places, logbook.sections, window))
+  found = parallel.map(flights.sections, section => scan_section(section, window))
+  flights.pilots.map(pilot => add_shares(found, pilot.places, flights.sections, window))
 }
 
 inline fn add_shares(
@@ -72,8 +72,8 @@ simd fn scan_section(section: Section, window: Window) -> List<Standing> {
       unfold in_block(landings_query(window), section.days, section.counts, at)
       unfold in_block(night_query(window), section.days, section.counts, at)
       if every day in days { not (first <= day <= last) } {
-        flights.empty_slots(landings_query(window), days, counts, 64)
-        flights.empty_slots(night_query(window), days, counts, 64)
+        empty_slots(landings_query(window), days, counts, 64)
+        empty_slots(night_query(window), days, counts, 64)
       }
     }
 
@@ -100,7 +100,7 @@ inline fn scan_share(share: Share, window: Window) -> Standing {
 
   var latest = i32.min_value()
   for check in share.checks {
-    day = flights.unpack_day(check)
+    day = unpack_day(check)
     latest = max(latest, if day <= window.last_day { day } else { i32.min_value() })
   }
 
@@ -134,8 +134,8 @@ inline fn landings_in_block(
   var landings = u16(0), night_landings = u16(0)
   for k in 0..block_size {
     counted = if (first <= days[k]) & (days[k] <= last) { counts[k] } else { 0 }
-    landings += flights.landings_of(counted)
-    night_landings += flights.night_landings_of(counted)
+    landings += landings_of(counted)
+    night_landings += night_landings_of(counted)
   }
 
   (landings, night_landings)

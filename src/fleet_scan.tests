@@ -2,9 +2,9 @@ import ./samples
 
 test "it finds what a scan of each pilot's entries does" (count: u8) {
   pilots = samples.any_pilots(count % 4, 200)
-  logbook = samples.in_sections(pilots, 1 + count % 3)
+  flights = samples.in_sections(pilots, 1 + count % 3)
   for date in samples.telling_dates(pilots, 10) {
     window = Window.ending(date)
-    expect standings(logbook, window) == pilots.map(pilot => scan.standing(pilot.entries, window))
+    expect standings(flights, window) == pilots.map(pilot => scan.standing(pilot.entries, window))
   }
 }

@@ -12,7 +12,7 @@ import crc
 import parallel
 import ./currency { Day }
 import ./fleet { stand_for }
-import ./flights { Flights }
+import ./flights { Flights, PilotPlaces }
 import ./history { has_too_many_landings }
 import ./logbook { Entry }
 import ./packed_history { PackedColumns, PackedHistory }
@@ -69,22 +69,22 @@ pub data Part { bytes: List<u8>, checksum: u32 }
 // days that were flown.
 pub data Index { parts: List<Part>, is_outdated: Bool = false }
 
-pub fn Index.of(logbook: Flights) -> Index {
-  claim fails == has_too_many(logbook, logbook.pilots)
+pub fn Index.of(flights: Flights) -> Index {
+  claim fails == has_too_many(flights, flights.pilots)
   claim if succeeds {
-    result.saves(logbook.logged(logbook.pilots)) and not result.is_outdated
+    result.saves(flights.logged(flights.pilots)) and not result.is_outdated
   }
 
-  groups = logbook.pilots.chunks(pilots_in_part).list()
-  prove are_groups(groups, logbook.pilots)
-  prove every at, pilot in logbook.pilots { identical(groups[at / 16][at % 16], pilot) }
-  outcomes = parallel.map(groups, pilots => try_part(logbook, pilots))
+  groups = flights.pilots.chunks(pilots_in_part).list()
+  prove are_groups(groups, flights.pilots)
+  prove every at, pilot in flights.pilots { identical(groups[at / 16][at % 16], pilot) }
+  outcomes = parallel.map(groups, pilots => try_part(flights, pilots))
 
   var parts = List<Part>()
   for at, outcome in take outcomes {
-    invariant every group in groups[..at] { not has_too_many(logbook, group) }
+    invariant every group in groups[..at] { not has_too_many(flights, group) }
     invariant parts.size == at and every done, part in parts {
-      is_part_of(part.bytes, part.checksum, logbook.logged(groups[done]))
+      is_part_of(part.bytes, part.checksum, flights.logged(groups[done]))
     }
 
     match take outcome {
@@ -105,31 +105,31 @@ spec fn are_groups<T: Exact>(groups: [[T]], pilots: [T]) -> Bool {
 // A failure is passed back as a value, since a proof can't tell why a parallel loop failed.
 type Outcome = encoded(Part) | refused(TooManyLandings)
 
-fn try_part(logbook: Flights, pilots: [flights.PilotPlaces]) -> Outcome {
-  claim (result is :refused(_)) == has_too_many(logbook, pilots)
+fn try_part(flights: Flights, pilots: [PilotPlaces]) -> Outcome {
+  claim (result is :refused(_)) == has_too_many(flights, pilots)
   claim if result is :encoded(part) {
-    is_part_of(part.bytes, part.checksum, logbook.logged(pilots))
+    is_part_of(part.bytes, part.checksum, flights.logged(pilots))
   }
 
-  :encoded(encode_part(logbook, pilots) catch e { return :refused(e) })
+  :encoded(encode_part(flights, pilots) catch e { return :refused(e) })
 }
 
-spec fn has_too_many(logbook: Flights, pilots: [flights.PilotPlaces]) -> Bool {
-  any pilot in pilots { has_too_many_landings(logbook.entries(pilot)) }
+spec fn has_too_many(flights: Flights, pilots: [PilotPlaces]) -> Bool {
+  any pilot in pilots { has_too_many_landings(flights.entries(pilot)) }
 }
 
-fn encode_part(logbook: Flights, pilots: [flights.PilotPlaces]) -> Part {
-  claim fails == has_too_many(logbook, pilots)
+fn encode_part(flights: Flights, pilots: [PilotPlaces]) -> Part {
+  claim fails == has_too_many(flights, pilots)
   claim if succeeds {
-    is_part_of(result.bytes, result.checksum, logbook.logged(pilots))
+    is_part_of(result.bytes, result.checksum, flights.logged(pilots))
   }
 
   var packer = Packer.new(), columns = List<u8>(), directory = Directory { pilots: [] }
   for at, pilot in pilots {
-    packer.pack(logbook, pilot)
+    packer.pack(flights, pilot)
     proof tally.same_logbooks_have_the_same_total(
       packer.columns().entries() + packer.loose,
-      logbook.entries(pilot),
+      flights.entries(pilot),
     )
     PackedColumns { first_word, flown, counts, checks } = packer.columns()
     packed = PackedHistory.of(packer.columns()) else panic("a packer's columns fit together")
@@ -144,7 +144,7 @@ fn encode_part(logbook: Flights, pilots: [flights.PilotPlaces]) -> Part {
       checks_size: u32(checks.size),
     }
 
-    spec logged = logbook.logged(pilots)
+    spec logged = flights.logged(pilots)
     proof listing_a_pilot(listing, packer.columns(), packer.loose, loose, logged[at])
     proof one_more_listing(
       directory.pilots,

@@ -3,8 +3,9 @@ part proofs/packing
 
 import masks
 import ./flights {
-  Counts, Flights, PilotPlaces, block_size, entries_at, first_packed_day, has_packed_check,
-  in_block, in_counts, in_slots,
+  Counts, Flights, PilotPlaces, Section, block_size, blocks_are_the_owned, entries_at,
+  first_packed_day, has_packed_check, in_block, in_counts, in_slots, owned_blocks_are_listed,
+  owns_day, unpack,
 }
 import ./logbook { Entry }
 import ./packed_history {
@@ -46,25 +47,25 @@ inline fn Block.adds_flight(self, slot: Int) -> Bool {
   (slot == 0) | (@counts[slot] != 0) | (@days[slot] != @days[0])
 }
 
-pub fn Packer.pack(edit self, logbook: Flights, pilot: PilotPlaces) {
+pub fn Packer.pack(edit self, flights: Flights, pilot: PilotPlaces) {
   // Each flight is in the columns or loose, exactly once.
-  claim is_same_logbook(@columns().entries() + @loose, logbook.entries(pilot))
+  claim is_same_logbook(@columns().entries() + @loose, flights.entries(pilot))
   claim @columns().fit_together()
 
   @loose.clear()
   var blocks = List<Block>(), checks = List<u16>()
   for done, place in pilot.places {
     invariant are_gathered(
-      entries_at(logbook.sections, pilot.places[..done]),
+      entries_at(flights.sections, pilot.places[..done]),
       blocks,
       checks,
       @loose,
     )
 
-    invariant are_days_gathered(entries_at(logbook.sections, pilot.places[..done]), blocks, @loose)
+    invariant are_days_gathered(entries_at(flights.sections, pilot.places[..done]), blocks, @loose)
 
     spec (earlier_blocks, earlier_checks, earlier_loose) = (blocks, checks, @loose)
-    section = logbook.sections[place.section]
+    section = flights.sections[place.section]
     share = section.shares[place.share]
     @loose.extend(share.loose)
     checks.extend(share.checks)
@@ -85,7 +86,7 @@ pub fn Packer.pack(edit self, logbook: Flights, pilot: PilotPlaces) {
     }
 
     proof gathering_days(
-      entries_at(logbook.sections, pilot.places[..done]),
+      entries_at(flights.sections, pilot.places[..done]),
       section,
       place.share,
       earlier_blocks,
@@ -93,7 +94,7 @@ pub fn Packer.pack(edit self, logbook: Flights, pilot: PilotPlaces) {
       blocks,
     )
     proof gathering_a_share(
-      entries_at(logbook.sections, pilot.places[..done]),
+      entries_at(flights.sections, pilot.places[..done]),
       section,
       place.share,
       earlier_blocks,
@@ -116,7 +117,7 @@ pub fn Packer.pack(edit self, logbook: Flights, pilot: PilotPlaces) {
 
   @pack_landings(blocks)
   proof packing_keeps_the_logbook(
-    logbook.entries(pilot),
+    flights.entries(pilot),
     blocks,
     checks,
     gathered_loose,
@@ -181,7 +182,7 @@ inline fn leave_loose(blocks: [Block], edit loose: List<Entry>) {
             + in_slots(query, block.days, block.counts, k)
       }
 
-      if block.adds_flight(k) { loose.push(flights.unpack(block.days[k], counts)) }
+      if block.adds_flight(k) { loose.push(unpack(block.days[k], counts)) }
     }
   }
 }
@@ -254,7 +255,7 @@ fn add_by_day(blocks: [Block], edit by_day: [Counts; packed_days], edit loose: L
         proof adding_without_carries(by_day[day], block.counts[k])
         by_day[day] = u8(sum)
       } else {
-        loose.push(flights.unpack(day, block.counts[k]))
+        loose.push(unpack(day, block.counts[k]))
       }
     }
   }

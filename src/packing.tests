@@ -1,5 +1,4 @@
 import ./currency { Day, Window }
-import ./flights { first_packed_day }
 import ./packed_history { PackedHistory }
 import ./samples { flight }
 import ./scan
@@ -16,7 +15,7 @@ fn entries_of(packed: PackedHistory) -> List<Entry> {
   var by_day = List.filled(packed_days, u8(0))
   packed.spread(first_packed_day, edit by_day, counts => counts)
   for day, counts in by_day {
-    if counts != 0 { entries.push(flights.unpack(u16(day), counts)) }
+    if counts != 0 { entries.push(unpack(u16(day), counts)) }
   }
 
   entries
@@ -72,7 +71,7 @@ test "flights that are far apart take no words" {
 }
 
 test "every day that can be packed is full" {
-  days = List.filled_by(packed_days, day => flights.unpack(u16(day), 255))
+  days = List.filled_by(packed_days, day => unpack(u16(day), 255))
   packer = pack(days)
   packed = PackedHistory.of(packer.columns()) else panic("its columns fit together")
   expect packer.loose.is_empty() and packed.total() == (30 * packed_days, 15 * packed_days)

@@ -47,7 +47,7 @@ spec fn are_days_gathered(entries: [Entry], blocks: [Block], loose: [Entry]) -> 
 
 proof fn gathering_days(
   entries: [Entry],
-  section: flights.Section,
+  section: Section,
   pilot: Int,
   blocks: [Block],
   loose: [Entry],
@@ -61,16 +61,16 @@ proof fn gathering_days(
 
   claim are_days_gathered(entries + section.entries(pilot), all_blocks, loose + share.loose)
 
-  flights.owned_blocks_are_listed(section.owners, pilot)
+  owned_blocks_are_listed(section.owners, pilot)
   prove every day: Int {
     has_day(all_blocks, day)
-      == (has_day(blocks, day) or flights.owns_day(section.days, section.owners, pilot, day))
+      == (has_day(blocks, day) or owns_day(section.days, section.owners, pilot, day))
   }
 }
 
 proof fn gathering_a_share(
   entries: [Entry],
-  section: flights.Section,
+  section: Section,
   pilot: Int,
   blocks: [Block],
   checks: [u16],
@@ -98,7 +98,7 @@ proof fn gathering_a_share(
     query.in_entries(entries + section.entries(pilot))
       == query.in_entries(loose + share.loose) + in_blocks(query, all_blocks)
   } by {
-    flights.blocks_are_the_owned(query, section.days, section.counts, section.owners, pilot)
+    blocks_are_the_owned(query, section.days, section.counts, section.owners, pilot)
   }
 }
 
