@@ -4,9 +4,11 @@ import cli
 import time { Date }
 
 // Days since 1970-01-01, as Date.day_number counts them.
-pub type Day = i32 where -719_528 <= it <= 2_932_896
+pub type Day = i32 where earliest_day <= it <= latest_day
 
-pub const earliest_day = -719_528
+pub const earliest_day = -719_528  // 0000-01-01
+pub const latest_day = 2_932_896   // 9999-12-31
+
 pub const landing_days = 90
 const check_months = 6
 
@@ -161,7 +163,7 @@ pub spec fn window_on(day: Day) -> Window {
 pub spec fn last_counted(check: Day) -> Day {
   opaque
 
-  if check_expiry(Date.from_day_number(check)) is some(last) { day_of(last) } else { 2_932_896 }
+  if check_expiry(Date.from_day_number(check)) is some(last) { day_of(last) } else { latest_day }
 }
 
 pub proof fn window_on_its_day(date: Date) { claim window_on(day_of(date)) == Window.ending(date) }

@@ -1,3 +1,5 @@
+import ./currency { earliest_day, latest_day }
+
 // Tries every day near a member, which covers both edges of each block that has one.
 fn expect_right_counts(days: [Day]) {
   set = DaySet.of(days)
@@ -26,7 +28,7 @@ test "days at the edges of blocks, and blocks that are full or empty" {
 }
 
 test "days that are far apart take no blocks" {
-  ends: List<Day> = [-719_528, 2_932_896]
+  ends: List<Day> = [earliest_day, latest_day]
   expect DaySet.of(ends).blocks.is_empty()
   expect_right_counts(ends)
   expect DaySet.of([0, 127]).blocks.size == 2

@@ -1,4 +1,5 @@
 import time { Date }
+import ./currency { latest_day }
 
 // Few enough days that flights often share one, and enough that windows often cut between them.
 data Flight { day: u8, landings: u8, night_landings: u8, is_check: Bool }
@@ -37,10 +38,10 @@ test "entries that share a date each count once, even when they're apart in the 
 }
 
 test "the ends of the calendar, with flights and without" {
-  first = Entry { day: -719_528, landings: 1, night_landings: 1, is_check: true }
-  ends: List<Entry> = [first, Entry { ..first, day: 2_932_896 }]
+  first = Entry { day: earliest_day, landings: 1, night_landings: 1, is_check: true }
+  ends: List<Entry> = [first, Entry { ..first, day: latest_day }]
   entries = ends[..each(0..3)]
-  expect_same_as_scan(History.of(entries), entries, each(-719_528, 0, 2_932_896))
+  expect_same_as_scan(History.of(entries), entries, each(earliest_day, 0, latest_day))
 }
 
 test "a total that doesn't fit is refused" {

@@ -1,9 +1,10 @@
 import sim
+import ./currency { latest_day }
 import ./index_file { Index }
 import ./samples { any_minimums }
 
 const usual = Minimums { landings: 3, night_landings: 3 }
-const calendar = Period { first: earliest_day, last: 2_932_896 }
+const calendar = Period { first: earliest_day, last: latest_day }
 
 fn index_of(entries: [Entry]) -> Index { Index.of(samples.flights_of_ann(entries)) }
 

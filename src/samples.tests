@@ -2,7 +2,7 @@
 import sim
 import time { Date }
 import unicode
-import ./currency { Day, Minimums }
+import ./currency { Day, Minimums, earliest_day, latest_day }
 import ./flights { Flights, Section, first_packed_day }
 import ./logbook { Entry, PilotEntries }
 
@@ -20,9 +20,6 @@ pub fn flights_of_ann(entries: [Entry]) -> Flights { Flights.of(only_ann(entries
 pub fn any_minimums() -> Minimums {
   Minimums { landings: sim.one_of([0, 3, 20, 70_000]), night_landings: sim.one_of([0, 1, 3, 20]) }
 }
-
-const earliest_day = -719_528
-const latest_day = 2_932_896
 
 // The ends of the calendar, the ends of the days that can be packed, and a leap day.
 const centers = [earliest_day, latest_day, first_packed_day, first_packed_day + 65_535, 19_782]

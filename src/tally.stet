@@ -1,6 +1,6 @@
 // Words for claiming that two ways of storing a pilot's flights have the same flights, and the
 // proof that they then give the same answers. None of this is built.
-import ./currency { Standing, Window }
+import ./currency { Standing, Window, earliest_day, latest_day }
 import ./history { has_too_many_landings }
 import ./logbook { Entry }
 import ./scan { is_last_check, is_standing, landings_in, night_landings_in }
@@ -81,8 +81,8 @@ pub proof fn same_logbooks_have_the_same_total(a: [Entry], b: [Entry]) {
   require is_same_logbook(a, b)
   claim has_too_many_landings(a) == has_too_many_landings(b)
 
-  same_days_add_up(a, b, -719_528, 2_932_896, :any_time)
-  same_days_add_up(a, b, -719_528, 2_932_896, :at_night)
+  same_days_add_up(a, b, earliest_day, latest_day, :any_time)
+  same_days_add_up(a, b, earliest_day, latest_day, :at_night)
 }
 
 pub proof fn same_days_add_up(a: [Entry], b: [Entry], first: Int, last: Int, kind: Kind) {
