@@ -117,9 +117,11 @@ test "a good logbook is read as the plain parser reads it" (rows: u8) {
   expect_same_as_plain(text, 1 + rows % 4)
 }
 
-test "so is one of several pieces" { expect_same_as_plain(any_logbook(3000), each(1, 2)) }
+test "a logbook of several pieces is read as the plain parser reads it" {
+  expect_same_as_plain(any_logbook(3000), each(1, 2))
+}
 
-test "so is one with only a header, whether or not its line ends" {
+test "a header alone is read as the plain parser reads it, whether or not its line ends" {
   text = header.trim() + each("", ",\"a\nb\"", ",\"a\nb") + each("", "\n", "\r\n", "\r")
   expect_same_as_plain(text, 1)
 }
@@ -270,7 +272,9 @@ test "blank rows of any width change nothing" (rows: u8) {
   expect_blank_rows_skipped(rows % 20, 1 + rows % 3)
 }
 
-test "nor do they in a logbook of several pieces" { expect_blank_rows_skipped(1500, each(1, 2)) }
+test "blank rows change nothing in a logbook of several pieces" {
+  expect_blank_rows_skipped(1500, each(1, 2))
+}
 
 test "a row with anything in any cell isn't skipped" (rows: u8) {
   cells = csv.rows(any_logbook(rows % 10).utf8_lossy(), ',')
@@ -393,7 +397,7 @@ test "a row is refused exactly when two of its lines look like flights" (_run: u
   expect_same_as_plain(text, 1 + Sim.below(3))
 }
 
-test "a logbook with a byte changed is read or refused as it is there" (rows: u8) {
+test "a logbook with a byte changed is read or refused as it is by the plain parser" (rows: u8) {
   var text = any_logbook(1 + rows % 40)
   if each(false, true) {
     text = with_blank_rows(csv.rows(text.utf8_lossy(), ',')).join("\n").into_bytes()
@@ -446,7 +450,7 @@ test "a row that's longer than a piece is left to the plain parser" {
   expect read(:memory(text), text.size) is none and read_plainly(text) is not none
 }
 
-test "so is a header, which is never cut short" {
+test "a header that's longer than a piece is left to the plain parser, and never cut short" {
   name = "x".repeat(max_piece_size - header.size + each(-4..4))
   text = "{header.trim()},{each("{name}", "\"\n{name}\"")}\nAnn,2024-01-01,1,0,no,\n"
   is_too_long = text.size - "Ann,2024-01-01,1,0,no,\n".size >= max_piece_size

@@ -159,7 +159,8 @@ test "a logbook that isn't UTF-8 is refused with the line, or for an earlier fau
   })
 }
 
-test "so is a file of dates" with scenarios {
+test "a file of dates that isn't UTF-8 is refused with the line, or for an earlier fault"
+    with scenarios {
   (text, reason) = each(
     ("2024-01-01\r\n\r\n2024-01-0\u{eb}\r\nx\r\n", "line 3: {not_utf8}"),
     ("2024-02-30\n\u{eb}", "line 1: the date isn't a real one in the form YYYY-MM-DD"),
@@ -222,7 +223,8 @@ test "a logbook's first fault is reported, wherever a stray byte is" (_run: u16)
   expect_first_fault("build file -o index", rows)
 }
 
-test "and so is that of a file of dates" (_run: u16) with scenarios {
+test "the first fault in a file of dates is reported, wherever a stray byte is" (_run: u16)
+    with scenarios {
   rows =
     any_rows([("2024-01-01", false), (" 2024-02-29", false), ("", false), ("2023-02-29", true)])
   expect_first_fault("current index --dates file", rows)
@@ -393,7 +395,7 @@ test "a ditto mark as a column's name can hide one flight, but not two" with sce
   })
 }
 
-test "other cells of several lines are accepted" with scenarios {
+test "cells of several lines are accepted if they don't join flights" with scenarios {
   wrapped = "\u{feff}\n" + """
     "hours
     (decimal)",remarks,pilot,date,day_landings,night_landings,instrument_check

@@ -45,12 +45,12 @@ test "dates that are close together, in any order, are answered as a scan does" 
   expect_same_as_plain(pilots, dates, any_minimums())
 }
 
-test "so are dates that are far apart" (count: u8) {
+test "dates that are far apart are answered as a scan does" (count: u8) {
   pilots = samples.any_pilots(count % 4, 100)
   expect_same_as_plain(pilots, samples.telling_dates(pilots, count % 5), any_minimums())
 }
 
-test "so is every date for several groups of pilots, with short names and long" {
+test "several groups of pilots, with short names and long, are listed on each date as a scan does" {
   pilots = List.filled_by(130, n => logbook.PilotEntries {
     name: "{n.zero_pad(3)}{"x".repeat(n % 50)}",
     entries: [

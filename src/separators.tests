@@ -41,7 +41,7 @@ test "quotes and CRs are judged as the csv library does, wherever a block ends" 
   expect_same_as_csv("{"x".repeat(each(53..65))},{cell}\nx,é\n")
 }
 
-test "so are generated pieces" (size: u8) {
+test "generated pieces are judged as the csv library does" (size: u8) {
   var piece = ""
   for _ in 0..size {
     piece.add(sim.one_of(["", "", "é", "abc", `"a,b"`, "\"\n\"", `""""`]))
