@@ -1,11 +1,13 @@
 import sim
-import server/scenarios { CommandResult, read_file_bytes, run_command, write_file }
+import server/scenarios {
+  CommandResult, check_all_or_nothing, check_concurrent, read_file_bytes, run_command, write_file,
+}
 import ./samples { header }
 import ./scenes { kept_out, other_sample, refusal, sample, with_index, with_tool }
 
 test "--out can't be any of the logbooks" with scenarios {
   with_tool(() => {
-    expect run_command("build {each("log other", "other log")} -o ./log")
+    expect run_command("build {each("log", "log other", "other log")} -o ./log")
       == refusal(2, "--out is the logbook itself")
     expect read_file_bytes("log") == copy sample.bytes
   })
@@ -72,4 +74,23 @@ test "build replaces an index, even one that's old, damaged or cut short" with s
     expect run_command("build log -o index") == CommandResult {}
     expect read_file_bytes("index") == index
   })
+}
+
+test "an --out that can't be written is lost output" with scenarios {
+  with_tool(() => { expect run_command("build log -o x/index").exit_code == 3 })
+}
+
+test "whatever fails, the index is the old one or the new one" with scenarios {
+  with_tool(() => {
+    expect run_command("build other -o index") == CommandResult {}
+    check_all_or_nothing("build {each("log", "other log")} -o index")
+  })
+}
+
+test "two builds at once act as if one ran after the other" with scenarios {
+  with_tool(() => check_concurrent("build log -o index", "build other -o index"))
+}
+
+test "a question during a build is answered from the old index or the new one" with scenarios {
+  with_index(() => check_concurrent("build other -o index", "current index 2024-02-29"))
 }

@@ -17,6 +17,22 @@ pub const sample = header + """
 
 pub const other_sample = header + "Bob,2024-01-01,0,3,yes\n"
 
+// Each has its own order of columns and line endings, and the last line of 2023.csv doesn't end.
+pub const exports: List<(Text, Text)> = [
+  (
+    "2024.csv",
+    "\u{feff}Date,Remarks,Night_Landings,Day_Landings,Pilot,Instrument_Check\r\n"
+      + "2024-01-15,\"dusk, wet\",1,2,Ann,no\r\n,,,,,\r\n"
+      + "2024-02-10,,1,0,Zoe\u{308},no\r\n2024-03-05,,0,0,Ann,no\r\n",
+  ),
+  ("spare.csv", header),
+  (
+    "2023.csv",
+    header + "Ann,2023-08-03,1,0,yes\nZo\u{eb},2023-12-20,0,1,yes\nAnn,2023-12-31,0,2,no",
+  ),
+  ("north/2024.csv", header + "Bob,2024-02-01,0,3,yes\nZo\u{eb},2024-02-10,0,1,no\n"),
+]
+
 pub const status_header = "pilot,current,landings,night_landings,last_check,check_expiry\n"
 pub const lapses_header = "pilot,from,to,days,lacking,days_flown,last_current\n"
 
