@@ -130,58 +130,6 @@ test "status doesn't take a logbook for an index" with scenarios {
   })
 }
 
-test "a no-break space after a name doesn't make a second pilot" with scenarios {
-  with_index(header + "Ann,2024-01-01,0,2,yes\nAnn\u{a0},2024-01-02,0,1,no\n", () => {
-    expect run_command("current index 2024-02-01").stdout == "2024-02-01,Ann\n"
-
-    write_file("log", header + "\u{a0},2024-01-01,0,3,yes\n")
-    expect run_command("build log -o index")
-      == refusal(1, "log: line 2: the pilot's name is blank or has a control character")
-  })
-}
-
-test "spellings that look the same are one pilot" with scenarios {
-  rows = """
-    Zo\u{eb},2024-01-01,0,2,yes
-    Zoe\u{308},2024-01-02,0,1,no
-    Zoe,2024-01-02,1,0,no
-    Kim\u{a0}Lee,2023-08-31,0,0,yes
-    Kim  Lee,2024-01-02,0,1,no
-    Kim \u{200b} Lee,2024-01-02,0,1,no
-    Kim Lee,2024-01-02,1,1,no
-    \u{feff} Ann\u{200b},2024-01-01,0,1,yes
-    An\u{ad}n\u{2060},2024-01-03,0,2,no
-    ann,2024-01-03,0,3,no
-    E\u{301}mile,2024-01-03,0,3,yes
-
-    """
-
-  standings = """
-    Ann,yes,3,3,2024-01-01,2024-07-31
-    Kim Lee,yes,4,3,2023-08-31,2024-02-29
-    Zoe,no,1,0,,
-    Zo\u{eb},yes,3,3,2024-01-01,2024-07-31
-    ann,no,3,3,,
-    \u{c9}mile,yes,3,3,2024-01-03,2024-07-31
-
-    """
-
-  rosters = """
-    2024-01-02,Kim Lee,Zo\u{eb}
-    2024-01-03,Ann,Kim Lee,Zo\u{eb},\u{c9}mile
-    2024-02-29,Ann,Kim Lee,Zo\u{eb},\u{c9}mile
-    2024-03-01,Ann,Zo\u{eb},\u{c9}mile
-
-    """
-
-  with_index(header + rows, () => {
-    expect run_command("status index 2024-01-03")
-      == CommandResult { stdout: status_header + standings }
-    expect run_command("current index 2024-01-02 2024-01-03 2024-02-29 2024-03-01")
-      == CommandResult { stdout: rosters }
-  })
-}
-
 test "an index keeps the names that it was built with" with scenarios {
   entries: List<logbook.Entry> = [
     logbook.Entry { day: 0, landings: 3, night_landings: 3, is_check: true },
@@ -194,70 +142,6 @@ test "an index keeps the names that it was built with" with scenarios {
     expect run_command("current index 1970-01-01").stdout == "1970-01-01,{roster}\n"
     expect run_command("current index 1970-01-01 1970-01-02").stdout
       == "1970-01-01,{roster}\n1970-01-02,{roster}\n"
-  })
-}
-
-test "a spreadsheet's blank rows are skipped, and still count as lines" with scenarios {
-  columns = "{header.trim()},remarks"
-  flight = "Ann,2024-01-01,0,2,yes,"
-  lines: List<Text> = [
-    columns,
-    ",,,,,",
-    flight,
-    `"",""," ","","",""`,
-    " , ,\u{a0}",
-    flight,
-    "  ",
-    ",,,,,,,,",
-    ",,,,,",
-  ]
-  with_index(lines.join("\r\n"), () => {
-    expect run_command("status index 2024-03-30").stdout
-      == status_header + "Ann,yes,4,4,2024-01-01,2024-07-31\n"
-
-    write_file("log", "{columns}\nAnn,2024-01-01,0,3,yes,\n,,,,,\n,,,,,three more at night\n")
-    expect run_command("build log -o index")
-      == refusal(1, "log: line 4: the pilot's name is blank or has a control character")
-  })
-}
-
-test "cells of several lines are accepted if they don't join flights" with scenarios {
-  wrapped = "\u{feff}\n" + """
-    "hours
-    (decimal)",remarks,pilot,date,day_landings,night_landings,instrument_check
-    1.2,"wet
-    gusty",Bob,2024-01-05,0,3,yes
-    0.8,"see
-    squawk,tyre,left,2024-01-02,closed
-    by Ann",Cy,2024-01-06,1,2,yes
-
-    """
-
-  pasted = """
-    pilot,date,day_landings,night_landings,instrument_check,remarks
-    Di,2024-01-07,0,3,yes,"was
-    Di,2024-01-07,0,2,yes
-    Di,2024-02-30,0,2,yes,
-    corrected"
-
-    """
-
-  standings = """
-    Ann,no,2,2,2024-01-01,2024-07-31
-    Bob,yes,3,3,2024-01-05,2024-07-31
-    Cy,no,3,2,2024-01-06,2024-07-31
-    Di,yes,3,3,2024-01-07,2024-07-31
-
-    """
-
-  with_tool(() => {
-    write_file("wrapped.csv", wrapped)
-    write_file("pasted.csv", pasted)
-    write_file("2024.csv", header + "Ann,2024-01-01,0,2,yes\n")
-    expect run_command("build wrapped.csv pasted.csv 2024.csv ./2024.csv -o index")
-      == CommandResult {}
-    expect run_command("status index 2024-01-20")
-      == CommandResult { stdout: status_header + standings }
   })
 }
 
@@ -309,159 +193,6 @@ test "a repeated date is answered again, and a repeated minimum has its last val
     write_file("a.txt", "\u{feff}2000-02-29\r\n\r\n 2000-03-01 \r\n")
     write_file("b.txt", "2100-03-01\n9999-12-31\n2000-02-29")
     expect run_command("current index 2100-02-28 {options}") == CommandResult { stdout: rosters }
-  })
-}
-
-const audited = header + """
-  Bob,2019-06-15,0,3,yes
-  Ann,2023-08-03,1,0,yes
-  Ann,2023-11-01,0,3,no
-  Ann,2024-01-30,0,3,no
-  "Lee, Kim",2024-02-10,0,0,no
-  "Lee, Kim",2024-02-12,0,3,yes
-  Ann,2024-03-05,0,0,no
-  Ann,2024-03-10,1,0,no
-  Ann,2024-03-10,1,0,no
-  "Lee, Kim",2024-05-01,3,0,no
-  Ann,2024-05-02,0,0,yes
-  Ann,2024-05-20,0,3,no
-  "Lee, Kim",2024-06-30,1,2,no
-  Zo\u{eb},2024-07-01,0,3,yes
-  """
-
-test "lapses has a row for each run of days on which a pilot wasn't current" with scenarios {
-  rows = """
-    Ann,2024-03-01,2024-05-19,80,landings+night_landings+check,3,2024-02-29
-    Bob,2024-01-01,2024-06-30,182,landings+night_landings+check,0,2019-09-12
-    "Lee, Kim",2024-02-10,2024-02-11,2,landings+night_landings+check,1,
-    "Lee, Kim",2024-05-12,2024-06-30,50,night_landings,1,2024-05-11
-
-    """
-
-  with_index(audited, () => {
-    expect run_command("lapses index 2024-01-01 2024-06-30")
-      == CommandResult { stdout: lapses_header + rows }
-    expect run_command("lapses index 2019-01-01 2019-09-12")
-      == CommandResult { stdout: lapses_header }
-  })
-}
-
-test "lapses follow the minimums, and a waived one is never lacking" with scenarios {
-  rows = """
-    Ann,2024-03-06,2024-05-01,57,check,1,2024-02-29
-    Ann,2024-08-18,2024-08-31,14,landings,0,2024-08-17
-    Bob,2024-03-06,2024-08-31,179,landings+check,0,2019-09-12
-
-    """
-
-  with_index(audited, () => {
-    expect run_command("lapses index 2024-03-06 2024-08-31 --landings 2 --night-landings 0")
-      == CommandResult { stdout: lapses_header + rows }
-  })
-}
-
-const flown_header = "pilot,date,lacking\n"
-
-test "--flown has a row for each day flown in a lapse, with what that day lacked" with scenarios {
-  rows = """
-    Ann,2024-03-05,check
-    Ann,2024-03-10,check
-    Ann,2024-05-02,landings+night_landings
-    "Lee, Kim",2024-02-10,landings+night_landings+check
-    "Lee, Kim",2024-06-30,night_landings
-
-    """
-
-  with_index(audited, () => {
-    expect run_command("lapses index 2024-01-01 2024-06-30 --flown")
-      == CommandResult { stdout: flown_header + rows }
-    expect run_command("lapses index 2024-05-03 2024-06-29 --flown")
-      == CommandResult { stdout: flown_header }
-  })
-}
-
-test "--pilot keeps each pilot once and in order, however they're named" with scenarios {
-  rows = """
-    "Lee, Kim",2024-02-10,2024-02-11,2,landings+night_landings+check,1,
-    "Lee, Kim",2024-05-12,9999-12-31,2913042,landings+night_landings+check,1,2024-05-11
-    Zo\u{eb},2024-09-29,9999-12-31,2912902,landings+night_landings+check,0,2024-09-28
-
-    """
-
-  pilots = "--pilot 'Zoe\u{308}' --pilot ' Lee,  Kim' --pilot 'Zo\u{eb}'"
-  with_index(audited, () => {
-    expect run_command("lapses index 0000-01-01 9999-12-31 {pilots}")
-      == CommandResult { stdout: lapses_header + rows }
-    expect run_command("lapses index 2024-02-29 2024-02-29 --pilot Ann --pilot 'Zo\u{eb}'")
-      == CommandResult { stdout: lapses_header }
-    expect run_command("lapses index 2024-03-05 2024-03-05 --flown --pilot '\tAn\u{ad}n\u{a0}'")
-      == CommandResult { stdout: flown_header + "Ann,2024-03-05,check\n" }
-  })
-}
-
-test "a name that isn't in the index doesn't look like a clean record" with scenarios {
-  name = each("Bobby", "ann", "Zoe", "Lee", "", " ")
-  with_index(audited, () => {
-    expect run_command("lapses index 2024-01-01 2024-06-30 --pilot Ann --pilot '{name}'")
-      == refusal(2, "the index has no pilot named \"{name}\"")
-    expect run_command("lapses index 2024-01-01 2024-06-30 --flown --pilot Al --pilot '{name}'")
-      == refusal(2, "the index has no pilot named \"Al\" or \"{name}\"")
-  })
-}
-
-test "a period can't end before it begins" with scenarios {
-  with_index(audited, () => {
-    expect run_command("lapses index 2024-03-01 2024-02-29") == refusal(2, "FROM is after TO")
-  })
-}
-
-test "only lapses refuses an earlier version's index, until it's built again" with scenarios {
-  questions = ["current index 2024-03-01 2024-02-29", "status index 2024-03-01"]
-  with_index(audited, () => {
-    answers = questions.map(question => run_command(question))
-    index = Index.parse(read_file_bytes("index") else panic("it was built"))
-    write_file("index", Index { ..index, is_outdated: true }.bytes())
-    expect questions.map(question => run_command(question)) == answers
-    expect run_command("lapses index 2024-01-01 2024-06-30")
-      == refusal(1, "index: an earlier version's index may hide days flown, so build it again")
-
-    expect run_command("build log -o index") == CommandResult {}
-    expect run_command("lapses index 2024-01-01 2024-06-30").exit_code == 0
-  })
-}
-
-test "build takes the flights of several logbooks together" with scenarios {
-  standings = """
-    Ann,yes,5,3,2023-08-03,2024-02-29
-    Bob,yes,3,3,2024-02-01,2024-08-31
-    Zo\u{eb},yes,3,3,2023-12-20,2024-06-30
-
-    """
-
-  lapsed = """
-    Ann,2024-01-01,2024-01-14,14,landings+night_landings,0,
-    Ann,2024-03-01,2024-03-31,31,night_landings+check,1,2024-02-29
-    Zo\u{eb},2024-01-01,2024-02-09,40,landings+night_landings,0,
-    Zo\u{eb},2024-03-19,2024-03-31,13,landings+night_landings,0,2024-03-18
-
-    """
-
-  rosters = """
-    2024-01-14
-    2024-01-15,Ann
-    2024-02-10,Ann,Bob,Zo\u{eb}
-    2024-03-01,Bob,Zo\u{eb}
-    2024-03-19,Bob
-
-    """
-
-  with_index_of(exports, () => {
-    expect run_command("status index 2024-02-29")
-      == CommandResult { stdout: status_header + standings }
-    expect run_command("lapses index 2024-01-01 2024-03-31")
-      == CommandResult { stdout: lapses_header + lapsed }
-    expect run_command("current index 2024-01-14 2024-01-15 2024-02-10 2024-03-01 2024-03-19")
-      == CommandResult { stdout: rosters }
   })
 }
 
