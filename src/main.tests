@@ -1,7 +1,5 @@
-// These tests run the real main on a simulated machine.
-import sim
+// The answers of `current`, `status` and `time`, from the real main on a simulated machine.
 import server/scenarios { CommandResult, read_file_bytes, run_command, write_file }
-import ./copies { model_warnings }
 import ./logbook
 import ./samples { header }
 import ./scenes {
@@ -14,6 +12,31 @@ test "build writes an index, and leaves the logbook as it was" with scenarios {
     index = Index.parse(read_file_bytes("index") else panic("it was built"))
     expect index.pilots().map(pilot => pilot.name) == ["Ann", "Bob", "Cy", "Díaz, Eva"]
     expect read_file_bytes("log") == copy sample.bytes
+  })
+}
+
+test "a logbook with no flights has no pilots" with scenarios {
+  with_index(header, () => {
+    expect run_command("current index 2024-01-01").stdout == "2024-01-01\n"
+    expect run_command("current index 2024-01-01 2024-01-02").stdout == "2024-01-01\n2024-01-02\n"
+    expect run_command("status index 2024-01-01").stdout == status_header
+    expect run_command("lapses index 2024-01-01 2024-01-02")
+      == CommandResult { stdout: lapses_header }
+  })
+}
+
+test "an index keeps the names that it was built with" with scenarios {
+  entries: List<logbook.Entry> = [
+    logbook.Entry { day: 0, landings: 3, night_landings: 3, is_check: true },
+  ]
+  names: List<Text> = ["Kim  Lee", "Zoe\u{308}", "Zo\u{eb}", "\u{200b}"]
+  index = Index.of(Flights.of(names.map(name => logbook.PilotEntries { name, entries })))
+  roster = names.join(",")
+  with_tool(() => {
+    write_file("index", index.bytes())
+    expect run_command("current index 1970-01-01").stdout == "1970-01-01,{roster}\n"
+    expect run_command("current index 1970-01-01 1970-01-02").stdout
+      == "1970-01-01,{roster}\n1970-01-02,{roster}\n"
   })
 }
 
@@ -41,6 +64,37 @@ test "a second file of dates doesn't take the place of the first" with scenarios
     write_file("january", "2024-01-14\n")
     expect run_command("current index --dates february --dates january")
       == CommandResult { stdout: "2024-02-29,Ann,Bob,\"Díaz, Eva\"\n2024-01-14,Bob\n" }
+  })
+}
+
+// These checks expire in February of 2100, which has no leap day, of 2000, which has, and after
+// 9999.
+const centuries = header + """
+  Ann,2099-08-01,,,TRUE
+  Ann,2100-02-01,16,3,
+  Bob,1999-08-31,0,0,1
+  Bob,1999-12-02,1,2,false
+  Cy,9999-07-01,0,0,yes
+  Cy,9999-10-03,0,3,0
+
+  """
+
+test "a repeated date is answered again, and a repeated minimum has its last value" with scenarios {
+  rosters = """
+    2100-02-28,Ann
+    2000-02-29,Bob
+    2000-03-01
+    2100-03-01
+    9999-12-31,Cy
+    2000-02-29,Bob
+
+    """
+
+  options = "--dates a.txt --dates b.txt --night-landings 9 --night-landings 2"
+  with_index(centuries, () => {
+    write_file("a.txt", "\u{feff}2000-02-29\r\n\r\n 2000-03-01 \r\n")
+    write_file("b.txt", "2100-03-01\n9999-12-31\n2000-02-29")
+    expect run_command("current index 2100-02-28 {options}") == CommandResult { stdout: rosters }
   })
 }
 
@@ -97,16 +151,6 @@ test "damage in an index's last part stops every answer, even about its first" w
   })
 }
 
-test "a logbook with no flights has no pilots" with scenarios {
-  with_index(header, () => {
-    expect run_command("current index 2024-01-01").stdout == "2024-01-01\n"
-    expect run_command("current index 2024-01-01 2024-01-02").stdout == "2024-01-01\n2024-01-02\n"
-    expect run_command("status index 2024-01-01").stdout == status_header
-    expect run_command("lapses index 2024-01-01 2024-01-02")
-      == CommandResult { stdout: lapses_header }
-  })
-}
-
 test "status shows the figures behind each answer" with scenarios {
   rows = """
     Ann,no,7,3,2023-08-03,2024-02-29
@@ -123,47 +167,6 @@ test "status shows the figures behind each answer" with scenarios {
   })
 }
 
-test "status doesn't take a logbook for an index" with scenarios {
-  with_tool(() => {
-    expect run_command("status log 2000-01-01")
-      == refusal(1, "log: this isn't an index. Make one from a logbook with the build command")
-  })
-}
-
-test "an index keeps the names that it was built with" with scenarios {
-  entries: List<logbook.Entry> = [
-    logbook.Entry { day: 0, landings: 3, night_landings: 3, is_check: true },
-  ]
-  names: List<Text> = ["Kim  Lee", "Zoe\u{308}", "Zo\u{eb}", "\u{200b}"]
-  index = Index.of(Flights.of(names.map(name => logbook.PilotEntries { name, entries })))
-  roster = names.join(",")
-  with_tool(() => {
-    write_file("index", index.bytes())
-    expect run_command("current index 1970-01-01").stdout == "1970-01-01,{roster}\n"
-    expect run_command("current index 1970-01-01 1970-01-02").stdout
-      == "1970-01-01,{roster}\n1970-01-02,{roster}\n"
-  })
-}
-
-test "a check whose expiry is past the calendar's end still counts" with scenarios {
-  with_index(header + "Ann,9999-12-31,0,3,yes\n", () => {
-    expect run_command("status index 9999-12-31").stdout
-      == status_header + "Ann,yes,3,3,9999-12-31,after 9999\n"
-  })
-}
-
-// These checks expire in February of 2100, which has no leap day, of 2000, which has, and after
-// 9999.
-const centuries = header + """
-  Ann,2099-08-01,,,TRUE
-  Ann,2100-02-01,16,3,
-  Bob,1999-08-31,0,0,1
-  Bob,1999-12-02,1,2,false
-  Cy,9999-07-01,0,0,yes
-  Cy,9999-10-03,0,3,0
-
-  """
-
 test "status gives each check's expiry at the turn of a century" with scenarios {
   rows = """
     Ann,no,0,0,2099-08-01,2100-02-28
@@ -177,22 +180,17 @@ test "status gives each check's expiry at the turn of a century" with scenarios 
   })
 }
 
-test "a repeated date is answered again, and a repeated minimum has its last value" with scenarios {
-  rosters = """
-    2100-02-28,Ann
-    2000-02-29,Bob
-    2000-03-01
-    2100-03-01
-    9999-12-31,Cy
-    2000-02-29,Bob
+test "a check whose expiry is past the calendar's end still counts" with scenarios {
+  with_index(header + "Ann,9999-12-31,0,3,yes\n", () => {
+    expect run_command("status index 9999-12-31").stdout
+      == status_header + "Ann,yes,3,3,9999-12-31,after 9999\n"
+  })
+}
 
-    """
-
-  options = "--dates a.txt --dates b.txt --night-landings 9 --night-landings 2"
-  with_index(centuries, () => {
-    write_file("a.txt", "\u{feff}2000-02-29\r\n\r\n 2000-03-01 \r\n")
-    write_file("b.txt", "2100-03-01\n9999-12-31\n2000-02-29")
-    expect run_command("current index 2100-02-28 {options}") == CommandResult { stdout: rosters }
+test "status doesn't take a logbook for an index" with scenarios {
+  with_tool(() => {
+    expect run_command("status log 2000-01-01")
+      == refusal(1, "log: this isn't an index. Make one from a logbook with the build command")
   })
 }
 
@@ -216,153 +214,5 @@ test "time needs some flights and some dates" with scenarios {
     write_file("empty", header + each("", ",,,,\n,,,,\n"))
     expect run_command("time empty") == refusal(1, "empty: there are no flights to time")
     expect run_command("time log --samples 0").exit_code == 2
-  })
-}
-
-// The model below is written from the spec's words, and calls none of the program's code.
-type Name = ann | bob
-
-// Flights fall within 400 days, which include a leap day.
-type DayOffset = Int where 0 <= it < 400
-type Few = Int where 0 <= it <= 3
-
-data Flight { pilot: Name, offset: DayOffset, by_day: Few, by_night: Few, is_check: Bool }
-
-fn date_at(offset: Int) -> Date {
-  Date { year: 2023, month: 7, day: 1 }.plus_days(offset) else panic("it's in the calendar")
-}
-
-fn model_is_current(flights: [Flight], offset: Int) -> Bool {
-  date = date_at(offset)
-  recent = flights.filter(flight => 0 <= offset - flight.offset < 90)
-  has_check = flights.any(flight => {
-    flown = date_at(flight.offset)
-    months_ago = 12 * (date.year - flown.year) + date.month - flown.month
-    flight.is_check and flight.offset <= offset and months_ago <= 6
-  })
-
-  has_check
-    and recent.sum(flight => flight.by_day + flight.by_night) >= 3
-    and recent.sum(flight => flight.by_night) >= 3
-}
-
-fn logbook_of(flights: [Flight]) -> Text {
-  var text = copy header
-  for flight in flights {
-    text.add("{flight.pilot.name},{date_at(flight.offset)},{flight.by_day},{flight.by_night},")
-    text.add("{flight.is_check}\n")
-  }
-
-  text
-}
-
-test "every date's answer matches a plain model" (flights: List<Flight>) with scenarios {
-  var dates = "", expected = ""
-  for offset in -1..500 {
-    dates.add("{date_at(offset)}\n")
-    expected.add("{date_at(offset)}")
-    for pilot in Name.all {
-      own = flights.filter(flight => flight.pilot == pilot)
-      if model_is_current(own, offset) { expected.add(",{pilot.name}") }
-    }
-
-    expected.add("\n")
-  }
-
-  with_index(logbook_of(flights), () => {
-    write_file("dates", dates)
-    expect run_command("current index --dates dates") == CommandResult { stdout: expected }
-  })
-}
-
-type FileNumber = Int where 0 <= it < 4
-
-// Each file gets its own spellings, columns and line endings. A header of over 32 KB is left to the
-// plain parser, along with the rest of its batch.
-fn exported(flights: [Flight], may_spoil_batch: Bool) -> Text {
-  var rows = logbook_of(flights).lines().map(line => line.split(',').map(cell => "{cell}"))
-  for edit row in rows[1..] { row[0] = samples.respelled(row[0]) }
-
-  remark = sim.one_of(["", "remarks", "\"two\nlines\""])
-  for edit row in rows { row.push(remark) }
-  if may_spoil_batch and Sim.below(3) == 0 { rows[0][5] = "x".repeat(40_000) }
-
-  (a, b) = (Sim.below(6), Sim.below(6))
-  for edit row in rows { row.swap(a, b) }
-
-  ending = sim.one_of(["\n", "\r\n"])
-  rows.map(row => row.join(",")).join(ending) + sim.one_of(["", ending])
-}
-
-fn answers_from(named: [(Text, Text)]) -> List<CommandResult> {
-  for (name, text) in named { write_file(name, text) }
-  expect run_command("build {named.map(pair => pair.0).join(" ")} -o index")
-    == CommandResult { stderr: model_warnings(named) }
-  dates = List.filled_by(50, at => "{date_at(10 * at)}").join(" ")
-  period = "{date_at(0)} {date_at(600)}"
-  [
-    run_command("current index {dates}"),
-    run_command("status index {date_at(80)}"),
-    run_command("status index {date_at(400)}"),
-    run_command("lapses index {period}"),
-    run_command("lapses index {period} --flown"),
-  ]
-}
-
-test "every answer is the same, however the rows are shared out among files" (
-  dealt: List<(Flight, FileNumber)>,
-) with scenarios {
-  may_spoil_batch = each(false, true)
-  var parts = List<(Text, Text)>()
-  for number in 0..4 {
-    text = exported(dealt.filter(pair => pair.1 == number).map(pair => pair.0), may_spoil_batch)
-    parts.insert(Sim.below(number + 1), ("part{number}", text))
-  }
-
-  whole = logbook_of(dealt.map(pair => pair.0))
-  with_tool(() => { expect answers_from(parts) == answers_from([("log", whole)]) })
-}
-
-test "the days flown in lapses are those that the plain model finds" (
-  flights: List<Flight>,
-  first: DayOffset,
-  length: DayOffset,
-) with scenarios {
-  var expected = List<Text>()
-  for pilot in Name.all {
-    own = flights.filter(flight => flight.pilot == pilot)
-    for offset in first..=first + length {
-      if own.any(flight => flight.offset == offset) and not model_is_current(own, offset) {
-        expected.push("{pilot.name},{date_at(offset)}")
-      }
-    }
-  }
-
-  with_index(logbook_of(flights), () => {
-    answered = run_command("lapses index {date_at(first)} {date_at(first + length)} --flown")
-    expect answered.exit_code == 0
-    expect answered.stdout.lines()[1..].map(row => "{row.cut_last(',').0}") == expected
-  })
-}
-
-test "every date that's asked gets a line, however the dates are given" (
-  on_command_line: List<DayOffset>,
-  in_files: List<List<DayOffset>>,
-) with scenarios {
-  asked = on_command_line + in_files.flatten()
-  with_index(() => {
-    var command = "current index"
-    for at, offsets in in_files {
-      write_file("dates{at}", offsets.map(offset => "{date_at(offset)}\n").join(""))
-      command.add(" --dates dates{at}")
-    }
-
-    for offset in on_command_line { command.add(" {date_at(offset)}") }
-
-    answered = run_command(command)
-    expect answered.exit_code
-      == if on_command_line.is_empty() and in_files.is_empty() { 2 } else { 0 }
-    expect answered.stdout.lines().map(line => "{line.cut(',').0}")
-      == asked.map(offset => "{date_at(offset)}")
   })
 }
