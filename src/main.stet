@@ -55,36 +55,26 @@ Current is cli.Cli { dates_files as "--dates FILE" }
 Lapses is cli.Cli { pilots as "--pilot NAME" }
 Build is cli.Cli { out as "-o --out INDEX" }
 
-fn read_file(file: cli.File) -> List<u8> {
-  io.read(file.path()) catch e { fail cannot_read(e) }
-}
+// The program's only change to a file is to save an index.
+claim never uses files except [files.read, out_file.save_index]
 
-fn read_index<R: Owned>(file: cli.File, read: fn(io.File) -> R fails io.Error | Unreadable) -> R {
-  read(io.open(file.path())) catch e {
-    fail match e {
-      io.Error(reason) => cannot_read(reason)
-      Unreadable(reason) => bad_data(file, "{reason}")
-    }
+pub fn main() -> u8 {
+  command = cli.read<Command>("currency") catch e { return cli.report(e) }
+  run(command) catch e {
+    return io.report(e.fault.exit_code, "currency: {system.unquoted_line(e.message)}")
   }
+
+  0
 }
 
-fn pilots_in(index: Index, file: cli.File) -> List<fleet.Pilot> {
-  from index
-
-  index.pilots() catch e { fail bad_data(file, "{e}") }
-}
-
-fn read_dates(file: cli.File) -> List<Date> {
-  contents = read_file(file)
-  date_list.parse(contents) catch e { fail bad_data(file, "{e}") }
-}
-
-fn print_text(text: [u8]) {
-  io.with_stdout(print => print(text)) catch e { fail output_lost(e) }
-}
-
-fn encode_index(files: [cli.File], flights: Flights) -> Index {
-  Index.of(flights) catch e { fail bad_together(files, "{e}") }
+fn run(command: Command) {
+  match command {
+    :build(files, options) => build(files, options.out)
+    :current(file, dates, options, minimums) => list_current(file, dates, options, minimums)
+    :status(file, date, minimums) => show_status(file, date, minimums)
+    :lapses(file, from, to, options, minimums) => list_lapses(file, from, to, options, minimums)
+    :time(files, options) => time_index(files, options)
+  }
 }
 
 fn build(files: [cli.File], out: cli.File) {
@@ -119,9 +109,6 @@ fn index_logbooks(files: [cli.File]) -> (Index, List<Candidate>) {
   (encode_index(files, reading.flights), take reading.notes)
 }
 
-// Nothing else changes a file.
-claim never uses files except [files.read, out_file.save_index]
-
 fn list_current(file: cli.File, take dates: List<Date>, options: Current, minimums: Minimums) {
   if dates.is_empty() and options.dates_files.is_empty() {
     fail cannot_start("give a date, or a file of them with --dates")
@@ -137,14 +124,9 @@ fn list_current(file: cli.File, take dates: List<Date>, options: Current, minimu
   }
 }
 
-fn answer(file: cli.File, question: Question) -> Text {
-  claim every saved: Saved {
-    if succeeds and saved.is_read_from(file.path().display()) {
-      result == question.right_answer(saved.logged)
-    }
-  }
-
-  read_index(file, opened => index_reader.answer(opened, question))
+fn read_dates(file: cli.File) -> List<Date> {
+  contents = io.read(file.path()) catch e { fail cannot_read(e) }
+  date_list.parse(contents) catch e { fail bad_data(file, "{e}") }
 }
 
 fn print_rosters(file: cli.File, dates: [Date], minimums: Minimums) {
@@ -222,21 +204,35 @@ fn time_index(files: [cli.File], options: Timing) {
   print_text("{times}\n")
 }
 
-fn run(command: Command) {
-  match command {
-    :build(files, options) => build(files, options.out)
-    :current(file, dates, options, minimums) => list_current(file, dates, options, minimums)
-    :status(file, date, minimums) => show_status(file, date, minimums)
-    :lapses(file, from, to, options, minimums) => list_lapses(file, from, to, options, minimums)
-    :time(files, options) => time_index(files, options)
+fn encode_index(files: [cli.File], flights: Flights) -> Index {
+  Index.of(flights) catch e { fail bad_together(files, "{e}") }
+}
+
+fn answer(file: cli.File, question: Question) -> Text {
+  claim every saved: Saved {
+    if succeeds and saved.is_read_from(file.path().display()) {
+      result == question.right_answer(saved.logged)
+    }
+  }
+
+  read_index(file, opened => index_reader.answer(opened, question))
+}
+
+fn read_index<R: Owned>(file: cli.File, read: fn(io.File) -> R fails io.Error | Unreadable) -> R {
+  read(io.open(file.path())) catch e {
+    fail match e {
+      io.Error(reason) => cannot_read(reason)
+      Unreadable(reason) => bad_data(file, "{reason}")
+    }
   }
 }
 
-pub fn main() -> u8 {
-  command = cli.read<Command>("currency") catch e { return cli.report(e) }
-  run(command) catch e {
-    return io.report(e.fault.exit_code, "currency: {system.unquoted_line(e.message)}")
-  }
+fn pilots_in(index: Index, file: cli.File) -> List<fleet.Pilot> {
+  from index
 
-  0
+  index.pilots() catch e { fail bad_data(file, "{e}") }
+}
+
+fn print_text(text: [u8]) {
+  io.with_stdout(print => print(text)) catch e { fail output_lost(e) }
 }
