@@ -1,6 +1,6 @@
 import codec
 import time { Date }
-import ./currency { Minimums, Standing, Window }
+import ./currency { Window }
 import ./samples
 import ./scan
 

@@ -12,7 +12,8 @@ fn lapses_of(entries: [Entry], period: Period, minimums: Minimums = usual) -> Li
   find(index_of(entries).pilots()[0], period, minimums)
 }
 
-// Follows the ticket's words a day at a time, with a scan of every entry for each day.
+// A lapse is a longest run of days in the period, from the first flight on, on which the pilot
+// lacks something. This goes a day at a time, with a scan of every entry for each day.
 fn plain_lapses(entries: [Entry], period: Period, minimums: Minimums) -> List<Lapse> {
   var lapses = List<Lapse>(), is_in_lapse = false
   for number in Int(period.first)..period.last + 1 {

@@ -192,7 +192,8 @@ test "a row with anything in any cell isn't skipped" (rows: u8) {
   expect_same_as_plain(text, 1 + rows % 3)
 }
 
-// The rule in the owner's words. It calls none of the program's code.
+// A line looks like a flight if, cut at every comma, it has a piece for each column and a real date
+// in the date's place, spaces and quotes aside. This calls none of the program's code.
 fn lines_like_flights(row: Str, columns: [Str]) -> Int {
   row.split('\n').list().count(line => {
     pieces = line.split(',').list()
