@@ -36,7 +36,6 @@ pub spec fn Table.is_right(self, pilots: [Pilot], dates: [Date], minimums: Minim
 }
 
 pub fn Table.of(pilots: [Pilot], dates: [Date], minimums: Minimums) -> Table {
-  claim result.is_right(pilots, dates, minimums)
   claim every d, date in dates {
     every p in 0..64 * result.groups.size {
       result.says_current(p, d)

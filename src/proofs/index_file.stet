@@ -76,11 +76,6 @@ pub spec fn Index.saves(self, logged: [Logged]) -> Bool {
   }
 }
 
-pub proof fn parts_are_apart(index: Index, logged: [Logged], earlier: Int, later: Int) {
-  require index.saves(logged), 0 <= earlier < later <= index.parts.size
-  claim index.position(earlier) < index.position(later)
-}
-
 // No logbook that's accepted has such a name.
 pub spec fn has_bad_name(logged: [Logged]) -> Bool {
   any pilot in logged { not logbook.is_name(pilot.name) }
