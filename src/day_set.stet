@@ -44,7 +44,6 @@ fn make_block(days: [Day], start: Int, days_before: Size) -> (Block, Size) {
   var flown = u64(0), next = days_before
   while next < days.size and days[next] - start < 64 {
     invariant days_before <= next <= days.size
-    invariant if next < days.size and days[next] - start < 64 { flown >> (days[next] - start) == 0 }
 
     // The block is already right for the days that have been added to it.
     invariant every bit in 0..64 {

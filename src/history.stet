@@ -45,12 +45,6 @@ fn running_totals(by_day: [Entry]) -> (List<Day>, List<RunningTotals>) {
   for at, entry in by_day {
     invariant is_ascending(days) and adds_up(by_day[..at], days, totals)
     invariant lists_days(by_day[..at], days)
-    invariant if at == 0 {
-      days.size == 0
-    } else {
-      days.size > 0 and days[days.size - 1] == by_day[at - 1].day
-    }
-
     invariant totals[days.size].landings == by_day[..at].sum(done => Int(done.landings))
     invariant totals[days.size].night_landings == by_day[..at].sum(done => Int(done.night_landings))
 
@@ -93,7 +87,6 @@ pub fn History.daily_entries(self) -> List<Entry> {
     if earliest_day <= day <= 1 << 32 {
       spec count = @flown.count_through(day)
       spec is_flown = count > 0 and @flown.days[count - 1] == day
-      prove are_totals(@entries, day, @totals[count])
       prove is_count_through(@flown.days, day - 1, count - Int(is_flown))
       prove are_totals(@entries, day - 1, @totals[count - Int(is_flown)])
       tally.tally_counts_landings(@entries, earliest_day, day)

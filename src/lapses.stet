@@ -56,8 +56,10 @@ fn find_in(history: History, period: Period, minimums: Minimums) -> List<Lapse> 
   var day: Int = history.next_flight(earliest_day) else return []
   var month = Month.of(i32(day))
   while day <= period.last {
-    // Both variables are right for the days before this one.
+    // The last current day is right for the days before this one.
     invariant is_last_current(history.entries, day - 1, minimums, last_current)
+
+    // The lapses so far are those of a period that ends the day before.
     invariant are_lapses(lapses, history.entries, period.first, min(day - 1, period.last), minimums)
 
     if day > month.last_day { month = Month.of(i32(day)) }

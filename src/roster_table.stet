@@ -253,7 +253,6 @@ fn checked_spans(checks: [Day], first: Day, last: Day) -> List<(Int, Int)> {
     if first - check > max_check_days { continue }
     expiry = currency.check_expiry(Date.from_day_number(check))?.day_number() else last
     (from, to) = (Int(max(check, first)), min(expiry, last))
-    prove to == min(last_counted(check), last)
     if edit spans.last() is some(span) and from <= span.1 + 1 {
       span.1 = to
     } else if from <= to {

@@ -93,9 +93,8 @@ pub proof fn same_days_add_up(a: [Entry], b: [Entry], first: Int, last: Int, kin
   if first <= last {
     same_days_add_up(a, b, first, last - 1, kind)
 
-    // Each is the days before the last, and then the last.
+    // A tally is the days before the last, and then the last.
     tally_splits(a, first, last - 1, last, kind)
-    tally_splits(b, first, last - 1, last, kind)
   }
 }
 
