@@ -44,21 +44,17 @@
   read, exits with 1 and names no file.
 - Pilots are listed in byte order of their names. Dates are answered in the order given, with those
   on the command line first, and a repeated date is answered again.
-- `--dates` and `--pilot` may be given several times. If any other option is repeated, its last value
-  is used.
-- A minimum of 0 waives that requirement. The instrument check can't be waived.
+- `--dates` may be repeated, as `--pilot` may. If any other option is, its last value is used.
 - `status` shows the last check even after it has expired, and shows an expiry past the end of the
   calendar as "after 9999".
 - `build` replaces the file that `--out` names only if it's empty, or begins as an index does and
   isn't text. So an index whose first line is damaged or cut short has to be removed by hand. The line
   breaks of text are LF and CR, so a form feed, a vertical tab and DEL are control characters.
-- `current` and `status` still answer from an index that an earlier version wrote, though more slowly
-  from the first version's. `lapses` refuses one. Earlier versions can't open a new index.
+- Answers come more slowly from the first version's index. Earlier versions can't open a new one.
 - `lapses` checks the period, then the whole index, and then the names, so a damaged or old index
   exits with 1 whatever `--pilot` says. Its message has every unknown name, as it was typed.
 - A `--pilot` name that a logbook couldn't have, such as a blank one, isn't in the index. A pilot whose
   first flight is after the period is, and has no rows.
 - `time` counts a flight with no landings when it picks its dates, and always tries the last flight's
-  day. It exits with 1 if no logbook has a flight.
-- `time` shares its dates out among 18 or more rounds, and times and checks every one of them.
-- `time` checks an index that it has just built, a date at a time. It doesn't open a saved one.
+  day. It exits with 1 if no logbook has a flight. It shares the dates out among 18 or more rounds,
+  and times and checks every one of them.
